@@ -1,0 +1,16 @@
+# Notes
+
+## Open questions about the spec
+- **Which sign does B(1) have?** Both are in use. The program prints -1/2, as the DLMF does.
+- **Where does a power sum start and stop?** The program adds 1^k + 2^k + … + n^k, with n included.
+- **How large may an index be?** The spec gives no limit, but word-sized primes run out. The
+  program uses primes below 2^31, and takes an index or an exponent of up to 100,000,000.
+
+## Rules that must always hold
+1. The fraction that I get is exactly the Bernoulli number that I asked for, in lowest terms.
+2. The primes that are used always multiply to more than a proven bound on the numerator.
+3. A prime that can't give a remainder for my index is never used.
+4. I never see a numerator that hasn't passed the check of a spare prime, which had no part in
+   building it.
+5. I get the same digits on any number of threads.
+6. A power sum's formula and total are exactly what I'd get by adding up the powers.
