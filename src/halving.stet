@@ -1,0 +1,97 @@
+// Adds up signed powers along a chain of halvings modulo an odd number. Nearly all of the
+// program's time is spent here.
+//
+// The chain from y is y, y/2, y/4 and so on. Each number in it contributes its power, with a plus
+// if the number is odd and a minus if it's even. Two facts make that cheap:
+// - Each power is the next one times `ratio`, which is 2^exponent. So Horner's rule adds them up,
+//   and only the number at the end of the chain has to be raised to a power.
+// - The 32 bits of `y * (-1/modulus)` modulo 2^32 say which of the chain's next 32 numbers are odd.
+//   So one multiplication gives a word of signs, and eight small tables give what they add.
+import big/limbs
+import ./modular { Modulus, Word }
+
+const word_bits = 32
+const nibbles = word_bits / 4
+
+// For each nibble of a word of signs, what each of its 16 values adds to the total.
+type Tables = [[u32; 16]; nibbles]
+
+// All that the chains for one modulus and one exponent have in common.
+pub type Chains {
+  modulus: Modulus,
+  exponent: Size,
+  ratio: Word,
+  word_ratio: Word,      // ratio^32
+  negated_inverse: u32,  // -1/modulus, modulo 2^32
+  tables: Tables,
+}
+
+// A place in a chain. The sum of the numbers before it is `total * number^exponent`.
+type Place { number: Word, total: Word }
+
+pub fn Chains.new(modulus: Modulus, exponent: Size) -> Chains {
+  require modulus.value % 2 == 1
+
+  ratio = modulus.power(2, exponent)
+
+  // Bit i of a word of signs has the weight ratio^(32 - i).
+  var weights: [Word; word_bits] = [0; word_bits], weight: Word = 1
+  for bit in reverse 0..word_bits {
+    weight = modulus.multiply(weight, ratio)
+    weights[bit] = weight
+  }
+
+  var tables = [[u32(0); 16]; nibbles]
+  for nibble in 0..nibbles {
+    tables[nibble] = signed_sums(modulus, weights[4 * nibble..][..4])
+  }
+
+  negated_inverse = u32.wrap(limbs.montgomery_inverse(u64(modulus.value)))
+  Chains { modulus, exponent, ratio, word_ratio: weights[0], negated_inverse, tables }
+}
+
+// Item i of the result adds the weights whose bits are set in i, and subtracts the others.
+fn signed_sums(modulus: Modulus, weights: [Word]) -> [u32; 16] {
+  require weights.size == 4
+
+  var sums = [u32(0); 16]
+  sums[0] = u32(modulus.negate(modulus.reduce(weights.sum())))
+  for bit, weight in weights {
+    twice = modulus.add(weight, weight)
+    for i in 0..1 << bit { sums[(1 << bit) + i] = u32(modulus.add(sums[i], twice)) }
+  }
+
+  sums
+}
+
+// Returns the sum of the signed powers of the first `length` numbers in the chain from `start`.
+pub fn Chains.sum(self, start: Word, length: Size) -> Word {
+  require 0 < start < @modulus.value
+
+  var place = Place { number: start, total: 0 }
+  for _ in 0..length / word_bits { place = @after_word(place) }
+  for _ in 0..length % word_bits { place = @after_halving(place) }
+
+  @modulus.multiply(place.total, @modulus.power(place.number, @exponent))
+}
+
+fn Chains.after_halving(self, place: Place) -> Place {
+  parity = place.number % 2
+  sign = if parity == 1 { 1 } else { @modulus.value - 1 }
+  Place {
+    number: (place.number + parity * @modulus.value) / 2,
+    total: @modulus.reduce((place.total + sign) * @ratio),
+  }
+}
+
+// Has the same effect as 32 calls of `after_halving`.
+fn Chains.after_word(self, place: Place) -> Place {
+  signs = u32(place.number) *% @negated_inverse
+  var total = place.total * @word_ratio
+  for nibble in 0..nibbles { total += @tables[nibble][(signs >> (4 * nibble)) & 15] }
+
+  Place {
+    number: (place.number + Int(signs) * @modulus.value) >> word_bits,
+    total: @modulus.reduce(total),
+  }
+}
