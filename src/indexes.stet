@@ -7,3 +7,6 @@ pub type Index = Int where 0 <= it <= max_index
 
 // These are the indexes that take any work. B(0) is 1, B(1) is -1/2, and the others are 0.
 pub type EvenIndex = Int where 2 <= it <= max_index and it % 2 == 0
+
+// B(2) is positive, and the signs alternate from there.
+pub fn is_negative(index: EvenIndex) -> Bool { index % 4 == 0 }

@@ -1,0 +1,44 @@
+// A slow way to find Bernoulli numbers, for tests to compare with. It shares nothing with the
+// program: it uses no primes, and reduces the fraction by a greatest common divisor.
+import big { Integer, Nat }
+
+pub data Ratio { numerator: Integer, denominator: Nat }
+
+// Returns B(0) to B(last), from the rule that the sum of C(n+1, k) * B(k) for k from 0 to n is 0.
+pub fn numbers_up_to(last: Size) -> List<Ratio> {
+  // Every denominator divides (last + 1)!, so the numbers are whole when they're multiplied by it.
+  var scale = Integer.from_int(1)
+  for factor in 1..=last + 1 { scale = scale.mul_int(factor) }
+
+  var scaled: List<Integer> = [scale]
+  for n in 1..=last {
+    var total = Integer.from_int(0), binomial = Integer.from_int(1)
+    for k, earlier in scaled {
+      total = total.add(binomial.mul(earlier))
+      binomial = divided(binomial.mul_int(n + 1 - k), Integer.from_int(k + 1))
+    }
+
+    scaled.push(divided(total.neg(), binomial))
+  }
+
+  scaled.map(whole => {
+    common = whole.magnitude.gcd(scale.magnitude).to_integer()
+    Ratio { numerator: divided(whole, common), denominator: divided(scale, common).magnitude }
+  })
+}
+
+fn divided(number: Integer, divisor: Integer) -> Integer {
+  division = number.div_rem_truncated(divisor) else panic("the divisor isn't 0")
+  expect division.remainder.is_zero()
+  division.quotient
+}
+
+pub fn remainder(number: Nat, divisor: Size) -> Int {
+  division = number.div_rem(Nat.from_u64(u64(divisor))) else panic("the divisor isn't 0")
+  division.remainder.to_integer().to_int() else panic("a remainder is below its divisor")
+}
+
+test "the plain method finds B(12)" {
+  expect numbers_up_to(12)[12]
+    == Ratio { numerator: Integer.from_int(-691), denominator: Nat.from_u64(2730) }
+}

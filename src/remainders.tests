@@ -1,0 +1,36 @@
+import ./plain
+
+fn expect_true_remainder(index: EvenIndex, number: plain.Ratio, prime: Divisor) {
+  expect numerator_remainder(index, number.denominator, prime)
+    == plain.remainder(number.numerator.magnitude, prime)
+}
+
+test "every suitable prime gives the true remainder, even one that's below the index" {
+  numbers = plain.numbers_up_to(80)
+  for prime in primes.odd_primes_between(3, 700) {
+    for index in 2..=80 by 2 {
+      if is_suitable(index, prime) { expect_true_remainder(index, numbers[index], prime) }
+    }
+  }
+}
+
+// These divide 2^k - 1 or 2^k + 1 for a small k.
+test "a prime with many short cycles gives the true remainder" {
+  expect_true_remainder(50, plain.numbers_up_to(50)[50], each(8_191, 43_691, 65_537, 178_481))
+}
+
+test "no prime that divides the denominator is suitable" {
+  numbers = plain.numbers_up_to(80)
+  for index in 2..=80 by 2 {
+    for prime in 2..=index + 1 {
+      if primes.is_prime(prime) and plain.remainder(numbers[index].denominator, prime) == 0 {
+        expect not is_suitable(index, prime)
+      }
+    }
+  }
+}
+
+test "nor is any other prime that divides 2^index - 1" {
+  expect primes.odd_primes_between(3, 1000).filter(prime => not is_suitable(22, prime))
+    == [3, 23, 89, 683]
+}
