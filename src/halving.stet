@@ -7,11 +7,27 @@
 //   and only the number at the end of the chain has to be raised to a power.
 // - The 32 bits of `y * (-1/modulus)` modulo 2^32 say which of the chain's next 32 numbers are odd.
 //   So one multiplication gives a word of signs, and eight small tables give what they add.
+//
+// A long chain is cut into 32 equal stretches, which are followed side by side in vector lanes.
 import big/limbs
 import ./modular { Modulus, Word }
 
 const word_bits = 32
 const nibbles = word_bits / 4
+
+// Two rows of lanes keep the processor busy while either one waits for a multiplication.
+const rows = 2
+const row_size = 16
+const lane_count = rows * row_size
+
+// With fewer words than this for each lane, setting the lanes up costs more than it saves.
+const min_words_per_lane = 4
+
+// A lane's total is below twice the modulus before a word's eight table entries are added to it.
+// Up to this modulus, it then still fits in 32 bits.
+const max_narrow_modulus = (1 << 32) / (2 + nibbles)
+
+type Lanes = [[u32; row_size]; rows]
 
 // For each nibble of a word of signs, what each of its 16 values adds to the total.
 type Tables = [[u32; 16]; nibbles]
@@ -68,8 +84,13 @@ fn signed_sums(modulus: Modulus, weights: [Word]) -> [u32; 16] {
 pub fn Chains.sum(self, start: Word, length: Size) -> Word {
   require 0 < start < @modulus.value
 
-  var place = Place { number: start, total: 0 }
-  for _ in 0..length / word_bits { place = @after_word(place) }
+  var place = Place { number: start, total: 0 }, words_left = length / word_bits
+  if words_left >= lane_count * min_words_per_lane {
+    place = @after_lanes(start, words_left / lane_count)
+    words_left %= lane_count
+  }
+
+  for _ in 0..words_left { place = @after_word(place) }
   for _ in 0..length % word_bits { place = @after_halving(place) }
 
   @modulus.multiply(place.total, @modulus.power(place.number, @exponent))
@@ -95,3 +116,75 @@ fn Chains.after_word(self, place: Place) -> Place {
     total: @modulus.reduce(total),
   }
 }
+
+// Returns the place that's `words_per_lane * lane_count` words along the chain from `start`.
+fn Chains.after_lanes(self, start: Word, words_per_lane: Size) -> Place {
+  half = @modulus.value / 2 + 1
+  leap = @modulus.power(half, word_bits * words_per_lane)
+  var numbers = [[u32(0); row_size]; rows], number = start
+  for lane in 0..lane_count {
+    numbers[lane / row_size][lane % row_size] = u32(number)
+    number = @modulus.multiply(number, leap)
+  }
+
+  totals = if @modulus.value <= max_narrow_modulus {
+    @narrow_totals(numbers, words_per_lane)
+  } else {
+    @wide_totals(numbers, words_per_lane)
+  }
+
+  lane_ratio = @modulus.power(@word_ratio, words_per_lane)
+  var total: Word = 0
+  for row in totals {
+    for lane_total in row { total = @modulus.reduce(total * lane_ratio + lane_total) }
+  }
+
+  Place { number, total }
+}
+
+simd fn Chains.narrow_totals(self, starts: Lanes, words: Size) -> Lanes {
+  @lane_totals(starts, words, reduces_each_sum: false)
+}
+
+simd fn Chains.wide_totals(self, starts: Lanes, words: Size) -> Lanes {
+  @lane_totals(starts, words, reduces_each_sum: true)
+}
+
+// Does what `words` calls of `after_word` would in each lane, but may leave the totals unreduced.
+inline fn Chains.lane_totals(self, starts: Lanes, words: Size, reduces_each_sum: Bool) -> Lanes {
+  modulus = u32(@modulus.value)
+  ratio = u32(@word_ratio)
+  scaled_ratio = u32((@word_ratio << 32) / @modulus.value)
+
+  var numbers = starts, totals = [[u32(0); row_size]; rows]
+  for _ in 0..words {
+    for row in 0..rows {
+      var signs = [u32(0); row_size], total = totals[row]
+      for k in 0..row_size { signs[k] = numbers[row][k] *% @negated_inverse }
+
+      // The product's low half and the old number add up to exactly 2^32, which carries a 1.
+      for k in 0..row_size { numbers[row][k] = high_half(signs[k], modulus) +% 1 }
+
+      // This is Shoup's multiplication. Both products wrap, but they differ by under 2 * modulus.
+      for k in 0..row_size {
+        total[k] = total[k] *% ratio -% high_half(total[k], scaled_ratio) *% modulus
+      }
+
+      for nibble in 0..nibbles {
+        if reduces_each_sum {
+          for k in 0..row_size { total[k] = min(total[k], total[k] -% modulus) }
+        }
+
+        // These sums can't wrap, as `max_narrow_modulus` explains. A guard would cost too much.
+        sums = @tables[nibble]
+        for k in 0..row_size { total[k] = total[k] +% sums[(signs[k] >> (4 * nibble)) & 15] }
+      }
+
+      totals[row] = total
+    }
+  }
+
+  totals
+}
+
+inline fn high_half(a: u32, b: u32) -> u32 { u32((u64(a) * u64(b)) >> 32) }
