@@ -1,0 +1,84 @@
+// An upper bound on the size of a Bernoulli number's numerator.
+//
+// Euler showed that |B(n)| = 2 * zeta(n) * n! / (2 pi)^n for an even n. Since zeta(n) < 2 and
+// pi > 333/106, the numerator's magnitude is below
+//
+//     4 * denominator * n! * (53/333)^n.
+//
+// That much is taken from the textbooks. The code works this out in whole numbers, and only ever
+// rounds up, so that there's no floating-point error to allow for.
+import big { Nat }
+import ./indexes { EvenIndex }
+
+const mantissa_bits = 30
+
+pub spec fn factorial(n: Int) -> Int {
+  claim result >= 1
+
+  if n <= 0 { 1 } else { n * factorial(n - 1) }
+}
+
+// Whether `number` is more than the bound above.
+pub spec fn exceeds_bound(number: Int, index: Int, denominator: Int) -> Bool {
+  number * Int(333).power(index) > 4 * denominator * factorial(index) * Int(53).power(index)
+}
+
+// Returns a number of bits that's enough for the numerator of B(index).
+pub fn numerator_bits(index: EvenIndex, denominator: Nat) -> Size {
+  claim exceeds_bound(1 << result, index, denominator.value())
+
+  proof big.bit_size_upper_bound(denominator.value())
+  proof power_of_two_is_shift(denominator.bit_length())
+  growth = growth_bits(index)
+  proof shift_of_sum(growth, denominator.bit_length())
+  proof shift_of_sum(growth + denominator.bit_length(), 2)
+  growth + denominator.bit_length() + 2
+}
+
+// Returns a power of two that's at least n! * (53/333)^n, as its exponent.
+fn growth_bits(n: EvenIndex) -> Size {
+  claim factorial(n) * Int(53).power(n) <= (1 << result) * Int(333).power(n)
+
+  // The product so far is at most mantissa * 2^(exponent - mantissa_bits).
+  var mantissa = 1 << mantissa_bits, exponent = 0
+  for done in 0..n {
+    invariant 0 < mantissa <= 1 << mantissa_bits and exponent >= 0
+    invariant is_above_growth(mantissa, exponent, done)
+
+    product = (mantissa * 53 * (done + 1)).ceil_div(333)
+    excess = max(product.bit_width() - mantissa_bits, 0)
+    rounded = ((product - 1) >> excess) + 1
+    proof rounding_up_stays_above(mantissa, exponent, done, rounded, excess)
+    (mantissa, exponent) = (rounded, exponent + excess)
+  }
+
+  exponent
+}
+
+spec fn is_above_growth(mantissa: Int, exponent: Int, n: Int) -> Bool {
+  exponent >= 0
+    and (factorial(n) * Int(53).power(n)) * (1 << mantissa_bits)
+      <= mantissa * ((1 << exponent) * Int(333).power(n))
+}
+
+proof fn rounding_up_stays_above(mantissa: Int, exponent: Int, n: Int, rounded: Int, excess: Int) {
+  require n >= 0, excess >= 0, is_above_growth(mantissa, exponent, n)
+  require mantissa * 53 * (n + 1) <= rounded * (1 << excess) * 333
+  claim is_above_growth(rounded, exponent + excess, n + 1)
+
+  shift_of_sum(exponent, excess)
+  growth = factorial(n) * Int(53).power(n) * (1 << mantissa_bits)
+  scale = (1 << exponent) * Int(333).power(n)
+  prove growth * (53 * (n + 1)) <= mantissa * scale * (53 * (n + 1))
+  prove mantissa * 53 * (n + 1) * scale <= rounded * (1 << excess) * 333 * scale
+}
+
+proof fn power_of_two_is_shift(n: Int) {
+  require n >= 0
+  claim big.power(2, n) == 1 << n
+
+  if n > 0 {
+    power_of_two_is_shift(n - 1)
+    shift_of_sum(n - 1, 1)
+  }
+}
