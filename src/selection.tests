@@ -1,0 +1,30 @@
+import ./denominators { denominator }
+
+fn exact_product(numbers: [Divisor]) -> Nat {
+  var total = Nat.from_u64(1)
+  for number in numbers { total = total.mul(Nat.from_u64(u64(number))) }
+  total
+}
+
+// 2^12 - 1 is 3 * 3 * 5 * 7 * 13.
+test "unsuitable primes are skipped" {
+  expect select(12, denominator(12)) == Selection { primes: [11, 17, 19, 23], spare: 1_048_583 }
+}
+
+test "the last prime is needed, and the others aren't enough" {
+  index = each(2, 4, 60, 720, 2_310)
+  bits = bound.numerator_bits(index, denominator(index))
+  chosen = select(index, denominator(index)).primes
+  expect exact_product(chosen).bit_length() > bits
+  expect exact_product(chosen[..chosen.size - 1]).bit_length() <= bits
+}
+
+test "no prime is lost or invented where one sieve ends and the next begins" {
+  chosen = suitable_primes(720, 2 * max_sieve_width)
+  largest = chosen[chosen.size - 1]
+  expect largest > 3 + max_sieve_width
+  expect chosen
+    == primes.odd_primes_between(3, largest + 1).filter(prime => is_suitable(720, prime))
+}
+
+test "the spare is suitable too" { expect next_suitable_prime(22, 20) == 29 }
