@@ -13,6 +13,12 @@ import ./selection
 // Only a bug or faulty hardware can cause this.
 pub data FailedCheck { index: Index, spare: Divisor }
 
+pub FailedCheck is Shown {
+  fn text(self) -> LogLine {
+    "B({@index}) failed its check modulo the spare prime {@spare}"
+  }
+}
+
 // Returns B(index), in lowest terms.
 pub fn number(index: Index) -> Fraction {
   if index == 0 { return Fraction.of(1, 1) }

@@ -1,0 +1,45 @@
+// These tests run the real main on a simulated machine.
+import server/scenarios { CommandResult, run_command, start_command }
+
+fn with_tool(scene: fn()) { scenarios.run(main, autostart: false, scene) }
+
+fn expect_output(arguments: Str, stdout: Str) {
+  expect run_command(arguments) == CommandResult { stdout }
+}
+
+fn expect_refusal(arguments: Str, message: Str) {
+  expect run_command(arguments)
+    == CommandResult { exit_code: 2, stderr: "bernoulli: {message} (see --help)\n" }
+}
+
+test "it prints a number in lowest terms" with scenarios {
+  with_tool(() => {
+    expect_output("number 0", "1\n")
+    expect_output("number 1", "-1/2\n")
+    expect_output("number 2", "1/6\n")
+    expect_output("number 12", "-691/2730\n")
+    expect_output("number 50 --threads 2", "495057205241079648212477525/66\n")
+    expect_output("number 99999999", "0\n")
+  })
+}
+
+test "it refuses a bad index or number of threads" with scenarios {
+  with_tool(() => {
+    expect_refusal("", "a command is needed")
+    expect_refusal("number ten", "INDEX has to be an integer")
+    expect_refusal("number -2", "INDEX must be 0 to 100000000")
+    expect_refusal("number 100000001", "INDEX must be 0 to 100000000")
+    expect_refusal("number 2 --threads 0", "--threads must be at least 1")
+  })
+}
+
+test "it says when its output is lost" with scenarios {
+  with_tool(() => {
+    process = start_command("number 12")
+    process.close_output()
+    expect process.wait_for_exit(1m) == 3
+  })
+}
+
+expect "{FailedCheck { index: 12, spare: 1_048_583 }}"
+  == "B(12) failed its check modulo the spare prime 1048583"
