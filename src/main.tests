@@ -33,6 +33,25 @@ test "it refuses a bad index or number of threads" with scenarios {
   })
 }
 
+test "it prints a formula, and a total if it's given an n" with scenarios {
+  with_tool(() => {
+    expect_output("sum 1", "S(n) = 1/2*n^2 + 1/2*n\n")
+    expect_output("sum 2 100", "S(n) = 1/3*n^3 + 1/2*n^2 + 1/6*n\nS(100) = 338350\n")
+    expect_output("sum 0 0", "S(n) = n\nS(0) = 0\n")
+
+    long = "9".repeat(6_000)
+    expect_output("sum 0 {long}", "S(n) = n\nS({long}) = {long}\n")
+  })
+}
+
+test "it refuses a bad exponent or n" with scenarios {
+  with_tool(() => {
+    expect_refusal("sum -1 10", "K must be 0 to 100000000")
+    expect_refusal("sum 2 -10", "N: expected a whole number, 0 or more")
+    expect_refusal("sum 2 1e6", "N: expected a whole number, 0 or more")
+  })
+}
+
 test "it says when its output is lost" with scenarios {
   with_tool(() => {
     process = start_command("number 12")

@@ -3,7 +3,7 @@
 //     the sum of C(k+1, j) / (k+1) * B(j) * n^(k+1-j), for j from 0 to k,
 //
 // with +1/2 in place of B(1).
-import big { Nat }
+import big { Integer, Nat }
 import parallel
 import ./bernoulli
 import ./fractions { Fraction, exact_quotient }
@@ -33,6 +33,34 @@ fn binomial_row(n: Size) -> List<Nat> {
   }
 
   row
+}
+
+// Returns S(n).
+pub fn Formula.total(self, n: Nat) -> Nat {
+  var common = natural(1)
+  for term in @terms {
+    denominator = term.coefficient.denominator
+    common = common.mul(exact_quotient(denominator, common.gcd(denominator)))
+  }
+
+  scaled = scaled_sum(@terms, common, n, 0)
+  if scaled.negative { panic("a sum of powers isn't negative") }
+  exact_quotient(scaled.magnitude, common)
+}
+
+// Returns the sum of the terms, times `common` and divided by n^lowest_power. Halving the list
+// keeps the factors of each product about the same size, which is much faster for a long n.
+fn scaled_sum(terms: [Term], common: Nat, n: Nat, lowest_power: Size) -> Integer {
+  if terms is [term] {
+    scale = exact_quotient(common, term.coefficient.denominator)
+    return term.coefficient.numerator.mul(scale.mul(n.pow(term.power - lowest_power)).to_integer())
+  }
+
+  half = terms.size / 2
+  middle_power = terms[half - 1].power
+  high = scaled_sum(terms[..half], common, n, middle_power)
+  low = scaled_sum(terms[half..], common, n, lowest_power)
+  high.mul(n.pow(middle_power - lowest_power).to_integer()).add(low)
 }
 
 // Writes the formula so that an algebra system can read it, as in `1/2*n^2 + 1/2*n`.
