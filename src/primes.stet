@@ -34,12 +34,14 @@ fn least_factor(number: Divisor) -> Divisor {
 // Returns each prime that divides `number`, once, from the lowest up.
 pub fn prime_factors(number: Word) -> List<Divisor> {
   require number >= 1
+  claim terminates
 
   var factors = List<Divisor>(), rest = number
   while rest > 1 {
     factor = least_factor(rest)
     factors.push(factor)
-    while rest % factor == 0 { rest /= factor }
+    rest /= factor
+    while rest > 1 and rest % factor == 0 { rest /= factor }
   }
 
   factors
