@@ -1,0 +1,92 @@
+#!/usr/bin/env python3
+"""Compares the built program with methods that it doesn't use.
+
+With an index as its argument, it checks just that Bernoulli number.
+"""
+import os
+import subprocess
+import sys
+from decimal import MAX_EMAX, MIN_EMIN, Context, Decimal, setcontext
+from fractions import Fraction
+from math import isqrt, prod
+
+sys.set_int_max_str_digits(0)
+setcontext(Context(prec=60, Emax=MAX_EMAX, Emin=MIN_EMIN))
+PI = Decimal("3.14159265358979323846264338327950288419716939937510582097494459")
+
+
+def run(*arguments):
+    command = [os.environ["PROGRAM"], *map(str, arguments)]
+    return subprocess.run(command, check=True, stdout=subprocess.PIPE, text=True).stdout
+
+
+def tangent_numbers(count):
+    """Returns a list whose item k is the kth tangent number, by Brent and Harvey's method."""
+    numbers = [0, 1]
+    for k in range(2, count + 1):
+        numbers.append((k - 1) * numbers[k - 1])
+    for k in range(2, count + 1):
+        for j in range(k, count + 1):
+            numbers[j] = (j - k) * numbers[j - 1] + (j - k + 2) * numbers[j]
+    return numbers
+
+
+def check_every_digit(indexes):
+    tangents = tangent_numbers(max(indexes) // 2)
+    for n in indexes:
+        expected = Fraction((-1) ** (n // 2 - 1) * n * tangents[n // 2], 2**n * (2**n - 1))
+        assert run("number", n) == f"{expected}\n", f"B({n})"
+
+
+def remainder(digits, modulus):
+    rest = 0
+    for at in range(0, len(digits), 1000):
+        piece = digits[at : at + 1000]
+        rest = (rest * 10 ** len(piece) + int(piece)) % modulus
+    return rest
+
+
+def check_large_number(n):
+    numerator, denominator = run("number", n).strip().split("/")
+    sign = -1 if numerator.startswith("-") else 1
+    digits = numerator.removeprefix("-")
+    assert sign == (-1) ** (n // 2 - 1), f"the sign of B({n})"
+
+    # By von Staudt and Clausen, adding 1/p for these primes makes a whole number. That checks all
+    # of the digits, modulo the denominator.
+    candidates = [d + 1 for d in range(1, n + 1) if n % d == 0]
+    primes = [p for p in candidates if all(p % q for q in range(2, isqrt(p) + 1))]
+    product = prod(primes)
+    assert int(denominator) == product, f"the denominator of B({n})"
+    assert (sign * remainder(digits, product) + sum(product // p for p in primes)) % product == 0
+
+    # Euler's formula gives the length and the leading digits. At this size, zeta(n) rounds to 1.
+    expected = 2 * product * prod(Decimal(k) for k in range(1, n + 1)) / (2 * PI) ** n
+    actual = Decimal(digits[:50]).scaleb(len(digits) - 50)
+    assert abs(actual / expected - 1) < Decimal("1e-45"), f"the leading digits of B({n})"
+
+
+def evaluate(formula, n):
+    total = Fraction(0)
+    for term in formula.replace(" - ", " + -").split(" + "):
+        factor, _, power = term.partition("n")
+        coefficient = {"": "1", "-": "-1"}.get(factor, factor.removesuffix("*"))
+        total += Fraction(coefficient) * n ** int(power.removeprefix("^") or 1)
+    return total
+
+
+def check_power_sum(exponent, n):
+    formula, total = run("sum", exponent, n).splitlines()
+    expected = sum(i**exponent for i in range(1, n + 1))
+    assert total == f"S({n}) = {expected}", f"the total for exponent {exponent}"
+    assert evaluate(formula.removeprefix("S(n) = "), n) == expected, f"the formula for {exponent}"
+
+
+if len(sys.argv) > 1:
+    check_large_number(int(sys.argv[1]))
+else:
+    check_every_digit([*range(2, 2600, 38), 720, 2048, 2520, 3000])
+    for index in [30_030, 110_880, 262_146]:
+        check_large_number(index)
+    for exponent in [0, 1, 10, 101, 1500]:
+        check_power_sum(exponent, 1000)

@@ -1,0 +1,13 @@
+#!/bin/sh
+# The digits are the same on any number of threads. Only the built program really uses threads.
+set -eu
+
+for request in "number 2" "number 5040" "number 60000" "sum 700 123456789"; do
+  "$PROGRAM" --threads 1 $request > expected
+  test -s expected
+  for threads in 2 3 7 16; do
+    # STET_CORES allows that many threads even on a machine that has fewer cores.
+    STET_CORES=$threads "$PROGRAM" --threads "$threads" $request > actual
+    cmp expected actual
+  done
+done
