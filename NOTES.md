@@ -14,3 +14,10 @@
    building it.
 5. I get the same digits on any number of threads.
 6. A power sum's formula and total are exactly what I'd get by adding up the powers.
+
+## Other rules
+- A whole Bernoulli number is printed with no denominator, so B(0) is `1` and B(3) is `0`.
+- A formula lists the highest power first. It leaves out terms that are 0, and a coefficient of 1.
+- S(0) is 0 for every exponent.
+- `--threads` is an upper limit: it never starts more threads than there are cores.
+- Nothing is printed until the whole answer is ready, so the answer has to fit in memory.
