@@ -39,10 +39,11 @@ pub fn numerator_bits(index: EvenIndex, denominator: Nat) -> Size {
 fn growth_bits(n: EvenIndex) -> Size {
   claim factorial(n) * Int(53).power(n) <= (1 << result) * Int(333).power(n)
 
-  // The product so far is at most mantissa * 2^(exponent - mantissa_bits).
   var mantissa = 1 << mantissa_bits, exponent = 0
   for done in 0..n {
     invariant 0 < mantissa <= 1 << mantissa_bits and exponent >= 0
+
+    // The product so far is at most mantissa * 2^(exponent - mantissa_bits).
     invariant is_above_growth(mantissa, exponent, done)
 
     product = (mantissa * 53 * (done + 1)).ceil_div(333)
@@ -70,15 +71,11 @@ proof fn rounding_up_stays_above(mantissa: Int, exponent: Int, n: Int, rounded: 
   growth = factorial(n) * Int(53).power(n) * (1 << mantissa_bits)
   scale = (1 << exponent) * Int(333).power(n)
   prove growth * (53 * (n + 1)) <= mantissa * scale * (53 * (n + 1))
-  prove mantissa * 53 * (n + 1) * scale <= rounded * (1 << excess) * 333 * scale
 }
 
 proof fn power_of_two_is_shift(n: Int) {
   require n >= 0
   claim big.power(2, n) == 1 << n
 
-  if n > 0 {
-    power_of_two_is_shift(n - 1)
-    shift_of_sum(n - 1, 1)
-  }
+  if n > 0 { power_of_two_is_shift(n - 1) }
 }

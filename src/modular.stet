@@ -90,7 +90,6 @@ proof fn estimate_is_close(number: Int, value: Int, reciprocal: Int, quotient: I
   claim quotient == number / value or quotient == number / value - 1
 
   prove (1 << 64) - value <= reciprocal * value < 1 << 64
-  prove number * ((1 << 64) - value) <= number * reciprocal * value <= number * (1 << 64)
   prove quotient * value <= number < (quotient + 2) * value
 }
 
@@ -104,13 +103,5 @@ proof fn halve_exponent(product: Int, base: Int, exponent: Int, value: Int) {
   half = exponent / 2
   power_of_product(base, base, half)
   power_of_sum(base, half, half)
-  prove base.power(exponent) == factor * (base * base).power(half)
   power_of_remainder(base * base, half, value)
-  product_of_remainders(product * factor, (base * base).power(half), value)
-  product_of_remainders(product * factor % value, (base * base % value).power(half), value)
-}
-
-proof fn product_of_remainders(a: Int, b: Int, value: Int) {
-  require a >= 0, b >= 0, value > 0
-  claim (a % value) * (b % value) % value == a * b % value
 }

@@ -17,9 +17,6 @@ fn least_factor(number: Divisor) -> Divisor {
 
   var trial = 2
   while trial * trial <= number {
-    invariant 2 <= trial <= number
-    invariant every divisor in 2..trial { number % divisor != 0 }
-
     if number % trial == 0 { return trial }
     trial += 1
   }

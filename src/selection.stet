@@ -65,16 +65,12 @@ fn suitable_primes(index: EvenIndex, bits: Size) -> List<Divisor> {
     are_suitable = parallel.map(candidates, prime => is_suitable(index, prime))
     for at, prime in candidates {
       invariant estimate.value() <= product(chosen) and is_increasing(chosen)
-      invariant every earlier in chosen { earlier < high and suitable(index, earlier) }
       invariant every earlier in chosen { at == candidates.size or earlier < candidates[at] }
 
       if not are_suitable[at] { continue }
       chosen.push(prime)
       estimate = estimate.times(prime)
-      if estimate.floor_log2() >= bits {
-        proof shift_of_sum(bits, estimate.floor_log2() - bits)
-        return chosen
-      }
+      if estimate.floor_log2() >= bits { return chosen }
     }
 
     low = high
@@ -104,7 +100,6 @@ fn Estimate.times(self, factor: Divisor) -> Estimate {
   exact = @mantissa * factor
   excess = max(exact.bit_width() - mantissa_bits, 0)
   proof shift_of_sum(@exponent, excess)
-  prove (exact >> excess) * (1 << excess) <= exact
   Estimate { mantissa: exact >> excess, exponent: @exponent + excess }
 }
 
