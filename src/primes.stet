@@ -1,4 +1,7 @@
 // Testing, listing and factoring by primes that fit in a word.
+import masks
+import big/limbs
+import cpu/simd512
 import ./modular { Divisor, Word, word_limit }
 
 pub spec fn prime(number: Int) -> Bool {
@@ -28,20 +31,53 @@ fn least_factor(number: Divisor) -> Divisor {
   number
 }
 
-// Returns each prime that divides `number`, once, from the lowest up.
-pub fn prime_factors(number: Word) -> List<Divisor> {
-  require number >= 1
-  claim terminates
+pub data PrimePower { prime: Divisor, power: Divisor }
 
-  var factors = List<Divisor>(), rest = number
-  while rest > 1 {
-    factor = least_factor(rest)
-    factors.push(factor)
-    rest /= factor
-    while rest > 1 and rest % factor == 0 { rest /= factor }
+// Sixteen odd primes. A number is a multiple of one just if its wrapped product with the inverse is
+// at most the largest quotient.
+type Trials { primes: [u32; 16], inverses: [u32; 16], largest_quotients: [u32; 16] }
+
+// These reach past the square root of any word.
+const all_trials: List<Trials> = odd_primes_between(3, 47_000).chunks(16).map(few => Trials(few))
+
+fn Trials.new(some_primes: [Divisor]) -> Trials {
+  var trials = Trials { primes: [0; 16], inverses: [0; 16], largest_quotients: [0; 16] }
+  for k, prime in some_primes {
+    trials.primes[k] = u32(prime)
+    trials.inverses[k] = 0 -% u32.wrap(limbs.montgomery_inverse(u64(prime)))
+    trials.largest_quotients[k] = u32.max_value() / u32(prime)
   }
 
-  factors
+  trials
+}
+
+// Visits each power of a prime that divides `number`, so that 12 gives 2, 4 and 3.
+pub simd fn each_prime_power(number: Word, visit: fn(PrimePower)) {
+  require number >= 1
+
+  simd512.enable()
+  var rest = u32(number) >> number.trailing_zeros()
+  for twos in 1..=number.trailing_zeros() { visit(PrimePower { prime: 2, power: 1 << twos }) }
+
+  for trials in all_trials {
+    if trials.primes[0] * trials.primes[0] > rest { break }
+
+    var divisors =
+      u64(masks.bitmask_x16(k => rest *% trials.inverses[k] <= trials.largest_quotients[k]))
+    while divisors != 0 {
+      k = masks.first_set_bit(divisors)
+      var power = 1
+      while rest *% trials.inverses[k] <= trials.largest_quotients[k] {
+        rest = rest *% trials.inverses[k]
+        power *= trials.primes[k]
+        visit(PrimePower { prime: trials.primes[k], power })
+      }
+
+      divisors = masks.clear_first_set_bit(divisors)
+    }
+  }
+
+  if rest > 1 { visit(PrimePower { prime: rest, power: rest }) }
 }
 
 // Returns the odd primes in `low..high`, in order, by a sieve of just that range.

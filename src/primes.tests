@@ -17,9 +17,29 @@ test "the sieve agrees with trial division" (width: u8) {
   expect odd_primes_between(low, low + width) == expected
 }
 
-test "factoring lists each prime once" {
-  expect prime_factors(1) == []
-  expect prime_factors(97) == [97]
-  expect prime_factors(360) == [2, 3, 5]
-  expect prime_factors(word_limit - 2) == [2, 3, 7, 11, 31, 151, 331]
+fn prime_powers(number: Word) -> List<PrimePower> {
+  var found = List<PrimePower>()
+  each_prime_power(number, factor => found.push(factor))
+  found
+}
+
+fn powers_in(number: Word) -> List<Divisor> { prime_powers(number).map(factor => factor.power) }
+
+test "factoring lists each power of a prime once" {
+  expect powers_in(1) == []
+  expect powers_in(97) == [97]
+  expect powers_in(360) == [2, 4, 8, 3, 9, 5]
+  expect powers_in(word_limit - 2) == [2, 3, 9, 7, 11, 31, 151, 331]
+  expect powers_in(word_limit - 1) == [word_limit - 1]
+  expect powers_in(46_337 * 46_337) == [46_337, 46_337 * 46_337]
+}
+
+test "the factors are primes that multiply to the number" (number: Divisor) {
+  var product = 1
+  for factor in prime_powers(number) {
+    expect is_prime(factor.prime)
+    product *= factor.prime
+  }
+
+  expect product == number
 }

@@ -1,4 +1,5 @@
 import ./plain
+import ./primes
 
 fn expect_true_remainder(index: EvenIndex, number: plain.Ratio, prime: Divisor) {
   expect numerator_remainder(index, number.denominator, prime)

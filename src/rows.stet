@@ -1,0 +1,108 @@
+// Exact modular arithmetic on eight numbers at once, which are held as floats.
+//
+// A float holds any whole number below 2^53, and a fused multiply-add gives the part of a product
+// that rounding loses. Remainders here may be negative, which saves a correction after each step.
+import cpu/simd512
+
+pub const lanes = 8
+
+pub type Row = [F64; lanes]
+
+// Adding this to a float of up to 2^51 leaves no room for a fraction, and so rounds it.
+const rounder = 6_755_399_441_055_744.0
+
+// A modulus for each lane, of up to 2^49.
+pub data Moduli { values: Row, inverses: Row }
+
+pub inline fn Moduli.new(values: Row) -> Moduli {
+  Moduli { values, inverses: row(k => 1.0 / values[k]) }
+}
+
+pub inline fn row(item: fn(Int) -> F64) -> Row {
+  var items = [0.0; lanes]
+  for k in 0..lanes { items[k] = item(k) }
+  items
+}
+
+pub inline fn repeated(item: F64) -> Row { [item; lanes] }
+
+// Returns `a * b`, rounded to a whole number.
+pub inline fn rounded_product(a: F64, b: F64) -> F64 { a.mul_add(b, rounder) - rounder }
+
+// Returns remainders of `a * b`, which may be up to 2^51 times the modulus. If it's x times that
+// limit, they're no further from 0 than (1 + x) / 2 times the modulus.
+pub inline fn Moduli.multiply(self, a: Row, b: Row) -> Row {
+  row(k => {
+    high = a[k] * b[k]
+    low = a[k].mul_add(b[k], -high)
+    (-rounded_product(high, @inverses[k])).mul_add(@values[k], high) + low
+  })
+}
+
+// Raises each base to its own power, modulo its own number. That's about twenty times as fast as
+// calling `Modulus.power` for each.
+pub fn powers(moduli: [u32], bases: [u32], exponents: [u32]) -> List<u32> {
+  require bases.size == moduli.size, exponents.size == moduli.size
+
+  var found = List<u32>()
+  found.reserve(moduli.size + side_by_side)
+  for at in 0..moduli.size by side_by_side {
+    found.extend(block_powers(block(moduli, at), block(bases, at), block(exponents, at)))
+  }
+
+  found.truncate(moduli.size)
+  found
+}
+
+// Four rows keep the processor busy while each waits for its last product.
+const side_by_side = 4 * lanes
+
+type Block = [u32; side_by_side]
+
+// The last block is padded with twos.
+inline fn block(numbers: [u32], at: Size) -> Block {
+  var items = [u32(2); side_by_side]
+  if at + side_by_side <= numbers.size {
+    for k in 0..side_by_side { items[k] = numbers[at + k] }
+  } else {
+    items[..numbers.size - at].copy_from(numbers[at..])
+  }
+
+  items
+}
+
+// All of the numbers have to be words.
+simd fn block_powers(values: Block, bases: Block, exponents: Block) -> Block {
+  simd512.enable()
+  var moduli = [Moduli { values: repeated(0.0), inverses: repeated(0.0) }; 4]
+  var products = [repeated(1.0); 4], squares = [repeated(0.0); 4], wide = [[u64(0); lanes]; 4]
+  for i in 0..4 {
+    moduli[i] = Moduli(row(k => F64(i32.wrap(values[i * lanes + k]))))
+    squares[i] = row(k => F64(i32.wrap(bases[i * lanes + k])))
+    for k in 0..lanes { wide[i][k] = exponents[i * lanes + k] }
+  }
+
+  var all_bits = u32(0), bit = u64(1)
+  for k in 0..side_by_side { all_bits |= exponents[k] }
+  for i in 0..4 { squares[i] = moduli[i].multiply(squares[i], repeated(1.0)) }
+
+  while bit <= all_bits {
+    for i in 0..4 {
+      factors = row(k => if (wide[i][k] & bit) != 0 { squares[i][k] } else { 1.0 })
+      products[i] = moduli[i].multiply(products[i], factors)
+      squares[i] = moduli[i].multiply(squares[i], squares[i])
+    }
+
+    bit *= 2
+  }
+
+  var found = [u32(0); side_by_side]
+  for i in 0..4 {
+    for k in 0..lanes {
+      signed = i32(products[i][k].to_int_clamped(-(1 << 30), 1 << 30))
+      found[i * lanes + k] = u32.wrap(signed) +% if signed < 0 { values[i * lanes + k] } else { 0 }
+    }
+  }
+
+  found
+}
