@@ -34,6 +34,13 @@ pub fn Modulus.add(self, a: Word, b: Word) -> Word {
   if a + b >= @value { a + b - @value } else { a + b }
 }
 
+pub fn Modulus.subtract(self, a: Word, b: Word) -> Word {
+  require a < @value, b < @value
+  claim result < @value and (result + b) % @value == a
+
+  if a >= b { a - b } else { a - b + @value }
+}
+
 pub fn Modulus.negate(self, a: Word) -> Word {
   require a < @value
   claim result < @value and (a + result) % @value == 0
@@ -45,6 +52,13 @@ pub fn Modulus.multiply(self, a: Word, b: Word) -> Word {
   claim result == a * b % @value
 
   @reduce(a * b)
+}
+
+// Returns `a / value` in 32 bits, or up to two less.
+pub fn Modulus.fraction(self, a: Word) -> u32 {
+  require a < @value
+
+  u32((u64(a) * @reciprocal) >> 32)
 }
 
 pub fn Modulus.power(self, base: Word, exponent: Size) -> Word {

@@ -26,6 +26,11 @@ pub inline fn row(item: fn(Int) -> F64) -> Row {
 
 pub inline fn repeated(item: F64) -> Row { [item; lanes] }
 
+// Adds in pairs, so that no addition waits long for the others.
+pub inline fn sum(a: Row) -> F64 {
+  ((a[0] + a[4]) + (a[2] + a[6])) + ((a[1] + a[5]) + (a[3] + a[7]))
+}
+
 // Returns `a * b`, rounded to a whole number.
 pub inline fn rounded_product(a: F64, b: F64) -> F64 { a.mul_add(b, rounder) - rounder }
 
