@@ -1,6 +1,5 @@
 // Assembles a Bernoulli number from its remainders modulo small primes.
 import big { Integer, Nat }
-import parallel
 import ./bound
 import ./denominators
 import ./fractions { Fraction }
@@ -50,8 +49,8 @@ fn even_number(index: EvenIndex) -> Fraction {
 
   denominator = denominators.denominator(index)
   chosen = selection.select(index, denominator)
-  remainders = parallel.map(chosen.primes, prime => numerator_remainder(index, denominator, prime))
-  magnitude = joining.join(chosen.primes, remainders)
+  found = remainders.numerator_remainders(index, denominator, chosen.primes)
+  magnitude = joining.join(chosen.primes, found)
   check(index, magnitude, denominator, chosen.spare)
 
   numerator = Integer.from_sign_and_magnitude(indexes.is_negative(index), magnitude)

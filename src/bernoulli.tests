@@ -10,11 +10,11 @@ test "the first 301 numbers are those of the plain method" {
 test "the spare prime catches any one wrong remainder" {
   denominator = denominators.denominator(100)
   chosen = selection.select(100, denominator)
-  remainders = chosen.primes.map(prime => numerator_remainder(100, denominator, prime))
-  check(100, joining.join(chosen.primes, remainders), denominator, chosen.spare)
+  found = chosen.primes.map(prime => numerator_remainder(100, denominator, prime))
+  check(100, joining.join(chosen.primes, found), denominator, chosen.spare)
 
   for i, prime in chosen.primes {
-    var damaged = copy remainders
+    var damaged = copy found
     damaged[i] = (damaged[i] + 1) % prime
     expect check(
       100,

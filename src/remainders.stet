@@ -8,9 +8,14 @@
 // for computing Bernoulli numbers" (2010).
 import big { Nat }
 import ./cycles
+import ./diagonals
+import ./rows
 import ./halving { Chains }
 import ./indexes { EvenIndex }
 import ./modular { Divisor, Modulus, Word }
+
+// This many primes are set up together.
+const batch_size = 128
 
 // The congruence says nothing about N if the prime divides 2^n - 1. By Fermat's little theorem,
 // that includes every odd prime that divides D.
@@ -33,6 +38,44 @@ pub fn numerator_remainder(index: EvenIndex, denominator: Nat, prime: Divisor) -
   right_side = modulus.multiply(scale, odd_power_sum(modulus, (index - 1) % (prime - 1)))
   remainder = modulus.divide(right_side, modulus.power(2, index) - 1)
   if indexes.is_negative(index) { modulus.negate(remainder) } else { remainder }
+}
+
+// Returns what `numerator_remainder` does for each prime, several times faster and on all cores.
+pub fn numerator_remainders(index: EvenIndex, denominator: Nat, primes: [Divisor]) -> List<Word> {
+  proved require every prime in primes { suitable(index, prime) }
+
+  var found = List<Word>.filled(primes.size, 0)
+  found.parallel_chunks(batch_size, (first, edit batch) => {
+    fill_batch(
+      index,
+      denominator,
+      primes[first..][..batch.size].map(prime => u32(prime)),
+      edit batch,
+    )
+  })
+
+  found
+}
+
+fn fill_batch(index: EvenIndex, denominator: Nat, primes: [u32], edit found: [Word]) {
+  exponents = primes.map(prime => u32(index - 1) % (prime - 1))
+  sums = diagonals.odd_power_sums(primes, exponents)
+  powers_of_two = rows.powers(primes, primes.map(_ => u32(2)), exponents.map(e => e + 1))
+
+  var moduli = List<Modulus>(), divisors = List<u32>()
+  for i, prime in primes {
+    modulus = Modulus(prime)
+    sum = sums[i] else diagonals.Ratio { above: odd_power_sum(modulus, exponents[i]), below: 1 }
+    scale = modulus.multiply(index, modulus.reduce_limbs(denominator.limbs))
+    found[i] = modulus.multiply(scale, sum.above)
+    divisors.push(u32(modulus.multiply(sum.below, powers_of_two[i] - 1)))
+    moduli.push(modulus)
+  }
+
+  for i, inverse in rows.powers(primes, divisors, primes.map(prime => prime - 2)) {
+    found[i] = moduli[i].multiply(found[i], inverse)
+    if indexes.is_negative(index) { found[i] = moduli[i].negate(found[i]) }
+  }
 }
 
 // Returns the sum of the powers of the odd numbers below a prime.

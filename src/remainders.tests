@@ -1,3 +1,4 @@
+import ./denominators
 import ./plain
 import ./primes
 
@@ -34,4 +35,23 @@ test "no prime that divides the denominator is suitable" {
 test "nor is any other prime that divides 2^index - 1" {
   expect primes.odd_primes_between(3, 1000).filter(prime => not is_suitable(22, prime))
     == [3, 23, 89, 683]
+}
+
+fn expect_same_remainders(index: EvenIndex, candidates: [Divisor]) {
+  denominator = denominators.denominator(index)
+  chosen = candidates.filter(prime => is_suitable(index, prime))
+  expect numerator_remainders(index, denominator, chosen)
+    == chosen.map(prime => numerator_remainder(index, denominator, prime))
+}
+
+test "the grids give the same remainders as the chains" (half_index: u16, low: u16) {
+  expect_same_remainders(
+    2 * Int(half_index) + 2,
+    primes.odd_primes_between(Int(low) + 3, Int(low) + 100),
+  )
+}
+
+test "so they do for more than one batch, and for primes whose rectangles are cut in pieces" {
+  expect_same_remainders(each(2, 1_000, 5_040), primes.odd_primes_between(3, 1_000))
+  expect_same_remainders(each(2, 1_202, 10_000), primes.odd_primes_between(2_000_000, 2_000_030))
 }

@@ -56,9 +56,21 @@ pub fn Move.then(self, next: Move, modulus: Modulus) -> Move {
   }
 }
 
-// `byte_ratio` is what eight halvings multiply a weight by, and the others are for 32 and 64.
-pub data Grid { modulus: Modulus, down: Move, byte_ratio: Word, half_ratio: Word, word_ratio: Word }
-  where modulus.value < prime_limit
+// The ratios are what 1, 8, 32 and 64 halvings multiply a weight by.
+pub data Grid {
+  modulus: Modulus,
+  down: Move,
+  ratio: Word,
+  byte_ratio: Word,
+  half_ratio: Word,
+  word_ratio: Word,
+} where modulus.value < prime_limit
+
+pub inline fn Grid.new(modulus: Modulus, ratio: Word, down: Move) -> Grid {
+  var ratios = [ratio; 7]
+  for i in 1..7 { ratios[i] = modulus.multiply(ratios[i - 1], ratios[i - 1]) }
+  Grid { modulus, down, ratio, byte_ratio: ratios[3], half_ratio: ratios[5], word_ratio: ratios[6] }
+}
 
 // A lane's top left corner is 64 halvings after `before`.
 pub data Lane { before: Move, width: Int }

@@ -3,13 +3,8 @@ import ./primes { odd_primes_between }
 // The weights needn't be powers, as long as they double up and to the right.
 fn grid_for(value: Word, down: Word, ratio: Word) -> Grid {
   modulus = Modulus(value)
-  Grid {
-    modulus,
-    down: Move { number: down % (value - 1) + 1, weight: modulus.multiply(ratio, value / 2 + 1) },
-    byte_ratio: modulus.power(ratio, 8),
-    half_ratio: modulus.power(ratio, 32),
-    word_ratio: modulus.power(ratio, 64),
-  }
+  weight = modulus.multiply(ratio, value / 2 + 1)
+  Grid(modulus, ratio, Move { number: down % (value - 1) + 1, weight })
 }
 
 // Visits the numbers one at a time.

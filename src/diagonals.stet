@@ -1,0 +1,169 @@
+// Adds up signed powers modulo a prime, by laying its cycles out in a grid.
+//
+// A number's weight is its power x^e. A step to the right halves the number. A step down is a run
+// of 1 + 1/e halvings, where 1/e is taken modulo the cycle's length, so its effect on the weight is
+// that of a step to the right and one more halving. That's the grid that `strips` needs.
+import ./cycles { Cycles }
+import ./modular { Modulus, Word }
+import ./rows { lanes }
+import ./strips { Grid, Lane, Move, Strips }
+import ./tiling { Rectangle }
+
+// A result that's left as a fraction, so that several divisions can be made as one.
+pub data Ratio { above: Word, below: Word }
+
+// Each cycle is cut into `blocks` blocks of columns, so that the blocks fill all the lanes.
+type Plan { cycles: Cycles, step: Word, blocks: Word, layout: [Rectangle; 2] }
+
+// One rectangle of the layout, with what a block's width and its whole width do to a weight.
+type Part { shape: Rectangle, next_block: Move, width_ratio: Word }
+
+// Returns the sum of the powers of the odd numbers below each prime, or none if it has no such
+// grid. The exponents have to be odd. The primes are set up together, since powers are slow alone.
+pub fn odd_power_sums(primes: [u32], exponents: [u32]) -> List<Ratio?> {
+  require exponents.size == primes.size
+
+  all_cycles = cycles.find(primes, primes.map(_ => u32(2)))
+  plans = List.filled_by(primes.size, i => plan(primes[i], exponents[i], all_cycles[i]))
+
+  halves = primes.map(prime => prime / 2 + 1)
+  ratios = rows.powers(primes, halves, exponents)
+  generator_weights = rows.powers(primes, all_cycles.map(c => u32(c.generator)), exponents)
+  downs = moves(primes, halves, ratios, column(plans, p => p.step))
+  var next_blocks = List<List<Move>>(), width_ratios = List<List<u32>>()
+  for side in 0..2 {
+    next_blocks.push(moves(primes, halves, ratios, column(plans, p => p.block_width(side))))
+    width_ratios.push(rows.powers(primes, ratios, column(plans, p => p.layout[side].width)))
+  }
+
+  var scratch = Strips(), sums = List<Ratio?>()
+  for i, planned in plans {
+    if planned is some(p) and ratios[i] != 1 and downs[i].weight != 1 {
+      grid = Grid(Modulus(primes[i]), ratios[i], downs[i])
+      next_cycle = Move { number: p.cycles.generator, weight: generator_weights[i] }
+      parts = [
+        Part { shape: p.layout[0], next_block: next_blocks[0][i], width_ratio: width_ratios[0][i] },
+        Part { shape: p.layout[1], next_block: next_blocks[1][i], width_ratio: width_ratios[1][i] },
+      ]
+
+      sums.push(p.signed_sum(edit scratch, grid, next_cycle, parts))
+    } else {
+      sums.push(none)
+    }
+  }
+
+  sums
+}
+
+inline fn column(plans: [Plan?], item: fn(Plan) -> Word) -> List<u32> {
+  plans.map(planned => if planned is some(p) { u32(item(p)) } else { 0 })
+}
+
+// Returns the effect of a number of halvings, for each prime.
+fn moves(primes: [u32], halves: [u32], ratios: [u32], counts: [u32]) -> List<Move> {
+  (numbers, weights) = (rows.powers(primes, halves, counts), rows.powers(primes, ratios, counts))
+  List.filled_by(primes.size, i => Move { number: numbers[i], weight: weights[i] })
+}
+
+fn plan(prime: Word, exponent: Word, found: Cycles) -> Plan? {
+  if prime >= strips.prime_limit { return none }
+
+  // Taking twice the length makes sure of the weight's sign.
+  step = 1 + try inverse(exponent, 2 * found.length)
+  blocks = max(lanes >> found.count.trailing_zeros(), 1)
+  passes = found.count * blocks / lanes
+  layout = tiling.rectangles(found.length, step % found.length, part => cost(part, blocks, passes))
+  Plan { cycles: found, step, blocks, layout }
+}
+
+// About how long a rectangle takes, counted in rows of a strip.
+inline fn cost(part: Rectangle, blocks: Word, passes: Word) -> Int {
+  if part.width == 0 { return part.height }
+
+  pieces = part.height.ceil_div(strips.max_height)
+  words = ((part.width - 1) >> (6 + blocks.trailing_zeros())) + 1
+  passes * ((part.height + 18 * pieces) * words + 80 * pieces) + part.height
+}
+
+// Returns 1/number modulo `modulus`, if there is one.
+fn inverse(number: Word, modulus: Word) -> Word? {
+  var a = u32(modulus), b = u32(number), x = 0, y = 1
+  while b > 1 { (a, b, x, y) = (b, a % b, y, x - Int(a / b) * y) }
+  if b == 0 { none } else if y < 0 { y + modulus } else { y }
+}
+
+fn Plan.block_width(self, side: Int) -> Word {
+  (@layout[side].width + @blocks - 1) >> @blocks.trailing_zeros()
+}
+
+// The odd numbers count with a plus and the even ones with a minus, so this takes all of the
+// weights from twice those of the odd ones. A rectangle's weights are a geometric series each way.
+fn Plan.signed_sum(
+  self,
+  edit scratch: Strips,
+  grid: Grid,
+  next_cycle: Move,
+  parts: [Part; 2],
+) -> Ratio {
+  modulus = grid.modulus
+  scratch.prepare(grid, min(max(@layout[0].height, @layout[1].height), strips.max_height))
+
+  var odd = 0, all = 0, top = Move { number: 1, weight: 1 }
+  for side, part in parts {
+    first_weight = top.weight
+    for done in 0..part.shape.height by strips.max_height {
+      height = min(part.shape.height - done, strips.max_height)
+      piece = Part { ..part, shape: Rectangle { ..part.shape, height } }
+      odd += @odd_sum(edit scratch, grid, next_cycle, piece, @block_width(side), top)
+      top = top.then(scratch.rows_down(height), modulus)
+    }
+
+    all += modulus.multiply(
+      modulus.subtract(top.weight, first_weight),
+      modulus.subtract(part.width_ratio, 1),
+    )
+  }
+
+  // `strips` starts each row a word after its corner.
+  var corners: Word = 0
+  for _ in 0..@cycles.count {
+    corners = modulus.reduce(corners * next_cycle.weight + grid.word_ratio)
+  }
+
+  below = modulus.multiply(modulus.subtract(grid.ratio, 1), modulus.subtract(grid.down.weight, 1))
+  twice_odd = modulus.multiply(modulus.reduce(2 * odd), below)
+  Ratio {
+    above: modulus.subtract(twice_odd, modulus.multiply(modulus.reduce(all), corners)),
+    below,
+  }
+}
+
+// Adds the weights of the odd numbers in one rectangle of every cycle.
+inline fn Plan.odd_sum(
+  self,
+  edit scratch: Strips,
+  grid: Grid,
+  next_cycle: Move,
+  part: Part,
+  block_width: Word,
+  top: Move,
+) -> Int {
+  if part.shape.width == 0 { return 0 }
+
+  var total = 0, corners = [Lane { before: top, width: 0 }; lanes], first = top, before = top
+  for job in 0..@cycles.count * @blocks {
+    block = job & (@blocks - 1)
+    if block > 0 {
+      before = before.then(part.next_block, grid.modulus)
+    } else if job > 0 {
+      first = first.then(next_cycle, grid.modulus)
+      before = first
+    }
+
+    width = min(part.shape.width - block * block_width, block_width)
+    corners[job % lanes] = Lane { before, width }
+    if job % lanes == lanes - 1 { total += scratch.sum(grid, part.shape.height, corners) }
+  }
+
+  total
+}
