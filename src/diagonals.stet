@@ -3,6 +3,10 @@
 // A number's weight is its power x^e. A step to the right halves the number. A step down is a run
 // of 1 + 1/e halvings, where 1/e is taken modulo the cycle's length, so its effect on the weight is
 // that of a step to the right and one more halving. That's the grid that `strips` needs.
+//
+// If 3 divides both e and p - 1, then x, w * x and w^2 * x have the same weight, where w is a cube
+// root of 1. The grid then has one number for each such triple, and a third of the size. What
+// counts there is whether x is below -w * x, and the signed sum of that is -B(e + 1)/(e + 1).
 import ./cycles { Cycles }
 import ./modular { Modulus, Word }
 import ./rows { lanes }
@@ -18,17 +22,24 @@ type Plan { cycles: Cycles, step: Word, blocks: Word, layout: [Rectangle; 2] }
 // One rectangle of the layout, with what a block's width and its whole width do to a weight.
 type Part { shape: Rectangle, next_block: Move, width_ratio: Word }
 
-// Returns the sum of the powers of the odd numbers below each prime, or none if it has no such
-// grid. The exponents have to be odd. The primes are set up together, since powers are slow alone.
-pub fn odd_power_sums(primes: [u32], exponents: [u32]) -> List<Ratio?> {
+pub fn has_triples(prime: u32, exponent: u32) -> Bool { prime % 3 == 1 and exponent % 3 == 0 }
+
+// Returns B(e + 1)/(e + 1) modulo each prime, or none if the prime has no grid. Each exponent has
+// to be odd, and each prime suitable. The primes are set up together, since powers are slow alone.
+pub fn quotients(primes: [u32], exponents: [u32]) -> List<Ratio?> {
   require exponents.size == primes.size
 
-  all_cycles = cycles.find(primes, primes.map(_ => u32(2)))
+  class_sizes =
+    List.filled_by(primes.size, i => u32(if has_triples(primes[i], exponents[i]) { 6 } else { 2 }))
+  all_cycles = cycles.find(primes, class_sizes)
   plans = List.filled_by(primes.size, i => plan(primes[i], exponents[i], all_cycles[i]))
 
   halves = primes.map(prime => prime / 2 + 1)
   ratios = rows.powers(primes, halves, exponents)
-  generator_weights = rows.powers(primes, all_cycles.map(c => u32(c.generator)), exponents)
+  generators = all_cycles.map(found => u32(found.generator))
+  generator_weights = rows.powers(primes, generators, exponents)
+  thirds = List.filled_by(primes.size, i => if class_sizes[i] == 6 { primes[i] / 3 } else { 0 })
+  cube_roots = rows.powers(primes, generators, thirds)
   downs = moves(primes, halves, ratios, column(plans, p => p.step))
   var next_blocks = List<List<Move>>(), width_ratios = List<List<u32>>()
   for side in 0..2 {
@@ -39,20 +50,42 @@ pub fn odd_power_sums(primes: [u32], exponents: [u32]) -> List<Ratio?> {
   var scratch = Strips(), sums = List<Ratio?>()
   for i, planned in plans {
     if planned is some(p) and ratios[i] != 1 and downs[i].weight != 1 {
-      grid = Grid(Modulus(primes[i]), ratios[i], downs[i])
+      modulus = Modulus(primes[i])
+      grid = Grid(modulus, rule(modulus, cube_roots[i], ratios[i], downs[i]), ratios[i], downs[i])
       next_cycle = Move { number: p.cycles.generator, weight: generator_weights[i] }
       parts = [
         Part { shape: p.layout[0], next_block: next_blocks[0][i], width_ratio: width_ratios[0][i] },
         Part { shape: p.layout[1], next_block: next_blocks[1][i], width_ratio: width_ratios[1][i] },
       ]
 
-      sums.push(p.signed_sum(edit scratch, grid, next_cycle, parts))
+      sums.push(quotient(grid, p.signed_sum(edit scratch, grid, next_cycle, parts)))
     } else {
       sums.push(none)
     }
   }
 
   sums
+}
+
+// `root` is 1 where there are no triples. Where there are, the cycles only close up to a cube root
+// of 1, so a step down may be off by one.
+fn rule(modulus: Modulus, root: Word, ratio: Word, down: Move) -> strips.Rule {
+  if root == 1 { return :odd }
+
+  partner = modulus.negate(root)
+  doubled = modulus.add(down.weight, down.weight)
+  if doubled == ratio { return :below(partner) }
+  :twisted(partner, if modulus.multiply(doubled, root) == ratio { root } else { partner - 1 })
+}
+
+// Voronoi's congruence divides the sum over the odd numbers by 2^(e + 1) - 1, or 2/ratio - 1.
+fn quotient(grid: Grid, sum: Ratio) -> Ratio {
+  modulus = grid.modulus
+  if grid.rule is not :odd { return Ratio { ..sum, above: modulus.negate(sum.above) } }
+  Ratio {
+    above: modulus.multiply(sum.above, grid.ratio),
+    below: modulus.multiply(sum.below, modulus.subtract(2, grid.ratio)),
+  }
 }
 
 inline fn column(plans: [Plan?], item: fn(Plan) -> Word) -> List<u32> {
@@ -96,8 +129,8 @@ fn Plan.block_width(self, side: Int) -> Word {
   (@layout[side].width + @blocks - 1) >> @blocks.trailing_zeros()
 }
 
-// The odd numbers count with a plus and the even ones with a minus, so this takes all of the
-// weights from twice those of the odd ones. A rectangle's weights are a geometric series each way.
+// The numbers that count have a plus and the others a minus, so this takes all of the weights from
+// twice those that count. A rectangle's weights are a geometric series each way.
 fn Plan.signed_sum(
   self,
   edit scratch: Strips,
@@ -108,13 +141,13 @@ fn Plan.signed_sum(
   modulus = grid.modulus
   scratch.prepare(grid, min(max(@layout[0].height, @layout[1].height), strips.max_height))
 
-  var odd = 0, all = 0, top = Move { number: 1, weight: 1 }
+  var counted = 0, all = 0, top = Move { number: 1, weight: 1 }
   for side, part in parts {
     first_weight = top.weight
     for done in 0..part.shape.height by strips.max_height {
       height = min(part.shape.height - done, strips.max_height)
       piece = Part { ..part, shape: Rectangle { ..part.shape, height } }
-      odd += @odd_sum(edit scratch, grid, next_cycle, piece, @block_width(side), top)
+      counted += @counted_sum(edit scratch, grid, next_cycle, piece, @block_width(side), top)
       top = top.then(scratch.rows_down(height), modulus)
     }
 
@@ -131,15 +164,15 @@ fn Plan.signed_sum(
   }
 
   below = modulus.multiply(modulus.subtract(grid.ratio, 1), modulus.subtract(grid.down.weight, 1))
-  twice_odd = modulus.multiply(modulus.reduce(2 * odd), below)
+  twice_counted = modulus.multiply(modulus.reduce(2 * counted), below)
   Ratio {
-    above: modulus.subtract(twice_odd, modulus.multiply(modulus.reduce(all), corners)),
+    above: modulus.subtract(twice_counted, modulus.multiply(modulus.reduce(all), corners)),
     below,
   }
 }
 
-// Adds the weights of the odd numbers in one rectangle of every cycle.
-inline fn Plan.odd_sum(
+// Adds the weights of the numbers that count, in one rectangle of every cycle.
+inline fn Plan.counted_sum(
   self,
   edit scratch: Strips,
   grid: Grid,

@@ -6,22 +6,30 @@ fn plain_sum(modulus: Modulus, exponent: Word) -> Word {
   total % modulus.value
 }
 
-// Whether the powers of 2 have different powers, and a step down changes the weight.
+// Whether the exponent has no factor in common with the length of a cycle, and steps change
+// weights.
 fn has_grid(modulus: Modulus, exponent: Word) -> Bool {
-  var order = 1
-  while modulus.power(2, order) != 1 { order += 1 }
-  order.gcd(exponent) == 1 and modulus.power(2, exponent + 1) != 1
+  class_size = if exponent % 3 == 0 and modulus.value % 3 == 1 { 6 } else { 2 }
+  var length = 1
+  while modulus.power(2, class_size * length) != 1 { length += 1 }
+  length.gcd(exponent) == 1
+    and modulus.power(2, exponent) != 1
+    and modulus.power(2, class_size / 2 * (exponent + 1)) != 1
 }
 
-test "a grid has the plain sum" {
-  exponent = each(1, 5, 99_999, 720_719)
-  tried = primes.odd_primes_between(3, 400) + [8_191, 43_691]
-  sums = odd_power_sums(tried.map(p => u32(p)), tried.map(p => u32(exponent % (p - 1))))
+test "a grid gives what Voronoi's congruence does" {
+  exponent = each(1, 3, 5, 99_999, 720_719)
+  tried = (primes.odd_primes_between(3, 400) + [8_191, 43_691]).filter(
+    prime => Modulus(prime).power(2, exponent + 1) != 1
+  )
+
+  found = quotients(tried.map(p => u32(p)), tried.map(p => u32(exponent % (p - 1))))
   for i, prime in tried {
     modulus = Modulus(prime)
-    expect (sums[i] is not none) == has_grid(modulus, exponent)
-    if sums[i] is some(sum) {
-      expect modulus.divide(sum.above, sum.below) == plain_sum(modulus, exponent)
+    if has_grid(modulus, exponent) { expect found[i] is not none }
+    if found[i] is some(ratio) {
+      expect modulus.divide(ratio.above, ratio.below)
+        == modulus.divide(plain_sum(modulus, exponent), modulus.power(2, exponent + 1) - 1)
     }
   }
 }

@@ -59,16 +59,19 @@ pub fn numerator_remainders(index: EvenIndex, denominator: Nat, primes: [Divisor
 
 fn fill_batch(index: EvenIndex, denominator: Nat, primes: [u32], edit found: [Word]) {
   exponents = primes.map(prime => u32(index - 1) % (prime - 1))
-  sums = diagonals.odd_power_sums(primes, exponents)
-  powers_of_two = rows.powers(primes, primes.map(_ => u32(2)), exponents.map(e => e + 1))
+  quotients = diagonals.quotients(primes, exponents)
 
   var moduli = List<Modulus>(), divisors = List<u32>()
   for i, prime in primes {
     modulus = Modulus(prime)
-    sum = sums[i] else diagonals.Ratio { above: odd_power_sum(modulus, exponents[i]), below: 1 }
+    quotient = quotients[i] else diagonals.Ratio {
+      above: odd_power_sum(modulus, exponents[i]),
+      below: modulus.power(2, index) - 1,
+    }
+
     scale = modulus.multiply(index, modulus.reduce_limbs(denominator.limbs))
-    found[i] = modulus.multiply(scale, sum.above)
-    divisors.push(u32(modulus.multiply(sum.below, powers_of_two[i] - 1)))
+    found[i] = modulus.multiply(scale, quotient.above)
+    divisors.push(u32(quotient.below))
     moduli.push(modulus)
   }
 

@@ -5,6 +5,9 @@
 // are odd. Going up a row and right a column doubles a number's weight. So if bit k of each byte is
 // taken from the row k above, the byte's value is the sum of eight weights, as a multiple of the
 // first. A dot product of bytes then adds 512 numbers at once, from eight strips in eight lanes.
+//
+// The bits can also say which numbers are below their partners, where a partner is a fixed multiple
+// of the number. Those are the borrows when the partners' word is taken from the numbers' own.
 import big/limbs
 import cpu/simd512
 import ./modular { Modulus, Word }
@@ -32,7 +35,9 @@ type Digits = [u32; 4]
 // The tables and the rows for one prime. They're kept together so that the next can use them too.
 pub type Strips {
   words: [[Words; band_size]; max_bands],
+  partner_words: [[Words; band_size]; max_bands],
   digits: [[Digits; band_size]; max_bands],
+  twisted_digits: [[Digits; band_size]; max_bands],  // for each weight times the twist
   row_starts: [[u32; band_size]; max_bands],
   row_weights: [[u32; 4 * band_size]; max_bands],  // for the four bytes in each row's first half
 }
@@ -40,7 +45,9 @@ pub type Strips {
 pub inline fn Strips.new() -> Strips {
   Strips {
     words: [[[0; lanes]; band_size]; max_bands],
+    partner_words: [[[0; lanes]; band_size]; max_bands],
     digits: [[[0; 4]; band_size]; max_bands],
+    twisted_digits: [[[0; 4]; band_size]; max_bands],
     row_starts: [[0; band_size]; max_bands],
     row_weights: [[0; 4 * band_size]; max_bands],
   }
@@ -56,9 +63,17 @@ pub fn Move.then(self, next: Move, modulus: Modulus) -> Move {
   }
 }
 
+// Which numbers are counted. With a twist, going up and to the right multiplies a weight by twice
+// the twist, which is a cube root of 1.
+pub type Rule = odd | below(partner: Word) | twisted(partner: Word, twist: Word)
+
+// The same cases, as constants that each get a loop of their own.
+type Kind = odd | below | twisted
+
 // The ratios are what 1, 8, 32 and 64 halvings multiply a weight by.
 pub data Grid {
   modulus: Modulus,
+  rule: Rule,
   down: Move,
   ratio: Word,
   byte_ratio: Word,
@@ -66,10 +81,18 @@ pub data Grid {
   word_ratio: Word,
 } where modulus.value < prime_limit
 
-pub inline fn Grid.new(modulus: Modulus, ratio: Word, down: Move) -> Grid {
+pub inline fn Grid.new(modulus: Modulus, rule: Rule, ratio: Word, down: Move) -> Grid {
   var ratios = [ratio; 7]
   for i in 1..7 { ratios[i] = modulus.multiply(ratios[i - 1], ratios[i - 1]) }
-  Grid { modulus, down, ratio, byte_ratio: ratios[3], half_ratio: ratios[5], word_ratio: ratios[6] }
+  Grid {
+    modulus,
+    rule,
+    down,
+    ratio,
+    byte_ratio: ratios[3],
+    half_ratio: ratios[5],
+    word_ratio: ratios[6],
+  }
 }
 
 // A lane's top left corner is 64 halvings after `before`.
@@ -99,9 +122,12 @@ pub simd fn Strips.prepare(edit self, grid: Grid, height: Size) {
   }
 
   prime = u32(modulus.value)
-  var weights = [u32(0); 4 * band_size]
+  var weights = [u32(0); 4 * band_size], all_factors = copy weights, all_fractions = copy weights
+  for k in 0..4 * band_size { weights[k] = firsts[k / 4] }
+  for k in 0..4 * band_size { all_factors[k] = factors[k % 4] }
+  for k in 0..4 * band_size { all_fractions[k] = fractions[k % 4] }
   for k in 0..4 * band_size {
-    weights[k] = product(firsts[k / 4], factors[k % 4], fractions[k % 4], prime)
+    weights[k] = product(weights[k], all_factors[k], all_fractions[k], prime)
   }
 
   (number, number_fraction) = (u32(down.number), modulus.fraction(down.number))
@@ -116,6 +142,18 @@ pub simd fn Strips.prepare(edit self, grid: Grid, height: Size) {
 
     for k in 0..4 * band_size {
       weights[k] = product(weights[k], weight, weight_fraction, prime)
+    }
+  }
+
+  if grid.rule is :twisted(_, twist) {
+    twist_fraction = modulus.fraction(twist)
+    for band in 0..bands_for(height) {
+      weights = copy @row_weights[band]
+      for k in 0..4 * band_size {
+        weights[k] = product(weights[k], u32(twist), twist_fraction, prime)
+      }
+
+      @twisted_digits[band] = split(weights, prime)
     }
   }
 }
@@ -151,8 +189,8 @@ inline fn split(weights: [u32; 4 * band_size], prime: u32) -> [Digits; band_size
   result
 }
 
-// Returns the sum of the weights of the odd numbers in eight rectangles of one height. The first
-// has to be the widest, and the last the narrowest.
+// Returns the sum of the weights of the numbers that count, in eight rectangles of one height. The
+// first has to be the widest, and the last the narrowest.
 pub fn Strips.sum(edit self, grid: Grid, height: Size, corners: [Lane; lanes]) -> Word {
   require height <= max_height
 
@@ -168,44 +206,66 @@ simd fn Strips.sum_in<places>(edit self, grid: Grid, height: Size, corners: [Lan
   require height <= max_height
 
   simd512.enable()
-  modulus = grid.modulus
-  negated_inverse = limbs.montgomery_inverse(u64(modulus.value))
+  step = Step(grid.modulus)
+  start_rows(edit @words, @row_starts, height, lanes_of(k => step.word(corners[k].before.number)))
+  if grid.rule is :below(partner) | :twisted(partner, _) {
+    firsts = lanes_of(k => step.word(grid.modulus.multiply(corners[k].before.number, partner)))
+    start_rows(edit @partner_words, @row_starts, height, firsts)
+  }
+
   bands = bands_for(height)
-
-  // The word before a number is that number's share of the prime, in 64 bits. A multiple of it is
-  // a little less than the word before that multiple of the number, which is all that `next` needs.
-  var firsts = [u64(0); lanes], widths = [i32(0); lanes]
-  for k in 0..lanes {
-    (firsts[k], widths[k]) =
-      (u64(corners[k].before.number) *% negated_inverse, i32(corners[k].width))
+  match grid.rule {
+    :odd => @across<places>(grid, step, bands, corners, :odd, excess: 0)
+    :below(_) => @across<places>(grid, step, bands, corners, :below, excess: 0)
+    :twisted(_, twist) => {
+      @across<places>(grid, step, bands, corners, :twisted, @excess(grid.modulus, bands, twist))
+    }
   }
+}
 
-  for band in 0..bands {
+// The word before a number is that number's share of the prime, in 64 bits. A multiple of it is a
+// little less than the word before that multiple of the number, which is all that `next` needs.
+inline fn start_rows(
+  edit words: [[Words; band_size]; max_bands],
+  row_starts: [[u32; band_size]; max_bands],
+  height: Size,
+  firsts: Words,
+) {
+  require height <= max_height
+
+  for band in 0..bands_for(height) {
     for i in 0..band_size {
-      start = if band * band_size + i < height { u64(@row_starts[band][i]) } else { 0 }
-      for k in 0..lanes { @words[band][i][k] = firsts[k] *% start }
+      start = if band * band_size + i < height { u64(row_starts[band][i]) } else { 0 }
+      words[band][i] = lanes_of(k => firsts[k] *% start)
     }
   }
+}
 
-  step = Step { negated_prime: -modulus.value, inverse: 0 -% negated_inverse }
+// Adds up all of the strips, from left to right. `excess` is taken from each half of each word.
+inline fn Strips.across<places>(
+  edit self,
+  grid: Grid,
+  step: Step,
+  bands: Size,
+  corners: [Lane; lanes],
+  kind: Kind,
+  excess: Word,
+) -> Word {
+  require bands <= max_bands
+
+  modulus = grid.modulus
   moduli = Moduli(repeated(F64(modulus.value)))
+  widths = lanes_of(k => u64.wrap(corners[k].width))
   var totals = [repeated(0.0); 2], weight = grid.word_ratio
-  (narrowest, widest) = (corners[lanes - 1].width, corners[0].width)
-  for column in 0..widest by 64 {
-    var mask = [u64(0); lanes]
-    for k in 0..lanes {
-      left = Int(widths[k]) - column
-      mask[k] = if left >= 64 { u64.max_value() } else { (u64(1) << max(left, 0)) - 1 }
-    }
-
-    values = if narrowest - column >= 64 {
-      @strip<places>(bands, step, mask, is_masked: false)
+  for column in 0..corners[0].width by 64 {
+    values = if corners[lanes - 1].width - column >= 64 {
+      @strip<places>(bands, step, kind, mask: none)
     } else {
-      @strip<places>(bands, step, mask, is_masked: true)
+      @strip<places>(bands, step, kind, lanes_of(k => low_bits(Int.wrap(widths[k]) -% column)))
     }
 
     for half in 0..2 {
-      scaled = moduli.multiply(values[half], repeated(F64(weight)))
+      scaled = moduli.multiply(row(k => values[half][k] - F64(excess)), repeated(F64(weight)))
       totals[half] = row(k => totals[half][k] + scaled[k])
     }
 
@@ -213,27 +273,54 @@ simd fn Strips.sum_in<places>(edit self, grid: Grid, height: Size, corners: [Lan
   }
 
   ratios = row(k => if k % 2 == 0 { 1.0 } else { F64(grid.half_ratio) })
-  var parts = [repeated(0.0); 2]
   for half in 0..2 {
     scales = row(k => F64(i32(corners[half * lanes / 2 + k / 2].before.weight)))
-    parts[half] = moduli.multiply(totals[half], moduli.multiply(scales, ratios))
+    totals[half] = moduli.multiply(totals[half], moduli.multiply(scales, ratios))
   }
 
-  total = rows.sum(row(k => parts[0][k] + parts[1][k]))
+  total = rows.sum(row(k => totals[0][k] + totals[1][k]))
   modulus.reduce(total.to_int_clamped() + 2 * lanes * modulus.value)
+}
+
+inline fn low_bits(count: Int) -> u64 {
+  if count >= 64 { u64.max_value() } else { (u64(1) << max(count, 0)) - 1 }
+}
+
+inline fn lanes_of(item: fn(Int) -> u64) -> Words {
+  var words = [u64(0); lanes]
+  for k in 0..lanes { words[k] = item(k) }
+  words
 }
 
 type Step { negated_prime: Int, inverse: u64 }
 
-// The top of a word, times the prime, is just under the next number. The 64 bits of that number
-// times -1/prime, modulo 2^64, say which of the next 64 numbers are odd.
+inline fn Step.new(modulus: Modulus) -> Step {
+  Step { negated_prime: -modulus.value, inverse: 0 -% limbs.montgomery_inverse(u64(modulus.value)) }
+}
+
+// The 64 bits of -number/prime, modulo 2^64, say which of the 64 numbers from this one on are odd.
+inline fn Step.word(self, number: Word) -> u64 { u64.wrap(-number) *% @inverse }
+
+// The top of a word, times the prime, is just under the next number.
 inline fn Step.next(self, words: Words) -> Words {
-  var next = [u64(0); lanes]
-  for k in 0..lanes {
-    next[k] = u64.wrap((Int(words[k] >> 32) *% @negated_prime) >> 32) *% @inverse
+  lanes_of(k => u64.wrap((Int(words[k] >> 32) *% @negated_prime) >> 32) *% @inverse)
+}
+
+// With a twist t, the weight of a byte's bit k has a factor of t^k, which is 1, t or -1 - t. So the
+// byte is x + t * y, where x and y both subtract the third kind of bit. They add its opposite
+// instead, which makes each of them too large by `third_bits`.
+const third_bits = 0b0010_0100
+const third_mask: u64 = 0x2424_2424_2424_2424
+const first_and_third_mask: u64 = 0x6d6d_6d6d_6d6d_6d6d
+const second_and_third_mask: u64 = 0xb6b6_b6b6_b6b6_b6b6
+
+inline fn Strips.excess(self, modulus: Modulus, bands: Size, twist: Word) -> Word {
+  var total = u64(0)
+  for weights in @row_weights[..bands] {
+    for weight in weights { total = total +% weight }
   }
 
-  next
+  modulus.multiply(modulus.reduce(Int(total) * third_bits), twist + 1)
 }
 
 // Moves each row on by a word, and returns the total for each half of a word.
@@ -241,23 +328,18 @@ inline fn Strips.strip<places>(
   edit self,
   bands: Size,
   step: Step,
-  mask: Words,
-  is_masked: Bool,
+  kind: Kind,
+  mask: Words?,
 ) -> [rows.Row; 2] {
   require bands <= max_bands
 
-  // Alternate rows have separate sums, so that neither waits for the other.
+  // There are two sets of sums, so that no product waits for the one before it.
   var sums = [[[i32(0); 2 * lanes]; places]; 2]
-  var above = [u64(0); lanes]
-  var pairs_above = [[u64(0); lanes]; 2]
-  var nibbles_above = [[u64(0); lanes]; 4]
+  var above = [u64(0); lanes], pairs_above = [above; 2], nibbles_above = [above; 4]
   for band in 0..bands {
     for i in 0..band_size {
-      var bits = step.next(@words[band][i])
-      @words[band][i] = bits
-      if is_masked {
-        for k in 0..lanes { bits[k] &= mask[k] }
-      }
+      var bits = @next_bits(band, i, step, kind)
+      if mask is some(columns) { bits = lanes_of(k => bits[k] & columns[k]) }
 
       pairs = mixed(bits, above, 0xaaaa_aaaa_aaaa_aaaa)
       nibbles = mixed(pairs, pairs_above[i % 2], 0xcccc_cccc_cccc_cccc)
@@ -265,8 +347,18 @@ inline fn Strips.strip<places>(
       above = bits
       pairs_above[i % 2] = pairs
       nibbles_above[i % 4] = nibbles
-      for place in 0..places {
-        add_products(edit sums[i % 2][place], bytes, @digits[band][i][place])
+
+      if kind is :twisted {
+        x = lanes_of(k => (bytes[k] & first_and_third_mask) ^ third_mask)
+        y = lanes_of(k => (bytes[k] & second_and_third_mask) ^ third_mask)
+        for place in 0..places {
+          add_products(edit sums[0][place], x, @digits[band][i][place])
+          add_products(edit sums[1][place], y, @twisted_digits[band][i][place])
+        }
+      } else {
+        for place in 0..places {
+          add_products(edit sums[i % 2][place], bytes, @digits[band][i][place])
+        }
       }
     }
   }
@@ -283,14 +375,34 @@ inline fn Strips.strip<places>(
   values
 }
 
-// Takes the bits of `b` where the mask is set, and those of `a` elsewhere.
-inline fn mixed(a: Words, b: Words, mask: u64) -> Words {
-  var bits = [u64(0); lanes]
-  for k in 0..lanes { bits[k] = a[k] ^ ((a[k] ^ b[k]) & mask) }
-  bits
+// Moves one row on by a word, and returns which of its numbers count.
+inline fn Strips.next_bits(edit self, band: Size, i: Size, step: Step, kind: Kind) -> Words {
+  require band < max_bands, i < band_size
+
+  before = @words[band][i]
+  own = step.next(before)
+  if kind is :odd {
+    @words[band][i] = own
+    return own
+  }
+
+  partner_before = @partner_words[band][i]
+  partner = step.next(partner_before)
+  difference = lanes_of(k => {
+    if before[k] < partner_before[k] { own[k] -% partner[k] -% 1 } else { own[k] -% partner[k] }
+  })
+
+  @words[band][i] = own
+  @partner_words[band][i] = partner
+  lanes_of(k => own[k] ^ partner[k] ^ difference[k])
 }
 
-// This is one instruction. A row adds under 2^17, so the rows of a strip can't make a sum wrap.
+// Takes the bits of `b` where the mask is set, and those of `a` elsewhere.
+inline fn mixed(a: Words, b: Words, mask: u64) -> Words {
+  lanes_of(k => a[k] ^ ((a[k] ^ b[k]) & mask))
+}
+
+// This is one instruction. A row adds under 2^18, so the rows of a strip can't make a sum wrap.
 inline fn add_products(edit sums: Sums, words: Words, digits: u32) {
   var a = [u8(0); 8 * lanes], b = [i8(0); 8 * lanes]
   for k in 0..8 * lanes { a[k] = u8.wrap(words[k / 8] >> (8 * (k % 8))) }

@@ -1,22 +1,42 @@
 import ./primes { odd_primes_between }
 
-// The weights needn't be powers, as long as they double up and to the right.
-fn grid_for(value: Word, down: Word, ratio: Word) -> Grid {
+// The weights needn't be powers, as long as they double up and to the right, apart from the twist.
+fn grid_for(value: Word, kind: Kind, seed: Word) -> Grid {
   modulus = Modulus(value)
-  weight = modulus.multiply(ratio, value / 2 + 1)
-  Grid(modulus, ratio, Move { number: down % (value - 1) + 1, weight })
+  ratio = seed / 3 % value
+  partner = seed / 7 % (value - 2) + 2
+  twist = if kind is :twisted { cube_root_of_one(modulus) } else { 1 }
+  rule: Rule = match kind {
+    :odd => :odd
+    :below => :below(partner)
+    :twisted => :twisted(partner, twist)
+  }
+
+  weight = modulus.divide(ratio, modulus.multiply(2, twist))
+  Grid(modulus, rule, ratio, Move { number: seed % (value - 1) + 1, weight })
+}
+
+fn cube_root_of_one(modulus: Modulus) -> Word {
+  var base = 2
+  while modulus.power(base, modulus.value / 3) == 1 { base += 1 }
+  modulus.power(base, modulus.value / 3)
 }
 
 // Visits the numbers one at a time.
-fn plain_sum(grid: Grid, ratio: Word, height: Size, corner: Lane) -> Int {
+fn plain_sum(grid: Grid, height: Size, corner: Lane) -> Int {
   value = grid.modulus.value
   var total = 0, first = corner.before.number, first_weight = corner.before.weight
   for _ in 0..height {
     var number = first, weight = first_weight
     for column in -64..corner.width {
-      if column >= 0 and number % 2 == 1 { total += weight }
+      counts = match grid.rule {
+        :odd => number % 2 == 1
+        :below(partner) | :twisted(partner, _) => number < number * partner % value
+      }
+
+      if column >= 0 and counts { total += weight }
       number = (number + number % 2 * value) / 2
-      weight = weight * ratio % value
+      weight = weight * grid.ratio % value
     }
 
     first = first * grid.down.number % value
@@ -27,8 +47,9 @@ fn plain_sum(grid: Grid, ratio: Word, height: Size, corner: Lane) -> Int {
 }
 
 fn expect_plain_sum(value: Word, seed: Word, height: Size, width: Size) {
-  ratio = seed / 3 % value
-  grid = grid_for(value, seed, ratio)
+  kind = each(Kind.all)
+  if kind is :twisted and value % 3 != 1 { return }
+  grid = grid_for(value, kind, seed)
   var corners = [Lane { before: Move { number: 0, weight: 0 }, width: 0 }; lanes]
   for k in 0..lanes {
     before = Move { number: value - 1 - seed * k % (value - 1), weight: (seed + k) % value }
@@ -38,19 +59,25 @@ fn expect_plain_sum(value: Word, seed: Word, height: Size, width: Size) {
   var strips = Strips()
   strips.prepare(grid, height)
   expect strips.sum(grid, height, corners)
-    == corners.sum(corner => plain_sum(grid, ratio, height, corner)) % value
+    == corners.sum(corner => plain_sum(grid, height, corner)) % value
 }
 
-fn prime_from(low: Word) -> Word { odd_primes_between(low, low + 300)[0] }
-fn prime_below(high: Word) -> Word { odd_primes_between(high - 300, high).reversed()[0] }
+// These primes all have cube roots of 1.
+fn prime_from(low: Word) -> Word {
+  odd_primes_between(low, low + 900).filter(p => p % 3 == 1)[0]
+}
+
+fn prime_below(high: Word) -> Word {
+  odd_primes_between(high - 900, high).filter(p => p % 3 == 1).reversed()[0]
+}
 
 test "strips have the plain sum" (value: Word, seed: Word, height: u8, width: u8) {
-  expect_plain_sum(prime_from(value % (prime_limit - 300) + 2), seed, height % 20, width)
+  expect_plain_sum(prime_from(value % (prime_limit - 900) + 2), seed, height % 20, width)
 }
 
 test "so do those of the smallest and largest primes, with three digits and with four" {
   edge = max_narrow_prime + 1
-  value = each(3, prime_below(edge), prime_from(edge), prime_below(prime_limit))
+  value = each(3, 7, prime_below(edge), prime_from(edge), prime_below(prime_limit))
   expect_plain_sum(value, each(value - 2, value / 2, 123_456_789), 11, each(1, 64, 200))
 }
 
