@@ -10,7 +10,7 @@ test "the first 301 numbers are those of the plain method" {
 test "the spare prime catches any one wrong remainder" {
   denominator = denominators.denominator(100)
   chosen = selection.select(100, denominator)
-  found = chosen.primes.map(prime => numerator_remainder(100, denominator, prime))
+  found = chosen.primes.map(prime => u32(numerator_remainder(100, denominator, prime)))
   check(100, joining.join(chosen.primes, found), denominator, chosen.spare)
 
   for i, prime in chosen.primes {
@@ -29,6 +29,6 @@ test "the spare prime catches too few primes" {
   denominator = denominators.denominator(100)
   chosen = selection.select(100, denominator)
   few = chosen.primes[..chosen.primes.size - 3]
-  magnitude = joining.join(few, few.map(prime => numerator_remainder(100, denominator, prime)))
+  magnitude = joining.join(few, few.map(prime => u32(numerator_remainder(100, denominator, prime))))
   expect check(100, magnitude, denominator, chosen.spare) fails FailedCheck { index: 100, .. }
 }

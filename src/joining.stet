@@ -5,7 +5,7 @@
 // weight(p) is r divided by the cofactor, modulo p.
 import big { Nat }
 import parallel
-import ./modular { Divisor, Modulus, Word }
+import ./modular { Prime, Modulus, Word }
 
 // Up to this many primes are handled a word at a time.
 const leaf_size = 16
@@ -20,7 +20,7 @@ const guard_bits = 32
 type Tree { product: Nat, children: Box<(Tree, Tree)>? }
 
 // Returns the least number that has these remainders. The primes have to be distinct.
-pub fn join(primes: [Divisor], remainders: [Word]) -> Nat {
+pub fn join(primes: [Prime], remainders: [u32]) -> Nat {
   require primes.size == remainders.size
 
   tree = product_tree(primes)
@@ -31,7 +31,7 @@ pub fn join(primes: [Divisor], remainders: [Word]) -> Nat {
   divide(cofactor_sum(tree, primes, weights), tree.product).remainder
 }
 
-fn product_tree(primes: [Divisor]) -> Tree {
+fn product_tree(primes: [Prime]) -> Tree {
   if primes.size <= leaf_size {
     var product = natural(1)
     for prime in primes { product = product.mul(natural(prime)) }
@@ -46,7 +46,7 @@ fn product_tree(primes: [Divisor]) -> Tree {
 }
 
 // Returns the sum of each prime's cofactor times its weight.
-fn cofactor_sum(tree: Tree, primes: [Divisor], weights: [Word]) -> Nat {
+fn cofactor_sum(tree: Tree, primes: [Prime], weights: [Word]) -> Nat {
   some(children) = tree.children else return leaf_cofactor_sum(primes, weights)
   (left, right) = children.value
   half = primes.size / 2
@@ -59,7 +59,7 @@ fn cofactor_sum(tree: Tree, primes: [Divisor], weights: [Word]) -> Nat {
   left_sum.add(right_sum)
 }
 
-fn leaf_cofactor_sum(primes: [Divisor], weights: [Word]) -> Nat {
+fn leaf_cofactor_sum(primes: [Prime], weights: [Word]) -> Nat {
   var sum = Nat.zero(), product = natural(1)
   for i, prime in primes {
     sum = sum.mul(natural(prime)).add(product.mul(natural(weights[i])))
@@ -71,7 +71,7 @@ fn leaf_cofactor_sum(primes: [Divisor], weights: [Word]) -> Nat {
 
 // Returns each prime's cofactor, modulo that prime. The sum of all the cofactors has the same
 // remainders, and Bernstein's scaled remainder tree finds them with just one long division.
-fn cofactor_remainders(tree: Tree, primes: [Divisor]) -> List<Word> {
+fn cofactor_remainders(tree: Tree, primes: [Prime]) -> List<Word> {
   sum = cofactor_sum(tree, primes, List<Word>.filled(primes.size, 1))
   scaled = divide(sum.shl(tree.precision()), tree.product).quotient
   remainders_from_fraction(tree, primes, scaled.low_bits(tree.precision()))
@@ -79,7 +79,7 @@ fn cofactor_remainders(tree: Tree, primes: [Divisor]) -> List<Word> {
 
 // Returns a number's remainder modulo each prime. `fraction` has the first `tree.precision()` bits
 // after the point of that number divided by `tree.product`.
-fn remainders_from_fraction(tree: Tree, primes: [Divisor], fraction: Nat) -> List<Word> {
+fn remainders_from_fraction(tree: Tree, primes: [Prime], fraction: Nat) -> List<Word> {
   some(children) = tree.children else {
     // Rounding to the nearest whole number removes the error that the fraction has gathered.
     rest = fraction.mul(tree.product).shr(tree.precision() - 1).add(natural(1)).shr(1)

@@ -6,6 +6,9 @@ pub const word_limit = 1 << 31
 pub type Word = Int where 0 <= it < word_limit
 pub type Divisor = Int where 2 <= it < word_limit
 
+// Long lists of primes are kept in this, which has half the size.
+pub type Prime = u32 where 2 <= it < word_limit
+
 pub type Modulus { pub readonly value: Divisor, reciprocal: u64 }
   claim @reciprocal == u64.max_value() / u64(@value)
 

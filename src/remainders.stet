@@ -12,7 +12,7 @@ import ./diagonals
 import ./rows
 import ./halving { Chains }
 import ./indexes { EvenIndex }
-import ./modular { Divisor, Modulus, Word }
+import ./modular { Divisor, Modulus, Prime, Word }
 
 // This many primes are set up together.
 const batch_size = 128
@@ -41,23 +41,17 @@ pub fn numerator_remainder(index: EvenIndex, denominator: Nat, prime: Divisor) -
 }
 
 // Returns what `numerator_remainder` does for each prime, several times faster and on all cores.
-pub fn numerator_remainders(index: EvenIndex, denominator: Nat, primes: [Divisor]) -> List<Word> {
-  proved require every prime in primes { suitable(index, prime) }
-
-  var found = List<Word>.filled(primes.size, 0)
+// The primes have to be suitable.
+pub fn numerator_remainders(index: EvenIndex, denominator: Nat, primes: [Prime]) -> List<u32> {
+  var found = List<u32>.filled(primes.size, 0)
   found.parallel_chunks(batch_size, (first, edit batch) => {
-    fill_batch(
-      index,
-      denominator,
-      primes[first..][..batch.size].map(prime => u32(prime)),
-      edit batch,
-    )
+    fill_batch(index, denominator, primes[first..][..batch.size], edit batch)
   })
 
   found
 }
 
-fn fill_batch(index: EvenIndex, denominator: Nat, primes: [u32], edit found: [Word]) {
+fn fill_batch(index: EvenIndex, denominator: Nat, primes: [u32], edit found: [u32]) {
   exponents = primes.map(prime => u32(index - 1) % (prime - 1))
   quotients = diagonals.quotients(primes, exponents)
 
@@ -70,14 +64,14 @@ fn fill_batch(index: EvenIndex, denominator: Nat, primes: [u32], edit found: [Wo
     }
 
     scale = modulus.multiply(index, modulus.reduce_limbs(denominator.limbs))
-    found[i] = modulus.multiply(scale, quotient.above)
+    found[i] = u32(modulus.multiply(scale, quotient.above))
     divisors.push(u32(quotient.below))
     moduli.push(modulus)
   }
 
   for i, inverse in rows.powers(primes, divisors, primes.map(prime => prime - 2)) {
-    found[i] = moduli[i].multiply(found[i], inverse)
-    if indexes.is_negative(index) { found[i] = moduli[i].negate(found[i]) }
+    remainder = moduli[i].multiply(found[i], inverse)
+    found[i] = u32(if indexes.is_negative(index) { moduli[i].negate(remainder) } else { remainder })
   }
 }
 

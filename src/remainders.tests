@@ -39,9 +39,9 @@ test "nor is any other prime that divides 2^index - 1" {
 
 fn expect_same_remainders(index: EvenIndex, candidates: [Divisor]) {
   denominator = denominators.denominator(index)
-  chosen = candidates.filter(prime => is_suitable(index, prime))
+  chosen = candidates.filter(prime => is_suitable(index, prime)).map(prime => Prime(prime))
   expect numerator_remainders(index, denominator, chosen)
-    == chosen.map(prime => numerator_remainder(index, denominator, prime))
+    == chosen.map(prime => u32(numerator_remainder(index, denominator, prime)))
 }
 
 test "the grids give the same remainders as the chains" (half_index: u16, low: u16) {

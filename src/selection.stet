@@ -2,25 +2,29 @@
 import big { Nat }
 import parallel
 import ./bound
+import ./budgets { Budget }
 import ./indexes { EvenIndex }
-import ./modular { Divisor, word_limit }
+import ./modular { Divisor, Prime, word_limit }
 import ./primes
 import ./remainders { is_suitable, suitable }
+import ./rows
 
 // A wrong numerator has about one chance in the spare prime of passing, so it's never a small one.
 const min_spare = 1 << 20
 
-const max_sieve_width = 1 << 18
+// Each thread sieves this many numbers at a time.
+const sieve_width = 1 << 15
+
 const mantissa_bits = 32
 
-pub spec fn product(numbers: [Divisor]) -> Int {
+pub spec fn product(numbers: [Prime]) -> Int {
   claim result >= 1
 
   last = numbers.last() else return 1
   product(numbers[..numbers.size - 1]) * last
 }
 
-pub data Selection { primes: List<Divisor>, spare: Divisor }
+pub data Selection { primes: List<Prime>, spare: Divisor }
 
 // `denominator` is that of B(index).
 pub fn select(index: EvenIndex, denominator: Nat) -> Selection {
@@ -28,55 +32,73 @@ pub fn select(index: EvenIndex, denominator: Nat) -> Selection {
   claim bound.exceeds_bound(product(result.primes), index, denominator.value())
 
   // No prime is unsuitable, and none is used twice.
-  claim every prime in result.primes { suitable(index, prime) }
-  claim is_increasing(result.primes)
+  tested claim every prime in result.primes { suitable(index, prime) }
+  tested claim is_increasing(result.primes)
 
   // The spare is a large and suitable prime, and isn't one of the others.
   claim primes.prime(result.spare) and suitable(index, result.spare) and result.spare > 1_000_000
-  claim not result.primes.has(result.spare)
+  tested claim every prime in result.primes { prime != result.spare }
 
   chosen = suitable_primes(index, bound.numerator_bits(index, denominator))
   largest = chosen.last() else panic("the bound is above 1, so it takes a prime to exceed it")
-  spare = next_suitable_prime(index, max(largest, min_spare))
+  spare = next_suitable_prime(index, max(Int(largest), min_spare))
   Selection { primes: chosen, spare }
 }
 
-pub spec fn is_increasing(numbers: [Divisor]) -> Bool {
+pub spec fn is_increasing(numbers: [Prime]) -> Bool {
   every j in 0..numbers.size {
     every i in 0..j { numbers[i] < numbers[j] }
   }
 }
 
-// Returns the smallest suitable primes, until their product is at least 2^bits.
-fn suitable_primes(index: EvenIndex, bits: Size) -> List<Divisor> {
+// Returns the smallest suitable primes that are worth their time, until their product is at least
+// 2^bits.
+fn suitable_primes(index: EvenIndex, bits: Size) -> List<Prime> {
   claim product(result) >= 1 << bits
-  claim every prime in result { suitable(index, prime) }
-  claim is_increasing(result)
 
-  // The primes below x multiply to about 2^(1.44 x), so a small job needs just one sieve.
-  width = min(bits + 64, max_sieve_width)
-  var chosen = List<Divisor>(), estimate = Estimate { mantissa: 1, exponent: 0 }, low = 3
+  budget = Budget(index, bits)
+  var chosen = List<Prime>(), estimate = Estimate { mantissa: 1, exponent: 0 }, low = 3
   while low < word_limit {
-    invariant estimate.value() <= product(chosen) and is_increasing(chosen)
-    invariant every prime in chosen { prime < low and suitable(index, prime) }
+    invariant estimate.value() <= product(chosen)
 
-    high = min(low + width, word_limit)
-    candidates = primes.odd_primes_between(low, high)
-    are_suitable = parallel.map(candidates, prime => is_suitable(index, prime))
-    for at, prime in candidates {
-      invariant estimate.value() <= product(chosen) and is_increasing(chosen)
-      invariant every earlier in chosen { at == candidates.size or earlier < candidates[at] }
+    // The first round is nearly always enough.
+    high = min(max(budget.reach(), low + low / 16 + 64), word_limit)
+    windows = parallel.filled_by((high - low).ceil_div(sieve_width), i => {
+      start = low + i * sieve_width
+      usable_primes(index, budget, start, min(start + sieve_width, high))
+    })
 
-      if not are_suitable[at] { continue }
-      chosen.push(prime)
-      estimate = estimate.times(prime)
-      if estimate.floor_log2() >= bits { return chosen }
+    for window in take windows {
+      invariant estimate.value() <= product(chosen)
+
+      for prime in window {
+        invariant estimate.value() <= product(chosen)
+
+        chosen.push(prime)
+        estimate = estimate.times(prime)
+        if estimate.floor_log2() >= bits { return chosen }
+      }
     }
 
     low = high
   }
 
   panic("the primes that fit in a word are enough for every index")
+}
+
+fn usable_primes(index: EvenIndex, budget: Budget, low: Divisor, high: Int) -> List<Prime> {
+  require low <= high <= word_limit
+
+  candidates = budget.affordable(primes.odd_primes_between(low, high).map(prime => Prime(prime)))
+  powers = rows.powers(candidates, candidates.map(_ => u32(2)), candidates.map(_ => u32(index)))
+
+  var found = List<Prime>()
+  found.reserve_exact(candidates.size)
+  for i, prime in candidates {
+    if powers[i] != 1 { found.push(prime) }
+  }
+
+  found
 }
 
 fn next_suitable_prime(index: EvenIndex, after: Divisor) -> Divisor {

@@ -1,14 +1,14 @@
 import ./denominators { denominator }
 
-fn exact_product(numbers: [Divisor]) -> Nat {
+fn exact_product(numbers: [Prime]) -> Nat {
   var total = Nat.from_u64(1)
   for number in numbers { total = total.mul(Nat.from_u64(u64(number))) }
   total
 }
 
-// 2^12 - 1 is 3 * 3 * 5 * 7 * 13.
+// 2^12 - 1 is 3 * 3 * 5 * 7 * 13. 23 is suitable, but has no grid.
 test "unsuitable primes are skipped" {
-  expect select(12, denominator(12)) == Selection { primes: [11, 17, 19, 23], spare: 1_048_583 }
+  expect select(12, denominator(12)) == Selection { primes: [11, 17, 19, 29], spare: 1_048_583 }
 }
 
 test "the last prime is needed, and the others aren't enough" {
@@ -20,11 +20,12 @@ test "the last prime is needed, and the others aren't enough" {
 }
 
 test "no prime is lost or invented where one sieve ends and the next begins" {
-  chosen = suitable_primes(720, 2 * max_sieve_width)
-  largest = chosen[chosen.size - 1]
-  expect largest > 3 + max_sieve_width
+  chosen = suitable_primes(720, 2 * sieve_width)
+  largest = Int(chosen[chosen.size - 1])
+  expect largest > 3 + sieve_width
+  candidates = primes.odd_primes_between(3, largest + 1).map(prime => Prime(prime))
   expect chosen
-    == primes.odd_primes_between(3, largest + 1).filter(prime => is_suitable(720, prime))
+    == Budget(720, 2 * sieve_width).affordable(candidates).filter(prime => is_suitable(720, prime))
 }
 
 test "the spare is suitable too" { expect next_suitable_prime(22, 20) == 29 }
