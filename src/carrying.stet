@@ -1,0 +1,88 @@
+// Limbs in base 10,000, and carrying between them.
+//
+// A limb may be negative, and a little over half of the base. So a carry never has to travel far,
+// and many limbs can be carried at once.
+import cpu/simd512
+import ./rows { Row, lanes, repeated, rounded_product, row }
+
+pub const base = 10_000
+
+// No limb is further than this from 0.
+pub const max_limb = 5_100
+
+pub type Limb = i16
+
+// Returns the nearest multiple of the base, divided by the base, and what's left over.
+pub inline fn split(numbers: Row) -> (Row, Row) {
+  carries = row(k => rounded_product(numbers[k], 1.0 / F64(base)))
+  (carries, row(k => carries[k].mul_add(-F64(base), numbers[k])))
+}
+
+// Each number has to be whole, and to fit.
+pub inline fn to_limbs(numbers: Row) -> [Limb; lanes] {
+  var limbs = [Limb(0); lanes]
+  for k in 0..lanes {
+    limbs[k] = i16.wrap(numbers[k].to_int_clamped(-(1 << 30), 1 << 30))
+  }
+
+  limbs
+}
+
+// Turns a stream of whole numbers, of up to 10^13 * 9, into limbs. Three rounds are enough for
+// that.
+pub type Carrier { carries: [Row; 3] }
+
+pub inline fn Carrier.new() -> Carrier { Carrier { carries: [repeated(0.0); 3] } }
+
+// Takes eight numbers in a row.
+pub inline fn Carrier.next(edit self, numbers: Row) -> [Limb; lanes] {
+  var rest = numbers
+  for round in 0..3 {
+    (carries, kept) = split(rest)
+    earlier = @carries[round]
+    moved = row(k => if k == 0 { earlier[lanes - 1] } else { carries[k - 1] })
+    rest = row(k => kept[k] + moved[k])
+    @carries[round] = carries
+  }
+
+  to_limbs(rest)
+}
+
+const block_size = 32
+
+// Returns `low + high * base^shift`.
+pub simd fn shifted_sum(take low: List<Limb>, high: [Limb], shift: Size) -> List<Limb> {
+  simd512.enable()
+  var limbs = low
+  size = (max(limbs.size, shift + high.size) + 1).round_up(block_size)
+  limbs.reserve_exact(size - limbs.size)
+  limbs.grow_to(size, 0)
+
+  // Two limbs add up to far less than an i16 can hold.
+  edit overlap = limbs[shift..][..high.size]
+  for i in 0..high.size { overlap[i] = overlap[i] +% high[i] }
+
+  var earlier = [Limb(0); block_size]
+  for at in shift.round_down(block_size)..size by block_size {
+    edit block = limbs[at..][..block_size]
+    var carries = [Limb(0); block_size], moved = [Limb(0); block_size]
+    for k in 0..block_size {
+      carries[k] = if block[k] > base / 2 { 1 } else if block[k] < -base / 2 { -1 } else { 0 }
+    }
+
+    for k in 0..block_size {
+      moved[k] = if k == 0 { earlier[block_size - 1] } else { carries[k - 1] }
+    }
+
+    for k in 0..block_size { block[k] = block[k] -% carries[k] *% base +% moved[k] }
+    earlier = carries
+  }
+
+  trim(edit limbs)
+  limbs
+}
+
+// Removes the zeros at the top.
+pub fn trim(edit limbs: List<Limb>) {
+  while limbs.last() == 0 { limbs.pop() }
+}

@@ -1,0 +1,61 @@
+import big { Integer }
+import random
+import ./carrying { base, max_limb }
+
+fn value_of(digits: [Int]) -> Integer {
+  var total = Integer.from_int(0)
+  for digit in reverse digits { total = total.mul_int(base).add_int(digit) }
+  total
+}
+
+fn expect_value(limbs: [Limb], expected: Integer) {
+  expect limbs.all(limb => -max_limb <= limb <= max_limb) and limbs.last() != 0
+  expect value_of(limbs.map(limb => Int(limb))) == expected
+}
+
+fn expect_columns(a: [Limb], b: [Limb], from: Size, to: Size, max_pairs: Size) {
+  var sums = List.filled(max(a.size + b.size, to), 0)
+  for i, x in a {
+    for j, y in b { sums[i + j] += Int(x) * Int(y) }
+  }
+
+  expect_value(columns(a, b, from, to, max_pairs), value_of(sums[from..to]))
+}
+
+fn any_limbs(size: Size, seed: Int) -> List<Limb> {
+  var rng = random.new(seed)
+  List.filled_by(size, _ => Limb(rng.below(2 * max_limb + 1) - max_limb))
+}
+
+test "any columns are those of long multiplication" (
+  sizes: [u8; 2],
+  skipped: u8,
+  count: u8,
+  seed: Int,
+) {
+  from = lanes * (Int(skipped) % 64)
+  (a, b) = (any_limbs(sizes[0], seed), any_limbs(sizes[1], seed / 2))
+  expect_columns(a, b, from, from + lanes * (Int(count) % 64), each(8, 64))
+}
+
+test "so is a whole product, however it's cut up" {
+  a = any_limbs(each(1, max_short_size, max_short_size + 1, 64, 65, 300), 1)
+  expect_columns(a, any_limbs(each(0, 64, 333), 2), 0, 640, each(8, 16, 64))
+}
+
+test "so is that of a long number and a much shorter one" {
+  expect_columns(any_limbs(9_000, 1), any_limbs(50, 2), each(0, 4_000), 9_056, fourier.max_size)
+}
+
+test "the largest limbs don't overflow" {
+  a = List<Limb>.filled(each(max_short_size, 512), Limb(each(max_limb, -max_limb)))
+  expect_columns(a, List<Limb>.filled(512, max_limb), 0, 1_024, fourier.max_size)
+}
+
+test "a shifted sum has the right value" (sizes: [u8; 2], shift: u8, seed: Int) {
+  (low, high) = (any_limbs(sizes[0], seed), any_limbs(sizes[1], seed / 2))
+  var sums = List.filled(low.size + shift + high.size, 0)
+  for i, limb in low { sums[i] += limb }
+  for i, limb in high { sums[shift + i] += limb }
+  expect_value(carrying.shifted_sum(low, high, shift), value_of(sums))
+}
