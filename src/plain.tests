@@ -42,3 +42,10 @@ test "the plain method finds B(12)" {
   expect numbers_up_to(12)[12]
     == Ratio { numerator: Integer.from_int(-691), denominator: Nat.from_u64(2730) }
 }
+
+// Returns the value of some digits in base 10,000, with the lowest first.
+pub fn value_of(limbs: [i16]) -> Integer {
+  var total = Integer.from_int(0)
+  for limb in reverse limbs { total = total.mul_int(10_000).add_int(limb) }
+  total
+}

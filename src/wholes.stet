@@ -1,0 +1,155 @@
+// Whole numbers of any size, in base 10,000, so that printing one takes no conversion.
+import cpu/simd512
+import ./carrying { Limb, base }
+import ./products
+import ./rows { Moduli, lanes, repeated, row }
+
+// The lowest limb comes first. A number can be written in several ways, so `==` isn't its equality.
+// But each limb outweighs all of those below it, so the top one has the sign, and 0 has no limbs.
+pub data Whole { limbs: List<Limb> } where limbs.last() != 0
+
+pub fn Whole.of(number: Int) -> Whole {
+  var limbs = List<Limb>(), rest = number
+  while rest != 0 {
+    (carry, limb) = split(rest)
+    rest = carry
+    limbs.push(limb)
+  }
+
+  Whole { limbs }
+}
+
+// Returns the carry and the limb.
+inline fn split(number: Int) -> (Int, Limb) {
+  (carry, rest) = (number.floor_div(base), number.floor_mod(base))
+  if rest > base / 2 { (carry + 1, Limb(rest - base)) } else { (carry, Limb(rest)) }
+}
+
+// Returns the number that has these digits in base 10,000, with the lowest first.
+pub fn Whole.of_digits(take digits: List<Limb>) -> Whole {
+  Whole { limbs: carrying.shifted_sum(digits, [], 0) }
+}
+
+// The text has to have only digits.
+pub fn Whole.parse(text: Str) -> Whole {
+  Whole.of_digits(List.filled_by(text.size.ceil_div(4), i => {
+    end = text.size - 4 * i
+    Limb(text.bytes[max(end - 4, 0)..end].parse_digits(10) else panic("the text has only digits"))
+  }))
+}
+
+pub fn Whole.size(self) -> Size { @limbs.size }
+pub fn Whole.is_zero(self) -> Bool { @limbs.is_empty() }
+pub fn Whole.is_negative(self) -> Bool { @limbs.last() is some(top) and top < 0 }
+
+pub fn Whole.negated(take self) -> Whole {
+  var limbs = take @limbs
+  for edit limb in limbs { limb = 0 -% limb }
+  Whole { limbs }
+}
+
+pub fn Whole.plus(take self, other: Whole) -> Whole {
+  Whole { limbs: carrying.shifted_sum(take @limbs, other.limbs, 0) }
+}
+
+pub fn Whole.minus(take self, other: Whole) -> Whole { @negated().plus(other).negated() }
+
+pub fn Whole.times(self, other: Whole) -> Whole {
+  Whole {
+    limbs: products.columns(@limbs, other.limbs, 0, (@size() + other.size()).round_up(lanes)),
+  }
+}
+
+// Returns the product divided by base^from, to within 0.6, and modulo base^(to - from). Where the
+// quotient is small, that's much faster than the whole product.
+pub fn Whole.part_of_product(self, other: Whole, from: Size, to: Size) -> Whole {
+  require from <= to
+
+  // A column spreads over four limbs, so the ones below these add less than a thousandth.
+  first = max(from - 4, 0).round_down(lanes)
+  var limbs = products.columns(@limbs, other.limbs, first, to.round_up(lanes))
+  limbs.truncate(to - first)
+  limbs.remove_range(0, min(from - first, limbs.size))
+  carrying.trim(edit limbs)
+  Whole { limbs }
+}
+
+// Returns this number times base^shift / divisor, to within 0.6.
+pub fn Whole.scaled_quotient(self, divisor: Whole, shift: Size) -> Whole {
+  require not divisor.is_zero()
+
+  precision = max(@size() + shift - divisor.size(), 0) + 2
+  from = divisor.size() + precision - shift
+  inverse = divisor.reciprocal(precision)
+  @part_of_product(inverse, from, max(@size() + inverse.size() + 1, from))
+}
+
+// Returns base^(size + precision) divided by this number, to within 10, by Newton's method.
+fn Whole.reciprocal(self, precision: Size) -> Whole {
+  require not @is_zero(), precision >= 2
+
+  if precision == 2 {
+    var leading = 0.0
+    for limb in @limbs.last_items(5) { leading = (leading + F64(limb)) / F64(base) }
+    return Whole.of((F64(base * base) / leading).to_int() else panic("the top limb isn't 0"))
+  }
+
+  half = precision / 2 + 1
+  rough = @reciprocal(half)
+
+  // Its product with the leading limbs is nearly a power of the base, so the low part is the
+  // excess.
+  used = min(@size(), precision + 2)
+  skipped = max(used + half - precision - 2, 0)
+  excess = Whole { limbs: copy @limbs.last_items(used) }.part_of_product(rough, skipped, used + 2)
+  from = used + 2 * half - precision - skipped
+  correction = rough.part_of_product(excess, from, max(rough.size() + excess.size() + 1, from))
+  Whole { limbs: carrying.shifted_sum(correction.negated().limbs, rough.limbs, precision - half) }
+}
+
+// Returns this number divided by one of its factors.
+pub fn Whole.exact_quotient(self, factor: Whole) -> Whole {
+  require not factor.is_zero()
+
+  quotient = @scaled_quotient(factor, 0)
+  if not quotient.times(factor).minus(self).is_zero() {
+    panic("a division that should be exact left a remainder")
+  }
+
+  quotient
+}
+
+// The modulus may be up to 2^49.
+pub simd fn Whole.remainder(self, modulus: Int) -> Int {
+  require 2 <= modulus <= 1 << 49
+
+  simd512.enable()
+  moduli = Moduli(repeated(F64(modulus)))
+
+  // Lane k of `weights` ends as base^k, and every lane of `step` as base^8.
+  var weights = repeated(1.0), step = repeated(F64(base))
+  for bit in 0..3 {
+    weights = moduli.multiply(weights, row(k => if (k >> bit) % 2 == 1 { step[k] } else { 1.0 }))
+    step = moduli.multiply(step, step)
+  }
+
+  // Four rows are followed side by side, each by Horner's rule.
+  square = moduli.multiply(step, step)
+  leap = moduli.multiply(square, square)
+  var totals = [repeated(0.0); 4]
+  for block in reverse 0..@size().ceil_div(4 * lanes) {
+    for i in 0..4 {
+      scaled = moduli.multiply(totals[i], leap)
+      limbs = products.row_at(@limbs, (4 * block + i) * lanes)
+      totals[i] = row(k => scaled[k] + limbs[k])
+    }
+  }
+
+  var total = repeated(0.0)
+  for i in reverse 0..4 {
+    scaled = moduli.multiply(total, step)
+    total = row(k => scaled[k] + totals[i][k])
+  }
+
+  rows.sum(moduli.multiply(total, weights)).to_int_clamped().floor_mod(modulus)
+}
