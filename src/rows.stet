@@ -26,6 +26,9 @@ pub inline fn row(item: fn(Int) -> F64) -> Row {
 
 pub inline fn repeated(item: F64) -> Row { [item; lanes] }
 
+pub inline fn plus(a: Row, b: Row) -> Row { row(k => a[k] + b[k]) }
+pub inline fn minus(a: Row, b: Row) -> Row { row(k => a[k] - b[k]) }
+
 // Adds in pairs, so that no addition waits long for the others.
 pub inline fn sum(a: Row) -> F64 {
   ((a[0] + a[4]) + (a[2] + a[6])) + ((a[1] + a[5]) + (a[3] + a[7]))
@@ -42,6 +45,31 @@ pub inline fn Moduli.multiply(self, a: Row, b: Row) -> Row {
     low = a[k].mul_add(b[k], -high)
     (-rounded_product(high, @inverses[k])).mul_add(@values[k], high) + low
   })
+}
+
+// Returns the remainders that are nearest to 0.
+pub inline fn Moduli.reduce(self, a: Row) -> Row {
+  row(k => (-rounded_product(a[k], @inverses[k])).mul_add(@values[k], a[k]))
+}
+
+pub inline fn Moduli.power(self, base: Row, exponents: [Int; lanes]) -> Row {
+  var product = repeated(1.0), square = base, all_bits = 0, bit = 1
+  for k in 0..lanes { all_bits |= exponents[k] }
+  while bit <= all_bits {
+    product = @multiply(product, row(k => if (exponents[k] & bit) != 0 { square[k] } else { 1.0 }))
+    square = @multiply(square, square)
+    bit *= 2
+  }
+
+  @reduce(product)
+}
+
+// The moduli have to be primes that don't divide the numbers.
+pub simd fn Moduli.invert(self, a: Row) -> Row {
+  simd512.enable()
+  var exponents = [0; lanes]
+  for k in 0..lanes { exponents[k] = @values[k].to_int_clamped() - 2 }
+  @power(a, exponents)
 }
 
 // Raises each base to its own power, modulo its own number. That's about twenty times as fast as
