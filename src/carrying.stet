@@ -13,7 +13,7 @@ pub const max_limb = 5_100
 pub type Limb = i16
 
 // Returns the nearest multiple of the base, divided by the base, and what's left over.
-pub inline fn split(numbers: Row) -> (Row, Row) {
+inline fn split(numbers: Row) -> (Row, Row) {
   carries = row(k => rounded_product(numbers[k], 1.0 / F64(base)))
   (carries, row(k => carries[k].mul_add(-F64(base), numbers[k])))
 }
@@ -28,7 +28,7 @@ pub inline fn to_limbs(numbers: Row) -> [Limb; lanes] {
   limbs
 }
 
-// Turns a stream of whole numbers, of up to 10^13 * 9, into limbs. Three rounds are enough for
+// Turns a stream of whole numbers, of up to 9 * 10^13, into limbs. Three rounds are enough for
 // that.
 pub type Carrier { carries: [Row; 3] }
 
@@ -46,6 +46,22 @@ pub inline fn Carrier.next(edit self, numbers: Row) -> [Limb; lanes] {
   }
 
   to_limbs(rest)
+}
+
+// Turns a stream of whole numbers of up to 10^15 into limbs, with a separate number in each lane.
+// Rounding each carry from a running total that isn't rounded leaves less to wait for.
+pub type LaneCarrier { total: Row, carries: Row }
+
+pub inline fn LaneCarrier.new() -> LaneCarrier {
+  LaneCarrier { total: repeated(0.0), carries: repeated(0.0) }
+}
+
+pub inline fn LaneCarrier.next(edit self, numbers: Row) -> Row {
+  @total = row(k => @total[k].mul_add(1.0 / F64(base), numbers[k]))
+  carries = row(k => rounded_product(@total[k], 1.0 / F64(base)))
+  limbs = row(k => carries[k].mul_add(-F64(base), numbers[k]) + @carries[k])
+  @carries = carries
+  limbs
 }
 
 const block_size = 32

@@ -8,6 +8,11 @@ import ./rows { Moduli, lanes, repeated, row }
 // But each limb outweighs all of those below it, so the top one has the sign, and 0 has no limbs.
 pub data Whole { limbs: List<Limb> } where limbs.last() != 0
 
+pub fn Whole.trimmed(take limbs: List<Limb>) -> Whole {
+  carrying.trim(edit limbs)
+  Whole { limbs }
+}
+
 pub fn Whole.of(number: Int) -> Whole {
   var limbs = List<Limb>(), rest = number
   while rest != 0 {
@@ -70,8 +75,7 @@ pub fn Whole.part_of_product(self, other: Whole, from: Size, to: Size) -> Whole 
   var limbs = products.columns(@limbs, other.limbs, first, to.round_up(lanes))
   limbs.truncate(to - first)
   limbs.remove_range(0, min(from - first, limbs.size))
-  carrying.trim(edit limbs)
-  Whole { limbs }
+  Whole.trimmed(limbs)
 }
 
 // Returns this number times base^shift / divisor, to within 0.6.

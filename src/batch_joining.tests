@@ -1,0 +1,44 @@
+import random
+
+fn product_of(primes: [WidePrime]) -> Whole {
+  var product = Whole.of(1)
+  for prime in primes { product = product.times(Whole.of(prime)) }
+  product
+}
+
+// The numbers are 0, small ones, and ones that are as far from 0 as is allowed.
+fn expect_round_trip(all_primes: Size, steps: Size, seed: Int) {
+  primes = proth.largest(all_primes)
+  forest = Forest(primes)
+  count = min(steps * forest.step, all_primes)
+  limit = product_of(primes[..count]).times(Whole.of(49)).scaled_quotient(Whole.of(100), 0)
+
+  var rng = random.new(seed)
+  var numbers: List<Whole> = [Whole.of(0), Whole.of(1), Whole.of(-1), copy limit, limit.negated()]
+  while numbers.size < lanes {
+    size = rng.below(14 * count / 4)
+    numbers.push(Whole.trimmed(List.filled_by(size, _ => Limb(rng.below(base + 1) - base / 2))))
+  }
+
+  remainders = List.filled_by(count / lanes, i => {
+    numbers.map(number => row(k => F64(number.remainder(primes[i * lanes + k]))))
+  })
+
+  for i, found in forest.join(forest.root(count), at => remainders[at]) {
+    expect found.limbs.all(limb => limb.abs() <= carrying.max_limb)
+    expect found.minus(numbers[i]).is_zero()
+  }
+}
+
+test "numbers come back from their remainders" (leaves: u8, steps: u8, seed: Int) {
+  expect_round_trip(leaf_size * (Int(leaves) % 6 + 1), Int(steps) % 6 + 1, seed)
+}
+
+test "so they do with the most children, and with two levels" {
+  expect_round_trip(leaf_size * each(max_children, max_children + 1), each(1, 8, max_children), 1)
+}
+
+test "a node has at most 16 children, until they're as large as they can be" {
+  expect [16, 256, 272, 2_048, 4_112].map(primes => child_size(primes)) == [16, 16, 32, 128, 512]
+  expect child_size(1_000_000) == max_child_size
+}
