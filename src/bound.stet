@@ -8,7 +8,7 @@
 // That much is taken from the textbooks. The code works this out in whole numbers, and only ever
 // rounds up, so that there's no floating-point error to allow for.
 import big { Nat }
-import ./indexes { EvenIndex }
+import ./indexes { EvenIndex, Index }
 
 const mantissa_bits = 30
 
@@ -54,6 +54,21 @@ fn growth_bits(n: EvenIndex) -> Size {
   }
 
   exponent
+}
+
+// The coefficient that B(j) makes in the formula for the exponent k is B(j) * k! / (j! (k + 1 -
+// j)!). So its magnitude is below 4 * (53/333)^j times the j - 1 numbers from k down. This returns
+// a number of bits that's enough for that, for j = 2, 4 and so on to k.
+pub fn coefficient_bits(k: Index) -> List<Size> {
+  var found = List<Size>(), mantissa = 1 << mantissa_bits, exponent = 0
+  for j in 1..=k {
+    product = (mantissa * 53 * if j == 1 { 1 } else { k + 2 - j }).ceil_div(333)
+    excess = max(product.bit_width() - mantissa_bits, 0)
+    (mantissa, exponent) = (((product - 1) >> excess) + 1, exponent + excess)
+    if j % 2 == 0 { found.push(exponent + 2) }
+  }
+
+  found
 }
 
 spec fn is_above_growth(mantissa: Int, exponent: Int, n: Int) -> Bool {

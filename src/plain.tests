@@ -27,6 +27,25 @@ pub fn numbers_up_to(last: Size) -> List<Ratio> {
   })
 }
 
+// Returns the coefficients that B(2), B(4) and so on make in the formula for the exponent k, from
+// `numbers_up_to(k)` or more. They're C(k + 1, j) / (k + 1) * B(j).
+pub fn coefficients(k: Size, numbers: [Ratio]) -> List<Ratio> {
+  var found = List<Ratio>(), binomial = Integer.from_int(1)
+  for j in 1..=k {
+    binomial = divided(binomial.mul_int(k + 2 - j), Integer.from_int(j))
+    if j % 2 == 1 { continue }
+    above = numbers[j].numerator.mul(binomial)
+    below = numbers[j].denominator.to_integer().mul_int(k + 1)
+    common = above.magnitude.gcd(below.magnitude).to_integer()
+    found.push(Ratio {
+      numerator: divided(above, common),
+      denominator: divided(below, common).magnitude,
+    })
+  }
+
+  found
+}
+
 fn divided(number: Integer, divisor: Integer) -> Integer {
   division = number.div_rem_truncated(divisor) else panic("the divisor isn't 0")
   expect division.remainder.is_zero()

@@ -14,7 +14,7 @@ const first_multiplier = (1 << 24) - 2
 // Each thread tries this many at a time, and about one in 11 is prime.
 const window_size = 256
 
-pub type WidePrime = Int where 1 << twos < it < 1 << 49
+pub type WidePrime = Int where 1 << 48 < it < 1 << 49
 
 // Returns the largest `count` of these primes, from the largest down.
 pub fn largest(count: Size) -> List<WidePrime> {
@@ -22,8 +22,8 @@ pub fn largest(count: Size) -> List<WidePrime> {
   while found.size < count {
     windows = (12 * (count - found.size)).ceil_div(window_size)
 
-    // There are half a million of them. An answer that needs more would fill several terabytes.
-    if 3 * (windows_done + windows) * window_size > first_multiplier { out_of_memory() }
+    // There are a quarter of a million. An answer that needs more has over 10^11 digits.
+    if 6 * (windows_done + windows) * window_size > first_multiplier { out_of_memory() }
 
     found.append(parallel.filled_by(windows, i => primes_in(windows_done + i)).flatten())
     windows_done += windows
