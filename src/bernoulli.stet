@@ -10,7 +10,7 @@ import ./remainders { numerator_remainder, suitable }
 import ./selection
 
 // Only a bug or faulty hardware can cause this.
-pub data FailedCheck { index: Index, spare: Divisor }
+pub data FailedCheck { index: Index, spare: Int }
 
 pub FailedCheck is Shown {
   fn text(self) -> LogLine {

@@ -6,6 +6,7 @@ import ./budgets { Budget }
 import ./indexes { EvenIndex }
 import ./modular { Divisor, Prime, word_limit }
 import ./primes
+import ./proth { WidePrime }
 import ./remainders { is_suitable, suitable }
 import ./rows
 
@@ -110,6 +111,34 @@ fn next_suitable_prime(index: EvenIndex, after: Divisor) -> Divisor {
 
   panic("the primes that fit in a word are enough for every index")
 }
+
+// The primes for several numbers. `counts` says how many of the first ones each number needs, and
+// is always a multiple of the `step` that was asked for.
+pub data WideSelection { primes: List<WidePrime>, counts: List<Size>, spare: WidePrime }
+
+// Returns primes whose product is at least 2^bits, for each of these numbers of bits in turn.
+pub fn select_wide(bits: [Size], step: Size) -> WideSelection {
+  require step > 0
+
+  // Each prime has over 48 bits, and the one after the last is the spare.
+  var available = proth.largest(((bits.max() else 0) / 48 + 1).round_up(step) + 1)
+  var counts = List<Size>(), count = 0, estimate = Estimate { mantissa: 1, exponent: 0 }
+  for wanted in bits {
+    while estimate.floor_log2() + dropped_bits * count < wanted {
+      for prime in available[count..][..step] { estimate = estimate.times(prime >> dropped_bits) }
+      count += step
+    }
+
+    counts.push(count)
+  }
+
+  spare = available[count]
+  available.truncate(count)
+  WideSelection { primes: available, counts, spare }
+}
+
+// This many low bits are dropped from a wide prime to make it a word.
+const dropped_bits = 18
 
 // The leading bits of a product. It's only ever rounded down.
 type Estimate { mantissa: Int, exponent: Size } where 0 < mantissa < 1 << mantissa_bits

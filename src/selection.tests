@@ -29,3 +29,17 @@ test "no prime is lost or invented where one sieve ends and the next begins" {
 }
 
 test "the spare is suitable too" { expect next_suitable_prime(22, 20) == 29 }
+
+test "wide primes are enough for each number, and no step is wasted" {
+  bits: List<Size> = [1, 48, 49, 195, 196, 783, 784, 3_000]
+  chosen = select_wide(bits, 4)
+  expect not chosen.primes.has(chosen.spare) and chosen.counts.last() == chosen.primes.size
+
+  var product = Nat.from_u64(1), lengths: List<Int> = [1]
+  for prime in chosen.primes {
+    product = product.mul(Nat.from_u64(u64(prime)))
+    lengths.push(product.bit_length())
+  }
+
+  for i, count in chosen.counts { expect lengths[count - 4] <= bits[i] < lengths[count] }
+}
