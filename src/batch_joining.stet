@@ -57,7 +57,7 @@ fn children_of(primes: [WidePrime], all_primes: Size) -> List<Node> {
 
 fn Node.new(primes: [WidePrime], all_primes: Size) -> Node {
   if primes.size == leaf_size {
-    (product, cofactors) = cofactors_of(primes.map(prime => Whole.of(prime)))
+    (product, cofactors) = wholes.cofactors_of(primes.map(prime => Whole.of(prime)))
     tables = cofactors.map(cofactor => table_of(cofactor))
     parts: Parts = :leaf(tables, Box.of(table_of(product)))
     return Node { primes: primes.size, sum_limbs: sum_limbs(product, all_primes), product, parts }
@@ -79,26 +79,13 @@ fn table_of(number: Whole) -> Table {
   limbs
 }
 
-// Returns the product of the numbers, and for each one, the product of the others.
-fn cofactors_of(numbers: [Whole]) -> (Whole, List<Whole>) {
-  var after = List.filled(numbers.size, Whole.of(1))
-  for i in reverse 1..numbers.size { after[i - 1] = after[i].times(numbers[i]) }
-
-  var before = Whole.of(1)
-  for i, number in numbers {
-    (after[i], before) = (after[i].times(before), before.times(number))
-  }
-
-  (before, after)
-}
-
 // Each prime in the whole tree adds under twice a node's product to that node's sum.
 fn sum_limbs(product: Whole, all_primes: Size) -> Size {
   product.times(Whole.of(2 * all_primes)).size()
 }
 
 fn transformed_cofactors(children: [Node]) -> (Whole, Cofactors) {
-  (product, cofactors) = cofactors_of(children.map(child => child.product))
+  (product, cofactors) = wholes.cofactors_of(children.map(child => child.product))
   widest = children.map(child => child.sum_limbs).max() else panic("a node has children")
   longest = cofactors.map(cofactor => cofactor.size()).max() else panic("a node has children")
   size = 1 << (widest - 1).bit_width()

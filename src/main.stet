@@ -1,12 +1,15 @@
 // The command line. This is the only module that prints, or that chooses the number of threads.
-import big { Nat }
 import cli
 import cores
 import io
-import system
 import ./bernoulli { FailedCheck }
+import ./digits
 import ./indexes { Index }
 import ./power_sums
+import ./wholes { Whole }
+
+// A piece of output this large still fits in a cache.
+const piece_size = 1 << 18
 
 // Prints exact Bernoulli numbers, and formulas for sums of powers.
 data Options {
@@ -30,19 +33,32 @@ Options is cli.Cli { threads as "-j --threads COUNT", command as "COMMAND" }
 fn run(command: Command) {
   match command {
     :number(index) => io.write_stdout("{bernoulli.number(index).decimal()}\n")
-    :sum(exponent, last) => io.write_stdout(sum_report(exponent, last))
+    :sum(exponent, last) => print_sum(exponent, last)
   }
 }
 
-fn sum_report(exponent: Index, last: Digits?) -> Text {
+// Nothing is printed until the total is ready too. The text is then written a piece at a time.
+fn print_sum(exponent: Index, last: Digits?) {
   formula = power_sums.formula(exponent)
-  var report = "S(n) = {formula.text()}\n"
-  if last is some(digits) {
-    n = Nat.parse_decimal(digits, system.no_limit) else panic("Digits has only digits")
-    report.add("S({n}) = {formula.total(n)}\n")
+  n = last.map(text => Whole.parse(text))
+  total = n.map(number => formula.total(number))
+
+  var text = copy "S(n) = ".bytes
+  for i in 0..formula.size() {
+    formula.append_term(edit text, i)
+    if text.size >= piece_size {
+      io.write_stdout(text)
+      text.clear()
+    }
   }
 
-  report
+  if n is some(number) and total is some(sum) {
+    text.extend("\nS({digits.text_of(number)}) = ")
+    digits.append(edit text, sum)
+  }
+
+  text.push('\n')
+  io.write_stdout(text)
 }
 
 fn main() -> u8 {

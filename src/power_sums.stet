@@ -3,77 +3,129 @@
 //     the sum of C(k+1, j) / (k+1) * B(j) * n^(k+1-j), for j from 0 to k,
 //
 // with +1/2 in place of B(1).
-import big { Integer, Nat }
 import parallel
-import ./bernoulli
-import ./fractions { Fraction, exact_quotient }
+import ./coefficients { Coefficient }
+import ./digits
 import ./indexes { Index }
+import ./products { both }
+import ./wholes { Whole }
 
-type Term { coefficient: Fraction, power: Size }
+// A total's terms are added as fractions in up to this many runs, and the runs as whole numbers.
+const max_runs = 16
+
+type Term { coefficient: Coefficient, power: Size }
 
 // A polynomial in n. The highest power comes first, and no coefficient is 0.
 pub type Formula { terms: List<Term> } where terms.size > 0
 
 pub fn formula(exponent: Index) -> Formula {
-  degree = exponent + 1
-  binomials = binomial_row(degree)
-  terms = parallel.filled_by(degree, j => {
-    number = if j == 1 { Fraction.of(1, 2) } else { bernoulli.number(j) }
-    Term { coefficient: number.scaled(binomials[j], natural(degree)), power: degree - j }
-  })
-
-  Formula { terms: terms.filter(term => not term.coefficient.numerator.is_zero()) }
-}
-
-// Returns C(n, 0) to C(n, n).
-fn binomial_row(n: Size) -> List<Nat> {
-  var row: List<Nat> = [natural(1)]
-  for j in 0..n {
-    row.push(exact_quotient(row[j].mul(natural(n - j)), natural(j + 1)))
+  var terms: List<Term> = [one_over(exponent + 1, power: exponent + 1)]
+  if exponent > 0 { terms.push(one_over(2, power: exponent)) }
+  for i, coefficient in take coefficients.for_exponent(exponent) {
+    terms.push(Term { coefficient, power: exponent - 1 - 2 * i })
   }
 
-  row
+  Formula { terms }
+}
+
+fn one_over(denominator: Int, power: Size) -> Term {
+  Term {
+    coefficient: Coefficient { numerator: Whole.of(1), denominator: Whole.of(denominator) },
+    power,
+  }
 }
 
 // Returns S(n).
-pub fn Formula.total(self, n: Nat) -> Nat {
-  var common = natural(1)
-  for term in @terms {
-    denominator = term.coefficient.denominator
-    common = common.mul(exact_quotient(denominator, common.gcd(denominator)))
+pub fn Formula.total(self, n: Whole) -> Whole {
+  // Every run but the first has the same size, which is a power of 2.
+  run_size = 1 << ((@terms.size - 1) / max_runs).bit_width()
+  count = @terms.size.ceil_div(run_size)
+  powers = Powers(n, 2 * low_half(max(@terms.size, 2)))
+  runs = parallel.filled_by(count, i => {
+    end = @terms.size - (count - 1 - i) * run_size
+    fraction_sum(@terms[max(end - run_size, 0)..end], powers)
+  })
+
+  (common, scales) = wholes.cofactors_of(runs.map(run => run.coefficient.denominator))
+  lowest = powers.of(runs[count - 1].power)
+  scaled = whole_sum(runs, scales.map(scale => scale.times(lowest)), powers)
+  if scaled.is_negative() { panic("a sum of powers isn't negative") }
+  scaled.exact_quotient(common)
+}
+
+// Item i is n^(2^i).
+type Powers { squares: List<Whole> }
+
+fn Powers.new(n: Whole, highest: Size) -> Powers {
+  var squares: List<Whole> = [n]
+  for i in 1..highest.bit_width() { squares.push(squares[i - 1].times(squares[i - 1])) }
+  Powers { squares }
+}
+
+fn Powers.of(self, exponent: Size) -> Whole {
+  if exponent == 0 { return Whole.of(1) }
+  bit = exponent.bit_width() - 1
+  if exponent == 1 << bit { @squares[bit] } else { @squares[bit].times(@of(exponent - (1 << bit))) }
+}
+
+// Cutting a list near its middle keeps the factors of each product about the same size. With a
+// power of 2 after the cut, the halves are nearly always a square of n apart.
+fn low_half(size: Size) -> Size { 1 << ((size - 1).bit_width() - 1) }
+
+// Returns one term that has the same value as these. Its coefficient isn't in lowest terms.
+fn fraction_sum(terms: [Term], powers: Powers) -> Term {
+  if terms is [term] { return term }
+  if terms is [high, low] { return added(high, low, powers) }
+
+  cut = terms.size - low_half(terms.size)
+  added(fraction_sum(terms[..cut], powers), fraction_sum(terms[cut..], powers), powers)
+}
+
+fn added(high: Term, low: Term, powers: Powers) -> Term {
+  (a, b) = (high.coefficient, low.coefficient)
+  scale = b.denominator.times(powers.of(high.power - low.power))
+  numerator = a.numerator.times(scale).plus(b.numerator.times(a.denominator))
+  Term {
+    coefficient: Coefficient { numerator, denominator: a.denominator.times(b.denominator) },
+    power: low.power,
+  }
+}
+
+// Returns the sum of each term's numerator times its scale, divided by the lowest power of n.
+fn whole_sum(terms: [Term], scales: [Whole], powers: Powers) -> Whole {
+  if terms is [term] { return term.coefficient.numerator.times(scales[0]) }
+
+  cut = terms.size - low_half(terms.size)
+  (high, low) = both(
+    terms.sum(term => term.coefficient.numerator.size()),
+    () => whole_sum(terms[..cut], scales[..cut], powers)
+      .times(powers.of(terms[cut - 1].power - terms[terms.size - 1].power)),
+    () => whole_sum(terms[cut..], scales[cut..], powers),
+  )
+
+  high.plus(low)
+}
+
+pub fn Formula.size(self) -> Size { @terms.size }
+
+// Writes a term so that an algebra system can read them all, as in `1/2*n^2 + 1/2*n`. The first
+// coefficient is 1/(k+1), so it never needs a sign.
+pub fn Formula.append_term(self, edit text: List<u8>, i: Size) {
+  Term { coefficient, power } = @terms[i]
+  if i > 0 {
+    text.extend(if coefficient.numerator.is_negative() { " - " } else { " + " })
   }
 
-  scaled = scaled_sum(@terms, common, n, 0)
-  if scaled.negative { panic("a sum of powers isn't negative") }
-  exact_quotient(scaled.magnitude, common)
-}
+  is_whole = coefficient.denominator.is_one_or_minus_one()
+  if not (is_whole and coefficient.numerator.is_one_or_minus_one()) {
+    digits.append(edit text, coefficient.numerator)
+    if not is_whole {
+      text.push('/')
+      digits.append(edit text, coefficient.denominator)
+    }
 
-// Returns the sum of the terms, times `common` and divided by n^lowest_power. Halving the list
-// keeps the factors of each product about the same size, which is much faster for a long n.
-fn scaled_sum(terms: [Term], common: Nat, n: Nat, lowest_power: Size) -> Integer {
-  if terms is [term] {
-    scale = exact_quotient(common, term.coefficient.denominator)
-    return term.coefficient.numerator.mul(scale.mul(n.pow(term.power - lowest_power)).to_integer())
+    text.push('*')
   }
 
-  half = terms.size / 2
-  middle_power = terms[half - 1].power
-  high = scaled_sum(terms[..half], common, n, middle_power)
-  low = scaled_sum(terms[half..], common, n, lowest_power)
-  high.mul(n.pow(middle_power - lowest_power).to_integer()).add(low)
+  text.extend(if power == 1 { "n" } else { "n^{power}" })
 }
-
-// Writes the formula so that an algebra system can read it, as in `1/2*n^2 + 1/2*n`.
-pub fn Formula.text(self) -> Text {
-  parallel.filled_by(@terms.size, i => @terms[i].text(is_first: i == 0)).join("")
-}
-
-// The first coefficient is 1/(k+1), so it never needs a sign.
-fn Term.text(self, is_first: Bool) -> Text {
-  sign = if is_first { "" } else if @coefficient.numerator.negative { " - " } else { " + " }
-  size = Fraction { ..@coefficient, numerator: @coefficient.numerator.abs() }
-  factor = if size == Fraction.of(1, 1) { "" } else { "{size.decimal()}*" }
-  if @power == 1 { "{sign}{factor}n" } else { "{sign}{factor}n^{@power}" }
-}
-
-fn natural(number: Size) -> Nat { Nat.from_u64(u64(number)) }

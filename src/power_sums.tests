@@ -1,3 +1,22 @@
+import big { Nat }
+import ./plain
+
+fn Formula.text(self) -> Text {
+  var text = List<u8>()
+  for i in 0..@size() { @append_term(edit text, i) }
+  text.utf8_lossy()
+}
+
+fn natural(number: Size) -> Nat { Nat.from_u64(u64(number)) }
+
+fn Formula.total_at(self, n: Nat) -> Nat {
+  total = @total(Whole.parse("{n}"))
+  expect not total.is_negative()
+  value(total)
+}
+
+fn value(number: Whole) -> Nat { plain.value_of(number.limbs).magnitude }
+
 test "the formulas from the textbooks" {
   expect formula(0).text() == "n"
   expect formula(1).text() == "1/2*n^2 + 1/2*n"
@@ -12,7 +31,7 @@ test "a coefficient of 1 or -1 is left out" {
 
 test "every coefficient is in lowest terms" {
   for term in formula(each(11, 59, 60)).terms {
-    expect term.coefficient.numerator.magnitude.gcd(term.coefficient.denominator) == natural(1)
+    expect value(term.coefficient.numerator).gcd(value(term.coefficient.denominator)) == natural(1)
   }
 }
 
@@ -22,7 +41,7 @@ test "each total is the powers added one by one" {
     sums = formula(exponent)
     var expected = Nat.zero()
     for n in 0..=exponent + 1 {
-      expect sums.total(natural(n)) == expected
+      expect sums.total_at(natural(n)) == expected
       expected = expected.add(natural(n + 1).pow(exponent))
     }
   }
@@ -33,9 +52,17 @@ type SmallExponent = Int where 0 <= it <= 20
 test "a total grows by the next power, however large n is" (exponent: SmallExponent, n: Nat) {
   sums = formula(exponent)
   next = n.add(natural(1))
-  expect sums.total(next) == sums.total(n).add(next.pow(exponent))
+  expect sums.total_at(next) == sums.total_at(n).add(next.pow(exponent))
 }
 
 test "the sum that Jacob Bernoulli found in half of a quarter of an hour" {
-  expect "{formula(10).total(natural(1_000))}" == "91409924241424243424241924242500"
+  expect "{formula(10).total_at(natural(1_000))}" == "91409924241424243424241924242500"
+}
+
+// With 61 to 66, the first two terms are in every position among the runs and the halves.
+test "a total is right however its terms are divided" {
+  exponent = each(61, 62, 63, 64, 65, 66, 127, 130)
+  var expected = Nat.zero()
+  for n in 1..=7 { expected = expected.add(natural(n).pow(exponent)) }
+  expect formula(exponent).total_at(natural(7)) == expected
 }

@@ -45,6 +45,7 @@ pub fn Whole.parse(text: Str) -> Whole {
 
 pub fn Whole.size(self) -> Size { @limbs.size }
 pub fn Whole.is_zero(self) -> Bool { @limbs.is_empty() }
+pub fn Whole.is_one_or_minus_one(self) -> Bool { @limbs is [1] | [-1] }
 pub fn Whole.is_negative(self) -> Bool { @limbs.last() is some(top) and top < 0 }
 
 pub fn Whole.negated(take self) -> Whole {
@@ -63,6 +64,19 @@ pub fn Whole.times(self, other: Whole) -> Whole {
   Whole {
     limbs: products.columns(@limbs, other.limbs, 0, (@size() + other.size()).round_up(lanes)),
   }
+}
+
+// Returns the product of the numbers, and for each one, the product of the others.
+pub fn cofactors_of(numbers: [Whole]) -> (Whole, List<Whole>) {
+  var after = List.filled(numbers.size, Whole.of(1))
+  for i in reverse 1..numbers.size { after[i - 1] = after[i].times(numbers[i]) }
+
+  var before = Whole.of(1)
+  for i, number in numbers {
+    (after[i], before) = (after[i].times(before), before.times(number))
+  }
+
+  (before, after)
 }
 
 // Returns the product divided by base^from, to within 0.6, and modulo base^(to - from). Where the
