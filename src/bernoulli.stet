@@ -1,5 +1,6 @@
 // Assembles a Bernoulli number from its remainders modulo small primes.
-import big { Integer, Nat }
+import big { Nat }
+import parallel
 import ./bound
 import ./denominators
 import ./fractions { Fraction }
@@ -8,6 +9,7 @@ import ./joining
 import ./modular { Divisor }
 import ./remainders { numerator_remainder, suitable }
 import ./selection
+import ./wholes { Whole }
 
 // Only a bug or faulty hardware can cause this.
 pub data FailedCheck { index: Index, spare: Int }
@@ -34,7 +36,7 @@ fn even_number(index: EvenIndex) -> Fraction {
   }
 
   // The primes that are joined multiply to more than the bound on the numerator.
-  claim before joining.join(primes, _) {
+  claim before joining.join(primes, _, _) {
     bound.exceeds_bound(
       selection.product(primes),
       index,
@@ -44,29 +46,33 @@ fn even_number(index: EvenIndex) -> Fraction {
 
   // No numerator is returned unless it has the remainder that the spare prime calls for.
   claim if succeeds {
-    agrees_with_spare(index, result.numerator.magnitude, result.denominator)
+    agrees_with_spare(index, result.magnitude, result.denominator)
   }
 
   denominator = denominators.denominator(index)
   chosen = selection.select(index, denominator)
-  found = remainders.numerator_remainders(index, denominator, chosen.primes)
-  magnitude = joining.join(chosen.primes, found)
+
+  // The cofactors don't depend on the remainders, so their long division needn't keep cores
+  // waiting.
+  (inverses, found) = parallel.both_complete(
+    () => joining.inverse_cofactors(chosen.primes),
+    () => remainders.numerator_remainders(index, denominator, chosen.primes),
+  )
+
+  magnitude = joining.join(chosen.primes, found, inverses)
   check(index, magnitude, denominator, chosen.spare)
-
-  numerator = Integer.from_sign_and_magnitude(indexes.is_negative(index), magnitude)
-  Fraction { numerator, denominator }
+  Fraction { is_negative: indexes.is_negative(index), magnitude, denominator }
 }
 
-spec fn agrees_with_spare(index: EvenIndex, magnitude: Nat, denominator: Nat) -> Bool {
+spec fn agrees_with_spare(index: EvenIndex, magnitude: Whole, denominator: Nat) -> Bool {
   spare = selection.select(index, denominator).spare
-  magnitude.value() % spare == numerator_remainder(index, denominator, spare)
+  magnitude.remainder(spare) == numerator_remainder(index, denominator, spare)
 }
 
-fn check(index: EvenIndex, magnitude: Nat, denominator: Nat, spare: Divisor) {
+fn check(index: EvenIndex, magnitude: Whole, denominator: Nat, spare: Divisor) {
   proved require suitable(index, spare)
-  claim succeeds == (magnitude.value() % spare == numerator_remainder(index, denominator, spare))
+  claim succeeds == (magnitude.remainder(spare) == numerator_remainder(index, denominator, spare))
 
-  division = magnitude.div_rem(Nat.from_u64(u64(spare))) else panic("a prime isn't 0")
   expected = numerator_remainder(index, denominator, spare)
-  if division.remainder.to_u64() != u64(expected) { fail FailedCheck { index, spare } }
+  if magnitude.remainder(spare) != expected { fail FailedCheck { index, spare } }
 }

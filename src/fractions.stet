@@ -1,17 +1,29 @@
 // Exact fractions, and how they're printed.
-import big { Integer, Nat }
+import big { Nat }
+import ./digits
+import ./wholes { Whole }
 
-pub data Fraction { numerator: Integer, denominator: Nat } where not denominator.is_zero()
+pub data Fraction { is_negative: Bool, magnitude: Whole, denominator: Nat }
+  where not denominator.is_zero()
 
 pub fn Fraction.of(numerator: Int, denominator: u64) -> Fraction {
-  Fraction { numerator: Integer.from_int(numerator), denominator: Nat.from_u64(denominator) }
+  Fraction {
+    is_negative: numerator < 0,
+    magnitude: Whole.of(numerator.abs()),
+    denominator: Nat.from_u64(denominator),
+  }
 }
 
-// A whole number is printed with no denominator.
-pub fn Fraction.decimal(self) -> Text {
-  digits = @numerator.decimal()
-  if @denominator.to_u64() == 1 { digits } else { "{digits}/{@denominator}" }
+// Returns a line of text. A whole number is printed with no denominator.
+pub fn Fraction.line(self) -> List<u8> {
+  ending = if @denominator.to_u64() == 1 { "\n" } else { "/{@denominator}\n" }
+  var text = List<u8>()
+  text.reserve_exact(4 * @magnitude.size() + ending.size + 2)
+  if @is_negative { text.push('-') }
+  digits.append(edit text, @magnitude)
+  text.extend(ending)
+  text
 }
 
-expect Fraction.of(-691, 2730).decimal() == "-691/2730"
-expect Fraction.of(0, 1).decimal() == "0"
+expect Fraction.of(-691, 2730).line() == "-691/2730\n".bytes
+expect Fraction.of(0, 1).line() == "0\n".bytes

@@ -3,113 +3,266 @@
 // Let M be the product of the primes, and call M/p the cofactor of p. Each cofactor is a multiple
 // of every prime but its own. So the sum of weight(p) * M/p has the remainder r modulo p, if
 // weight(p) is r divided by the cofactor, modulo p.
-import big { Nat }
-import parallel
-import ./modular { Prime, Modulus, Word }
+import cpu/simd512
+import ./carrying { Limb, base }
+import ./modular { Prime }
+import ./products { both }
+import ./rows { Moduli, lanes, repeated, row }
+import ./wholes { Whole }
 
-// Up to this many primes are handled a word at a time.
-const leaf_size = 16
-
-// Below this many primes, handing half of the work to another thread costs more than it saves.
-const min_parallel_size = 512
+// A leaf's product has at most 60 limbs. A node with 2^n leaves then just fits in a transform.
+const max_leaf_product = 4e239
+const leaf_limbs = 60
 
 // Each level of the tree adds less than one unit of error to a scaled fraction, so this is ample.
-const guard_bits = 32
+const guard_limbs = 2
 
-// The product of a run of primes. The left child has the first `size / 2` of them.
-type Tree { product: Nat, children: Box<(Tree, Tree)>? }
+// Only this much of the tree's top is kept at once. The nodes below are made again when they're
+// used.
+const kept_nodes = 8
 
-// Returns the least number that has these remainders. The primes have to be distinct.
-pub fn join(primes: [Prime], remainders: [u32]) -> Nat {
-  require primes.size == remainders.size
+// Some leaves in a row. Leaf i has the primes from `bounds[i]` up to `bounds[i + 1]`.
+type Span { bounds: [Size] } where bounds.size >= 2
 
-  tree = product_tree(primes)
-  cofactors = cofactor_remainders(tree, primes)
-  weights =
-    parallel.filled_by(primes.size, i => { Modulus(primes[i]).divide(remainders[i], cofactors[i]) })
+fn Span.leaves(self) -> Size { @bounds.size - 1 }
+fn Span.limbs(self) -> Size { @leaves() * leaf_limbs }
+fn Span.of<T>(self, items: [T]) -> [T] { items[@bounds[0]..@bounds[@leaves()]] }
 
-  divide(cofactor_sum(tree, primes, weights), tree.product).remainder
+// The tree is filled from the left, so that nearly every node has 2^n leaves.
+fn Span.halves(self) -> (Span, Span) {
+  require @leaves() > 1
+
+  power = 1 << ((@leaves() - 1).bit_width() - 1)
+  cut = min(power, @leaves() - power / 2)
+  (Span { bounds: @bounds[..cut + 1] }, Span { bounds: @bounds[cut..] })
 }
 
-fn product_tree(primes: [Prime]) -> Tree {
-  if primes.size <= leaf_size {
-    var product = natural(1)
-    for prime in primes { product = product.mul(natural(prime)) }
-    return Tree { product, children: none }
-  }
-
-  half = primes.size / 2
-  (left, right) =
-    both(primes.size, () => product_tree(primes[..half]), () => product_tree(primes[half..]))
-
-  Tree { product: left.product.mul(right.product), children: Box.of((left, right)) }
-}
-
-// Returns the sum of each prime's cofactor times its weight.
-fn cofactor_sum(tree: Tree, primes: [Prime], weights: [Word]) -> Nat {
-  some(children) = tree.children else return leaf_cofactor_sum(primes, weights)
-  (left, right) = children.value
-  half = primes.size / 2
-  (left_sum, right_sum) = both(
-    primes.size,
-    () => cofactor_sum(left, primes[..half], weights[..half]).mul(right.product),
-    () => cofactor_sum(right, primes[half..], weights[half..]).mul(left.product),
-  )
-
-  left_sum.add(right_sum)
-}
-
-fn leaf_cofactor_sum(primes: [Prime], weights: [Word]) -> Nat {
-  var sum = Nat.zero(), product = natural(1)
+fn leaf_bounds(primes: [Prime]) -> List<Size> {
+  var bounds: List<Size> = [0], product = 1.0
   for i, prime in primes {
-    sum = sum.mul(natural(prime)).add(product.mul(natural(weights[i])))
-    product = product.mul(natural(prime))
+    product *= F64(prime)
+    if product > max_leaf_product {
+      bounds.push(i)
+      product = F64(prime)
+    }
   }
 
-  sum
+  bounds.push(primes.size)
+  bounds
 }
 
-// Returns each prime's cofactor, modulo that prime. The sum of all the cofactors has the same
-// remainders, and Bernstein's scaled remainder tree finds them with just one long division.
-fn cofactor_remainders(tree: Tree, primes: [Prime]) -> List<Word> {
-  sum = cofactor_sum(tree, primes, List<Word>.filled(primes.size, 1))
-  scaled = divide(sum.shl(tree.precision()), tree.product).quotient
-  remainders_from_fraction(tree, primes, scaled.low_bits(tree.precision()))
+// Returns the least number that has these remainders. The primes have to be distinct, and
+// `inverses` is what `inverse_cofactors` gives for them.
+pub fn join(primes: [Prime], remainders: [u32], inverses: [u32]) -> Whole {
+  require remainders.size == primes.size, inverses.size == primes.size
+
+  bounds = leaf_bounds(primes)
+  (sum, product) = cofactor_sum(Span { bounds }, primes, remainders, inverses)
+
+  // The quotient is the right one, or one too many.
+  rest = sum.minus(product.times(sum.scaled_quotient(product, 0)))
+  if rest.is_negative() { rest.plus(product) } else { rest }
 }
 
-// Returns a number's remainder modulo each prime. `fraction` has the first `tree.precision()` bits
-// after the point of that number divided by `tree.product`.
-fn remainders_from_fraction(tree: Tree, primes: [Prime], fraction: Nat) -> List<Word> {
-  some(children) = tree.children else {
-    // Rounding to the nearest whole number removes the error that the fraction has gathered.
-    rest = fraction.mul(tree.product).shr(tree.precision() - 1).add(natural(1)).shr(1)
-    return primes.map(prime => Modulus(prime).reduce_limbs(rest.limbs))
+// Returns the sum of each prime's cofactor times its weight, and the product of the primes.
+fn cofactor_sum(span: Span, primes: [Prime], remainders: [u32], inverses: [u32]) -> (Whole, Whole) {
+  if span.leaves() == 1 {
+    return leaf_sum(span.of(primes), span.of(remainders), span.of(inverses))
   }
 
-  (left, right) = children.value
-  half = primes.size / 2
-  (left_remainders, right_remainders) = both(
-    primes.size,
-    () => remainders_from_fraction(left, primes[..half], tree.narrow(fraction, left, right)),
-    () => remainders_from_fraction(right, primes[half..], tree.narrow(fraction, right, left)),
+  (left, right) = span.halves()
+  ((left_sum, left_product), (right_sum, right_product)) = both(
+    span.limbs(),
+    () => cofactor_sum(left, primes, remainders, inverses),
+    () => cofactor_sum(right, primes, remainders, inverses),
   )
 
-  left_remainders + right_remainders
+  wholes.fraction_sum(left_sum, left_product, right_sum, right_product)
 }
 
-fn Tree.precision(self) -> Size { @product.bit_length() + guard_bits }
+// A leaf works in base 10^8, with a word for each digit.
+const wide_base = u64(base * base)
+type Wide { digits: [u64; leaf_limbs / 2 + 2], size: Size } where size <= leaf_limbs / 2 + 2
+
+inline fn Wide.of(number: u64) -> Wide {
+  var wide = Wide { digits: [0; leaf_limbs / 2 + 2], size: 1 }
+  wide.digits[0] = number
+  wide
+}
+
+// Multiplies by a word, and adds `extra(i)` at digit i. Nothing can wrap, as a digit has 27 bits.
+inline fn Wide.scale(edit self, factor: u32, size: Size, extra: fn(Int) -> u64) {
+  var carry = u64(0), at = 0
+  while at < size or carry > 0 {
+    total = @digits[at] *% factor +% extra(at) +% carry
+    carry = total / wide_base
+    @digits[at] = total -% carry *% wide_base
+    at += 1
+  }
+
+  @size = at
+}
+
+fn Wide.whole(self) -> Whole {
+  var digits = List<Limb>.filled(2 * @size, 0)
+  for i, digit in @digits[..@size] {
+    (digits[2 * i], digits[2 * i + 1]) = (Limb(u32(digit) % base), Limb(u32(digit) / base))
+  }
+
+  Whole.of_digits(digits)
+}
+
+fn leaf_sum(primes: [Prime], remainders: [u32], inverses: [u32]) -> (Whole, Whole) {
+  var sum = Wide.of(0), product = Wide.of(1)
+  for i, prime in primes {
+    weight = u64(remainders[i]) * u64(inverses[i]) % u64(prime)
+    sum.scale(prime, max(sum.size, product.size), at => product.digits[at] *% weight)
+    product.scale(prime, product.size, _ => 0)
+  }
+
+  (sum.whole(), product.whole())
+}
+
+fn leaf_product(primes: [Prime]) -> Whole {
+  var product = Wide.of(1)
+  for prime in primes { product.scale(prime, product.size, _ => 0) }
+  product.whole()
+}
+
+// A node's product, and those of the nodes below it that have been kept.
+type Tree { product: Whole, children: Box<(Tree, Tree)>? }
+
+// Returns one over each prime's cofactor, modulo that prime.
+//
+// Take the sum of M/L, for the product L of each leaf. It has the same remainders as M/L does,
+// modulo L's own primes. Bernstein's scaled remainder tree finds them with just one long division.
+pub fn inverse_cofactors(primes: [Prime]) -> List<u32> {
+  bounds = leaf_bounds(primes)
+  span = Span { bounds }
+  (sum, tree) = leaf_cofactor_sum(span, primes, kept_leaves: span.leaves() / kept_nodes)
+  fraction = sum.scaled_quotient(tree.product, tree.precision())
+  drop(sum)
+
+  var found = descend(span, primes, tree, fraction)
+  found.parallel_chunks(4_096, (first, edit cofactors) => {
+    moduli = primes[first..][..cofactors.size]
+    cofactors.copy_from(rows.powers(moduli, cofactors, moduli.map(prime => prime - 2)))
+  })
+
+  found
+}
+
+// Returns the sum of M/L, and a tree that has no children below a node with `kept_leaves` or fewer.
+fn leaf_cofactor_sum(span: Span, primes: [Prime], kept_leaves: Size) -> (Whole, Tree) {
+  if span.leaves() == 1 { return (Whole.of(1), product_tree(span, primes)) }
+
+  (left_span, right_span) = span.halves()
+  ((left_sum, left), (right_sum, right)) = both(
+    span.limbs(),
+    () => leaf_cofactor_sum(left_span, primes, kept_leaves),
+    () => leaf_cofactor_sum(right_span, primes, kept_leaves),
+  )
+
+  (sum, product) = wholes.fraction_sum(left_sum, left.product, right_sum, right.product)
+  (
+    sum,
+    Tree {
+      product,
+      children: if span.leaves() > kept_leaves { Box.of((left, right)) } else { none },
+    },
+  )
+}
+
+fn product_tree(span: Span, primes: [Prime]) -> Tree {
+  if span.leaves() == 1 {
+    return Tree { product: leaf_product(span.of(primes)), children: none }
+  }
+
+  (left, right) = child_trees(span, primes)
+  Tree { product: left.product.times(right.product), children: Box.of((left, right)) }
+}
+
+fn child_trees(span: Span, primes: [Prime]) -> (Tree, Tree) {
+  (left, right) = span.halves()
+  both(span.limbs(), () => product_tree(left, primes), () => product_tree(right, primes))
+}
+
+fn Tree.precision(self) -> Size { @product.size() + guard_limbs }
+
+// Returns each prime's cofactor, modulo that prime. `fraction` has the first `tree.precision()`
+// limbs after the point of the sum divided by `tree.product`.
+fn descend(span: Span, primes: [Prime], tree: Tree, fraction: Whole) -> List<u32> {
+  if span.leaves() == 1 {
+    // The product is very nearly a whole number, so this is exactly that number.
+    rest = fraction.part_of_product(tree.product, tree.precision(), 2 * tree.precision())
+    return leaf_cofactors(span.of(primes), rest)
+  }
+
+  if tree.children is some(kept) {
+    return descend_children(span, primes, tree, kept.value, fraction)
+  }
+
+  descend_children(span, primes, tree, child_trees(span, primes), fraction)
+}
+
+fn descend_children(
+  span: Span,
+  primes: [Prime],
+  tree: Tree,
+  children: (Tree, Tree),
+  fraction: Whole,
+) -> List<u32> {
+  (left_span, right_span) = span.halves()
+  (left, right) = children
+  (left_cofactors, right_cofactors) = both(
+    span.limbs(),
+    () => descend(left_span, primes, left, tree.narrow(fraction, left, right)),
+    () => descend(right_span, primes, right, tree.narrow(fraction, right, left)),
+  )
+
+  left_cofactors + right_cofactors
+}
 
 // Turns this node's fraction into a child's: x/child is x/product times the sibling.
-fn Tree.narrow(self, fraction: Nat, child: Tree, sibling: Tree) -> Nat {
-  fraction.mul(sibling.product).low_bits(@precision()).shr(@precision() - child.precision())
+fn Tree.narrow(self, fraction: Whole, child: Tree, sibling: Tree) -> Whole {
+  fraction.part_of_product(sibling.product, @precision() - child.precision(), @precision())
 }
 
-inline fn both<T: Owned>(size: Size, left: pure fn() -> T, right: pure fn() -> T) -> (T, T) {
-  if size < min_parallel_size { (left(), right()) } else { parallel.both_complete(left, right) }
-}
+// This many rows of primes are handled side by side. That's all of a typical leaf.
+const leaf_rows = 6
 
-fn natural(number: Word) -> Nat { Nat.from_u64(u64(number)) }
+// Returns `rest` times the leaf's other primes, modulo each of its primes.
+simd fn leaf_cofactors(primes: [Prime], rest: Whole) -> List<u32> {
+  simd512.enable()
+  var found = List<u32>()
+  for few in primes.chunks(leaf_rows * lanes) {
+    var values = [u32(2); leaf_rows * lanes]
+    for k, prime in few { values[k] = prime }
 
-fn divide(number: Nat, product: Nat) -> big.NatDivision {
-  number.div_rem(product) else panic("a product of primes isn't 0")
+    var moduli = [Moduli(repeated(1.0)); leaf_rows], totals = [repeated(0.0); leaf_rows]
+    for i in 0..leaf_rows {
+      moduli[i] = Moduli(row(k => F64(i32.wrap(values[i * lanes + k]))))
+    }
+
+    for limb in reverse rest.limbs {
+      for i in 0..leaf_rows {
+        totals[i] = moduli[i].reduce(row(k => totals[i][k].mul_add(F64(base), F64(limb))))
+      }
+    }
+
+    for prime in primes {
+      for i in 0..leaf_rows {
+        factors = row(k => if moduli[i].values[k] == F64(prime) { 1.0 } else { F64(prime) })
+        totals[i] = moduli[i].multiply(totals[i], factors)
+      }
+    }
+
+    for i in 0..leaf_rows {
+      values[i * lanes..][..lanes].copy_from(moduli[i].to_words(totals[i]))
+    }
+
+    found.extend(values[..few.size])
+  }
+
+  found
 }

@@ -32,7 +32,7 @@ Options is cli.Cli { threads as "-j --threads COUNT", command as "COMMAND" }
 
 fn run(command: Command) {
   match command {
-    :number(index) => io.write_stdout("{bernoulli.number(index).decimal()}\n")
+    :number(index) => io.write_stdout(bernoulli.number(index).line())
     :sum(exponent, last) => print_sum(exponent, last)
   }
 }

@@ -52,6 +52,18 @@ pub inline fn Moduli.reduce(self, a: Row) -> Row {
   row(k => (-rounded_product(a[k], @inverses[k])).mul_add(@values[k], a[k]))
 }
 
+// Returns the remainders that aren't negative. The moduli have to be words, and the numbers nearer
+// to 0 than they are.
+pub inline fn Moduli.to_words(self, a: Row) -> [u32; lanes] {
+  var words = [u32(0); lanes]
+  for k in 0..lanes {
+    // This puts the number in the lowest bits of the float.
+    words[k] = u32.wrap((a[k] + if a[k] < 0.0 { @values[k] + rounder } else { rounder }).bits())
+  }
+
+  words
+}
+
 pub inline fn Moduli.power(self, base: Row, exponents: [Int; lanes]) -> Row {
   var product = repeated(1.0), square = base, all_bits = 0, bit = 1
   for k in 0..lanes { all_bits |= exponents[k] }
@@ -131,10 +143,7 @@ simd fn block_powers(values: Block, bases: Block, exponents: Block) -> Block {
 
   var found = [u32(0); side_by_side]
   for i in 0..4 {
-    for k in 0..lanes {
-      signed = i32(products[i][k].to_int_clamped(-(1 << 30), 1 << 30))
-      found[i * lanes + k] = u32.wrap(signed) +% if signed < 0 { values[i * lanes + k] } else { 0 }
-    }
+    found[i * lanes..][..lanes].copy_from(moduli[i].to_words(products[i]))
   }
 
   found

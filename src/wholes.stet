@@ -1,7 +1,7 @@
 // Whole numbers of any size, in base 10,000, so that printing one takes no conversion.
 import cpu/simd512
 import ./carrying { Limb, base }
-import ./products
+import ./products { both }
 import ./rows { Moduli, lanes, repeated, row }
 
 // The lowest limb comes first. A number can be written in several ways, so `==` isn't its equality.
@@ -64,6 +64,15 @@ pub fn Whole.times(self, other: Whole) -> Whole {
   Whole {
     limbs: products.columns(@limbs, other.limbs, 0, (@size() + other.size()).round_up(lanes)),
   }
+}
+
+// Returns the numerator and the denominator of a/b + c/d.
+pub fn fraction_sum(a: Whole, b: Whole, c: Whole, d: Whole) -> (Whole, Whole) {
+  limbs = b.size() + d.size()
+  ((left, right), denominator) =
+    both(limbs, () => both(limbs, () => a.times(d), () => c.times(b)), () => b.times(d))
+
+  (left.plus(right), denominator)
 }
 
 // Returns the product of the numbers, and for each one, the product of the others.
