@@ -4,11 +4,11 @@
 // less. So each kind is used up to the size at which it costs as much as the others. This only
 // decides the speed, since any suitable primes give the same numerator.
 import ./diagonals { has_triples }
+import ./grids
 import ./indexes { EvenIndex }
 import ./modular { Prime }
 import ./primes
 import ./rows
-import ./strips
 
 // A prime costs `percent` of its size, and the setup. Its share of the primes depends on whether 3
 // divides the exponent.
@@ -36,7 +36,7 @@ pub fn Budget.new(index: EvenIndex, bits: Size) -> Budget {
 
   // The primes below x have about x / ln(2) bits.
   wanted = 0.7 * F64(bits) + 8.0 * F64(bits).sqrt()
-  max_cost = (strips.prime_limit / 2).partition_point(cost => {
+  max_cost = (grids.prime_limit / 2).partition_point(cost => {
     Method.all.sum(method => {
       share = unhindered * if factors.has(3) { method.share_with_triples } else { method.share }
       hindered = if method is :chains { 1.0 - unhindered } else { 0.0 }

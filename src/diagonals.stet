@@ -8,9 +8,10 @@
 // root of 1. The grid then has one number for each such triple, and a third of the size. What
 // counts there is whether x is below -w * x, and the signed sum of that is -B(e + 1)/(e + 1).
 import ./cycles { Cycles }
+import ./grids { Grid, Move, Moves, max_height }
 import ./modular { Modulus, Word }
 import ./rows { lanes }
-import ./strips { Grid, Lane, Move, Strips }
+import ./strips { Pass, Strips }
 import ./tiling { Rectangle }
 
 // A result that's left as a fraction, so that several divisions can be made as one.
@@ -19,8 +20,9 @@ pub data Ratio { above: Word, below: Word }
 // Each cycle is cut into `blocks` blocks of columns, so that the blocks fill all the lanes.
 type Plan { cycles: Cycles, step: Word, blocks: Word, layout: [Rectangle; 2] }
 
-// One rectangle of the layout, with what a block's width and its whole width do to a weight.
-type Part { shape: Rectangle, next_block: Move, width_ratio: Word }
+// For one rectangle of the layout, the move across a block, and what its whole width does to a
+// weight.
+type Part { next_block: Move, width_ratio: Word }
 
 pub fn has_triples(prime: u32, exponent: u32) -> Bool { prime % 3 == 1 and exponent % 3 == 0 }
 
@@ -54,8 +56,8 @@ pub fn quotients(primes: [u32], exponents: [u32]) -> List<Ratio?> {
       grid = Grid(modulus, rule(modulus, cube_roots[i], ratios[i], downs[i]), ratios[i], downs[i])
       next_cycle = Move { number: p.cycles.generator, weight: generator_weights[i] }
       parts = [
-        Part { shape: p.layout[0], next_block: next_blocks[0][i], width_ratio: width_ratios[0][i] },
-        Part { shape: p.layout[1], next_block: next_blocks[1][i], width_ratio: width_ratios[1][i] },
+        Part { next_block: next_blocks[0][i], width_ratio: width_ratios[0][i] },
+        Part { next_block: next_blocks[1][i], width_ratio: width_ratios[1][i] },
       ]
 
       sums.push(quotient(grid, p.signed_sum(edit scratch, grid, next_cycle, parts)))
@@ -69,7 +71,7 @@ pub fn quotients(primes: [u32], exponents: [u32]) -> List<Ratio?> {
 
 // `root` is 1 where there are no triples. Where there are, the cycles only close up to a cube root
 // of 1, so a step down may be off by one.
-fn rule(modulus: Modulus, root: Word, ratio: Word, down: Move) -> strips.Rule {
+fn rule(modulus: Modulus, root: Word, ratio: Word, down: Move) -> grids.Rule {
   if root == 1 { return :odd }
 
   partner = modulus.negate(root)
@@ -99,7 +101,7 @@ fn moves(primes: [u32], halves: [u32], ratios: [u32], counts: [u32]) -> List<Mov
 }
 
 fn plan(prime: Word, exponent: Word, found: Cycles) -> Plan? {
-  if prime >= strips.prime_limit { return none }
+  if prime >= grids.prime_limit { return none }
 
   // Taking twice the length makes sure of the weight's sign.
   step = 1 + try inverse(exponent, 2 * found.length)
@@ -113,7 +115,7 @@ fn plan(prime: Word, exponent: Word, found: Cycles) -> Plan? {
 inline fn cost(part: Rectangle, blocks: Word, passes: Word) -> Int {
   if part.width == 0 { return part.height }
 
-  pieces = part.height.ceil_div(strips.max_height)
+  pieces = part.height.ceil_div(max_height)
   words = ((part.width - 1) >> (6 + blocks.trailing_zeros())) + 1
   passes * ((part.height + 18 * pieces) * words + 80 * pieces) + part.height
 }
@@ -131,7 +133,7 @@ fn Plan.block_width(self, side: Int) -> Word {
 
 // The numbers that count have a plus and the others a minus, so this takes all of the weights from
 // twice those that count. A rectangle's weights are a geometric series each way.
-fn Plan.signed_sum(
+simd fn Plan.signed_sum(
   self,
   edit scratch: Strips,
   grid: Grid,
@@ -139,16 +141,22 @@ fn Plan.signed_sum(
   parts: [Part; 2],
 ) -> Ratio {
   modulus = grid.modulus
-  scratch.prepare(grid, min(max(@layout[0].height, @layout[1].height), strips.max_height))
+  scratch.tables.fill(grid, min(max(@layout[0].height, @layout[1].height), max_height))
 
-  var counted = 0, all = 0, top = Move { number: 1, weight: 1 }
+  var counted = 0, all = 0, top = grids.no_move
   for side, part in parts {
     first_weight = top.weight
-    for done in 0..part.shape.height by strips.max_height {
-      height = min(part.shape.height - done, strips.max_height)
-      piece = Part { ..part, shape: Rectangle { ..part.shape, height } }
-      counted += @counted_sum(edit scratch, grid, next_cycle, piece, @block_width(side), top)
-      top = top.then(scratch.rows_down(height), modulus)
+    passes = if @layout[side].width > 0 { @cycles.count * @blocks / lanes } else { 0 }
+    var pass = @first_pass(modulus, side, part, next_cycle)
+    for done in 0..@layout[side].height by max_height {
+      pass.height = min(@layout[side].height - done, max_height)
+      var start = top
+      for _ in 0..passes {
+        counted += scratch.sum(grid, pass, start)
+        start = start.then(pass.moves.next, modulus)
+      }
+
+      top = top.then(scratch.tables.rows_down(pass.height), modulus)
     }
 
     all += modulus.multiply(
@@ -171,32 +179,13 @@ fn Plan.signed_sum(
   }
 }
 
-// Adds the weights of the numbers that count, in one rectangle of every cycle.
-inline fn Plan.counted_sum(
-  self,
-  edit scratch: Strips,
-  grid: Grid,
-  next_cycle: Move,
-  part: Part,
-  block_width: Word,
-  top: Move,
-) -> Int {
-  if part.shape.width == 0 { return 0 }
-
-  var total = 0, corners = [Lane { before: top, width: 0 }; lanes], first = top, before = top
-  for job in 0..@cycles.count * @blocks {
-    block = job & (@blocks - 1)
-    if block > 0 {
-      before = before.then(part.next_block, grid.modulus)
-    } else if job > 0 {
-      first = first.then(next_cycle, grid.modulus)
-      before = first
-    }
-
-    width = min(part.shape.width - block * block_width, block_width)
-    corners[job % lanes] = Lane { before, width }
-    if job % lanes == lanes - 1 { total += scratch.sum(grid, part.shape.height, corners) }
+// Returns a rectangle's blocks in the first few cycles, as many as fill the lanes.
+inline fn Plan.first_pass(self, modulus: Modulus, side: Int, part: Part, next_cycle: Move) -> Pass {
+  (width, block_width) = (@layout[side].width, @block_width(side))
+  var widths = [0; lanes]
+  for k in 0..lanes {
+    widths[k] = min(width - (k & (@blocks - 1)) * block_width, block_width)
   }
 
-  total
+  Pass { height: 0, moves: Moves(modulus, part.next_block, @blocks, next_cycle), widths }
 }

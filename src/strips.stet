@@ -8,217 +8,72 @@
 //
 // The bits can also say which numbers are below their partners, where a partner is a fixed multiple
 // of the number. Those are the borrows when the partners' word is taken from the numbers' own.
-import big/limbs
 import cpu/simd512
+import ./grids { Grid, Move, Moves, Tables, band_size, bands_for, max_bands, max_height, times }
 import ./modular { Modulus, Word }
 import ./rows { Moduli, lanes, repeated, row }
 
-// Above this, the top of a word no longer says exactly which number comes next.
-pub const prime_limit = 1 << 29
-
 // Up to this prime, a weight fits in three signed bytes.
 const max_narrow_prime = 2 * 0x7f_7f7f + 1
-
-// Rows are handled in bands of eight. A diagonal reaches seven rows below its top.
-const band_size = 8
-const max_bands = 64
-pub const max_height = (max_bands - 1) * band_size
 
 type Words = [u64; lanes]
 
 // One total for each half of a word.
 type Sums = [i32; 2 * lanes]
 
-// Item i has byte i of the weights of four bytes in a row.
-type Digits = [u32; 4]
+// The cases of a `grids.Rule`, as constants that each get a loop of their own.
+type Kind = odd | below | twisted
 
-// The tables and the rows for one prime. They're kept together so that the next can use them too.
+// The rows and the tables for one prime. They're kept together so that the next can use them too.
 pub type Strips {
   words: [[Words; band_size]; max_bands],
   partner_words: [[Words; band_size]; max_bands],
-  digits: [[Digits; band_size]; max_bands],
-  twisted_digits: [[Digits; band_size]; max_bands],  // for each weight times the twist
-  row_starts: [[u32; band_size]; max_bands],
-  row_weights: [[u32; 4 * band_size]; max_bands],  // for the four bytes in each row's first half
+  pub tables: Tables,
 }
 
 pub inline fn Strips.new() -> Strips {
   Strips {
     words: [[[0; lanes]; band_size]; max_bands],
     partner_words: [[[0; lanes]; band_size]; max_bands],
-    digits: [[[0; 4]; band_size]; max_bands],
-    twisted_digits: [[[0; 4]; band_size]; max_bands],
-    row_starts: [[0; band_size]; max_bands],
-    row_weights: [[0; 4 * band_size]; max_bands],
+    tables: Tables(),
   }
 }
 
-// What a move across the grid multiplies a number by, and what it multiplies its weight by.
-pub data Move { number: Word, weight: Word }
+// Eight rectangles of one height. Each one's top left corner is 64 halvings after its move, and
+// each is at most as wide as the first and at least as wide as the last.
+pub data Pass { height: Size, moves: Moves, widths: [Int; lanes] } where height <= max_height
 
-pub fn Move.then(self, next: Move, modulus: Modulus) -> Move {
-  Move {
-    number: modulus.multiply(@number, next.number),
-    weight: modulus.multiply(@weight, next.weight),
-  }
-}
-
-// Which numbers are counted. With a twist, going up and to the right multiplies a weight by twice
-// the twist, which is a cube root of 1.
-pub type Rule = odd | below(partner: Word) | twisted(partner: Word, twist: Word)
-
-// The same cases, as constants that each get a loop of their own.
-type Kind = odd | below | twisted
-
-// The ratios are what 1, 8, 32 and 64 halvings multiply a weight by.
-pub data Grid {
-  modulus: Modulus,
-  rule: Rule,
-  down: Move,
-  ratio: Word,
-  byte_ratio: Word,
-  half_ratio: Word,
-  word_ratio: Word,
-} where modulus.value < prime_limit
-
-pub inline fn Grid.new(modulus: Modulus, rule: Rule, ratio: Word, down: Move) -> Grid {
-  var ratios = [ratio; 7]
-  for i in 1..7 { ratios[i] = modulus.multiply(ratios[i - 1], ratios[i - 1]) }
-  Grid {
-    modulus,
-    rule,
-    down,
-    ratio,
-    byte_ratio: ratios[3],
-    half_ratio: ratios[5],
-    word_ratio: ratios[6],
-  }
-}
-
-// A lane's top left corner is 64 halvings after `before`.
-pub data Lane { before: Move, width: Int }
-
-fn bands_for(height: Size) -> Size { (height + 2 * band_size - 2) / band_size }
-
-// Fills the tables for strips of up to this height.
-pub simd fn Strips.prepare(edit self, grid: Grid, height: Size) {
-  require height <= max_height
-
-  simd512.enable()
-  modulus = grid.modulus
-  var starts = [u32(0); band_size]
-  var firsts = [u32(0); band_size]
-  var down = Move { number: 1, weight: 1 }
-  for i in 0..band_size {
-    (starts[i], firsts[i]) = (u32(down.number), u32(down.weight))
-    down = down.then(grid.down, modulus)
-  }
-
-  square = modulus.multiply(grid.byte_ratio, grid.byte_ratio)
-  ratios: [Word; 4] = [1, grid.byte_ratio, square, modulus.multiply(square, grid.byte_ratio)]
-  var factors = [u32(0); 4], fractions = [u32(0); 4]
-  for i in 0..4 {
-    (factors[i], fractions[i]) = (u32(ratios[i]), modulus.fraction(ratios[i]))
-  }
-
-  prime = u32(modulus.value)
-  var weights = [u32(0); 4 * band_size], all_factors = copy weights, all_fractions = copy weights
-  for k in 0..4 * band_size { weights[k] = firsts[k / 4] }
-  for k in 0..4 * band_size { all_factors[k] = factors[k % 4] }
-  for k in 0..4 * band_size { all_fractions[k] = fractions[k % 4] }
-  for k in 0..4 * band_size {
-    weights[k] = product(weights[k], all_factors[k], all_fractions[k], prime)
-  }
-
-  (number, number_fraction) = (u32(down.number), modulus.fraction(down.number))
-  (weight, weight_fraction) = (u32(down.weight), modulus.fraction(down.weight))
-  for band in 0..bands_for(height) {
-    @row_starts[band] = starts
-    @row_weights[band] = weights
-    @digits[band] = split(weights, prime)
-    for k in 0..band_size {
-      starts[k] = product(starts[k], number, number_fraction, prime)
-    }
-
-    for k in 0..4 * band_size {
-      weights[k] = product(weights[k], weight, weight_fraction, prime)
-    }
-  }
-
-  if grid.rule is :twisted(_, twist) {
-    twist_fraction = modulus.fraction(twist)
-    for band in 0..bands_for(height) {
-      weights = copy @row_weights[band]
-      for k in 0..4 * band_size {
-        weights[k] = product(weights[k], u32(twist), twist_fraction, prime)
-      }
-
-      @twisted_digits[band] = split(weights, prime)
-    }
-  }
-}
-
-// Returns the move down by a number of rows that `prepare` has covered.
-pub fn Strips.rows_down(self, count: Size) -> Move {
-  (band, i) = (count / band_size, count % band_size)
-  Move { number: @row_starts[band][i], weight: @row_weights[band][4 * i] }
-}
-
-// This is Shoup's multiplication. Both products wrap, but they differ by under twice the prime.
-inline fn product(a: u32, b: u32, b_fraction: u32, prime: u32) -> u32 {
-  rest = a *% b -% u32((u64(a) * u64(b_fraction)) >> 32) *% prime
-  min(rest, rest -% prime)
-}
-
-// Writes each weight in base 256, with signed digits, and groups those of a row by their place.
-inline fn split(weights: [u32; 4 * band_size], prime: u32) -> [Digits; band_size] {
-  var digits = [u32(0); 4 * band_size], bytes = [u8(0); 16 * band_size]
-  for k in 0..4 * band_size {
-    signed = if weights[k] > prime / 2 { weights[k] -% prime } else { weights[k] }
-    digits[k] = (signed +% 0x8080_8080) ^ 0x8080_8080
-  }
-
-  for k in 0..16 * band_size { bytes[k] = u8.wrap(digits[k / 4] >> (8 * (k % 4))) }
-
-  var grouped = [u8(0); 16 * band_size], result = [[u32(0); 4]; band_size]
-  for k in 0..16 * band_size { grouped[k] = bytes[k / 16 * 16 + k % 4 * 4 + k / 4 % 4] }
-  for i in 0..band_size {
-    for place in 0..4 { result[i][place] = grouped.load_le32(16 * i + 4 * place) }
-  }
-
-  result
-}
-
-// Returns the sum of the weights of the numbers that count, in eight rectangles of one height. The
-// first has to be the widest, and the last the narrowest.
-pub fn Strips.sum(edit self, grid: Grid, height: Size, corners: [Lane; lanes]) -> Word {
-  require height <= max_height
-
+// Returns the sum of the weights of the numbers that count, with the rectangles moved by `start`.
+pub fn Strips.sum(edit self, grid: Grid, pass: Pass, start: Move) -> Word {
   if grid.modulus.value <= max_narrow_prime {
-    @sum_in<3>(grid, height, corners)
+    @sum_in<3>(grid, pass, start)
   } else {
-    @sum_in<4>(grid, height, corners)
+    @sum_in<4>(grid, pass, start)
   }
 }
 
 // A weight has `places` digits.
-simd fn Strips.sum_in<places>(edit self, grid: Grid, height: Size, corners: [Lane; lanes]) -> Word {
-  require height <= max_height
-
+simd fn Strips.sum_in<places>(edit self, grid: Grid, pass: Pass, start: Move) -> Word {
   simd512.enable()
-  step = Step(grid.modulus)
-  start_rows(edit @words, @row_starts, height, lanes_of(k => step.word(corners[k].before.number)))
+  modulus = grid.modulus
+  step = Step { negated_prime: -modulus.value, inverse: grid.inverse }
+  numbers = times(pass.moves.numbers, start.number, modulus)
+  start_rows(edit @words, @tables, pass.height, step.words(numbers))
   if grid.rule is :below(partner) | :twisted(partner, _) {
-    firsts = lanes_of(k => step.word(grid.modulus.multiply(corners[k].before.number, partner)))
-    start_rows(edit @partner_words, @row_starts, height, firsts)
+    start_rows(
+      edit @partner_words,
+      @tables,
+      pass.height,
+      step.words(times(numbers, partner, modulus)),
+    )
   }
 
-  bands = bands_for(height)
   match grid.rule {
-    :odd => @across<places>(grid, step, bands, corners, :odd, excess: 0)
-    :below(_) => @across<places>(grid, step, bands, corners, :below, excess: 0)
+    :odd => @across<places>(grid, step, pass, start.weight, :odd, excess: 0)
+    :below(_) => @across<places>(grid, step, pass, start.weight, :below, excess: 0)
     :twisted(_, twist) => {
-      @across<places>(grid, step, bands, corners, :twisted, @excess(grid.modulus, bands, twist))
+      excess = @excess(modulus, bands_for(pass.height), twist)
+      @across<places>(grid, step, pass, start.weight, :twisted, excess)
     }
   }
 }
@@ -227,17 +82,24 @@ simd fn Strips.sum_in<places>(edit self, grid: Grid, height: Size, corners: [Lan
 // little less than the word before that multiple of the number, which is all that `next` needs.
 inline fn start_rows(
   edit words: [[Words; band_size]; max_bands],
-  row_starts: [[u32; band_size]; max_bands],
+  tables: Tables,
   height: Size,
   firsts: Words,
 ) {
   require height <= max_height
 
-  for band in 0..bands_for(height) {
+  full = height / band_size
+  for band in 0..full {
     for i in 0..band_size {
-      start = if band * band_size + i < height { u64(row_starts[band][i]) } else { 0 }
-      words[band][i] = lanes_of(k => firsts[k] *% start)
+      words[band][i] = lanes_of(k => firsts[k] *% tables.starts[band][i])
     }
+  }
+
+  // The rows below the last are 0, and stay so.
+  for i in 0..band_size {
+    kept = u64.wrap((i - height % band_size) >> 63)
+    words[full][i] = lanes_of(k => firsts[k] *% (tables.starts[full][i] & kept))
+    words[min(full + 1, max_bands - 1)][i] = [0; lanes]
   }
 }
 
@@ -246,39 +108,36 @@ inline fn Strips.across<places>(
   edit self,
   grid: Grid,
   step: Step,
-  bands: Size,
-  corners: [Lane; lanes],
+  pass: Pass,
+  first_weight: Word,
   kind: Kind,
   excess: Word,
 ) -> Word {
-  require bands <= max_bands
-
   modulus = grid.modulus
   moduli = Moduli(repeated(F64(modulus.value)))
-  widths = lanes_of(k => u64.wrap(corners[k].width))
-  var totals = [repeated(0.0); 2], weight = grid.word_ratio
-  for column in 0..corners[0].width by 64 {
-    values = if corners[lanes - 1].width - column >= 64 {
+  bands = bands_for(pass.height)
+  var totals = [repeated(0.0); 2], weight = first_weight
+  for column in 0..pass.widths[0] by 64 {
+    weight = modulus.multiply(weight, grid.word_ratio)
+    values = if pass.widths[lanes - 1] - column >= 64 {
       @strip<places>(bands, step, kind, mask: none)
     } else {
-      @strip<places>(bands, step, kind, lanes_of(k => low_bits(Int.wrap(widths[k]) -% column)))
+      @strip<places>(bands, step, kind, lanes_of(k => low_bits(pass.widths[k] -% column)))
     }
 
     for half in 0..2 {
       scaled = moduli.multiply(row(k => values[half][k] - F64(excess)), repeated(F64(weight)))
-      totals[half] = row(k => totals[half][k] + scaled[k])
+      totals[half] = rows.plus(totals[half], scaled)
     }
-
-    weight = modulus.multiply(weight, grid.word_ratio)
   }
 
   ratios = row(k => if k % 2 == 0 { 1.0 } else { F64(grid.half_ratio) })
   for half in 0..2 {
-    scales = row(k => F64(i32(corners[half * lanes / 2 + k / 2].before.weight)))
+    scales = row(k => F64(i32.wrap(pass.moves.weights[half * lanes / 2 + k / 2])))
     totals[half] = moduli.multiply(totals[half], moduli.multiply(scales, ratios))
   }
 
-  total = rows.sum(row(k => totals[0][k] + totals[1][k]))
+  total = rows.sum(rows.plus(totals[0], totals[1]))
   modulus.reduce(total.to_int_clamped() + 2 * lanes * modulus.value)
 }
 
@@ -294,12 +153,10 @@ inline fn lanes_of(item: fn(Int) -> u64) -> Words {
 
 type Step { negated_prime: Int, inverse: u64 }
 
-inline fn Step.new(modulus: Modulus) -> Step {
-  Step { negated_prime: -modulus.value, inverse: 0 -% limbs.montgomery_inverse(u64(modulus.value)) }
-}
-
 // The 64 bits of -number/prime, modulo 2^64, say which of the 64 numbers from this one on are odd.
-inline fn Step.word(self, number: Word) -> u64 { u64.wrap(-number) *% @inverse }
+inline fn Step.words(self, numbers: [u32; lanes]) -> Words {
+  lanes_of(k => u64(numbers[k]) *% (0 -% @inverse))
+}
 
 // The top of a word, times the prime, is just under the next number.
 inline fn Step.next(self, words: Words) -> Words {
@@ -316,7 +173,7 @@ const second_and_third_mask: u64 = 0xb6b6_b6b6_b6b6_b6b6
 
 inline fn Strips.excess(self, modulus: Modulus, bands: Size, twist: Word) -> Word {
   var total = u64(0)
-  for weights in @row_weights[..bands] {
+  for weights in @tables.weights[..bands] {
     for weight in weights { total = total +% weight }
   }
 
@@ -352,12 +209,12 @@ inline fn Strips.strip<places>(
         x = lanes_of(k => (bytes[k] & first_and_third_mask) ^ third_mask)
         y = lanes_of(k => (bytes[k] & second_and_third_mask) ^ third_mask)
         for place in 0..places {
-          add_products(edit sums[0][place], x, @digits[band][i][place])
-          add_products(edit sums[1][place], y, @twisted_digits[band][i][place])
+          add_products(edit sums[0][place], x, @tables.digits[band][4 * i + place])
+          add_products(edit sums[1][place], y, @tables.twisted_digits[band][4 * i + place])
         }
       } else {
         for place in 0..places {
-          add_products(edit sums[i % 2][place], bytes, @digits[band][i][place])
+          add_products(edit sums[i % 2][place], bytes, @tables.digits[band][4 * i + place])
         }
       }
     }

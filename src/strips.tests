@@ -1,3 +1,4 @@
+import ./grids { Rule, prime_limit }
 import ./primes { odd_primes_between }
 
 // The weights needn't be powers, as long as they double up and to the right, apart from the twist.
@@ -23,12 +24,12 @@ fn cube_root_of_one(modulus: Modulus) -> Word {
 }
 
 // Visits the numbers one at a time.
-fn plain_sum(grid: Grid, height: Size, corner: Lane) -> Int {
+fn plain_sum(grid: Grid, height: Size, corner: Move, width: Int) -> Int {
   value = grid.modulus.value
-  var total = 0, first = corner.before.number, first_weight = corner.before.weight
+  var total = 0, first = corner.number, first_weight = corner.weight
   for _ in 0..height {
     var number = first, weight = first_weight
-    for column in -64..corner.width {
+    for column in -64..width {
       counts = match grid.rule {
         :odd => number % 2 == 1
         :below(partner) | :twisted(partner, _) => number < number * partner % value
@@ -50,16 +51,18 @@ fn expect_plain_sum(value: Word, seed: Word, height: Size, width: Size) {
   kind = each(Kind.all)
   if kind is :twisted and value % 3 != 1 { return }
   grid = grid_for(value, kind, seed)
-  var corners = [Lane { before: Move { number: 0, weight: 0 }, width: 0 }; lanes]
+  start = Move { number: value - 1, weight: seed % value }
+  moves = Moves(grid.modulus, Move { number: seed / 5 % (value - 1) + 1, weight: 2 }, 4, start)
+  var widths = [0; lanes], expected = 0
   for k in 0..lanes {
-    before = Move { number: value - 1 - seed * k % (value - 1), weight: (seed + k) % value }
-    corners[k] = Lane { before, width: width - k }
+    widths[k] = width - k
+    corner = start.then(Move { number: moves.numbers[k], weight: moves.weights[k] }, grid.modulus)
+    expected += plain_sum(grid, height, corner, widths[k])
   }
 
   var strips = Strips()
-  strips.prepare(grid, height)
-  expect strips.sum(grid, height, corners)
-    == corners.sum(corner => plain_sum(grid, height, corner)) % value
+  strips.tables.fill(grid, height)
+  expect strips.sum(grid, Pass { height, moves, widths }, start) == expected % value
 }
 
 // These primes all have cube roots of 1.
