@@ -31,9 +31,9 @@ fn angle_of(k: Size) -> F64 {
 
 fn unit(angle: F64) -> Complex { Complex { real: angle.cos(), imaginary: angle.sin() } }
 
-// Returns where items `4 * quad` to `4 * quad + 3` of a transform of this size are values at.
-pub inline fn points(size: Size, quad: Size) -> [Complex; 4] {
-  Complex { real, imaginary } = splitters[size / 4 + quad][0]
+// Returns the roots of a factor that has just four.
+pub inline fn points(factor: Size) -> [Complex; 4] {
+  Complex { real, imaginary } = splitters[factor][0]
   [
     Complex { real, imaginary },
     Complex { real: -real, imaginary: -imaginary },
@@ -105,38 +105,49 @@ pub inline fn Pair.plus_product(self, other: Pair, factor: Complex) -> Pair {
   }
 }
 
-// Replaces coefficients with values.
-pub simd fn forward(edit pairs: [Pair]) {
+// Replaces coefficients with values. The pairs are a polynomial modulo that factor.
+pub simd fn forward(edit pairs: [Pair], factor: Size = 1) {
   require pairs.size.is_power_of_two(), 4 <= pairs.size <= max_size
 
   simd512.enable()
-  if pairs.size.trailing_zeros() % 2 == 0 { return split(edit pairs, 1) }
+  if pairs.size.trailing_zeros() % 2 == 0 { return split(edit pairs, factor) }
 
   half = pairs.size / 2
-  root = splitters[1][1]
+  root = splitters[factor][1]
   for i in 0..half {
     (low, high) = (pairs[i], pairs[half + i].times(root))
     (pairs[i], pairs[half + i]) = (low.plus(high), low.minus(high))
   }
 
-  for side in 0..2 { split(edit pairs.chunk(side, half), 2 + side) }
+  for side in 0..2 { split(edit pairs.chunk(side, half), 2 * factor + side) }
 }
 
 // Undoes `forward`, but leaves the coefficients multiplied by the size.
-pub simd fn backward(edit pairs: [Pair]) {
+pub simd fn backward(edit pairs: [Pair], factor: Size = 1) {
   require pairs.size.is_power_of_two(), 4 <= pairs.size <= max_size
 
   simd512.enable()
-  if pairs.size.trailing_zeros() % 2 == 0 { return merge(edit pairs, 1) }
+  if pairs.size.trailing_zeros() % 2 == 0 { return merge(edit pairs, factor) }
 
   half = pairs.size / 2
-  for side in 0..2 { merge(edit pairs.chunk(side, half), 2 + side) }
+  for side in 0..2 { merge(edit pairs.chunk(side, half), 2 * factor + side) }
 
-  root = splitters[1][1]
+  root = splitters[factor][1]
   for i in 0..half {
     (low, high) = (pairs[i], pairs[half + i])
     (pairs[i], pairs[half + i]) = (low.plus(high), low.minus(high).over(root))
   }
+}
+
+// Returns the powers 0 to 7 of c, where factor `4 + quarter` is X^m - c.
+pub fn quarter_powers(quarter: Size) -> List<Complex> {
+  List.filled_by(8, power => unit(F64(power) * angle_of(4 + quarter)))
+}
+
+// Turns a polynomial's remainders modulo the factors 4 to 7 into four times that polynomial.
+pub simd fn merge_quarters(edit pairs: [Pair]) {
+  simd512.enable()
+  each_quad(edit pairs, 1, 1, merge_quad)
 }
 
 // The size has to be a power of 4.

@@ -19,7 +19,7 @@ test "a transform has the polynomial's values" {
   for at in [0, 1, 2, 3, size / 3, size - 1] {
     var expected = Pair.zero()
     for pair in reverse sample(size) {
-      expected = pair.plus_product(expected, points(size, at / 4)[at % 4])
+      expected = pair.plus_product(expected, points((size + at) / 4)[at % 4])
     }
 
     expect is_near(values[at], expected)

@@ -18,6 +18,9 @@ const max_short_size = 40
 // Below this many columns, handing half of the work to another thread costs more than it saves.
 const min_parallel_size = 1 << 14
 
+// From this many pairs on, two transforms don't fit in a core's own cache.
+const min_quartered_size = 1 << 12
+
 // Returns the number whose digits are columns `from..to` of the product. Both have to be multiples
 // of 8. `max_pairs` limits the size of a transform.
 pub fn columns(
@@ -115,9 +118,11 @@ simd fn short_columns(a: [Limb], b: [Limb], from: Size, to: Size) -> List<Limb> 
 
 simd fn transformed_columns(a: [Limb], b: [Limb], from: Size, to: Size, size: Size) -> List<Limb> {
   simd512.enable()
-  var pairs = transform(a, size)
-  multiply_values(edit pairs, transform(b, size))
-  fourier.backward(edit pairs)
+  pairs = if size < min_quartered_size {
+    product(a, b, size)
+  } else {
+    quartered_product(a, b, size)
+  }
 
   var limbs = List<Limb>.filled(to - from + lanes, 0), carrier = Carrier()
   scale = 1.0 / F64(size)
@@ -133,15 +138,59 @@ simd fn transformed_columns(a: [Limb], b: [Limb], from: Size, to: Size, size: Si
   limbs
 }
 
-// A row has eight limbs in order, so this is a transform in X = x^8.
-simd fn transform(limbs: [Limb], size: Size) -> List<Pair> {
-  simd512.enable()
-  var pairs = List.filled_by(size, i => {
-    Pair { real: row_at(limbs, i * lanes), imaginary: row_at(limbs, (size + i) * lanes) }
+// Returns the product of the polynomials, times the size.
+fn product(a: [Limb], b: [Limb], size: Size) -> List<Pair> {
+  var pairs = polynomial(a, size)
+  multiply(edit pairs, polynomial(b, size), factor: 1)
+  pairs
+}
+
+// Does the same a quarter at a time, which needs less memory and can use several threads.
+fn quartered_product(a: [Limb], b: [Limb], size: Size) -> List<Pair> {
+  var pairs = List.filled(size, Pair.zero())
+  pairs.parallel_chunks(size / 4, (first, edit part) => {
+    quarter = first / part.size
+    var others = List.filled(part.size, Pair.zero())
+    add_remainder(edit part, a, quarter)
+    add_remainder(edit others, b, quarter)
+    multiply(edit part, others, factor: 4 + quarter)
   })
 
-  fourier.forward(edit pairs)
+  fourier.merge_quarters(edit pairs)
   pairs
+}
+
+// A row has eight limbs in order, so this is a polynomial in X = x^8.
+simd fn polynomial(limbs: [Limb], size: Size) -> List<Pair> {
+  simd512.enable()
+  List.filled_by(size, i => {
+    Pair { real: row_at(limbs, i * lanes), imaginary: row_at(limbs, (size + i) * lanes) }
+  })
+}
+
+// Adds that polynomial's remainder modulo the factor `4 + quarter`.
+simd fn add_remainder(edit pairs: [Pair], limbs: [Limb], quarter: Size) {
+  simd512.enable()
+  powers = fourier.quarter_powers(quarter)[..limbs.size.ceil_div(pairs.size * lanes)]
+  for i in 0..pairs.size {
+    var total = Pair.zero()
+    for t, power in powers {
+      values = row_at(limbs, (t * pairs.size + i) * lanes)
+      total = Pair {
+        real: row(k => values[k].mul_add(power.real, total.real[k])),
+        imaginary: row(k => values[k].mul_add(power.imaginary, total.imaginary[k])),
+      }
+    }
+
+    pairs[i] = total
+  }
+}
+
+fn multiply(edit pairs: [Pair], take others: List<Pair>, factor: Size) {
+  fourier.forward(edit others, factor)
+  fourier.forward(edit pairs, factor)
+  multiply_values(edit pairs, others, factor)
+  fourier.backward(edit pairs, factor)
 }
 
 // Limbs past the end are 0.
@@ -152,14 +201,14 @@ pub inline fn row_at(limbs: [Limb], at: Size) -> Row {
 }
 
 // Each value is a polynomial in x, modulo x^8 - point.
-simd fn multiply_values(edit pairs: [Pair], others: [Pair]) {
+simd fn multiply_values(edit pairs: [Pair], others: [Pair], factor: Size) {
   require others.size == pairs.size
 
   simd512.enable()
   for quad in 0..pairs.size / 4 {
-    points = fourier.points(pairs.size, quad)
+    points = fourier.points(factor * (pairs.size / 4) + quad)
     edit own = pairs.chunk(quad, 4)
-    factors = others.chunk(quad, 4)
+    values = others.chunk(quad, 4)
     for i in 0..4 {
       plain = own[i]
       wrapped = plain.times(points[i])
@@ -170,11 +219,11 @@ simd fn multiply_values(edit pairs: [Pair], others: [Pair]) {
           imaginary: slid(wrapped.imaginary, plain.imaginary, power),
         }
 
-        factor = Complex { real: factors[i].real[power], imaginary: factors[i].imaginary[power] }
+        scale = Complex { real: values[i].real[power], imaginary: values[i].imaginary[power] }
         totals[power % 2] = if power < 2 {
-          shifted.times(factor)
+          shifted.times(scale)
         } else {
-          totals[power % 2].plus_product(shifted, factor)
+          totals[power % 2].plus_product(shifted, scale)
         }
       }
 

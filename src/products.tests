@@ -47,6 +47,18 @@ test "so is that of a long number and a much shorter one" {
   expect_columns(any_limbs(9_000, 1), any_limbs(50, 2), each(0, 4_000), 9_056, fourier.max_size)
 }
 
+test "a product is the same when it's found a quarter at a time" {
+  size = each(16, 32, 2_048)
+  (a, b) = (any_limbs(each(1, 9, 16) * size - 3, 1), any_limbs(each(1, 16) * size, 2))
+  (whole, quartered) = (product(a, b, size), quartered_product(a, b, size))
+  for i in 0..size {
+    for k in 0..lanes {
+      expect (whole[i].real[k] - quartered[i].real[k]).abs() < 0.01 * F64(size)
+      expect (whole[i].imaginary[k] - quartered[i].imaginary[k]).abs() < 0.01 * F64(size)
+    }
+  }
+}
+
 test "the largest limbs don't overflow" {
   a = List<Limb>.filled(each(max_short_size, 512), Limb(each(max_limb, -max_limb)))
   expect_columns(a, List<Limb>.filled(512, max_limb), 0, 1_024, fourier.max_size)
