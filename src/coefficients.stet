@@ -25,6 +25,8 @@ pub data Coefficient { numerator: Whole, denominator: Whole }
 // The batches `first..end`, which all use the same number of primes. A batch is eight coefficients.
 type Band { first: Size, end: Size, primes: Size }
 
+fn Band.size(self) -> Size { @end - @first }
+
 // Returns the coefficients for the exponent k.
 pub fn for_exponent(k: Index) -> List<Coefficient> {
   if k < 2 { return [] }
@@ -34,34 +36,18 @@ pub fn for_exponent(k: Index) -> List<Coefficient> {
   forest = Forest(chosen.primes)
   bands = bands_of(chosen.counts.map(count => min(count.round_up(forest.step), chosen.primes.size)))
 
-  // The last row has just the spare. Each row has a list for each band, so that the remainders can
-  // be dropped as fast as the digits are made.
-  row_count = chosen.primes.size / lanes
-  var remainders = parallel.filled_by(row_count + 1, i => {
-    if i == row_count {
-      return remainders_by_band(k, factors, [chosen.spare; lanes], bands)
-    }
+  for_spare = remainders_from(0, k, factors, [chosen.spare; lanes])
+  var tables = remainder_tables(k, factors, chosen.primes, bands)
 
-    unused = bands.partition_point(band => band.primes <= i * lanes)
-    remainders_by_band(k, factors, chosen.primes.chunk(i, lanes), bands[unused..])
-  })
-
+  // Each band's table is dropped as soon as its digits have been made.
   var found = List<List<Coefficient>>()
   for band in reverse bands {
-    var used = List<List<Row>>()
-    for edit by_band in remainders[..band.primes / lanes] { used.push(last_band(edit by_band)) }
-    for_spare = last_band(edit remainders[row_count])
-
+    table = tables.pop() else panic("each band has a table")
     root = forest.root(band.primes)
-    var batches = parallel.filled_by(band.end - band.first, i => {
-      numerators = forest.join(root, at => used[at].chunk(i, lanes))
-      checked(
-        numerators,
-        for_spare.chunk(i, lanes),
-        chosen.spare,
-        (band.first + i) * lanes,
-        factors,
-      )
+    var batches = parallel.filled_by(band.size(), i => {
+      numerators = forest.join(root, at => table.chunk(at * band.size() + i, lanes))
+      batch = band.first + i
+      checked(numerators, for_spare.chunk(batch, lanes), chosen.spare, batch * lanes, factors)
     })
 
     batches.append(found.take())
@@ -73,8 +59,41 @@ pub fn for_exponent(k: Index) -> List<Coefficient> {
   all
 }
 
-fn last_band(edit by_band: List<List<Row>>) -> List<Row> {
-  by_band.pop() else panic("a row has a list for each band that uses it")
+type Progress { started: Size, tables: List<List<Row>> }
+
+// Returns a table for each band. It has the remainders modulo the first eight primes, then those
+// modulo the next eight, and so on.
+fn remainder_tables(
+  k: Index,
+  factors: [List<Int>],
+  primes: [WidePrime],
+  bands: [Band],
+) -> List<List<Row>> {
+  tables = bands.map(band => List.filled(band.primes * band.size(), repeated(0.0)))
+  finished = parallel.work_through(
+    Progress { started: 0, tables },
+    at_once: 64,
+    next: progress => {
+      if progress.started == primes.size / lanes { return none }
+      progress.started += 1
+      progress.started - 1
+    },
+    run: at => {
+      used = bands[bands.partition_point(band => band.primes <= at * lanes)].first
+      (at, remainders_from(used * lanes, k, factors, primes.chunk(at, lanes)))
+    },
+    finish: (progress, job) => {
+      (at, found) = job
+      for i, band in bands {
+        if at * lanes < band.primes {
+          size = band.size() * lanes
+          progress.tables[i].chunk(at, size).copy_from(found[band.first * lanes..][..size])
+        }
+      }
+    },
+  )
+
+  finished.tables
 }
 
 // Returns enough bits for four times any numerator in each batch, since a join needs some room.
@@ -98,14 +117,14 @@ fn bands_of(prime_counts: [Size]) -> List<Band> {
   bands
 }
 
-// Returns the remainders of the numerators in these bands, with a prime in each lane. The last
-// batch is filled up with zeros.
-simd fn remainders_by_band(
+// Returns the remainders of the numerators, with a prime in each lane. Those before `first` are
+// left as zeros, and so is the rest of the last batch.
+simd fn remainders_from(
+  first: Size,
   k: Index,
   factors: [List<Int>],
   primes: [WidePrime],
-  bands: [Band],
-) -> List<List<Row>> {
+) -> List<Row> {
   simd512.enable()
   moduli = Moduli(row(lane => F64(primes[lane])))
   count = factors.size
@@ -124,26 +143,20 @@ simd fn remainders_by_band(
   // Coefficient t is B(2t)/(2t)! times the 2t - 1 numbers from k down. `scale` gathers those, and
   // the odd numbers below 2t - 1.
   var scale = moduli.multiply(moduli.multiply(term, repeated(-F64(k))), moduli.invert(odd_inverse))
-  for t in 1..=bands[0].first * lanes { scale = next_scale(moduli, scale, k, t) }
+  for t in 1..=first { scale = next_scale(moduli, scale, k, t) }
 
-  var by_band = List<List<Row>>()
-  for band in bands {
-    var found = List.filled((band.end - band.first) * lanes, repeated(0.0))
-    for i in band.first * lanes..min(band.end * lanes, count) {
-      var remainder =
-        moduli.multiply(moduli.multiply(reciprocal[i + 1], odd_inverses[i + 1]), scale)
-      for factor in factors[i] {
-        remainder = moduli.multiply(remainder, repeated(F64(factor)))
-      }
-
-      found[i - band.first * lanes] = remainder
-      scale = next_scale(moduli, scale, k, i + 1)
+  var found = List.filled(count.round_up(lanes), repeated(0.0))
+  for i in first..count {
+    var remainder = moduli.multiply(moduli.multiply(reciprocal[i + 1], odd_inverses[i + 1]), scale)
+    for factor in factors[i] {
+      remainder = moduli.multiply(remainder, repeated(F64(factor)))
     }
 
-    by_band.push(found)
+    found[i] = remainder
+    scale = next_scale(moduli, scale, k, i + 1)
   }
 
-  by_band
+  found
 }
 
 inline fn next_scale(moduli: Moduli, scale: Row, k: Index, t: Size) -> Row {
