@@ -1,4 +1,5 @@
 import random
+import ./plain
 
 fn product_of(primes: [WidePrime]) -> Whole {
   var product = Whole.of(1)
@@ -25,7 +26,7 @@ fn expect_round_trip(all_primes: Size, steps: Size, seed: Int) {
   })
 
   for i, found in forest.join(forest.root(count), at => remainders[at]) {
-    expect found.limbs.all(limb => limb.abs() <= carrying.max_limb)
+    expect found.limbs.all(limb => limb.abs() <= plain.max_limb)
     expect found.minus(numbers[i]).is_zero()
   }
 }

@@ -7,9 +7,7 @@ import ./rows { Row, lanes, repeated, rounded_product, row }
 
 pub const base = 10_000
 
-// No limb is further than this from 0.
-pub const max_limb = 5_100
-
+// No limb is further than 5,100 from 0.
 pub type Limb = i16
 
 // Returns the nearest multiple of the base, divided by the base, and what's left over.
@@ -18,11 +16,11 @@ inline fn split(numbers: Row) -> (Row, Row) {
   (carries, row(k => carries[k].mul_add(-F64(base), numbers[k])))
 }
 
-// Each number has to be whole, and to fit.
+// Each number has to be whole. One that gets clamped is too large for a limb, so it panics too.
 pub inline fn to_limbs(numbers: Row) -> [Limb; lanes] {
   var limbs = [Limb(0); lanes]
   for k in 0..lanes {
-    limbs[k] = i16.wrap(numbers[k].to_int_clamped(-(1 << 30), 1 << 30))
+    limbs[k] = Limb(numbers[k].to_int_clamped(-(1 << 30), 1 << 30))
   }
 
   limbs
@@ -74,9 +72,8 @@ pub simd fn shifted_sum(take low: List<Limb>, high: [Limb], shift: Size) -> List
   limbs.reserve_exact(size - limbs.size)
   limbs.grow_to(size, 0)
 
-  // Two limbs add up to far less than an i16 can hold.
   edit overlap = limbs[shift..][..high.size]
-  for i in 0..high.size { overlap[i] = overlap[i] +% high[i] }
+  for i in 0..high.size { overlap[i] = overlap[i] + high[i] }
 
   var earlier = [Limb(0); block_size]
   for at in shift.round_down(block_size)..size by block_size {
@@ -90,7 +87,7 @@ pub simd fn shifted_sum(take low: List<Limb>, high: [Limb], shift: Size) -> List
       moved[k] = if k == 0 { earlier[block_size - 1] } else { carries[k - 1] }
     }
 
-    for k in 0..block_size { block[k] = block[k] -% carries[k] *% base +% moved[k] }
+    for k in 0..block_size { block[k] = block[k] - carries[k] * base + moved[k] }
     earlier = carries
   }
 

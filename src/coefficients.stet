@@ -175,7 +175,7 @@ fn checked(
   numerators.truncate(factors.size - first)
   var found = List<Coefficient>()
   for i, numerator in take numerators {
-    if numerator.remainder(spare) != expected[i][0].to_int_clamped().floor_mod(spare) {
+    if numerator.remainder(spare) != rows.to_int(expected[i][0]).floor_mod(spare) {
       fail FailedCheck { index: 2 * (first + i + 1), spare }
     }
 

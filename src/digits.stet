@@ -38,7 +38,7 @@ inline fn block_characters(limbs: [Limb], sign: i32, edit borrow: u32) -> [u8; 4
   require limbs.size == block_size
 
   var values = [i32(0); block_size]
-  for k in 0..block_size { values[k] = i32(limbs[k]) *% sign }
+  for k in 0..block_size { values[k] = i32(limbs[k]) * sign }
 
   // A negative limb borrows from the next, and a zero passes a borrow on, just as an addition of
   // these masks carries.
@@ -49,8 +49,8 @@ inline fn block_characters(limbs: [Limb], sign: i32, edit borrow: u32) -> [u8; 4
 
   var words = [u32(0); block_size], characters = [u8(0); 4 * block_size]
   for k in 0..block_size {
-    value = values[k] -% i32((borrows >> k) & 1)
-    words[k] = four_characters(u32.wrap(if value < 0 { value +% base } else { value }))
+    value = values[k] - i32((borrows >> k) & 1)
+    words[k] = four_characters(u32(if value < 0 { value + base } else { value }))
   }
 
   for k in 0..4 * block_size {

@@ -90,13 +90,13 @@ inline fn Wide.of(number: u64) -> Wide {
   wide
 }
 
-// Multiplies by a word, and adds `extra(i)` at digit i. Nothing can wrap, as a digit has 27 bits.
+// Multiplies by a word, and adds `extra(i)` at digit i.
 inline fn Wide.scale(edit self, factor: u32, size: Size, extra: fn(Int) -> u64) {
   var carry = u64(0), at = 0
   while at < size or carry > 0 {
-    total = @digits[at] *% factor +% extra(at) +% carry
+    total = @digits[at] * factor + extra(at) + carry
     carry = total / wide_base
-    @digits[at] = total -% carry *% wide_base
+    @digits[at] = total % wide_base
     at += 1
   }
 
@@ -116,7 +116,7 @@ fn leaf_sum(primes: [Prime], remainders: [u32], inverses: [u32]) -> (Whole, Whol
   var sum = Wide.of(0), product = Wide.of(1)
   for i, prime in primes {
     weight = u64(remainders[i]) * u64(inverses[i]) % u64(prime)
-    sum.scale(prime, max(sum.size, product.size), at => product.digits[at] *% weight)
+    sum.scale(prime, max(sum.size, product.size), at => product.digits[at] * weight)
     product.scale(prime, product.size, _ => 0)
   }
 
@@ -240,9 +240,7 @@ simd fn leaf_cofactors(primes: [Prime], rest: Whole) -> List<u32> {
     for k, prime in few { values[k] = prime }
 
     var moduli = [Moduli(repeated(1.0)); leaf_rows], totals = [repeated(0.0); leaf_rows]
-    for i in 0..leaf_rows {
-      moduli[i] = Moduli(row(k => F64(i32.wrap(values[i * lanes + k]))))
-    }
+    for i in 0..leaf_rows { moduli[i] = Moduli(row(k => F64(values[i * lanes + k]))) }
 
     for limb in reverse rest.limbs {
       for i in 0..leaf_rows {

@@ -2,6 +2,9 @@
 // program: it uses no primes, and reduces the fraction by a greatest common divisor.
 import big { Integer, Nat }
 
+// No limb may be further than this from 0.
+pub const max_limb = 5_100
+
 pub data Ratio { numerator: Integer, denominator: Nat }
 
 // Returns B(0) to B(last), from the rule that the sum of C(n+1, k) * B(k) for k from 0 to n is 0.

@@ -102,7 +102,7 @@ simd fn short_columns(a: [Limb], b: [Limb], from: Size, to: Size) -> List<Limb> 
     window = padded[from + at..][..b.size + 2 * lanes]
     var sums = [i32(0); 2 * lanes]
     for j in 0..b.size {
-      for k in 0..2 * lanes { sums[k] = sums[k] +% i32(window[b.size - j + k]) * i32(b[j]) }
+      for k in 0..2 * lanes { sums[k] = sums[k] + i32(window[b.size - j + k]) * i32(b[j]) }
     }
 
     limbs[at..][..lanes].copy_from(carrier.next(row(k => F64(sums[k]))))

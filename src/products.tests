@@ -1,6 +1,7 @@
 import big { Integer }
 import random
-import ./carrying { base, max_limb }
+import ./carrying { base }
+import ./plain { max_limb }
 
 fn value_of(digits: [Int]) -> Integer {
   var total = Integer.from_int(0)

@@ -58,7 +58,7 @@ pub simd fn root_of_one(moduli: Moduli, order: Size) -> rows.Row {
   simd512.enable()
   var exponents = [0; lanes]
   for k in 0..lanes {
-    exponents[k] = moduli.values[k].to_int_clamped() >> order.trailing_zeros()
+    exponents[k] = rows.to_int(moduli.values[k]) >> order.trailing_zeros()
   }
 
   moduli.power(repeated(3.0), exponents)

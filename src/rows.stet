@@ -34,6 +34,8 @@ pub inline fn sum(a: Row) -> F64 {
   ((a[0] + a[4]) + (a[2] + a[6])) + ((a[1] + a[5]) + (a[3] + a[7]))
 }
 
+pub inline fn to_int(a: F64) -> Int { a.to_int() else panic("a row has only whole numbers") }
+
 // Returns `a * b`, rounded to a whole number.
 pub inline fn rounded_product(a: F64, b: F64) -> F64 { a.mul_add(b, rounder) - rounder }
 
@@ -80,7 +82,7 @@ pub inline fn Moduli.power(self, base: Row, exponents: [Int; lanes]) -> Row {
 pub simd fn Moduli.invert(self, a: Row) -> Row {
   simd512.enable()
   var exponents = [0; lanes]
-  for k in 0..lanes { exponents[k] = @values[k].to_int_clamped() - 2 }
+  for k in 0..lanes { exponents[k] = to_int(@values[k]) - 2 }
   @power(a, exponents)
 }
 
@@ -122,8 +124,8 @@ simd fn block_powers(values: Block, bases: Block, exponents: Block) -> Block {
   var moduli = [Moduli { values: repeated(0.0), inverses: repeated(0.0) }; 4]
   var products = [repeated(1.0); 4], squares = [repeated(0.0); 4], wide = [[u64(0); lanes]; 4]
   for i in 0..4 {
-    moduli[i] = Moduli(row(k => F64(i32.wrap(values[i * lanes + k]))))
-    squares[i] = row(k => F64(i32.wrap(bases[i * lanes + k])))
+    moduli[i] = Moduli(row(k => F64(values[i * lanes + k])))
+    squares[i] = row(k => F64(bases[i * lanes + k]))
     for k in 0..lanes { wide[i][k] = exponents[i * lanes + k] }
   }
 

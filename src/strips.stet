@@ -122,7 +122,7 @@ inline fn Strips.across<places>(
     values = if pass.widths[lanes - 1] - column >= 64 {
       @strip<places>(bands, step, kind, mask: none)
     } else {
-      @strip<places>(bands, step, kind, lanes_of(k => low_bits(pass.widths[k] -% column)))
+      @strip<places>(bands, step, kind, lanes_of(k => low_bits(pass.widths[k] - column)))
     }
 
     for half in 0..2 {
@@ -133,12 +133,12 @@ inline fn Strips.across<places>(
 
   ratios = row(k => if k % 2 == 0 { 1.0 } else { F64(grid.half_ratio) })
   for half in 0..2 {
-    scales = row(k => F64(i32.wrap(pass.moves.weights[half * lanes / 2 + k / 2])))
+    scales = row(k => F64(pass.moves.weights[half * lanes / 2 + k / 2]))
     totals[half] = moduli.multiply(totals[half], moduli.multiply(scales, ratios))
   }
 
   total = rows.sum(rows.plus(totals[0], totals[1]))
-  modulus.reduce(total.to_int_clamped() + 2 * lanes * modulus.value)
+  modulus.reduce(rows.to_int(total) + 2 * lanes * modulus.value)
 }
 
 inline fn low_bits(count: Int) -> u64 {
@@ -174,7 +174,7 @@ const second_and_third_mask: u64 = 0xb6b6_b6b6_b6b6_b6b6
 inline fn Strips.excess(self, modulus: Modulus, bands: Size, twist: Word) -> Word {
   var total = u64(0)
   for weights in @tables.weights[..bands] {
-    for weight in weights { total = total +% weight }
+    for weight in weights { total += weight }
   }
 
   modulus.multiply(modulus.reduce(Int(total) * third_bits), twist + 1)
@@ -223,7 +223,7 @@ inline fn Strips.strip<places>(
   var values = [repeated(0.0); 2]
   for place in reverse 0..places {
     var both = [i32(0); 2 * lanes]
-    for k in 0..2 * lanes { both[k] = sums[0][place][k] +% sums[1][place][k] }
+    for k in 0..2 * lanes { both[k] = sums[0][place][k] + sums[1][place][k] }
     for half in 0..2 {
       values[half] = row(k => values[half][k].mul_add(256.0, F64(both[half * lanes + k])))
     }

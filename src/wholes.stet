@@ -50,7 +50,7 @@ pub fn Whole.is_negative(self) -> Bool { @limbs.last() is some(top) and top < 0 
 
 pub fn Whole.negated(take self) -> Whole {
   var limbs = take @limbs
-  for edit limb in limbs { limb = 0 -% limb }
+  for edit limb in limbs { limb = -limb }
   Whole { limbs }
 }
 
@@ -178,5 +178,5 @@ pub simd fn Whole.remainder(self, modulus: Int) -> Int {
     total = row(k => scaled[k] + totals[i][k])
   }
 
-  rows.sum(moduli.multiply(total, weights)).to_int_clamped().floor_mod(modulus)
+  rows.to_int(rows.sum(moduli.multiply(total, weights))).floor_mod(modulus)
 }

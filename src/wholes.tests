@@ -1,6 +1,5 @@
 import big { Integer }
-import ./carrying { max_limb }
-import ./plain
+import ./plain { max_limb }
 
 type AnyLimb = i16 where -max_limb <= it <= max_limb
 
