@@ -1,5 +1,12 @@
 #!/bin/sh
-# Checks B(2,500,000), which takes about a minute on four cores. Set PROGRAM to the built program.
+# Checks B(5,000,000), and a formula of 500 million characters. That takes about a minute on four
+# cores. Set PROGRAM to what `stet build` or `stet release` makes.
 set -eu
 
-"$(dirname "$0")/../test/reference.py" 2500000
+reference="$(dirname "$0")/../test/reference.py"
+
+# `stet test` runs this too, but on a development build, which has no vector instructions.
+"$reference"
+
+for index in 720720 2500000 5000000; do "$reference" number "$index"; done
+"$reference" sum 24000 123456789

@@ -1,16 +1,28 @@
 // The largest primes are only chosen for indexes that take hours. But any index can use them, so
 // this checks them on one whose numerator is known.
 import /src/denominators
-import /src/modular { Divisor }
+import /src/modular { Divisor, Prime }
+import /src/primes
 import /src/remainders
 
-// The first two are on either side of the point where the vector lanes start to reduce each sum.
-const primes: List<Divisor> = [429_496_709, 429_496_751, 2_147_483_629]
+fn check(prime: Divisor, remainder: Int) {
+  if remainder != 2_577_687_858_367 % prime { panic("B(34) is wrong modulo {prime}") }
+}
 
 fn main() {
-  for prime in primes {
+  denominator = denominators.denominator(34)
+
+  // The first two are on either side of the point where the chains start to reduce each sum.
+  for prime in [429_496_709, 429_496_751, 2_147_483_629] {
     if not remainders.is_suitable(34, prime) { panic("{prime} should suit B(34)") }
-    remainder = remainders.numerator_remainder(34, denominators.denominator(34), prime)
-    if remainder != 2_577_687_858_367 % prime { panic("B(34) is wrong modulo {prime}") }
+    check(prime, remainders.numerator_remainder(34, denominator, prime))
+  }
+
+  // A grid's weights get a fourth byte at the first of these, and the grids end at the second.
+  for limit in [16_711_423, 1 << 29] {
+    near = primes.odd_primes_between(limit - 120, limit + 60).map(prime => Prime(prime))
+    for i, remainder in remainders.numerator_remainders(34, denominator, near) {
+      check(near[i], remainder)
+    }
   }
 }

@@ -1,14 +1,14 @@
 #!/usr/bin/env python3
 """Compares the built program with methods that it doesn't use.
 
-With an index as its argument, it checks just that Bernoulli number.
+With `number INDEX` or `sum K N` as its arguments, it checks just that large answer.
 """
 import os
 import subprocess
 import sys
 from decimal import MAX_EMAX, MIN_EMIN, Context, Decimal, setcontext
 from fractions import Fraction
-from math import isqrt, prod
+from math import gcd, isqrt, prod
 
 sys.set_int_max_str_digits(0)
 setcontext(Context(prec=60, Emax=MAX_EMAX, Emin=MIN_EMIN))
@@ -66,27 +66,53 @@ def check_large_number(n):
     assert abs(actual / expected - 1) < Decimal("1e-45"), f"the leading digits of B({n})"
 
 
-def evaluate(formula, n):
-    total = Fraction(0)
-    for term in formula.replace(" - ", " + -").split(" + "):
+def terms_of(formula):
+    """Yields each term's numerator and denominator, as text, and its power."""
+    for term in formula.removeprefix("S(n) = ").replace(" - ", " + -").split(" + "):
         factor, _, power = term.partition("n")
         coefficient = {"": "1", "-": "-1"}.get(factor, factor.removesuffix("*"))
-        total += Fraction(coefficient) * n ** int(power.removeprefix("^") or 1)
-    return total
+        numerator, _, denominator = coefficient.partition("/")
+        yield numerator, denominator or "1", int(power.removeprefix("^") or 1)
+
+
+def evaluate(formula, n):
+    return sum(Fraction(int(a), int(b)) * n**power for a, b, power in terms_of(formula))
 
 
 def check_power_sum(exponent, n):
     formula, total = run("sum", exponent, n).splitlines()
     expected = sum(i**exponent for i in range(1, n + 1))
     assert total == f"S({n}) = {expected}", f"the total for exponent {exponent}"
-    assert evaluate(formula.removeprefix("S(n) = "), n) == expected, f"the formula for {exponent}"
+    assert evaluate(formula, n) == expected, f"the formula for {exponent}"
 
 
-if len(sys.argv) > 1:
-    check_large_number(int(sys.argv[1]))
+def check_large_power_sum(exponent, n):
+    """Checks the formula and the total modulo a prime, which has to be above the exponent + 1."""
+    prime = 100_003
+    formula, total = run("sum", exponent, n).splitlines()
+
+    # The powers repeat modulo the prime, and each whole round adds up to 0.
+    expected = sum(pow(i, exponent, prime) for i in range(1, n % prime + 1)) % prime
+    assert remainder(total.removeprefix(f"S({n}) = "), prime) == expected, f"the total for {exponent}"
+
+    value = 0
+    for numerator, denominator, power in terms_of(formula):
+        sign, below = -1 if numerator.startswith("-") else 1, int(denominator)
+        above = sign * remainder(numerator.removeprefix("-"), prime * below)
+        assert gcd(above, below) == 1, f"the coefficient of n^{power} isn't in lowest terms"
+        value += above * pow(below, -1, prime) * pow(n, power, prime)
+    assert value % prime == expected, f"the formula for {exponent}"
+
+
+if sys.argv[1:2] == ["number"]:
+    check_large_number(int(sys.argv[2]))
+elif sys.argv[1:2] == ["sum"]:
+    check_large_power_sum(int(sys.argv[2]), int(sys.argv[3]))
 else:
     check_every_digit([*range(2, 2600, 38), 720, 2048, 2520, 3000])
     for index in [30_030, 110_880, 262_146]:
         check_large_number(index)
     for exponent in [0, 1, 10, 101, 1500]:
         check_power_sum(exponent, 1000)
+    for exponent, n in [(7, 7**50_000), (2000, 3**2095), (5001, 1_234_567_890_123), (10_000, 10**6)]:
+        check_large_power_sum(exponent, n)

@@ -2,7 +2,8 @@
 # The digits are the same on any number of threads. Only the built program really uses threads.
 set -eu
 
-for request in "number 2" "number 5040" "number 60000" "sum 700 123456789"; do
+long=1234567890123456789012345678901234567890123456789012345678901234567890
+for request in "number 2" "number 5040" "number 60000" "sum 700 123456789" "sum 3000 $long"; do
   "$PROGRAM" --threads 1 $request > expected
   test -s expected
   for threads in 2 3 7 16; do
