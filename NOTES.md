@@ -4,7 +4,11 @@
 - **Which sign does B(1) have?** Both are in use. The program prints -1/2, as the DLMF does.
 - **Where does a power sum start and stop?** The program adds 1^k + 2^k + … + n^k, with n included.
 - **How large may an index be?** The spec gives no limit, but word-sized primes run out. The
-  program uses primes below 2^31, and takes an index or an exponent of up to 100,000,000.
+  program takes an index or an exponent of up to 100,000,000. A Bernoulli number uses primes below
+  2^31, and a power sum uses primes of 49 bits.
+- **Does a power sum have to build each Bernoulli number first?** The program doesn't. It scales
+  the Bernoulli numbers' remainders, and joins the numerators of the formula's coefficients. Each of
+  those has its own bound, and its own check by a spare prime.
 
 ## Rules that must always hold
 1. The fraction that I get is exactly the Bernoulli number that I asked for, in lowest terms.
@@ -21,3 +25,5 @@
 - S(0) is 0 for every exponent.
 - `--threads` is an upper limit: it never starts more threads than there are cores.
 - Nothing is printed until the whole answer is ready, so the answer has to fit in memory.
+- An exponent above about 780,000 always ends as out of memory, since the primes of 49 bits run out.
+  Its formula would have over 700 billion digits.
