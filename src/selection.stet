@@ -70,8 +70,6 @@ fn suitable_primes(index: EvenIndex, bits: Size) -> List<Prime> {
     })
 
     for window in take windows {
-      invariant estimate.value() <= product(chosen)
-
       for prime in window {
         invariant estimate.value() <= product(chosen)
 
