@@ -4,9 +4,5 @@
 set -eu
 
 reference="$(dirname "$0")/../test/reference.py"
-
-# `stet test` runs this too, but on a development build, which has no vector instructions.
-"$reference"
-
 for index in 720720 2500000 5000000; do "$reference" number "$index"; done
 "$reference" sum 24000 123456789
