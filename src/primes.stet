@@ -83,26 +83,148 @@ pub simd fn each_prime_power(number: Word, visit: fn(PrimePower)) {
 // Returns the odd primes in `low..high`, in order, by a sieve of just that range.
 pub fn odd_primes_between(low: Divisor, high: Int) -> List<Divisor> {
   require low <= high <= word_limit
-  claim every found in result { low <= found < high }
+  claim every found in result { low <= found < high and found % 2 == 1 and prime(found) }
+  claim every number in low..high {
+    if number % 2 == 1 and prime(number) { result.has(number) }
+  }
+
   claim every j in 0..result.size {
     every i in 0..j { result[i] < result[j] }
   }
 
-  // Item i stands for the number `first + 2 * i`.
   first = low + 1 - low % 2
-  var is_composite = List.filled((high - first + 1) / 2, false)
-  for factor in 3..=high.isqrt() by 2 {
-    // Start at the first odd multiple in the range, but not below the factor's square.
-    start = factor * (max(first.ceil_div(factor), factor) | 1)
-    for i in (start - first) / 2..is_composite.size by factor { is_composite[i] = true }
-  }
-
+  is_composite = sieve(first, high)
   var found = List<Divisor>()
   for i in 0..is_composite.size {
+    invariant every earlier in found {
+      low <= earlier < first + 2 * i and earlier < high and earlier % 2 == 1 and prime(earlier)
+    }
+
+    invariant every done in 0..i { is_composite[done] or found.has(first + 2 * done) }
+
     if not is_composite[i] { found.push(first + 2 * i) }
   }
 
+  prove every number in low..high {
+    if number % 2 == 1 and prime(number) { found.has(number) }
+  } by {
+    prove not is_composite[(number - first) / 2]
+  }
+
   found
+}
+
+// Says which of the odd numbers in `first..high` aren't primes. Item i is for `first + 2 * i`.
+fn sieve(first: Int, high: Int) -> List<Bool> {
+  require first % 2 == 1, 3 <= first <= high + 1, high <= word_limit
+  claim result.size == (high - first + 1) / 2
+  claim every i in 0..result.size { result[i] == not prime(first + 2 * i) }
+
+  var is_composite = List.filled((high - first + 1) / 2, false)
+  root = high.isqrt()
+  for half in 1..(root + 1) / 2 {
+    invariant every i in 0..is_composite.size {
+      is_composite[i] == has_small_factor(first + 2 * i, half)
+    }
+
+    cross_out(edit is_composite, first, 2 * half + 1)
+  }
+
+  prove every i in 0..is_composite.size { is_composite[i] == not prime(first + 2 * i) } by {
+    small_factors_decide(first + 2 * i, max((root + 1) / 2, 1))
+  }
+
+  is_composite
+}
+
+inline fn cross_out(edit is_composite: [Bool], first: Int, factor: Divisor) {
+  require first % 2 == 1, 3 <= first <= word_limit + 1, factor % 2 == 1
+  claim every i in 0..is_composite.size {
+    is_composite[i] == ((old is_composite)[i] or is_small_factor(factor, first + 2 * i))
+  }
+
+  // Start at the first odd multiple in the range, but not below the factor's square.
+  partner = max(first.ceil_div(factor), factor) | 1
+  prove partner % 2 == 1
+    and max(first.ceil_div(factor), factor) <= partner <= max(first.ceil_div(factor), factor) + 1
+  prove factor * partner == 2 * (factor * (partner / 2)) + factor
+  prove factor * partner >= first
+  prove every i in 0..(factor * partner - first) / 2 {
+    not is_small_factor(factor, first + 2 * i)
+  } by {
+    if first + 2 * i >= factor * factor {
+      odd_multiples_are_apart(first + 2 * i, factor, partner - 2)
+    }
+  }
+
+  var at = (factor * partner - first) / 2
+  spec var multiple = partner
+  while at < is_composite.size {
+    invariant at >= 0
+      and first + 2 * at == factor * multiple
+      and multiple >= factor
+      and multiple % 2 == 1
+    invariant every i in 0..is_composite.size {
+      is_composite[i]
+        == ((old is_composite)[i] or (i < at and is_small_factor(factor, first + 2 * i)))
+    }
+
+    prove is_small_factor(factor, first + 2 * at)
+    prove every i in at + 1..at + factor { not is_small_factor(factor, first + 2 * i) } by {
+      odd_multiples_are_apart(first + 2 * i, factor, multiple)
+    }
+
+    is_composite[at] = true
+    at += factor
+    spec multiple += 2
+  }
+}
+
+spec fn is_small_factor(factor: Int, number: Int) -> Bool {
+  factor >= 2 and number % factor == 0 and factor * factor <= number
+}
+
+// Whether one of the odd numbers below `2 * halves` is such a factor.
+spec fn has_small_factor(number: Int, halves: Int) -> Bool {
+  halves > 1 and (is_small_factor(2 * halves - 1, number) or has_small_factor(number, halves - 1))
+}
+
+proof fn odd_multiples_are_apart(number: Int, factor: Int, multiple: Int) {
+  require factor >= 2, multiple >= 0, multiple % 2 == 1, number % 2 == 1
+  require factor * multiple < number < factor * (multiple + 2)
+  claim number % factor != 0
+
+  prove if number % factor == 0 { number / factor == multiple + 1 }
+  prove factor * (multiple + 1) == 2 * (factor * ((multiple + 1) / 2))
+}
+
+proof fn small_factors_decide(number: Int, halves: Int) {
+  require number >= 3, number % 2 == 1, halves >= 1, number < (2 * halves + 1) * (2 * halves + 1)
+  claim has_small_factor(number, halves) == not prime(number)
+
+  primes_have_no_small_factor(number, halves)
+  if not has_small_factor(number, halves) {
+    prove every divisor in 2..2 * halves + 1 { not is_small_factor(divisor, number) } by {
+      odd_factors_are_enough(number, halves, divisor)
+    }
+
+    prove every divisor in 2..number { number % divisor != 0 } by {
+      prove if number % divisor == 0 { is_small_factor(min(divisor, number / divisor), number) }
+    }
+  }
+}
+
+proof fn primes_have_no_small_factor(number: Int, halves: Int) {
+  claim if prime(number) { not has_small_factor(number, halves) }
+
+  if halves > 1 { primes_have_no_small_factor(number, halves - 1) }
+}
+
+proof fn odd_factors_are_enough(number: Int, halves: Int, divisor: Int) {
+  require number % 2 == 1, 2 <= divisor <= 2 * halves
+  claim if is_small_factor(divisor, number) { has_small_factor(number, halves) }
+
+  if divisor <= 2 * halves - 2 { odd_factors_are_enough(number, halves - 1, divisor) }
 }
 
 // A factor that's above the square root has a partner that's below it.
