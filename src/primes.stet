@@ -36,38 +36,73 @@ pub data PrimePower { prime: Divisor, power: Divisor }
 // Sixteen odd primes. A number is a multiple of one just if its wrapped product with the inverse is
 // at most the largest quotient.
 type Trials { primes: [u32; 16], inverses: [u32; 16], largest_quotients: [u32; 16] }
+  claim every k in 0..16 {
+    @primes[k] >= 3
+      and @primes[k] * @inverses[k] % (1 << 32) == 1
+      and @largest_quotients[k] * @primes[k] < 1 << 32
+  }
 
 // These reach past the square root of any word.
 const all_trials: List<Trials> = odd_primes_between(3, 47_000).chunks(16).map(few => Trials(few))
 
+// The last prime fills any lanes that are left.
 fn Trials.new(some_primes: [Divisor]) -> Trials {
-  var trials = Trials { primes: [0; 16], inverses: [0; 16], largest_quotients: [0; 16] }
-  for k, prime in some_primes {
-    trials.primes[k] = u32(prime)
-    trials.inverses[k] = 0 -% u32.wrap(limbs.montgomery_inverse(u64(prime)))
-    trials.largest_quotients[k] = u32.max_value() / u32(prime)
+  var primes = [u32(0); 16], inverses = [u32(0); 16], largest_quotients = [u32(0); 16]
+  for k in 0..16 {
+    invariant every i in 0..k {
+      primes[i] >= 3
+        and primes[i] * inverses[i] % (1 << 32) == 1
+        and largest_quotients[i] * primes[i] < 1 << 32
+    }
+
+    odd = u32(some_primes[min(k, some_primes.size - 1)])
+    primes[k] = odd
+    inverses[k] = inverse_of(odd)
+    largest_quotients[k] = u32.max_value() / odd
   }
 
-  trials
+  Trials { primes, inverses, largest_quotients }
+}
+
+fn inverse_of(odd: u32) -> u32 {
+  require odd % 2 == 1
+  claim odd * result % (1 << 32) == 1
+
+  0 -% u32.wrap(limbs.montgomery_inverse(u64(odd)))
 }
 
 // Visits each power of a prime that divides `number`, so that 12 gives 2, 4 and 3.
 pub simd fn each_prime_power(number: Word, visit: fn(PrimePower)) {
   require number >= 1
+  claim terminates
 
   simd512.enable()
   var rest = u32(number) >> number.trailing_zeros()
   for twos in 1..=number.trailing_zeros() { visit(PrimePower { prime: 2, power: 1 << twos }) }
 
   for trials in all_trials {
+    invariant rest >= 1
+
     if trials.primes[0] * trials.primes[0] > rest { break }
 
     var divisors =
       u64(masks.bitmask_x16(k => rest *% trials.inverses[k] <= trials.largest_quotients[k]))
     while divisors != 0 {
+      invariant rest >= 1
+      decreases divisors
+
       k = masks.first_set_bit(divisors)
       var power = 1
       while rest *% trials.inverses[k] <= trials.largest_quotients[k] {
+        invariant rest >= 1
+        decreases rest
+
+        proof wrapped_quotient_is_exact(
+          rest,
+          trials.primes[k],
+          trials.inverses[k],
+          rest *% trials.inverses[k],
+        )
         rest = rest *% trials.inverses[k]
         power *= trials.primes[k]
         visit(PrimePower { prime: trials.primes[k], power })
@@ -233,4 +268,10 @@ proof fn factors_come_in_pairs(number: Int, divisor: Int, limit: Int) {
   claim if number % divisor == 0 and divisor >= limit {
     2 <= number / divisor < limit and number % (number / divisor) == 0
   }
+}
+
+proof fn wrapped_quotient_is_exact(number: Int, odd: Int, inverse: Int, quotient: Int) {
+  require 0 <= number < 1 << 32, odd >= 0, inverse >= 0, odd * inverse % (1 << 32) == 1
+  require quotient == number * inverse % (1 << 32), quotient * odd < 1 << 32
+  claim quotient * odd == number
 }
