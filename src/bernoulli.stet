@@ -7,6 +7,7 @@ import ./fractions { Fraction }
 import ./indexes { EvenIndex, Index }
 import ./joining
 import ./modular { Divisor }
+import ./primes
 import ./remainders { numerator_remainder, suitable }
 import ./selection
 import ./wholes { Whole }
@@ -36,12 +37,19 @@ fn even_number(index: EvenIndex) -> Fraction {
   }
 
   // The primes that are joined multiply to more than the bound on the numerator.
-  claim before joining.join(primes, _, _) {
+  claim before joining.join(joined, _, _) {
     bound.exceeds_bound(
-      selection.product(primes),
+      selection.product(joined),
       index,
       denominators.product_by_rule(index, index),
     )
+  }
+
+  // They're suitable primes, they're all different, and the spare isn't one of them.
+  claim before joining.join(joined, _, _) {
+    primes.is_increasing(joined) and every prime in joined {
+      primes.prime(prime) and suitable(index, prime) and prime != spare_for(index)
+    }
   }
 
   // No numerator is returned unless it has the remainder that the spare prime calls for.
@@ -64,8 +72,12 @@ fn even_number(index: EvenIndex) -> Fraction {
   Fraction { is_negative: indexes.is_negative(index), magnitude, denominator }
 }
 
+spec fn spare_for(index: EvenIndex) -> Divisor {
+  selection.select(index, denominators.denominator(index)).spare
+}
+
 spec fn agrees_with_spare(index: EvenIndex, magnitude: Whole, denominator: Nat) -> Bool {
-  spare = selection.select(index, denominator).spare
+  spare = spare_for(index)
   magnitude.remainder(spare) == numerator_remainder(index, denominator, spare)
 }
 

@@ -59,6 +59,9 @@ pub fn Budget.reach(self) -> Int {
 
 // Returns the candidates that are within the budget, in the same order.
 pub fn Budget.affordable(self, candidates: [Prime]) -> List<Prime> {
+  claim every prime in result { candidates.has(prime) }
+  claim if primes.is_increasing(candidates) { primes.is_increasing(result) }
+
   var largest = [0; 4]
   for method in Method.all { largest[Int(method)] = method.largest(@max_cost) }
 
@@ -76,6 +79,9 @@ pub fn Budget.affordable(self, candidates: [Prime]) -> List<Prime> {
 
   var found = List<Prime>()
   for i, prime in hopeful {
+    invariant every earlier in found { hopeful[..i].has(earlier) }
+    invariant if primes.is_increasing(hopeful) { primes.is_increasing(found) }
+
     if prime <= largest[Int(@method(prime, tests[i]))] or prime >= @end() { found.push(prime) }
   }
 

@@ -83,6 +83,28 @@ pub fn Modulus.power(self, base: Word, exponent: Size) -> Word {
   product
 }
 
+// Returns 2^exponent modulo each of these. No product waits for the one before it, so this is
+// several times as fast as calling `power` for each.
+pub fn powers_of_two(moduli: [Modulus], exponent: Size) -> List<Word> {
+  claim result.size == moduli.size
+  claim every i in 0..moduli.size { result[i] == Int(2).power(exponent) % moduli[i].value }
+
+  if exponent < 63 {
+    proof shift_is_power(exponent)
+    return moduli.map(modulus => modulus.reduce(1 << exponent))
+  }
+
+  roots = powers_of_two(moduli, exponent / 2)
+  factor = 1 + exponent % 2
+  prove every i in 0..moduli.size {
+    roots[i] * roots[i] * factor % moduli[i].value == Int(2).power(exponent) % moduli[i].value
+  } by {
+    square_and_double(exponent, moduli[i].value)
+  }
+
+  List.filled_by(moduli.size, i => moduli[i].reduce(roots[i] * roots[i] * factor))
+}
+
 // Returns `a / b`. The modulus has to be a prime that doesn't divide `b`.
 pub fn Modulus.divide(self, a: Word, b: Word) -> Word {
   require 0 < b < @value
@@ -121,4 +143,14 @@ proof fn halve_exponent(product: Int, base: Int, exponent: Int, value: Int) {
   power_of_product(base, base, half)
   power_of_sum(base, half, half)
   power_of_remainder(base * base, half, value)
+}
+
+proof fn square_and_double(exponent: Int, value: Int) {
+  require exponent >= 0, value > 0
+
+  spec root = Int(2).power(exponent / 2) % value
+  claim root * root * (1 + exponent % 2) % value == Int(2).power(exponent) % value
+
+  power_of_sum(2, exponent / 2, exponent / 2)
+  power_of_remainder(2, exponent / 2, value)
 }

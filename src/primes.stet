@@ -2,10 +2,16 @@
 import masks
 import big/limbs
 import cpu/simd512
-import ./modular { Divisor, Word, word_limit }
+import ./modular { Divisor, Prime, Word, word_limit }
 
 pub spec fn prime(number: Int) -> Bool {
   number >= 2 and every divisor in 2..number { number % divisor != 0 }
+}
+
+pub spec fn is_increasing(numbers: [Prime]) -> Bool {
+  every j in 0..numbers.size {
+    every i in 0..j { numbers[i] < numbers[j] }
+  }
 }
 
 pub fn is_prime(number: Word) -> Bool {

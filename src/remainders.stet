@@ -29,6 +29,22 @@ pub fn is_suitable(index: EvenIndex, prime: Divisor) -> Bool {
   prime % 2 == 1 and Modulus(prime).power(2, index) != 1
 }
 
+// Returns the candidates that are suitable, in the same order.
+pub fn suitable_among(index: EvenIndex, candidates: [Prime]) -> List<Prime> {
+  claim result == candidates.filter(prime => suitable(index, prime))
+
+  powers = modular.powers_of_two(candidates.map(prime => Modulus(prime)), index)
+  var found = List<Prime>()
+  found.reserve_exact(candidates.size)
+  for i, prime in candidates {
+    invariant found == candidates[..i].filter(earlier => suitable(index, earlier))
+
+    if prime % 2 == 1 and powers[i] != 1 { found.push(prime) }
+  }
+
+  found
+}
+
 // Returns the remainder of the numerator's magnitude. `denominator` is that of B(index).
 pub fn numerator_remainder(index: EvenIndex, denominator: Nat, prime: Divisor) -> Word {
   proved require suitable(index, prime)
@@ -41,8 +57,9 @@ pub fn numerator_remainder(index: EvenIndex, denominator: Nat, prime: Divisor) -
 }
 
 // Returns what `numerator_remainder` does for each prime, several times faster and on all cores.
-// The primes have to be suitable.
 pub fn numerator_remainders(index: EvenIndex, denominator: Nat, primes: [Prime]) -> List<u32> {
+  proved require every prime in primes { suitable(index, prime) }
+
   var found = List<u32>.filled(primes.size, 0)
   found.parallel_chunks(batch_size, (first, edit batch) => {
     fill_batch(index, denominator, primes[first..][..batch.size], edit batch)

@@ -37,6 +37,11 @@ test "nor is any other prime that divides 2^index - 1" {
     == [3, 23, 89, 683]
 }
 
+test "a list of candidates loses just those" {
+  candidates = ([2] + primes.odd_primes_between(3, 1000)).map(prime => Prime(prime))
+  expect suitable_among(22, candidates) == candidates.filter(p => p is not 2 | 3 | 23 | 89 | 683)
+}
+
 fn expect_same_remainders(index: EvenIndex, candidates: [Divisor]) {
   denominator = denominators.denominator(index)
   chosen = candidates.filter(prime => is_suitable(index, prime)).map(prime => Prime(prime))

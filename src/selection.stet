@@ -5,10 +5,9 @@ import ./bound
 import ./budgets { Budget }
 import ./indexes { EvenIndex }
 import ./modular { Divisor, Prime, word_limit }
-import ./primes
+import ./primes { is_increasing }
 import ./proth { WidePrime }
 import ./remainders { is_suitable, suitable }
-import ./rows
 
 // A wrong numerator has about one chance in the spare prime of passing, so it's never a small one.
 const min_spare = 1 << 20
@@ -32,13 +31,13 @@ pub fn select(index: EvenIndex, denominator: Nat) -> Selection {
   // There are always enough primes to exceed the bound on the numerator.
   claim bound.exceeds_bound(product(result.primes), index, denominator.value())
 
-  // No prime is unsuitable, and none is used twice.
-  tested claim every prime in result.primes { suitable(index, prime) }
-  tested claim is_increasing(result.primes)
+  // Each is a suitable prime, and none is used twice.
+  claim every prime in result.primes { primes.prime(prime) and suitable(index, prime) }
+  claim is_increasing(result.primes)
 
   // The spare is a large and suitable prime, and isn't one of the others.
   claim primes.prime(result.spare) and suitable(index, result.spare) and result.spare > 1_000_000
-  tested claim every prime in result.primes { prime != result.spare }
+  claim every prime in result.primes { prime != result.spare }
 
   chosen = suitable_primes(index, bound.numerator_bits(index, denominator))
   largest = chosen.last() else panic("the bound is above 1, so it takes a prime to exceed it")
@@ -46,21 +45,17 @@ pub fn select(index: EvenIndex, denominator: Nat) -> Selection {
   Selection { primes: chosen, spare }
 }
 
-pub spec fn is_increasing(numbers: [Prime]) -> Bool {
-  every j in 0..numbers.size {
-    every i in 0..j { numbers[i] < numbers[j] }
-  }
-}
-
 // Returns the smallest suitable primes that are worth their time, until their product is at least
 // 2^bits.
 fn suitable_primes(index: EvenIndex, bits: Size) -> List<Prime> {
   claim product(result) >= 1 << bits
+  claim every prime in result { primes.prime(prime) and suitable(index, prime) }
+  claim is_increasing(result)
 
   budget = Budget(index, bits)
   var chosen = List<Prime>(), estimate = Estimate { mantissa: 1, exponent: 0 }, low = 3
   while low < word_limit {
-    invariant estimate.value() <= product(chosen)
+    invariant estimate.value() <= product(chosen) and are_usable(index, chosen, 3, low)
 
     // The first round is nearly always enough.
     high = min(max(budget.reach(), low + low / 16 + 64), word_limit)
@@ -69,9 +64,21 @@ fn suitable_primes(index: EvenIndex, bits: Size) -> List<Prime> {
       usable_primes(index, budget, start, min(start + sieve_width, high))
     })
 
-    for window in take windows {
-      for prime in window {
+    prove every i in 0..windows.size {
+      are_usable(index, windows[i], low + i * sieve_width, min(low + (i + 1) * sieve_width, high))
+    }
+
+    for i, window in take windows {
+      invariant are_usable(index, chosen, 3, min(low + i * sieve_width, high))
+
+      for at, prime in window {
         invariant estimate.value() <= product(chosen)
+        invariant are_usable(
+          index,
+          chosen,
+          3,
+          if at < window.size { window[at] } else { min(low + (i + 1) * sieve_width, high) },
+        )
 
         chosen.push(prime)
         estimate = estimate.times(prime)
@@ -85,19 +92,19 @@ fn suitable_primes(index: EvenIndex, bits: Size) -> List<Prime> {
   panic("the primes that fit in a word are enough for every index")
 }
 
+// Whether these are suitable primes in `low..high`, in order.
+spec fn are_usable(index: Int, numbers: [Prime], low: Int, high: Int) -> Bool {
+  is_increasing(numbers) and every number in numbers {
+    low <= number < high and primes.prime(number) and suitable(index, number)
+  }
+}
+
 fn usable_primes(index: EvenIndex, budget: Budget, low: Divisor, high: Int) -> List<Prime> {
   require low <= high <= word_limit
+  claim are_usable(index, result, low, high)
 
-  candidates = budget.affordable(primes.odd_primes_between(low, high).map(prime => Prime(prime)))
-  powers = rows.powers(candidates, candidates.map(_ => u32(2)), candidates.map(_ => u32(index)))
-
-  var found = List<Prime>()
-  found.reserve_exact(candidates.size)
-  for i, prime in candidates {
-    if powers[i] != 1 { found.push(prime) }
-  }
-
-  found
+  candidates = primes.odd_primes_between(low, high).map(prime => Prime(prime))
+  remainders.suitable_among(index, budget.affordable(candidates))
 }
 
 fn next_suitable_prime(index: EvenIndex, after: Divisor) -> Divisor {

@@ -21,8 +21,10 @@ fn main() {
   // A grid's weights get a fourth byte at the first of these, and the grids end at the second.
   for limit in [16_711_423, 1 << 29] {
     near = primes.odd_primes_between(limit - 120, limit + 60).map(prime => Prime(prime))
-    for i, remainder in remainders.numerator_remainders(34, denominator, near) {
-      check(near[i], remainder)
+    chosen = remainders.suitable_among(34, near)
+    if chosen != near { panic("the primes near {limit} should suit B(34)") }
+    for i, remainder in remainders.numerator_remainders(34, denominator, chosen) {
+      check(chosen[i], remainder)
     }
   }
 }
