@@ -56,25 +56,57 @@ fn growth_bits(n: EvenIndex) -> Size {
   exponent
 }
 
-// The coefficient that B(j) makes in the formula for the exponent k is B(j) * k! / (j! (k + 1 -
-// j)!). So its magnitude is below 4 * (53/333)^j times the j - 1 numbers from k down. This returns
-// a number of bits that's enough for that, for j = 2, 4 and so on to k.
+// The coefficient that B(j) makes in the formula for the exponent k is
+// B(j) * k! / (j! * (k + 1 - j)!). So its magnitude is below
+//
+//     4 * (53/333)^j * k! / (k + 1 - j)!.
+//
+// This says whether `number` is at least `scale` times that.
+pub spec fn covers_coefficient(number: Int, k: Int, j: Int, scale: Int) -> Bool {
+  number * (Int(333).power(j) * factorial(k + 1 - j))
+    >= 4 * scale * (Int(53).power(j) * factorial(k))
+}
+
+// Returns a number of bits that's enough for each coefficient, for j = 2, 4 and so on to k.
 pub fn coefficient_bits(k: Index) -> List<Size> {
+  claim result.size == k / 2
+  claim every i, bits in result { covers_coefficient(1 << bits, k, 2 * i + 2, 1) }
+
   var found = List<Size>(), mantissa = 1 << mantissa_bits, exponent = 0
-  for j in 1..=k {
+  for j in 1..k + 1 {
+    invariant 0 < mantissa <= 1 << mantissa_bits and exponent >= 0
+    invariant is_above_falling(mantissa, exponent, k, j - 1)
+    invariant found.size == (j - 1) / 2
+    invariant every i, bits in found { covers_coefficient(1 << bits, k, 2 * i + 2, 1) }
+
     product = (mantissa * 53 * if j == 1 { 1 } else { k + 2 - j }).ceil_div(333)
     excess = max(product.bit_width() - mantissa_bits, 0)
-    (mantissa, exponent) = (((product - 1) >> excess) + 1, exponent + excess)
+    rounded = ((product - 1) >> excess) + 1
+    proof falling_stays_below(mantissa, exponent, k, j, rounded, excess)
+    (mantissa, exponent) = (rounded, exponent + excess)
+    proof exponent_covers_coefficient(mantissa, exponent, k, j)
     if j % 2 == 0 { found.push(exponent + 2) }
   }
 
   found
 }
 
+// Whether mantissa * 2^(exponent - mantissa_bits) is at least above/below.
+spec fn is_above(mantissa: Int, exponent: Int, above: Int, below: Int) -> Bool {
+  exponent >= 0 and above * (1 << mantissa_bits) <= mantissa * ((1 << exponent) * below)
+}
+
 spec fn is_above_growth(mantissa: Int, exponent: Int, n: Int) -> Bool {
-  exponent >= 0
-    and (factorial(n) * Int(53).power(n)) * (1 << mantissa_bits)
-      <= mantissa * ((1 << exponent) * Int(333).power(n))
+  is_above(mantissa, exponent, factorial(n) * Int(53).power(n), Int(333).power(n))
+}
+
+spec fn is_above_falling(mantissa: Int, exponent: Int, k: Int, j: Int) -> Bool {
+  is_above(
+    mantissa,
+    exponent,
+    Int(53).power(j) * factorial(k),
+    Int(333).power(j) * factorial(min(k + 1 - j, k)),
+  )
 }
 
 proof fn rounding_up_stays_above(mantissa: Int, exponent: Int, n: Int, rounded: Int, excess: Int) {
@@ -86,6 +118,43 @@ proof fn rounding_up_stays_above(mantissa: Int, exponent: Int, n: Int, rounded: 
   growth = factorial(n) * Int(53).power(n) * (1 << mantissa_bits)
   scale = (1 << exponent) * Int(333).power(n)
   prove growth * (53 * (n + 1)) <= mantissa * scale * (53 * (n + 1))
+}
+
+proof fn falling_stays_below(
+  mantissa: Int,
+  exponent: Int,
+  k: Int,
+  j: Int,
+  rounded: Int,
+  excess: Int,
+) {
+  spec factor = if j == 1 { 1 } else { k + 2 - j }
+
+  require 1 <= j <= k, excess >= 0, is_above_falling(mantissa, exponent, k, j - 1)
+  require mantissa * 53 * factor <= rounded * (1 << excess) * 333
+
+  claim is_above_falling(rounded, exponent + excess, k, j)
+
+  shift_of_sum(exponent, excess)
+  prove factorial(min(k + 2 - j, k)) == factor * factorial(k + 1 - j)
+  scale = (1 << exponent) * Int(333).power(j - 1) * factorial(k + 1 - j)
+  prove scale >= 0
+  mul_monotonic(mantissa * 53 * factor, rounded * (1 << excess) * 333, scale)
+  prove Int(53).power(j - 1) * factorial(k) * (1 << mantissa_bits) <= mantissa * factor * scale
+  prove Int(53).power(j) * factorial(k) * (1 << mantissa_bits)
+    <= rounded * (1 << excess) * 333 * scale
+}
+
+proof fn exponent_covers_coefficient(mantissa: Int, exponent: Int, k: Int, j: Int) {
+  require 1 <= j <= k, mantissa <= 1 << mantissa_bits, is_above_falling(mantissa, exponent, k, j)
+  claim covers_coefficient(1 << (exponent + 2), k, j, 1)
+
+  shift_of_sum(exponent, 2)
+  mul_monotonic(
+    mantissa,
+    1 << mantissa_bits,
+    (1 << exponent) * (Int(333).power(j) * factorial(k + 1 - j)),
+  )
 }
 
 proof fn power_of_two_is_shift(n: Int) {
