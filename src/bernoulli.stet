@@ -38,11 +38,7 @@ fn even_number(index: EvenIndex) -> Fraction {
 
   // The primes that are joined multiply to more than the bound on the numerator.
   claim before joining.join(joined, _, _) {
-    bound.exceeds_bound(
-      selection.product(joined),
-      index,
-      denominators.product_by_rule(index, index),
-    )
+    bound.exceeds_bound(primes.product(joined), index, denominators.product_by_rule(index, index))
   }
 
   // They're suitable primes, they're all different, and the spare isn't one of them.

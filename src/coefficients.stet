@@ -12,7 +12,7 @@ import cpu/simd512
 import ./batch_joining { Forest }
 import ./bernoulli { FailedCheck }
 import ./bound
-import ./denominators
+import ./denominators { Factor }
 import ./indexes { Index }
 import ./proth { WidePrime }
 import ./rows { Moduli, Row, lanes, repeated, row }
@@ -65,7 +65,7 @@ type Progress { started: Size, tables: List<List<Row>> }
 // modulo the next eight, and so on.
 fn remainder_tables(
   k: Index,
-  factors: [List<Int>],
+  factors: [List<Factor>],
   primes: [WidePrime],
   bands: [Band],
 ) -> List<List<Row>> {
@@ -97,7 +97,7 @@ fn remainder_tables(
 }
 
 // Returns enough bits for four times any numerator in each batch, since a join needs some room.
-fn batch_bits(k: Index, factors: [List<Int>]) -> List<Size> {
+fn batch_bits(k: Index, factors: [List<Factor>]) -> List<Size> {
   var found = List.filled(factors.size.ceil_div(lanes), Size(0))
   for i, bits in bound.coefficient_bits(k) {
     found[i / lanes] =
@@ -122,7 +122,7 @@ fn bands_of(prime_counts: [Size]) -> List<Band> {
 simd fn remainders_from(
   first: Size,
   k: Index,
-  factors: [List<Int>],
+  factors: [List<Factor>],
   primes: [WidePrime],
 ) -> List<Row> {
   simd512.enable()
@@ -170,7 +170,7 @@ fn checked(
   expected: [Row],
   spare: WidePrime,
   first: Size,
-  factors: [List<Int>],
+  factors: [List<Factor>],
 ) -> List<Coefficient> {
   numerators.truncate(factors.size - first)
   var found = List<Coefficient>()

@@ -8,6 +8,13 @@ pub spec fn prime(number: Int) -> Bool {
   number >= 2 and every divisor in 2..number { number % divisor != 0 }
 }
 
+pub spec fn product(numbers: [Int]) -> Int {
+  claim if every number in numbers { number >= 1 } { result >= 1 }
+
+  last = numbers.last() else return 1
+  product(numbers[..numbers.size - 1]) * last
+}
+
 pub spec fn is_increasing(numbers: [Prime]) -> Bool {
   every j in 0..numbers.size {
     every i in 0..j { numbers[i] < numbers[j] }

@@ -5,7 +5,7 @@ import ./bound
 import ./budgets { Budget }
 import ./indexes { EvenIndex }
 import ./modular { Divisor, Prime, word_limit }
-import ./primes { is_increasing }
+import ./primes { is_increasing, product }
 import ./proth { WidePrime }
 import ./remainders { is_suitable, suitable }
 
@@ -16,13 +16,6 @@ const min_spare = 1 << 20
 const sieve_width = 1 << 15
 
 const mantissa_bits = 32
-
-pub spec fn product(numbers: [Prime]) -> Int {
-  claim result >= 1
-
-  last = numbers.last() else return 1
-  product(numbers[..numbers.size - 1]) * last
-}
 
 pub data Selection { primes: List<Prime>, spare: Divisor }
 
