@@ -2,9 +2,13 @@
 //
 // Proth's theorem says that c * 2^25 + 1, with c below 2^25, is prime if some number's power
 // (p - 1)/2 is -1. If c is 2 modulo 3 and p is prime, then 3 is such a number.
+part proofs/proth
+
 import parallel
 import cpu/simd512
+import ./primes
 import ./rows { Moduli, lanes, repeated, row }
+import ./wide
 
 const twos = 25
 
@@ -16,16 +20,32 @@ const window_size = 256
 
 pub type WidePrime = Int where 1 << 48 < it < 1 << 49
 
+pub spec fn is_decreasing(numbers: [Int]) -> Bool {
+  every j in 0..numbers.size {
+    every i in 0..j { numbers[i] > numbers[j] }
+  }
+}
+
 // Returns the largest `count` of these primes, from the largest down.
 pub fn largest(count: Size) -> List<WidePrime> {
+  claim result.size == count and is_decreasing(result)
+  claim every number in result { primes.prime(number) }
+
   var found = List<WidePrime>(), windows_done = 0
   while found.size < count {
+    invariant windows_done >= 0 and are_primes_among(found, 0, windows_done * window_size)
+
     windows = (12 * (count - found.size)).ceil_div(window_size)
 
     // There are a quarter of a million. An answer that needs more has over 10^11 digits.
     if 6 * (windows_done + windows) * window_size > first_multiplier { out_of_memory() }
 
-    found.append(parallel.filled_by(windows, i => primes_in(windows_done + i)).flatten())
+    for i, window in parallel.filled_by(windows, i => primes_in(windows_done + i)) {
+      invariant are_primes_among(found, 0, (windows_done + i) * window_size)
+
+      found.extend(window)
+    }
+
     windows_done += windows
   }
 
@@ -33,19 +53,43 @@ pub fn largest(count: Size) -> List<WidePrime> {
   found
 }
 
-simd fn primes_in(window: Size) -> List<WidePrime> {
-  simd512.enable()
+inline fn candidate(place: Int) -> Int { (first_multiplier - 3 * place) * (1 << twos) + 1 }
+
+// Whether these are primes, in order, from among the candidates in the places `from..to`.
+spec fn are_primes_among(numbers: [Int], from: Int, to: Int) -> Bool {
+  highest = first_multiplier - 3 * from
+  lowest = first_multiplier - 3 * (to - 1)
+  is_decreasing(numbers) and every number in numbers {
+    lowest <= number / (1 << twos) <= highest and primes.prime(number)
+  }
+}
+
+// The floats pick out the primes, and each of those is then tested again in whole numbers.
+fn primes_in(window: Size) -> List<WidePrime> {
+  claim are_primes_among(result, window * window_size, (window + 1) * window_size)
+
   var found = List<WidePrime>()
-  for first in window * window_size..(window + 1) * window_size by lanes {
+  for i, is_likely in likely_primes(window) {
+    invariant are_primes_among(found, window * window_size, window * window_size + i)
+
+    if not is_likely { continue }
+    number = WidePrime(candidate(window * window_size + i))
+    proof proths_theorem(number)
+    if wide.power(3, number / 2, number) == number - 1 { found.push(number) }
+  }
+
+  found
+}
+
+simd fn likely_primes(window: Size) -> [Bool; window_size] {
+  simd512.enable()
+  var found = [false; window_size]
+  for first in 0..window_size by lanes {
     var halves = [0; lanes]
-    for k in 0..lanes {
-      halves[k] = (first_multiplier - 3 * (first + k)) << (twos - 1)
-    }
+    for k in 0..lanes { halves[k] = candidate(window * window_size + first + k) / 2 }
 
     powers = Moduli(row(k => F64(2 * halves[k] + 1))).power(repeated(3.0), halves)
-    for k in 0..lanes {
-      if powers[k] == -1.0 { found.push(2 * halves[k] + 1) }
-    }
+    for k in 0..lanes { found[first + k] = powers[k] == -1.0 }
   }
 
   found

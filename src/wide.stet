@@ -1,0 +1,33 @@
+// Arithmetic modulo a number of 49 bits, in whole numbers. It's far slower than that of `rows`, but
+// it's proved, so it's used to check what the floats have found.
+
+pub type Modulus = Int where 2 <= it < 1 << 49
+pub type Residue = Int where 0 <= it < 1 << 49
+
+pub fn multiply(a: Residue, b: Residue, modulus: Modulus) -> Residue {
+  claim result == a * b % modulus
+
+  Int(i128(a) * b % modulus)
+}
+
+pub fn power(base: Residue, exponent: Size, modulus: Modulus) -> Residue {
+  claim result == base.power(exponent) % modulus
+
+  if exponent == 0 { return 1 }
+  root = power(base, exponent / 2, modulus)
+  square = multiply(root, root, modulus)
+  proof square_and_multiply(base, exponent, modulus)
+  if exponent % 2 == 1 { multiply(square, base, modulus) } else { square }
+}
+
+proof fn square_and_multiply(base: Int, exponent: Int, modulus: Int) {
+  require base >= 0, exponent >= 0, modulus > 0
+
+  spec root = base.power(exponent / 2) % modulus
+  spec square = root * root % modulus
+  claim base.power(exponent) % modulus
+    == if exponent % 2 == 1 { square * base % modulus } else { square }
+
+  power_of_sum(base, exponent / 2, exponent / 2)
+  power_of_remainder(base, exponent / 2, modulus)
+}
