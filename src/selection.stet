@@ -118,21 +118,48 @@ pub data WideSelection { primes: List<WidePrime>, counts: List<Size>, spare: Wid
 pub fn select_wide(bits: [Size], step: Size) -> WideSelection {
   require step > 0
 
+  // There are always enough primes for each number.
+  claim result.counts.size == bits.size
+  claim every i, count in result.counts {
+    count <= result.primes.size and product(result.primes[..count]) >= 1 << bits[i]
+  }
+
+  // Each is a prime, none is used twice, and the spare isn't one of the others.
+  claim are_distinct_primes(result.primes, result.spare)
+
   // Each prime has over 48 bits, and the one after the last is the spare.
-  var available = proth.largest(((bits.max() else 0) / 48 + 1).round_up(step) + 1)
+  available = proth.largest(((bits.max() else 0) / 48 + 1).round_up(step) + 1)
   var counts = List<Size>(), count = 0, estimate = Estimate { mantissa: 1, exponent: 0 }
-  for wanted in bits {
-    while estimate.floor_log2() + dropped_bits * count < wanted {
-      for prime in available[count..][..step] { estimate = estimate.times(prime >> dropped_bits) }
+  for at, wanted in bits {
+    invariant 0 <= count <= available.size and counts.size == at
+    invariant estimate.value() <= product(available[..count])
+    invariant every i, enough in counts {
+      enough <= count and product(available[..enough]) >= 1 << bits[i]
+    }
+
+    while estimate.floor_log2() < wanted {
+      invariant 0 <= count <= available.size and estimate.value() <= product(available[..count])
+      invariant every enough in counts { enough <= count }
+
+      for next in count..count + step {
+        invariant next <= available.size and estimate.value() <= product(available[..next])
+
+        estimate = estimate.times_wide(available[next])
+      }
+
       count += step
     }
 
     counts.push(count)
   }
 
-  spare = available[count]
-  available.truncate(count)
-  WideSelection { primes: available, counts, spare }
+  WideSelection { primes: available[..count], counts, spare: available[count] }
+}
+
+pub spec fn are_distinct_primes(joined: [Int], spare: Int) -> Bool {
+  primes.prime(spare)
+    and proth.is_decreasing(joined)
+    and every number in joined { primes.prime(number) and number != spare }
 }
 
 // This many low bits are dropped from a wide prime to make it a word.
@@ -150,6 +177,14 @@ fn Estimate.times(self, factor: Divisor) -> Estimate {
   excess = max(exact.bit_width() - mantissa_bits, 0)
   proof shift_of_sum(@exponent, excess)
   Estimate { mantissa: exact >> excess, exponent: @exponent + excess }
+}
+
+fn Estimate.times_wide(self, factor: WidePrime) -> Estimate {
+  claim result.value() <= @value() * factor
+
+  rough = @times(factor >> dropped_bits)
+  proof shift_of_sum(rough.exponent, dropped_bits)
+  Estimate { ..rough, exponent: rough.exponent + dropped_bits }
 }
 
 fn Estimate.floor_log2(self) -> Size {
