@@ -1,5 +1,6 @@
 import random
 import ./plain
+import ./reducing { Reducer }
 
 fn product_of(primes: [WidePrime]) -> Whole {
   var product = Whole.of(1)
@@ -22,7 +23,8 @@ fn expect_round_trip(all_primes: Size, steps: Size, seed: Int) {
   }
 
   remainders = List.filled_by(count / lanes, i => {
-    numbers.map(number => row(k => F64(number.remainder(primes[i * lanes + k]))))
+    reducers = primes.chunk(i, lanes).map(prime => Reducer(prime))
+    numbers.map(number => row(k => F64(reducers[k].remainder(number))))
   })
 
   for i, found in forest.join(forest.root(count), at => remainders[at]) {

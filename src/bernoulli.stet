@@ -8,6 +8,7 @@ import ./indexes { EvenIndex, Index }
 import ./joining
 import ./modular { Divisor }
 import ./primes
+import ./reducing { Reducer }
 import ./remainders { numerator_remainder, suitable }
 import ./selection
 import ./wholes { Whole }
@@ -74,13 +75,14 @@ spec fn spare_for(index: EvenIndex) -> Divisor {
 
 spec fn agrees_with_spare(index: EvenIndex, magnitude: Whole, denominator: Nat) -> Bool {
   spare = spare_for(index)
-  magnitude.remainder(spare) == numerator_remainder(index, denominator, spare)
+  magnitude.value().floor_mod(spare) == numerator_remainder(index, denominator, spare)
 }
 
 fn check(index: EvenIndex, magnitude: Whole, denominator: Nat, spare: Divisor) {
   proved require suitable(index, spare)
-  claim succeeds == (magnitude.remainder(spare) == numerator_remainder(index, denominator, spare))
+  claim succeeds
+    == (magnitude.value().floor_mod(spare) == numerator_remainder(index, denominator, spare))
 
   expected = numerator_remainder(index, denominator, spare)
-  if magnitude.remainder(spare) != expected { fail FailedCheck { index, spare } }
+  if Reducer(spare).remainder(magnitude) != expected { fail FailedCheck { index, spare } }
 }

@@ -15,6 +15,7 @@ import ./bound
 import ./denominators { Factor }
 import ./indexes { Index }
 import ./proth { WidePrime }
+import ./reducing { Reducer }
 import ./rows { Moduli, Row, lanes, repeated, row }
 import ./selection
 import ./series
@@ -37,6 +38,7 @@ pub fn for_exponent(k: Index) -> List<Coefficient> {
   bands = bands_of(chosen.counts.map(count => min(count.round_up(forest.step), chosen.primes.size)))
 
   for_spare = remainders_from(0, k, factors, [chosen.spare; lanes])
+  spare = Reducer(chosen.spare)
   var tables = remainder_tables(k, factors, chosen.primes, bands)
 
   // Each band's table is dropped as soon as its digits have been made.
@@ -47,7 +49,7 @@ pub fn for_exponent(k: Index) -> List<Coefficient> {
     var batches = parallel.filled_by(band.size(), i => {
       numerators = forest.join(root, at => table.chunk(at * band.size() + i, lanes))
       batch = band.first + i
-      checked(numerators, for_spare.chunk(batch, lanes), chosen.spare, batch * lanes, factors)
+      checked(numerators, for_spare.chunk(batch, lanes), spare, batch * lanes, factors)
     })
 
     batches.append(found.take())
@@ -168,15 +170,15 @@ inline fn next_scale(moduli: Moduli, scale: Row, k: Index, t: Size) -> Row {
 fn checked(
   take numerators: List<Whole>,
   expected: [Row],
-  spare: WidePrime,
+  spare: Reducer,
   first: Size,
   factors: [List<Factor>],
 ) -> List<Coefficient> {
   numerators.truncate(factors.size - first)
   var found = List<Coefficient>()
   for i, numerator in take numerators {
-    if numerator.remainder(spare) != rows.to_int(expected[i][0]).floor_mod(spare) {
-      fail FailedCheck { index: 2 * (first + i + 1), spare }
+    if spare.remainder(numerator) != rows.to_int(expected[i][0]).floor_mod(spare.modulus) {
+      fail FailedCheck { index: 2 * (first + i + 1), spare: spare.modulus }
     }
 
     var denominator = Whole.of(1)

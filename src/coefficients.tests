@@ -18,8 +18,8 @@ test "the coefficients are those of the plain method" {
 test "the spare prime catches any one wrong numerator" {
   wrong = each(0..lanes)
   factors = denominators.of_coefficients(40)
-  spare = proth.largest(1)[0]
-  expected = remainders_from(0, 40, factors, [spare; lanes]).chunk(1, lanes)
+  spare = Reducer(proth.largest(1)[0])
+  expected = remainders_from(0, 40, factors, [spare.modulus; lanes]).chunk(1, lanes)
 
   var numerators = for_exponent(40)[lanes..2 * lanes].map(coefficient => coefficient.numerator)
   expect checked(numerators, expected, spare, lanes, factors).size == lanes

@@ -1,12 +1,24 @@
 // Whole numbers of any size, in base 10,000, so that printing one takes no conversion.
-import cpu/simd512
 import ./carrying { Limb, base }
 import ./products { both }
-import ./rows { Moduli, lanes, repeated, row }
+import ./rows { lanes }
 
 // The lowest limb comes first. A number can be written in several ways, so `==` isn't its equality.
 // But each limb outweighs all of those below it, so the top one has the sign, and 0 has no limbs.
 pub data Whole { limbs: List<Limb> } where limbs.last() != 0
+
+pub spec fn Whole.value(self) -> Int { value_of(@limbs) }
+
+pub spec fn value_of(limbs: [Int]) -> Int {
+  if limbs.size == 0 { 0 } else { limbs[0] + base * value_of(limbs[1..]) }
+}
+
+// What a 1 is worth in this limb.
+pub spec fn place(at: Int) -> Int {
+  claim result >= 1
+
+  if at <= 0 { 1 } else { base * place(at - 1) }
+}
 
 pub fn Whole.trimmed(take limbs: List<Limb>) -> Whole {
   carrying.trim(edit limbs)
@@ -146,37 +158,8 @@ pub fn Whole.exact_quotient(self, factor: Whole) -> Whole {
   quotient
 }
 
-// The modulus may be up to 2^49.
-pub simd fn Whole.remainder(self, modulus: Int) -> Int {
-  require 2 <= modulus <= 1 << 49
+pub proof fn value_of_joined(low: [Int], high: [Int]) {
+  claim value_of(low + high) == value_of(low) + place(low.size) * value_of(high)
 
-  simd512.enable()
-  moduli = Moduli(repeated(F64(modulus)))
-
-  // Lane k of `weights` ends as base^k, and every lane of `step` as base^8.
-  var weights = repeated(1.0), step = repeated(F64(base))
-  for bit in 0..3 {
-    weights = moduli.multiply(weights, row(k => if (k >> bit) % 2 == 1 { step[k] } else { 1.0 }))
-    step = moduli.multiply(step, step)
-  }
-
-  // Four rows are followed side by side, each by Horner's rule.
-  square = moduli.multiply(step, step)
-  leap = moduli.multiply(square, square)
-  var totals = [repeated(0.0); 4]
-  for block in reverse 0..@size().ceil_div(4 * lanes) {
-    for i in 0..4 {
-      scaled = moduli.multiply(totals[i], leap)
-      limbs = products.row_at(@limbs, (4 * block + i) * lanes)
-      totals[i] = row(k => scaled[k] + limbs[k])
-    }
-  }
-
-  var total = repeated(0.0)
-  for i in reverse 0..4 {
-    scaled = moduli.multiply(total, step)
-    total = row(k => scaled[k] + totals[i][k])
-  }
-
-  rows.to_int(rows.sum(moduli.multiply(total, weights))).floor_mod(modulus)
+  if low.size > 0 { value_of_joined(low[1..], high) }
 }

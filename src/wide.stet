@@ -4,6 +4,12 @@
 pub type Modulus = Int where 2 <= it < 1 << 49
 pub type Residue = Int where 0 <= it < 1 << 49
 
+pub fn reduce(number: i128, modulus: Modulus) -> Residue {
+  claim result == number.floor_mod(modulus)
+
+  Int(number.floor_mod(modulus))
+}
+
 pub fn multiply(a: Residue, b: Residue, modulus: Modulus) -> Residue {
   claim result == a * b % modulus
 
@@ -30,4 +36,10 @@ proof fn square_and_multiply(base: Int, exponent: Int, modulus: Int) {
 
   power_of_sum(base, exponent / 2, exponent / 2)
   power_of_remainder(base, exponent / 2, modulus)
+}
+
+pub proof fn same_sums(a: Int, b: Int, factor: Int, weight: Int, modulus: Int) {
+  require modulus > 0, a.floor_mod(modulus) == b.floor_mod(modulus)
+  claim (a + factor * weight.floor_mod(modulus)).floor_mod(modulus)
+    == (b + factor * weight).floor_mod(modulus)
 }
