@@ -1,5 +1,4 @@
 // Assembles a Bernoulli number from its remainders modulo small primes.
-import big { Nat }
 import parallel
 import ./bound
 import ./denominators
@@ -11,7 +10,6 @@ import ./primes
 import ./reducing { Reducer }
 import ./remainders { numerator_remainder, suitable }
 import ./selection
-import ./wholes { Whole }
 
 // Only a bug or faulty hardware can cause this.
 pub data FailedCheck { index: Index, spare: Int }
@@ -24,6 +22,18 @@ pub FailedCheck is Shown {
 
 // Returns B(index), in lowest terms.
 pub fn number(index: Index) -> Fraction {
+  // The first two numbers and the zeros are the known ones.
+  claim if index == 0 { succeeds and result.is_just(1, 1) }
+  claim if index == 1 { succeeds and result.is_just(-1, 2) }
+  claim if index > 1 and index % 2 == 1 { succeeds and result.is_just(0, 1) }
+
+  // Each of the others has the denominator of the divisibility rule, and a numerator with the
+  // remainder that the spare prime calls for.
+  claim if succeeds and index > 0 and index % 2 == 0 {
+    result.denominator.value() == denominators.product_by_rule(index, index)
+      and agrees_with_spare(index, result, spare_for(index))
+  }
+
   if index == 0 { return Fraction.of(1, 1) }
   if index == 1 { return Fraction.of(-1, 2) }
   if index % 2 == 1 { return Fraction.of(0, 1) }
@@ -32,9 +42,9 @@ pub fn number(index: Index) -> Fraction {
 }
 
 fn even_number(index: EvenIndex) -> Fraction {
-  // The denominator follows the divisibility rule.
   claim if succeeds {
     result.denominator.value() == denominators.product_by_rule(index, index)
+      and agrees_with_spare(index, result, spare_for(index))
   }
 
   // The primes that are joined multiply to more than the bound on the numerator.
@@ -49,11 +59,6 @@ fn even_number(index: EvenIndex) -> Fraction {
     }
   }
 
-  // No numerator is returned unless it has the remainder that the spare prime calls for.
-  claim if succeeds {
-    agrees_with_spare(index, result.magnitude, result.denominator)
-  }
-
   denominator = denominators.denominator(index)
   chosen = selection.select(index, denominator)
 
@@ -61,28 +66,31 @@ fn even_number(index: EvenIndex) -> Fraction {
   // waiting.
   (inverses, found) = parallel.both_complete(
     () => joining.inverse_cofactors(chosen.primes),
-    () => remainders.numerator_remainders(index, denominator, chosen.primes),
+    () => remainders.magnitude_remainders(index, denominator, chosen.primes),
   )
 
   magnitude = joining.join(chosen.primes, found, inverses)
-  check(index, magnitude, denominator, chosen.spare)
-  Fraction { is_negative: indexes.is_negative(index), magnitude, denominator }
+  numerator = if indexes.is_negative(index) { magnitude.negated() } else { magnitude }
+  fraction = Fraction { numerator, denominator }
+  check(index, fraction, chosen.spare)
+  fraction
 }
 
 spec fn spare_for(index: EvenIndex) -> Divisor {
   selection.select(index, denominators.denominator(index)).spare
 }
 
-spec fn agrees_with_spare(index: EvenIndex, magnitude: Whole, denominator: Nat) -> Bool {
-  spare = spare_for(index)
-  magnitude.value().floor_mod(spare) == numerator_remainder(index, denominator, spare)
+// The spare's remainder doesn't depend on the rule for the signs, so it checks that too.
+spec fn agrees_with_spare(index: EvenIndex, fraction: Fraction, spare: Divisor) -> Bool {
+  suitable(index, spare)
+    and fraction.numerator.value().floor_mod(spare)
+      == numerator_remainder(index, fraction.denominator, spare)
 }
 
-fn check(index: EvenIndex, magnitude: Whole, denominator: Nat, spare: Divisor) {
+fn check(index: EvenIndex, fraction: Fraction, spare: Divisor) {
   proved require suitable(index, spare)
-  claim succeeds
-    == (magnitude.value().floor_mod(spare) == numerator_remainder(index, denominator, spare))
+  claim succeeds == agrees_with_spare(index, fraction, spare)
 
-  expected = numerator_remainder(index, denominator, spare)
-  if Reducer(spare).remainder(magnitude) != expected { fail FailedCheck { index, spare } }
+  expected = numerator_remainder(index, fraction.denominator, spare)
+  if Reducer(spare).remainder(fraction.numerator) != expected { fail FailedCheck { index, spare } }
 }

@@ -1,15 +1,16 @@
 import ./modular { Prime }
 import ./plain
 
-fn join(primes: [Prime], found: [u32]) -> Whole {
-  joining.join(primes, found, joining.inverse_cofactors(primes))
+// B(100) is negative.
+fn joined(chosen: [Prime], found: [u32]) -> Fraction {
+  magnitude = joining.join(chosen, found, joining.inverse_cofactors(chosen))
+  Fraction { numerator: magnitude.negated(), denominator: denominators.denominator(100) }
 }
 
 test "the first 301 numbers are those of the plain method" {
   for index, expected in plain.numbers_up_to(300) {
     found = number(index)
-    expect found.is_negative == expected.numerator.negative
-    expect plain.value_of(found.magnitude.limbs) == expected.numerator.abs()
+    expect plain.value_of(found.numerator.limbs) == expected.numerator
     expect found.denominator == expected.denominator
   }
 }
@@ -17,13 +18,13 @@ test "the first 301 numbers are those of the plain method" {
 test "the spare prime catches any one wrong remainder" {
   denominator = denominators.denominator(100)
   chosen = selection.select(100, denominator)
-  found = chosen.primes.map(prime => u32(numerator_remainder(100, denominator, prime)))
-  check(100, join(chosen.primes, found), denominator, chosen.spare)
+  found = remainders.magnitude_remainders(100, denominator, chosen.primes)
+  check(100, joined(chosen.primes, found), chosen.spare)
 
   for i, prime in chosen.primes {
     var damaged = copy found
     damaged[i] = (damaged[i] + 1) % prime
-    expect check(100, join(chosen.primes, damaged), denominator, chosen.spare) fails FailedCheck {
+    expect check(100, joined(chosen.primes, damaged), chosen.spare) fails FailedCheck {
       index: 100,
       ..,
     }
@@ -34,6 +35,14 @@ test "the spare prime catches too few primes" {
   denominator = denominators.denominator(100)
   chosen = selection.select(100, denominator)
   few = chosen.primes[..chosen.primes.size - 3]
-  magnitude = join(few, few.map(prime => u32(numerator_remainder(100, denominator, prime))))
-  expect check(100, magnitude, denominator, chosen.spare) fails FailedCheck { index: 100, .. }
+  fraction = joined(few, remainders.magnitude_remainders(100, denominator, few))
+  expect check(100, fraction, chosen.spare) fails FailedCheck { index: 100, .. }
+}
+
+test "the spare prime catches a wrong sign" {
+  index = each(2, 4, 100, 102)
+  Fraction { numerator, denominator } = number(index)
+  spare = selection.select(index, denominator).spare
+  opposite = Fraction { numerator: numerator.negated(), denominator }
+  expect check(index, opposite, spare) fails FailedCheck { .. }
 }

@@ -3,24 +3,25 @@ import big { Nat }
 import ./digits
 import ./wholes { Whole }
 
-pub data Fraction { is_negative: Bool, magnitude: Whole, denominator: Nat }
-  where not denominator.is_zero()
+pub data Fraction { numerator: Whole, denominator: Nat } where not denominator.is_zero()
+
+pub spec fn Fraction.is_just(self, numerator: Int, denominator: Int) -> Bool {
+  @numerator.value() == numerator and @denominator.value() == denominator
+}
 
 pub fn Fraction.of(numerator: Int, denominator: u64) -> Fraction {
-  Fraction {
-    is_negative: numerator < 0,
-    magnitude: Whole.of(numerator.abs()),
-    denominator: Nat.from_u64(denominator),
-  }
+  claim result.is_just(numerator, denominator)
+
+  Fraction { numerator: Whole.of(numerator), denominator: Nat.from_u64(denominator) }
 }
 
 // Returns a line of text. A whole number is printed with no denominator.
 pub fn Fraction.line(self) -> List<u8> {
   ending = if @denominator.to_u64() == 1 { "\n" } else { "/{@denominator}\n" }
   var text = List<u8>()
-  text.reserve_exact(4 * @magnitude.size() + ending.size + 2)
-  if @is_negative { text.push('-') }
-  digits.append(edit text, @magnitude)
+  text.reserve_exact(4 * @numerator.size() + ending.size + 2)
+  if @numerator.is_negative() { text.push('-') }
+  digits.append(edit text, @numerator)
   text.extend(ending)
   text
 }

@@ -45,19 +45,19 @@ pub fn suitable_among(index: EvenIndex, candidates: [Prime]) -> List<Prime> {
   found
 }
 
-// Returns the remainder of the numerator's magnitude. `denominator` is that of B(index).
+// Returns the remainder of the numerator, with its sign. `denominator` is that of B(index).
 pub fn numerator_remainder(index: EvenIndex, denominator: Nat, prime: Divisor) -> Word {
   proved require suitable(index, prime)
 
   modulus = Modulus(prime)
   scale = modulus.multiply(index, modulus.reduce_limbs(denominator.limbs))
   right_side = modulus.multiply(scale, odd_power_sum(modulus, (index - 1) % (prime - 1)))
-  remainder = modulus.divide(right_side, modulus.power(2, index) - 1)
-  if indexes.is_negative(index) { modulus.negate(remainder) } else { remainder }
+  modulus.divide(right_side, modulus.power(2, index) - 1)
 }
 
-// Returns what `numerator_remainder` does for each prime, several times faster and on all cores.
-pub fn numerator_remainders(index: EvenIndex, denominator: Nat, primes: [Prime]) -> List<u32> {
+// Returns the remainders of the numerator's magnitude. This is several times as fast as
+// `numerator_remainder`, and uses all cores.
+pub fn magnitude_remainders(index: EvenIndex, denominator: Nat, primes: [Prime]) -> List<u32> {
   proved require every prime in primes { suitable(index, prime) }
 
   var found = List<u32>.filled(primes.size, 0)

@@ -3,8 +3,9 @@ import ./plain
 import ./primes
 
 fn expect_true_remainder(index: EvenIndex, number: plain.Ratio, prime: Divisor) {
+  sign = if number.numerator.negative { -1 } else { 1 }
   expect numerator_remainder(index, number.denominator, prime)
-    == plain.remainder(number.numerator.magnitude, prime)
+    == (sign * plain.remainder(number.numerator.magnitude, prime)).floor_mod(prime)
 }
 
 test "every suitable prime gives the true remainder, even one that's below the index" {
@@ -45,8 +46,10 @@ test "a list of candidates loses just those" {
 fn expect_same_remainders(index: EvenIndex, candidates: [Divisor]) {
   denominator = denominators.denominator(index)
   chosen = candidates.filter(prime => is_suitable(index, prime)).map(prime => Prime(prime))
-  expect numerator_remainders(index, denominator, chosen)
-    == chosen.map(prime => u32(numerator_remainder(index, denominator, prime)))
+  sign = if index % 4 == 0 { -1 } else { 1 }
+  expect magnitude_remainders(index, denominator, chosen) == chosen.map(
+    prime => u32((sign * numerator_remainder(index, denominator, prime)).floor_mod(prime))
+  )
 }
 
 test "the grids give the same remainders as the chains" (half_index: u16, low: u16) {

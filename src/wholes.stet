@@ -26,9 +26,14 @@ pub fn Whole.trimmed(take limbs: List<Limb>) -> Whole {
 }
 
 pub fn Whole.of(number: Int) -> Whole {
+  claim result.value() == number
+
   var limbs = List<Limb>(), rest = number
   while rest != 0 {
+    invariant value_of(limbs) + place(limbs.size) * rest == number
+
     (carry, limb) = split(rest)
+    proof value_of_joined(limbs, [limb])
     rest = carry
     limbs.push(limb)
   }

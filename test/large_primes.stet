@@ -23,7 +23,7 @@ fn main() {
     near = primes.odd_primes_between(limit - 120, limit + 60).map(prime => Prime(prime))
     chosen = remainders.suitable_among(34, near)
     if chosen != near { panic("the primes near {limit} should suit B(34)") }
-    for i, remainder in remainders.numerator_remainders(34, denominator, chosen) {
+    for i, remainder in remainders.magnitude_remainders(34, denominator, chosen) {
       check(chosen[i], remainder)
     }
   }
