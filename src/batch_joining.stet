@@ -32,10 +32,19 @@ type Parts = leaf(cofactors: List<Table>, product: Box<Table>) | branch(List<Nod
 type Cofactors { size: Size, piece_limbs: Size, pieces: Size, values: List<Pair> }
 
 // A tree for any number of the first primes, in steps of `step`. Only its root isn't shared.
-pub type Forest { primes: List<WidePrime>, pub readonly step: Size, children: List<Node> }
+pub type Forest {
+  pub readonly primes: List<WidePrime>,
+  pub readonly step: Size,
+  children: List<Node>,
+}
 
 // `inverses` has one over each prime's cofactor, modulo that prime, with a prime in each lane.
 pub type Root { children: Size, limbs: Size, cofactors: Cofactors, inverses: List<Row> }
+
+// The primes that `join` uses with this root.
+pub spec fn Forest.primes_under(self, root: Root) -> [Int] {
+  @primes[..min(lanes * root.inverses.size, @primes.size)]
+}
 
 // Returns how many primes each child should have, in a node with this many.
 pub fn child_size(primes: Size) -> Size {
@@ -46,6 +55,7 @@ pub fn child_size(primes: Size) -> Size {
 
 pub fn Forest.new(take primes: List<WidePrime>) -> Forest {
   require primes.size % leaf_size == 0
+  claim result.primes == old primes
 
   children = children_of(primes, primes.size)
   Forest { step: child_size(primes.size), primes, children }
@@ -122,6 +132,8 @@ fn transformed_pieces(limbs: [Limb], piece_limbs: Size, size: Size) -> List<Pair
 // Returns the root for this many of the first primes.
 pub fn Forest.root(self, count: Size) -> Root {
   require count == @primes.size or (0 < count < @primes.size and count % @step == 0)
+  require count % lanes == 0
+  claim @primes_under(result) == @primes[..count]
 
   children = count.ceil_div(@step)
   ((product, cofactors), inverses) = parallel.both_complete(

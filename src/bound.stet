@@ -163,3 +163,17 @@ proof fn power_of_two_is_shift(n: Int) {
 
   if n > 0 { power_of_two_is_shift(n - 1) }
 }
+
+pub proof fn more_covers(number: Int, more: Int, k: Int, j: Int, scale: Int) {
+  require number <= more, covers_coefficient(number, k, j, scale)
+  claim covers_coefficient(more, k, j, scale)
+
+  mul_monotonic(number, more, Int(333).power(j) * factorial(k + 1 - j))
+}
+
+pub proof fn covers_in_proportion(number: Int, k: Int, j: Int, scale: Int, more: Int) {
+  require scale >= 0, covers_coefficient(number, k, j, 1), number * scale <= more
+  claim covers_coefficient(more, k, j, scale)
+
+  more_covers(number * scale, more, k, j, scale)
+}

@@ -10,6 +10,17 @@ pub const base = 10_000
 // No limb is further than 5,100 from 0.
 pub type Limb = i16
 
+pub spec fn value_of(limbs: [Int]) -> Int {
+  if limbs.size == 0 { 0 } else { limbs[0] + base * value_of(limbs[1..]) }
+}
+
+// What a 1 is worth in this limb.
+pub spec fn place(at: Int) -> Int {
+  claim result >= 1
+
+  if at <= 0 { 1 } else { base * place(at - 1) }
+}
+
 // Returns the nearest multiple of the base, divided by the base, and what's left over.
 inline fn split(numbers: Row) -> (Row, Row) {
   carries = row(k => rounded_product(numbers[k], 1.0 / F64(base)))
@@ -97,5 +108,18 @@ pub simd fn shifted_sum(take low: List<Limb>, high: [Limb], shift: Size) -> List
 
 // Removes the zeros at the top.
 pub fn trim(edit limbs: List<Limb>) {
-  while limbs.last() == 0 { limbs.pop() }
+  claim value_of(limbs) == value_of(old limbs)
+
+  while limbs.last() == 0 {
+    invariant value_of(limbs) == value_of(old limbs)
+
+    proof value_of_joined(limbs[..limbs.size - 1], [0])
+    limbs.pop()
+  }
+}
+
+pub proof fn value_of_joined(low: [Int], high: [Int]) {
+  claim value_of(low + high) == value_of(low) + place(low.size) * value_of(high)
+
+  if low.size > 0 { value_of_joined(low[1..], high) }
 }

@@ -7,13 +7,16 @@
 // Any prime above k + 2 is suitable for that. The remainders are scaled to those of the
 // coefficients' numerators before they're joined, so that no long number has to be multiplied or
 // reduced.
+part proofs/coefficients
+
 import parallel
 import cpu/simd512
-import ./batch_joining { Forest }
+import ./batch_joining { Forest, Root }
 import ./bernoulli { FailedCheck }
 import ./bound
 import ./denominators { Factor }
 import ./indexes { Index }
+import ./primes { product }
 import ./proth { WidePrime }
 import ./reducing { Reducer }
 import ./rows { Moduli, Row, lanes, repeated, row }
@@ -28,28 +31,94 @@ type Band { first: Size, end: Size, primes: Size }
 
 fn Band.size(self) -> Size { @end - @first }
 
+// All that's decided before any remainder is found.
+type Plan {
+  k: Index,
+  factors: List<List<Factor>>,
+  forest: Forest,
+  bands: List<Band>,
+  spare: WidePrime,
+}
+  // Each denominator follows the divisibility rule.
+  claim @factors.size == @k / 2
+  claim every i, factors in @factors { product(factors) == denominator_of(@k, i) }
+
+  // Each is a prime, none is used twice, and the spare isn't one of the others.
+  claim selection.are_distinct_primes(@forest.primes, @spare)
+
+  // Each batch is in one band, which has enough primes for it.
+  claim are_in_a_row(@bands, @factors.size.ceil_div(lanes))
+  claim every band in @bands {
+    band.primes <= @forest.primes.size and every batch in band.first..band.end {
+      is_enough(product(@forest.primes[..band.primes]), @k, batch)
+    }
+  }
+
+// Coefficient i comes from B(2i + 2).
+pub spec fn denominator_of(k: Int, i: Int) -> Int {
+  denominators.coefficient_by_rule(k, 2 * i + 2, 2 * i + 2)
+}
+
+// Whether `number` is at least four times the bound on each numerator in a batch. A join needs over
+// twice, since it finds the sign too.
+spec fn is_enough(number: Int, k: Int, batch: Int) -> Bool {
+  every i in batch * lanes..min((batch + 1) * lanes, k / 2) {
+    bound.covers_coefficient(number, k, 2 * i + 2, 4 * denominator_of(k, i))
+  }
+}
+
+spec fn are_in_a_row(bands: [Band], batches: Int) -> Bool {
+  start_of(bands, bands.size) == batches
+    and every i, band in bands { band.first == start_of(bands, i) and band.first < band.end }
+}
+
+spec fn start_of(bands: [Band], i: Int) -> Int {
+  if 0 < i <= bands.size { bands[i - 1].end } else { 0 }
+}
+
 // Returns the coefficients for the exponent k.
 pub fn for_exponent(k: Index) -> List<Coefficient> {
+  claim never uses Forest.join except [Plan.join]
+
   if k < 2 { return [] }
 
-  factors = denominators.of_coefficients(k)
-  chosen = selection.select_wide(batch_bits(k, factors), batch_joining.leaf_size)
-  forest = Forest(chosen.primes)
-  bands = bands_of(chosen.counts.map(count => min(count.round_up(forest.step), chosen.primes.size)))
+  plan = Plan(k)
+  plan.coefficients(remainder_tables(k, plan.factors, plan.forest.primes, plan.bands))
+}
 
-  for_spare = remainders_from(0, k, factors, [chosen.spare; lanes])
-  spare = Reducer(chosen.spare)
-  var tables = remainder_tables(k, factors, chosen.primes, bands)
+fn Plan.new(k: Index) -> Plan {
+  claim result.k == k
+
+  factors = denominators.of_coefficients(k)
+  bits = batch_bits(k, factors)
+  chosen = selection.select_wide(bits, batch_joining.leaf_size)
+  forest = Forest(chosen.primes)
+  counts: List<Size> =
+    chosen.counts.map(count => min(count.round_up(forest.step), chosen.primes.size))
+  prove every batch, count in counts {
+    count <= forest.primes.size and is_enough(product(forest.primes[..count]), k, batch)
+  } by {
+    more_primes_are_more(forest.primes, chosen.counts[batch], count)
+    more_is_enough(1 << bits[batch], product(forest.primes[..count]), k, batch)
+  }
+
+  Plan { k, factors, forest, bands: bands_of(counts), spare: chosen.spare }
+}
+
+// Joins the remainders in the tables.
+fn Plan.coefficients(self, take tables: List<List<Row>>) -> List<Coefficient> {
+  for_spare = remainders_from(0, @k, @factors, [@spare; lanes])
+  reducer = Reducer(@spare)
 
   // Each band's table is dropped as soon as its digits have been made.
   var found = List<List<Coefficient>>()
-  for band in reverse bands {
+  for band in reverse @bands {
     table = tables.pop() else panic("each band has a table")
-    root = forest.root(band.primes)
+    root = @forest.root(band.primes)
     var batches = parallel.filled_by(band.size(), i => {
-      numerators = forest.join(root, at => table.chunk(at * band.size() + i, lanes))
       batch = band.first + i
-      checked(numerators, for_spare.chunk(batch, lanes), spare, batch * lanes, factors)
+      numerators = @join(root, batch, at => table.chunk(at * band.size() + i, lanes))
+      checked(numerators, for_spare.chunk(batch, lanes), reducer, batch * lanes, @factors)
     })
 
     batches.append(found.take())
@@ -59,6 +128,13 @@ pub fn for_exponent(k: Index) -> List<Coefficient> {
   var all = List<Coefficient>()
   for batch in take found { all.append(batch) }
   all
+}
+
+// Every join goes through here, and has to be shown to have enough primes.
+inline fn Plan.join(self, root: Root, batch: Size, remainders: fn(Size) -> [Row]) -> List<Whole> {
+  proved require is_enough(product(@forest.primes_under(root)), @k, batch)
+
+  @forest.join(root, remainders)
 }
 
 type Progress { started: Size, tables: List<List<Row>> }
@@ -100,20 +176,56 @@ fn remainder_tables(
 
 // Returns enough bits for four times any numerator in each batch, since a join needs some room.
 fn batch_bits(k: Index, factors: [List<Factor>]) -> List<Size> {
+  proved require factors.size == k / 2
+  proved require every i, own in factors { product(own) == denominator_of(k, i) }
+  claim result.size == factors.size.ceil_div(lanes)
+  claim every batch, bits in result { is_enough(1 << bits, k, batch) }
+
+  bounds = bound.coefficient_bits(k)
   var found = List.filled(factors.size.ceil_div(lanes), Size(0))
-  for i, bits in bound.coefficient_bits(k) {
+  for i, bits in bounds {
+    invariant every done in 0..i {
+      found[done / lanes] >= bounds[done] + bits_in(factors[done]) + 2
+    }
+
     found[i / lanes] =
       max(found[i / lanes], bits + factors[i].sum(factor => factor.bit_width()) + 2)
+  }
+
+  prove every i in 0..k / 2 {
+    bound.covers_coefficient(1 << found[i / lanes], k, 2 * i + 2, 4 * denominator_of(k, i))
+  } by {
+    bits_add_up(k, 2 * i + 2, bounds[i], factors[i], found[i / lanes])
   }
 
   found
 }
 
 fn bands_of(prime_counts: [Size]) -> List<Band> {
+  claim are_in_a_row(result, prime_counts.size)
+  claim every band in result {
+    band.end <= prime_counts.size
+      and every batch in band.first..band.end { prime_counts[batch] == band.primes }
+  }
+
   var bands = List<Band>(), first = 0
-  for run in prime_counts.chunks_by(count => count) {
-    bands.push(Band { first, end: first + run.size, primes: run[0] })
-    first += run.size
+  while first < prime_counts.size {
+    invariant 0 <= first <= prime_counts.size and are_in_a_row(bands, first)
+    invariant every band in bands {
+      band.end <= prime_counts.size
+        and every batch in band.first..band.end { prime_counts[batch] == band.primes }
+    }
+
+    var end = first + 1
+    while prime_counts.get(end) == prime_counts[first] {
+      invariant first < end <= prime_counts.size
+        and every batch in first..end { prime_counts[batch] == prime_counts[first] }
+
+      end += 1
+    }
+
+    bands.push(Band { first, end, primes: prime_counts[first] })
+    first = end
   }
 
   bands
@@ -182,7 +294,7 @@ fn checked(
     }
 
     var denominator = Whole.of(1)
-    for factor in factors[first + i] { denominator = denominator.times(Whole.of(factor)) }
+    for factor in factors[first + i] { denominator = denominator.times_int(factor) }
     found.push(Coefficient { numerator, denominator })
   }
 

@@ -2,8 +2,8 @@
 //
 // A block of limbs has the same remainder as the sum of each limb times its place's remainder.
 import cpu/simd512
-import ./carrying { Limb, base }
-import ./wholes { Whole, place, value_of }
+import ./carrying { Limb, base, place, value_of, value_of_joined }
+import ./wholes { Whole }
 import ./wide { Modulus, Residue }
 
 const block_size = 256
@@ -52,7 +52,7 @@ pub simd fn Reducer.remainder(self, number: Whole) -> Residue {
     sum = @block_sum(block)
     spec above = number.limbs[at + block_size..]
     prove block + above == number.limbs[at..]
-    proof wholes.value_of_joined(block, above)
+    proof value_of_joined(block, above)
     proof wide.same_sums(sum, value_of(block), rest, place(block_size), @modulus)
     proof wide.same_sums(
       value_of(block),
@@ -77,7 +77,7 @@ inline fn Reducer.block_sum(self, block: [Limb]) -> i128 {
     invariant (low + high * half_limit).floor_mod(@modulus)
       == value_of(block[..i]).floor_mod(@modulus)
 
-    proof wholes.value_of_joined(block[..i], [limb])
+    proof value_of_joined(block[..i], [limb])
     proof wide.same_sums(low + high * half_limit, value_of(block[..i]), limb, place(i), @modulus)
     low += Int(limb) * Int(@lows[i])
     high += Int(limb) * Int(@highs[i])

@@ -1,5 +1,5 @@
 // Whole numbers of any size, in base 10,000, so that printing one takes no conversion.
-import ./carrying { Limb, base }
+import ./carrying { Limb, base, place, value_of, value_of_joined }
 import ./products { both }
 import ./rows { lanes }
 
@@ -9,18 +9,9 @@ pub data Whole { limbs: List<Limb> } where limbs.last() != 0
 
 pub spec fn Whole.value(self) -> Int { value_of(@limbs) }
 
-pub spec fn value_of(limbs: [Int]) -> Int {
-  if limbs.size == 0 { 0 } else { limbs[0] + base * value_of(limbs[1..]) }
-}
-
-// What a 1 is worth in this limb.
-pub spec fn place(at: Int) -> Int {
-  claim result >= 1
-
-  if at <= 0 { 1 } else { base * place(at - 1) }
-}
-
 pub fn Whole.trimmed(take limbs: List<Limb>) -> Whole {
+  claim result.value() == value_of(old limbs)
+
   carrying.trim(edit limbs)
   Whole { limbs }
 }
@@ -81,6 +72,28 @@ pub fn Whole.times(self, other: Whole) -> Whole {
   Whole {
     limbs: products.columns(@limbs, other.limbs, 0, (@size() + other.size()).round_up(lanes)),
   }
+}
+
+// Multiplies by a number of up to 49 bits, a limb at a time. That uses no floats.
+pub fn Whole.times_int(self, factor: Int) -> Whole {
+  claim result.value() == @value() * factor
+
+  var limbs = List<Limb>(), carry = 0
+  for i, limb in @limbs {
+    invariant limbs.size == i
+      and value_of(limbs) + place(i) * carry == value_of(@limbs[..i]) * factor
+
+    (next, low) = split(Int(limb) * factor + carry)
+    proof value_of_joined(limbs, [low])
+    proof value_of_joined(@limbs[..i], [limb])
+    limbs.push(low)
+    carry = next
+  }
+
+  top = Whole.of(carry)
+  proof value_of_joined(limbs, top.limbs)
+  limbs.extend(top.limbs)
+  Whole.trimmed(limbs)
 }
 
 // Returns the numerator and the denominator of a/b + c/d.
@@ -161,10 +174,4 @@ pub fn Whole.exact_quotient(self, factor: Whole) -> Whole {
   }
 
   quotient
-}
-
-pub proof fn value_of_joined(low: [Int], high: [Int]) {
-  claim value_of(low + high) == value_of(low) + place(low.size) * value_of(high)
-
-  if low.size > 0 { value_of_joined(low[1..], high) }
 }

@@ -29,6 +29,11 @@ test "the arithmetic agrees with the library's" (x: List<AnyLimb>, y: List<AnyLi
   expect a.is_negative() == a.integer().negative and a.is_zero() == a.integer().is_zero()
 }
 
+test "so does a product with a number of up to 49 bits" (x: List<AnyLimb>, offset: u16) {
+  factor = each(Int(offset), (1 << 49) - Int(offset))
+  expect whole(x).times_int(factor).integer() == whole(x).integer().mul_int(factor)
+}
+
 fn expect_close_quotient(a: Whole, b: Whole, shift: Size) {
   gap = a.scaled_quotient(b, shift).integer().mul(b.integer()).sub(a.integer().mul(scale(shift)))
   expect gap.abs().mul_int(10).compare(b.integer().abs().mul_int(6)) < 0
