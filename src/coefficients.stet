@@ -76,8 +76,23 @@ spec fn start_of(bands: [Band], i: Int) -> Int {
   if 0 < i <= bands.size { bands[i - 1].end } else { 0 }
 }
 
+pub spec fn are_checked(coefficients: [Coefficient], k: Index) -> Bool {
+  coefficients.size == k / 2 and (k < 2 or Plan(k).has_passed(coefficients, 0))
+}
+
+// Whether these coefficients, from the place `first` on, have passed their checks.
+spec fn Plan.has_passed(self, coefficients: [Coefficient], first: Int) -> Bool {
+  every i, coefficient in coefficients {
+    coefficient.denominator.value() == denominator_of(@k, first + i)
+      and @spare_remainders().get(first + i) == coefficient.numerator.value().floor_mod(@spare)
+  }
+}
+
 // Returns the coefficients for the exponent k.
 pub fn for_exponent(k: Index) -> List<Coefficient> {
+  // No coefficient is left out. Each has the denominator of the divisibility rule, and a numerator
+  // with the remainder that the spare prime calls for.
+  claim if succeeds { are_checked(result, k) }
   claim never uses Forest.join except [Plan.join]
 
   if k < 2 { return [] }
@@ -107,27 +122,47 @@ fn Plan.new(k: Index) -> Plan {
 
 // Joins the remainders in the tables.
 fn Plan.coefficients(self, take tables: List<List<Row>>) -> List<Coefficient> {
-  for_spare = remainders_from(0, @k, @factors, [@spare; lanes])
-  reducer = Reducer(@spare)
+  claim if succeeds { result.size == @k / 2 and @has_passed(result, 0) }
+
+  (expected, reducer) = (@spare_remainders(), Reducer(@spare))
 
   // Each band's table is dropped as soon as its digits have been made.
   var found = List<List<Coefficient>>()
-  for band in reverse @bands {
+  for at, band in reverse @bands {
+    invariant found.size == @factors.size.ceil_div(lanes) - start_of(@bands, at)
+    invariant every i, batch in found { @is_batch(batch, start_of(@bands, at) + i) }
+
     table = tables.pop() else panic("each band has a table")
     root = @forest.root(band.primes)
     var batches = parallel.filled_by(band.size(), i => {
       batch = band.first + i
-      numerators = @join(root, batch, at => table.chunk(at * band.size() + i, lanes))
-      checked(numerators, for_spare.chunk(batch, lanes), reducer, batch * lanes, @factors)
+      numerators = @join(root, batch, row_at => table.chunk(row_at * band.size() + i, lanes))
+      @checked(numerators, batch, expected, reducer)
     })
 
+    prove every i, batch in batches { @is_batch(batch, band.first + i) }
     batches.append(found.take())
     found = batches
   }
 
   var all = List<Coefficient>()
-  for batch in take found { all.append(batch) }
+  for at, batch in take found {
+    invariant all.size == min(at * lanes, @k / 2) and @has_passed(all, 0)
+
+    all.append(batch)
+  }
+
   all
+}
+
+spec fn Plan.is_batch(self, coefficients: [Coefficient], batch: Int) -> Bool {
+  coefficients.size == min(lanes, @k / 2 - batch * lanes)
+    and @has_passed(coefficients, batch * lanes)
+}
+
+fn Plan.spare_remainders(self) -> List<Int> {
+  remainders_from(0, @k, @factors, [@spare; lanes])
+    .map(each_lane => rows.to_int(each_lane[0]).floor_mod(@spare))
 }
 
 // Every join goes through here, and has to be shown to have enough primes.
@@ -279,23 +314,41 @@ inline fn next_scale(moduli: Moduli, scale: Row, k: Index, t: Size) -> Row {
 }
 
 // Turns a batch's numerators into coefficients, if each has the remainder that the spare calls for.
-fn checked(
+fn Plan.checked(
+  self,
   take numerators: List<Whole>,
-  expected: [Row],
-  spare: Reducer,
-  first: Size,
-  factors: [List<Factor>],
+  batch: Size,
+  expected: [Int],
+  reducer: Reducer,
 ) -> List<Coefficient> {
-  numerators.truncate(factors.size - first)
+  require numerators.size == lanes, batch * lanes < @factors.size
+  proved require expected == @spare_remainders() and reducer.modulus == @spare
+  claim if succeeds { @is_batch(result, batch) }
+
+  first = batch * lanes
+  numerators.truncate(@factors.size - first)
   var found = List<Coefficient>()
   for i, numerator in take numerators {
-    if spare.remainder(numerator) != rows.to_int(expected[i][0]).floor_mod(spare.modulus) {
-      fail FailedCheck { index: 2 * (first + i + 1), spare: spare.modulus }
+    invariant found.size == i and @has_passed(found, first)
+
+    if reducer.remainder(numerator) != expected[first + i] {
+      fail FailedCheck { index: 2 * (first + i + 1), spare: @spare }
     }
 
-    var denominator = Whole.of(1)
-    for factor in factors[first + i] { denominator = denominator.times_int(factor) }
-    found.push(Coefficient { numerator, denominator })
+    found.push(Coefficient { numerator, denominator: multiplied(@factors[first + i]) })
+  }
+
+  found
+}
+
+fn multiplied(factors: [Factor]) -> Whole {
+  claim result.value() == product(factors)
+
+  var found = Whole.of(1)
+  for i, factor in factors {
+    invariant found.value() == product(factors[..i])
+
+    found = found.times_int(factor)
   }
 
   found

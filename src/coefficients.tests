@@ -15,14 +15,32 @@ test "the coefficients are those of the plain method" {
   for k in [199, 255, 300] { expect_plain_coefficients(k, numbers) }
 }
 
+fn Plan.tables(self) -> List<List<Row>> { remainder_tables(@k, @factors, @forest.primes, @bands) }
+
 test "the spare prime catches any one wrong numerator" {
   wrong = each(0..lanes)
-  factors = denominators.of_coefficients(40)
-  spare = Reducer(proth.largest(1)[0])
-  expected = remainders_from(0, 40, factors, [spare.modulus; lanes]).chunk(1, lanes)
+  plan = Plan(40)
+  (expected, reducer) = (plan.spare_remainders(), Reducer(plan.spare))
 
   var numerators = for_exponent(40)[lanes..2 * lanes].map(coefficient => coefficient.numerator)
-  expect checked(numerators, expected, spare, lanes, factors).size == lanes
+  expect plan.checked(numerators, 1, expected, reducer).size == lanes
   numerators[wrong] = numerators[wrong].plus(Whole.of(1))
-  expect checked(numerators, expected, spare, lanes, factors) fails FailedCheck { .. }
+  expect plan.checked(numerators, 1, expected, reducer) fails FailedCheck { .. }
+}
+
+// The exponent takes two bands, and leaves the last batch short.
+test "one wrong remainder stops the coefficients, wherever it is" {
+  plan = Plan(255)
+  tables = plan.tables()
+  expect plan.bands.size == 2 and plan.coefficients(tables).size == 127
+
+  for at, band in plan.bands {
+    for i in [band.first * lanes, min(band.end * lanes, 127) - 1] {
+      for prime in [0, band.primes - 1] {
+        var damaged = copy tables
+        damaged[at][(prime / lanes * band.size() - band.first) * lanes + i][prime % lanes] += 1.0
+        expect plan.coefficients(damaged) fails FailedCheck(check) and check.index == 2 * i + 2
+      }
+    }
+  }
 }
