@@ -5,7 +5,7 @@ import io
 import ./bernoulli { FailedCheck }
 import ./digits
 import ./indexes { Index }
-import ./power_sums
+import ./power_sums { FailedSum }
 import ./wholes { Whole }
 
 // A piece of output this large still fits in a cache.
@@ -68,6 +68,7 @@ fn main() -> u8 {
   run(options.command) catch e {
     return match e {
       FailedCheck(check) => io.report(1, "bernoulli: {check}")
+      FailedSum(check) => io.report(1, "bernoulli: {check}")
       io.Error(reason) => io.report(3, "bernoulli: the output is incomplete: {reason}")
     }
   }

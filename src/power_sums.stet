@@ -8,24 +8,81 @@ import ./coefficients { Coefficient }
 import ./digits
 import ./indexes { Index }
 import ./products { both }
+import ./polynomials { Polynomial, Term, above, below, spare }
 import ./wholes { Whole }
+import ./wide
 
 // A total's terms are added as fractions in up to this many runs, and the runs as whole numbers.
 const max_runs = 16
 
-type Term { coefficient: Coefficient, power: Size }
+// A wrong formula can only pass its check if its error has a root here, modulo the spare. Any large
+// number would do, and these are the digits of the square root of 2.
+const sample = 141_421_356_237_309
+
+// Only a bug or faulty hardware can cause this.
+pub data FailedSum {}
+
+pub FailedSum is Shown {
+  fn text(self) -> LogLine {
+    "the formula failed its check modulo the spare prime {spare}"
+  }
+}
 
 // A polynomial in n. The highest power comes first, and no coefficient is 0.
-pub type Formula { terms: List<Term> } where terms.size > 0
+pub type Formula { pub readonly exponent: Index, polynomial: Polynomial }
+  claim has_faulhabers_terms(@polynomial.terms, @exponent)
+  claim grows_by_the_power(@polynomial.terms, @exponent)
+
+// The first two terms are n^(k+1)/(k+1) and n^k/2. The others have every second power from there
+// down, and coefficients that have passed their own checks.
+spec fn has_faulhabers_terms(terms: [Term], k: Index) -> Bool {
+  terms.size == min(k + 1, 2) + k / 2
+    and is_one_over(terms[0], k + 1, power: k + 1)
+    and (k == 0 or is_one_over(terms[1], 2, power: k))
+    and (every i in 2..terms.size { terms[i].power == k + 3 - 2 * i })
+    and coefficients.are_checked(terms[min(k + 1, 2)..].map(term => term.coefficient), k)
+}
+
+spec fn is_one_over(term: Term, denominator: Int, power: Int) -> Bool {
+  term.coefficient.numerator.value() == 1
+    and term.coefficient.denominator.value() == denominator
+    and term.power == power
+}
+
+// S(x) - S(x - 1) is x^k, modulo the spare, at the sample. With no constant term, only the true
+// formula grows like that everywhere.
+spec fn grows_by_the_power(terms: [Term], k: Int) -> Bool {
+  below(terms).floor_mod(spare) != 0
+    and (above(terms, sample) - above(terms, sample - 1)).floor_mod(spare)
+      == (Int(sample).power(k) * below(terms)).floor_mod(spare)
+}
 
 pub fn formula(exponent: Index) -> Formula {
+  claim if succeeds { result.exponent == exponent }
+
+  Formula(exponent, coefficients.for_exponent(exponent))
+}
+
+fn Formula.new(exponent: Index, take found: List<Coefficient>) -> Formula {
+  proved require coefficients.are_checked(found, exponent)
+  claim if succeeds { result.exponent == exponent }
+
   var terms: List<Term> = [one_over(exponent + 1, power: exponent + 1)]
   if exponent > 0 { terms.push(one_over(2, power: exponent)) }
-  for i, coefficient in take coefficients.for_exponent(exponent) {
-    terms.push(Term { coefficient, power: exponent - 1 - 2 * i })
+  spec first_terms = terms
+  for at, coefficient in take found {
+    invariant terms.size == first_terms.size + at and terms[..first_terms.size] == first_terms
+    invariant every i in 0..at {
+      terms[2 + i].coefficient == (old found)[i] and terms[2 + i].power == exponent - 1 - 2 * i
+    }
+
+    terms.push(Term { coefficient, power: exponent - 1 - 2 * at })
   }
 
-  Formula { terms }
+  prove terms[first_terms.size..].map(term => term.coefficient) == old found
+  polynomial = Polynomial(terms)
+  check_growth(polynomial, exponent)
+  Formula { exponent, polynomial }
 }
 
 fn one_over(denominator: Int, power: Size) -> Term {
@@ -35,15 +92,28 @@ fn one_over(denominator: Int, power: Size) -> Term {
   }
 }
 
+// The first spare's remainders come from the same series and denominators as the others. This check
+// uses neither.
+fn check_growth(polynomial: Polynomial, exponent: Index) {
+  claim succeeds == grows_by_the_power(polynomial.terms, exponent)
+
+  (now, before) = (polynomial.at(sample), polynomial.at(sample - 1))
+  proof power_of_remainder(sample, exponent, spare)
+  expected = wide.multiply(wide.power(sample, exponent, spare), now.below, spare)
+  if now.below == 0 or (now.above - before.above).floor_mod(spare) != expected { fail FailedSum {} }
+}
+
 // Returns S(n).
 pub fn Formula.total(self, n: Whole) -> Whole {
+  terms = @polynomial.terms
+
   // Every run but the first has the same size, which is a power of 2.
-  run_size = 1 << ((@terms.size - 1) / max_runs).bit_width()
-  count = @terms.size.ceil_div(run_size)
-  powers = Powers(n, 2 * low_half(max(@terms.size, 2)))
+  run_size = 1 << ((terms.size - 1) / max_runs).bit_width()
+  count = terms.size.ceil_div(run_size)
+  powers = Powers(n, 2 * low_half(max(terms.size, 2)))
   runs = parallel.filled_by(count, i => {
-    end = @terms.size - (count - 1 - i) * run_size
-    fraction_sum(@terms[max(end - run_size, 0)..end], powers)
+    end = terms.size - (count - 1 - i) * run_size
+    fraction_sum(terms[max(end - run_size, 0)..end], powers)
   })
 
   (common, scales) = wholes.cofactors_of(runs.map(run => run.coefficient.denominator))
@@ -106,12 +176,12 @@ fn whole_sum(terms: [Term], scales: [Whole], powers: Powers) -> Whole {
   high.plus(low)
 }
 
-pub fn Formula.size(self) -> Size { @terms.size }
+pub fn Formula.size(self) -> Size { @polynomial.terms.size }
 
 // Writes a term so that an algebra system can read them all, as in `1/2*n^2 + 1/2*n`. The first
 // coefficient is 1/(k+1), so it never needs a sign.
 pub fn Formula.append_term(self, edit text: List<u8>, i: Size) {
-  Term { coefficient, power } = @terms[i]
+  Term { coefficient, power } = @polynomial.terms[i]
   if i > 0 {
     text.extend(if coefficient.numerator.is_negative() { " - " } else { " + " })
   }

@@ -30,7 +30,7 @@ test "a coefficient of 1 or -1 is left out" {
 }
 
 test "every coefficient is in lowest terms" {
-  for term in formula(each(11, 59, 60)).terms {
+  for term in formula(each(11, 59, 60)).polynomial.terms {
     expect value(term.coefficient.numerator).gcd(value(term.coefficient.denominator)) == natural(1)
   }
 }
@@ -65,4 +65,23 @@ test "a total is right however its terms are divided" {
   var expected = Nat.zero()
   for n in 1..=7 { expected = expected.add(natural(n).pow(exponent)) }
   expect formula(exponent).total_at(natural(7)) == expected
+}
+
+type Slip = numerator | sign | denominator | no_denominator | swap
+
+// The first spare would pass these, if the slip were in the series or the denominators.
+test "a formula with one wrong coefficient is refused" {
+  (exponent, at) = (each(40, 41), each(0, 7, 8, 19))
+  var found = coefficients.for_exponent(exponent)
+  expect Formula(exponent, found) succeeds
+
+  match each(Slip.all) {
+    :numerator => found[at].numerator = found[at].numerator.plus(Whole.of(1))
+    :sign => found[at].numerator = found[at].numerator.negated()
+    :denominator => found[at].denominator = found[at].denominator.times_int(3)
+    :no_denominator => found[at].denominator = Whole.of(0)
+    :swap => found.swap(at, 1)
+  }
+
+  expect Formula(exponent, found) fails FailedSum {}
 }

@@ -74,11 +74,18 @@ fn primes_in(window: Size) -> List<WidePrime> {
 
     if not is_likely { continue }
     number = WidePrime(candidate(window * window_size + i))
-    proof proths_theorem(number)
-    if wide.power(3, number / 2, number) == number - 1 { found.push(number) }
+    if passes_test(number) { found.push(number) }
   }
 
   found
+}
+
+pub fn passes_test(number: wide.Modulus) -> Bool {
+  require number % (1 << twos) == 1
+  claim if result { primes.prime(number) }
+
+  proof proths_theorem(number)
+  wide.power(3, number / 2, number) == number - 1
 }
 
 simd fn likely_primes(window: Size) -> [Bool; window_size] {
