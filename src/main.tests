@@ -63,4 +63,4 @@ test "it says when its output is lost" with scenarios {
 expect "{FailedCheck { index: 12, spare: 1_048_583 }}"
   == "B(12) failed its check modulo the spare prime 1048583"
 
-expect "{FailedSum {}}" == "the formula failed its check modulo the spare prime 281473567424513"
+expect "{FailedSum.total}" == "the total failed its check modulo the spare prime 281473567424513"

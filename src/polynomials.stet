@@ -64,26 +64,25 @@ pub fn Polynomial.new(take terms: List<Term>) -> Polynomial {
   Polynomial { terms, reduced }
 }
 
-// Returns the value at x, modulo the spare.
-pub fn Polynomial.at(self, x: Residue) -> Ratio {
-  claim result.above == above(@terms, x).floor_mod(spare)
+// Returns the value at n, modulo the spare.
+pub fn Polynomial.at(self, n: Whole) -> Ratio {
+  claim result.above == above(@terms, n.value()).floor_mod(spare)
   claim result.below == below(@terms).floor_mod(spare)
 
+  x = remainder(n)
   var sum = Ratio { above: 0, below: 1 }, weight: Residue = 1, power = 0
   for i, term in reverse @terms {
-    invariant power >= 0 and weight == x.power(power) % spare
-    invariant sum.above == above(@terms[i..], x).floor_mod(spare)
+    invariant power >= 0 and weight == n.value().power(power).floor_mod(spare)
+    invariant sum.above == above(@terms[i..], n.value()).floor_mod(spare)
     invariant sum.below == below(@terms[i..]).floor_mod(spare)
 
     gap = Size(term.power - power)
-    proof power_of_sum(x, power, gap)
-    proof power_of_remainder(x, power, spare)
-    proof power_of_remainder(x, gap, spare)
+    proof higher_power(n.value(), power, gap, spare)
     (weight, power) = (wide.multiply(weight, wide.power(x, gap, spare), spare), term.power)
 
     own = @reduced[i]
     scaled = wide.multiply(own.above, weight, spare)
-    proof one_more_term(@terms[i..], x, spare)
+    proof one_more_term(@terms[i..], n.value(), spare)
     sum = Ratio {
       above: wide.reduce(i128(scaled) * sum.below + i128(sum.above) * own.below, spare),
       below: wide.multiply(own.below, sum.below, spare),
@@ -104,4 +103,15 @@ proof fn one_more_term(terms: [Term], x: Int, modulus: Int) {
   claim above(terms, x).floor_mod(modulus)
     == (scaled * rest_below + rest_above * denominator).floor_mod(modulus)
   claim below(terms).floor_mod(modulus) == (denominator * rest_below).floor_mod(modulus)
+}
+
+proof fn higher_power(x: Int, power: Int, gap: Int, modulus: Int) {
+  require power >= 0, gap >= 0, modulus > 0
+  claim x.floor_mod(modulus).power(gap) >= 0
+  claim x.power(power + gap).floor_mod(modulus)
+    == (
+      x.power(power).floor_mod(modulus) * x.floor_mod(modulus).power(gap).floor_mod(modulus)
+    ).floor_mod(modulus)
+
+  if gap > 0 { higher_power(x, power, gap - 1, modulus) }
 }

@@ -20,11 +20,11 @@ const max_runs = 16
 const sample = 141_421_356_237_309
 
 // Only a bug or faulty hardware can cause this.
-pub data FailedSum {}
+pub type FailedSum = formula | total
 
 pub FailedSum is Shown {
   fn text(self) -> LogLine {
-    "the formula failed its check modulo the spare prime {spare}"
+    "the {@name} failed its check modulo the spare prime {spare}"
   }
 }
 
@@ -97,16 +97,42 @@ fn one_over(denominator: Int, power: Size) -> Term {
 fn check_growth(polynomial: Polynomial, exponent: Index) {
   claim succeeds == grows_by_the_power(polynomial.terms, exponent)
 
-  (now, before) = (polynomial.at(sample), polynomial.at(sample - 1))
+  (now, before) = (polynomial.at(Whole.of(sample)), polynomial.at(Whole.of(sample - 1)))
   proof power_of_remainder(sample, exponent, spare)
   expected = wide.multiply(wide.power(sample, exponent, spare), now.below, spare)
-  if now.below == 0 or (now.above - before.above).floor_mod(spare) != expected { fail FailedSum {} }
+  prove expected == (Int(sample).power(exponent) * below(polynomial.terms)).floor_mod(spare)
+  prove (now.above - before.above).floor_mod(spare)
+    == (above(polynomial.terms, sample) - above(polynomial.terms, sample - 1)).floor_mod(spare)
+  if now.below == 0 or (now.above - before.above).floor_mod(spare) != expected {
+    fail FailedSum.formula
+  }
 }
 
 // Returns S(n).
 pub fn Formula.total(self, n: Whole) -> Whole {
-  terms = @polynomial.terms
+  claim if succeeds { @is_total(n, result) }
 
+  total = unchecked_total(@polynomial.terms, n)
+  @check_total(n, total)
+  total
+}
+
+// Whether the total is the formula's value at n, modulo the spare.
+pub spec fn Formula.is_total(self, n: Whole, total: Whole) -> Bool {
+  (total.value() * below(@polynomial.terms)).floor_mod(spare)
+    == above(@polynomial.terms, n.value()).floor_mod(spare)
+}
+
+fn Formula.check_total(self, n: Whole, total: Whole) {
+  claim succeeds == @is_total(n, total)
+
+  expected = @polynomial.at(n)
+  if wide.multiply(polynomials.remainder(total), expected.below, spare) != expected.above {
+    fail FailedSum.total
+  }
+}
+
+fn unchecked_total(terms: [Term], n: Whole) -> Whole {
   // Every run but the first has the same size, which is a power of 2.
   run_size = 1 << ((terms.size - 1) / max_runs).bit_width()
   count = terms.size.ceil_div(run_size)

@@ -83,5 +83,21 @@ test "a formula with one wrong coefficient is refused" {
     :swap => found.swap(at, 1)
   }
 
-  expect Formula(exponent, found) fails FailedSum {}
+  expect Formula(exponent, found) fails FailedSum.formula
+}
+
+test "a total with one wrong limb or the wrong sign is refused" {
+  (sums, n) = (formula(each(0, 1, 50)), Whole.parse("123456789012345678901234567890"))
+  total = sums.total(n)
+  expect sums.check_total(n, total.negated()) fails FailedSum.total
+  for at in 0..total.size() {
+    var limbs = copy total.limbs
+    limbs[at] += 1
+    expect sums.check_total(n, Whole.trimmed(limbs)) fails FailedSum.total
+  }
+}
+
+test "a total is right where n is a multiple of the spare, or one more" {
+  n = natural(spare * 3 + each(0, 1))
+  expect formula(1).total_at(n) == n.mul(n.add(natural(1))).shr(1)
 }
