@@ -2,6 +2,8 @@
 //
 // A limb may be negative, and a little over half of the base. So a carry never has to travel far,
 // and many limbs can be carried at once.
+part proofs/carrying
+
 import cpu/simd512
 import ./rows { Row, lanes, repeated, rounded_product, row }
 
@@ -77,33 +79,70 @@ const block_size = 32
 
 // Returns `low + high * base^shift`.
 pub simd fn shifted_sum(take low: List<Limb>, high: [Limb], shift: Size) -> List<Limb> {
+  claim value_of(result) == value_of(old low) + place(shift) * value_of(high)
+
   simd512.enable()
   var limbs = low
   size = (max(limbs.size, shift + high.size) + 1).round_up(block_size)
   limbs.reserve_exact(size - limbs.size)
   limbs.grow_to(size, 0)
 
-  edit overlap = limbs[shift..][..high.size]
-  for i in 0..high.size { overlap[i] = overlap[i] + high[i] }
+  proof zeros_add_nothing(old low, limbs)
+  spec padded = limbs
+  add_each(edit limbs[shift..][..high.size], high)
+  proof value_of_changed(padded, limbs, shift, shift + high.size)
+
+  spec total = value_of(limbs)
 
   var earlier = [Limb(0); block_size]
-  for at in shift.round_down(block_size)..size by block_size {
-    edit block = limbs[at..][..block_size]
-    var carries = [Limb(0); block_size], moved = [Limb(0); block_size]
-    for k in 0..block_size {
-      carries[k] = if block[k] > base / 2 { 1 } else if block[k] < -base / 2 { -1 } else { 0 }
+  for block in shift / block_size..size / block_size {
+    invariant limbs.size == size
+      and value_of(limbs) + place(block * block_size) * earlier[block_size - 1] == total
+    invariant if block * block_size < size {
+      limbs[size - 1] == 0
+    } else {
+      earlier[block_size - 1] == 0
     }
 
-    for k in 0..block_size {
-      moved[k] = if k == 0 { earlier[block_size - 1] } else { carries[k - 1] }
-    }
-
-    for k in 0..block_size { block[k] = block[k] - carries[k] * base + moved[k] }
-    earlier = carries
+    at = block * block_size
+    spec before = limbs
+    earlier = carry_block(edit limbs[at..][..block_size], earlier)
+    proof value_of_changed(before, limbs, at, at + block_size)
+    proof places_multiply(at, block_size)
   }
 
   trim(edit limbs)
   limbs
+}
+
+inline fn add_each(edit limbs: [Limb], others: [Limb]) {
+  require limbs.size == others.size
+  claim value_of(limbs) == value_of(old limbs) + value_of(others)
+
+  for i in 0..others.size { limbs[i] = limbs[i] + others[i] }
+  proof value_of_sums(old limbs, others, limbs)
+}
+
+// Moves each limb's carry up by one place, and returns the carries. The first limb gets the last of
+// the `earlier` ones.
+inline fn carry_block(edit block: [Limb], earlier: [Limb; block_size]) -> [Limb; block_size] {
+  require block.size == block_size
+  claim value_of(block) + place(block_size) * result[block_size - 1]
+    == value_of(old block) + earlier[block_size - 1]
+  claim if (old block)[block_size - 1] == 0 { result[block_size - 1] == 0 }
+
+  var carries = [Limb(0); block_size], moved = [Limb(0); block_size]
+  for k in 0..block_size {
+    carries[k] = if block[k] > base / 2 { 1 } else if block[k] < -base / 2 { -1 } else { 0 }
+  }
+
+  for k in 0..block_size {
+    moved[k] = if k == 0 { earlier[block_size - 1] } else { carries[k - 1] }
+  }
+
+  for k in 0..block_size { block[k] = block[k] - carries[k] * base + moved[k] }
+  proof carries_keep_value(old block, block, carries, earlier[block_size - 1])
+  carries
 }
 
 // Removes the zeros at the top.
@@ -116,10 +155,4 @@ pub fn trim(edit limbs: List<Limb>) {
     proof value_of_joined(limbs[..limbs.size - 1], [0])
     limbs.pop()
   }
-}
-
-pub proof fn value_of_joined(low: [Int], high: [Int]) {
-  claim value_of(low + high) == value_of(low) + place(low.size) * value_of(high)
-
-  if low.size > 0 { value_of_joined(low[1..], high) }
 }

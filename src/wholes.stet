@@ -57,16 +57,25 @@ pub fn Whole.is_one_or_minus_one(self) -> Bool { @limbs is [1] | [-1] }
 pub fn Whole.is_negative(self) -> Bool { @limbs.last() is some(top) and top < 0 }
 
 pub fn Whole.negated(take self) -> Whole {
+  claim result.value() == -(old self).value()
+
   var limbs = take @limbs
   for edit limb in limbs { limb = -limb }
+  proof value_of_opposites((old self).limbs, limbs)
   Whole { limbs }
 }
 
 pub fn Whole.plus(take self, other: Whole) -> Whole {
+  claim result.value() == (old self).value() + other.value()
+
   Whole { limbs: carrying.shifted_sum(take @limbs, other.limbs, 0) }
 }
 
-pub fn Whole.minus(take self, other: Whole) -> Whole { @negated().plus(other).negated() }
+pub fn Whole.minus(take self, other: Whole) -> Whole {
+  claim result.value() == (old self).value() - other.value()
+
+  @negated().plus(other).negated()
+}
 
 pub fn Whole.times(self, other: Whole) -> Whole {
   Whole {
@@ -174,4 +183,11 @@ pub fn Whole.exact_quotient(self, factor: Whole) -> Whole {
   }
 
   quotient
+}
+
+proof fn value_of_opposites(limbs: [Int], opposites: [Int]) {
+  require opposites.size == limbs.size, every i, limb in limbs { opposites[i] == -limb }
+  claim value_of(opposites) == -value_of(limbs)
+
+  if limbs.size > 0 { value_of_opposites(limbs[1..], opposites[1..]) }
 }
