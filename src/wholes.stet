@@ -1,5 +1,6 @@
 // Whole numbers of any size, in base 10,000, so that printing one takes no conversion.
 import ./carrying { Limb, base, place, value_of, value_of_joined }
+import ./long_products
 import ./products { both }
 import ./rows { lanes }
 
@@ -33,7 +34,7 @@ pub fn Whole.of(number: Int) -> Whole {
 }
 
 // Returns the carry and the limb.
-inline fn split(number: Int) -> (Int, Limb) {
+pub inline fn split(number: Int) -> (Int, Limb) {
   (carry, rest) = (number.floor_div(base), number.floor_mod(base))
   if rest > base / 2 { (carry + 1, Limb(rest - base)) } else { (carry, Limb(rest)) }
 }
@@ -173,12 +174,14 @@ fn Whole.reciprocal(self, precision: Size) -> Whole {
   Whole { limbs: carrying.shifted_sum(correction.negated().limbs, rough.limbs, precision - half) }
 }
 
-// Returns this number divided by one of its factors.
+// Returns this number divided by one of its factors, which should be far shorter than it is. The
+// floats find the quotient, and long multiplication checks it.
 pub fn Whole.exact_quotient(self, factor: Whole) -> Whole {
   require not factor.is_zero()
+  claim result.value() * factor.value() == @value()
 
   quotient = @scaled_quotient(factor, 0)
-  if not quotient.times(factor).minus(self).is_zero() {
+  if not long_products.times(quotient, factor).minus(self).is_zero() {
     panic("a division that should be exact left a remainder")
   }
 
