@@ -9,8 +9,10 @@ import ./rows { Row, lanes, repeated, rounded_product, row }
 
 pub const base = 10_000
 
-// No limb is further than 5,100 from 0.
+// A limb is always in range. That's checked when it's printed.
 pub type Limb = i16
+
+pub inline fn is_in_range(limb: i32) -> Bool { -5_100 <= limb <= 5_100 }
 
 pub spec fn value_of(limbs: [Int]) -> Int {
   if limbs.size == 0 { 0 } else { limbs[0] + base * value_of(limbs[1..]) }

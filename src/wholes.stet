@@ -10,6 +10,10 @@ pub data Whole { limbs: List<Limb> } where limbs.last() != 0
 
 pub spec fn Whole.value(self) -> Int { value_of(@limbs) }
 
+pub spec fn Whole.is_balanced(self) -> Bool {
+  every limb in @limbs { carrying.is_in_range(limb) }
+}
+
 pub fn Whole.trimmed(take limbs: List<Limb>) -> Whole {
   claim result.value() == value_of(old limbs)
 
@@ -193,4 +197,23 @@ proof fn value_of_opposites(limbs: [Int], opposites: [Int]) {
   claim value_of(opposites) == -value_of(limbs)
 
   if limbs.size > 0 { value_of_opposites(limbs[1..], opposites[1..]) }
+}
+
+pub proof fn top_limb_decides(number: Whole) {
+  require number.is_balanced()
+  claim number.is_negative() == (number.value() < 0)
+  claim number.is_one_or_minus_one() == (number.value().abs() == 1)
+
+  if number.limbs.size > 0 { top_limb_outweighs(number.limbs) }
+}
+
+proof fn top_limb_outweighs(limbs: [Int]) {
+  require limbs.size > 0, limbs[limbs.size - 1] != 0, every limb in limbs { limb.abs() < base - 1 }
+  claim if limbs[limbs.size - 1] > 0 {
+    value_of(limbs) >= min(limbs.size, 2)
+  } else {
+    value_of(limbs) <= -min(limbs.size, 2)
+  }
+
+  if limbs.size > 1 { top_limb_outweighs(limbs[1..]) }
 }
