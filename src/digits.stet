@@ -149,12 +149,10 @@ inline fn four_characters(value: u32) -> u32 {
   tens | (units <<% 8) | 0x3030_3030
 }
 
-pub fn text_of(number: Whole) -> Text {
-  claim result.bytes == signed_decimal(number.value())
+pub fn append_signed(edit text: List<u8>, number: Whole) {
+  claim text == old text + signed_decimal(number.value())
 
-  var text = List<u8>()
   if number.is_negative() { text.push('-') }
   append(edit text, number)
   proof wholes.top_limb_decides(number)
-  text.into_text() else panic("digits are text")
 }

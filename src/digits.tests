@@ -1,5 +1,11 @@
 import ./plain
 
+fn text_of(number: Whole) -> Text {
+  var text = List<u8>()
+  append_signed(edit text, number)
+  text.utf8_lossy()
+}
+
 // With so few values, runs of zeros and borrows are common.
 table Sample | limb: Limb {
   zero       | 0

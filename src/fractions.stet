@@ -15,13 +15,19 @@ pub fn Fraction.of(numerator: Int, denominator: u64) -> Fraction {
   Fraction { numerator: Whole.of(numerator), denominator: Nat.from_u64(denominator) }
 }
 
-// Returns a line of text. A whole number is printed with no denominator.
+// A whole number is printed with no denominator.
+pub spec fn Fraction.written(self) -> [u8] {
+  below = if @denominator.value() == 1 { [] } else { ['/'] + decimal(@denominator.value()) }
+  signed_decimal(@numerator.value()) + below + ['\n']
+}
+
 pub fn Fraction.line(self) -> List<u8> {
-  ending = if @denominator.to_u64() == 1 { "\n" } else { "/{@denominator}\n" }
+  claim result == @written()
+
+  ending = if @denominator.to_u64() == 1 { "\n" } else { "/{@denominator.decimal()}\n" }
   var text = List<u8>()
   text.reserve_exact(4 * @numerator.size() + ending.size + 2)
-  if @numerator.is_negative() { text.push('-') }
-  digits.append(edit text, @numerator)
+  digits.append_signed(edit text, @numerator)
   text.extend(ending)
   text
 }

@@ -5,7 +5,7 @@ import io
 import ./bernoulli { FailedCheck }
 import ./digits
 import ./indexes { Index }
-import ./power_sums { FailedSum }
+import ./power_sums { FailedSum, Formula }
 import ./wholes { Whole }
 
 // A piece of output this large still fits in a cache.
@@ -32,19 +32,60 @@ Options is cli.Cli { threads as "-j --threads COUNT", command as "COMMAND" }
 
 fn run(command: Command) {
   match command {
-    :number(index) => io.write_stdout(bernoulli.number(index).line())
+    :number(index) => print_number(index)
     :sum(exponent, last) => print_sum(exponent, last)
   }
 }
 
-// Nothing is printed until the total is ready too. The text is then written a piece at a time.
+fn print_number(index: Index) {
+  // All that's printed is the number that was asked for, once it has passed its check.
+  claim before io.write_stdout(text) {
+    any bernoulli.number(asked) returned fraction { asked == index and text == fraction.written() }
+  }
+
+  claim if succeeds { io.write_stdout.calls.size == 1 }
+  claim never uses Stdout except [io.write_stdout]
+
+  io.write_stdout(bernoulli.number(index).line())
+}
+
 fn print_sum(exponent: Index, last: Digits?) {
+  // Nothing is printed until the formula and the total have both passed their checks.
+  claim before write_sum(formula, total) {
+    formula.exponent == exponent and match total {
+      some(found) => last is some(text)
+        and found.n.value() == value_of_digits(text, 10)
+        and formula.is_total(found.n, found.sum)
+      none => last is none
+    }
+  }
+
+  claim if succeeds { write_sum.calls.size == 1 }
+  claim never uses Stdout except [write_sum]
+
   formula = power_sums.formula(exponent)
-  n = last.map(text => Whole.parse(text))
-  total = n.map(number => formula.total(number))
+  text = last else return write_sum(formula, none)
+  n = Whole.parse(text)
+  write_sum(formula, Total { n, sum: formula.total(n) })
+}
+
+type Total { n: Whole, sum: Whole }
+
+spec fn written_total(total: Total?) -> [u8] {
+  Total { n, sum } = total else return []
+  "\nS(".bytes + signed_decimal(n.value()) + ") = " + signed_decimal(sum.value())
+}
+
+// Writes the text a piece at a time.
+fn write_sum(formula: Formula, total: Total?) {
+  claim if succeeds {
+    io.printed() == "S(n) = ".bytes + formula.written(formula.size()) + written_total(total) + "\n"
+  }
 
   var text = copy "S(n) = ".bytes
   for i in 0..formula.size() {
+    invariant io.printed() is some(out) and out + text == "S(n) = ".bytes + formula.written(i)
+
     formula.append_term(edit text, i)
     if text.size >= piece_size {
       io.write_stdout(text)
@@ -52,9 +93,11 @@ fn print_sum(exponent: Index, last: Digits?) {
     }
   }
 
-  if n is some(number) and total is some(sum) {
-    text.extend("\nS({digits.text_of(number)}) = ")
-    digits.append(edit text, sum)
+  if total is some(Total { n, sum }) {
+    text.extend("\nS(")
+    digits.append_signed(edit text, n)
+    text.extend(") = ")
+    digits.append_signed(edit text, sum)
   }
 
   text.push('\n')
@@ -62,6 +105,9 @@ fn print_sum(exponent: Index, last: Digits?) {
 }
 
 fn main() -> u8 {
+  claim if (run failed FailedCheck) or (run failed FailedSum) { result == 1 }
+  claim never uses Stdout except [print_number, print_sum, cli.read, cli.report]
+
   options = cli.read<Options>("bernoulli") catch e { return cli.report(e) }
   if options.threads is some(threads) { cores.at_most(threads) }
 

@@ -204,14 +204,43 @@ fn whole_sum(terms: [Term], scales: [Whole], powers: Powers) -> Whole {
 
 pub fn Formula.size(self) -> Size { @polynomial.terms.size }
 
-// Writes a term so that an algebra system can read them all, as in `1/2*n^2 + 1/2*n`. The first
-// coefficient is 1/(k+1), so it never needs a sign.
+// The first `count` terms, written so that an algebra system can read them, as in
+// `1/2*n^2 + 1/2*n`.
+pub spec fn Formula.written(self, count: Int) -> [u8] {
+  if count <= 0 { [] } else { @written(count - 1) + @written_term(count - 1) }
+}
+
+// The first coefficient is 1/(k+1), so it never needs a sign.
+pub spec fn Formula.written_term(self, i: Int) -> [u8] {
+  term = @polynomial.terms.get(i) else return []
+  sign = if term.coefficient.numerator.value() < 0 { " - " } else { " + " }
+  if i == 0 { unsigned(term) } else { sign.bytes + unsigned(term) }
+}
+
+spec fn unsigned(term: Term) -> [u8] {
+  top = term.coefficient.numerator.value().abs()
+  bottom = term.coefficient.denominator.value().abs()
+  fraction = if bottom == 1 { decimal(top) } else { decimal(top) + "/" + decimal(bottom) }
+  power = if term.power == 1 { "n".bytes } else { "n^".bytes + decimal(term.power) }
+  if top == 1 and bottom == 1 { power } else { fraction + "*" + power }
+}
+
 pub fn Formula.append_term(self, edit text: List<u8>, i: Size) {
-  Term { coefficient, power } = @polynomial.terms[i]
+  claim text == old text + @written_term(i)
+
+  term = @polynomial.terms[i]
   if i > 0 {
-    text.extend(if coefficient.numerator.is_negative() { " - " } else { " + " })
+    text.extend(if term.coefficient.numerator.is_negative() { " - " } else { " + " })
   }
 
+  append_unsigned(edit text, term)
+  proof wholes.top_limb_decides(term.coefficient.numerator)
+}
+
+fn append_unsigned(edit text: List<u8>, term: Term) {
+  claim text == old text + unsigned(term) and term.coefficient.numerator.is_balanced()
+
+  Term { coefficient, power } = term
   is_whole = coefficient.denominator.is_one_or_minus_one()
   if not (is_whole and coefficient.numerator.is_one_or_minus_one()) {
     digits.append(edit text, coefficient.numerator)
@@ -223,5 +252,7 @@ pub fn Formula.append_term(self, edit text: List<u8>, i: Size) {
     text.push('*')
   }
 
+  proof wholes.top_limb_decides(coefficient.numerator)
+  proof wholes.top_limb_decides(coefficient.denominator)
   text.extend(if power == 1 { "n" } else { "n^{power}" })
 }

@@ -45,15 +45,32 @@ pub inline fn split(number: Int) -> (Int, Limb) {
 
 // Returns the number that has these digits in base 10,000, with the lowest first.
 pub fn Whole.of_digits(take digits: List<Limb>) -> Whole {
+  claim result.value() == value_of(old digits)
+
   Whole { limbs: carrying.shifted_sum(digits, [], 0) }
 }
 
 // The text has to have only digits.
 pub fn Whole.parse(text: Str) -> Whole {
-  Whole.of_digits(List.filled_by(text.size.ceil_div(4), i => {
-    end = text.size - 4 * i
-    Limb(text.bytes[max(end - 4, 0)..end].parse_digits(10) else panic("the text has only digits"))
-  }))
+  claim result.value() == value_of_digits(text, 10)
+
+  var digits = List<Limb>(), rest = text.bytes
+  while not rest.is_empty() {
+    invariant value_of(digits) + place(digits.size) * value_of_digits(rest, 10)
+      == value_of_digits(text, 10)
+
+    cut = max(rest.size - 4, 0)
+    digit = Limb(rest[cut..].parse_digits(10) else panic("the text has only digits"))
+    prove value_of_digits(rest, 10) == value_of_digits(rest[..cut], 10) * base + digit by {
+      if cut > 0 { last_digits_add(rest, 4) }
+    }
+
+    proof value_of_joined(digits, [digit])
+    digits.push(digit)
+    rest = rest[..cut]
+  }
+
+  Whole.of_digits(digits)
 }
 
 pub fn Whole.size(self) -> Size { @limbs.size }
@@ -216,4 +233,14 @@ proof fn top_limb_outweighs(limbs: [Int]) {
   }
 
   if limbs.size > 1 { top_limb_outweighs(limbs[1..]) }
+}
+
+proof fn last_digits_add(text: [u8], count: Int) {
+  require 0 <= count <= text.size
+
+  spec cut = text.size - count
+  claim value_of_digits(text, 10)
+    == value_of_digits(text[..cut], 10) * Int(10).power(count) + value_of_digits(text[cut..], 10)
+
+  if count > 0 { last_digits_add(text[..text.size - 1], count - 1) }
 }
