@@ -3,7 +3,8 @@
 // Column k of a product is the sum of a[i] * b[k - i]. Long operands go through a Fourier transform
 // in floats. Its size is limited, so that a column's error is below 1/2 even in the worst case that
 // Percival's bound allows ("Rapid multiplication modulo the sum and difference of highly composite
-// numbers", 2003). It's nearer 0.001 in practice. The limit also keeps the memory small.
+// numbers", 2003). It's nearer 0.001 in practice, and 0.04 on the worst limbs that are known. The
+// limit also keeps the memory small.
 import parallel
 import cpu/simd512
 import ./carrying { Carrier, Limb }

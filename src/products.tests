@@ -2,6 +2,9 @@ import big { Integer }
 import random
 import ./carrying { base }
 import ./plain { max_limb }
+import ./reducing { Reducer }
+import ./wholes { Whole }
+import ./wide
 
 fn value_of(digits: [Int]) -> Integer {
   var total = Integer.from_int(0)
@@ -71,4 +74,49 @@ test "a shifted sum has the right value" (sizes: [u8; 2], shift: u8, seed: Int) 
   for i, limb in low { sums[i] += limb }
   for i, limb in high { sums[shift + i] += limb }
   expect_value(carrying.shifted_sum(low, high, shift), value_of(sums))
+}
+
+// The error of a transform is greatest where the limbs are as large as they can be, and follow one
+// of its frequencies. These change their sign this many times in 2^20 limbs.
+fn square_wave(size: Size, changes: Int) -> List<Limb> {
+  List.filled_by(size, i => Limb(if ((i * changes) >> 20) % 2 == 0 { max_limb } else { -max_limb }))
+}
+
+const largest_size = limbs_per_pair * fourier.max_size
+
+// Of 1,500 waves that were tried, 6 and 426,470 were the worst, with an error of 0.043.
+test "the largest transform has room to spare on the worst limbs" {
+  set_time_limit(120s)
+  limbs = square_wave(largest_size, each(0, 6, 426_470, 1 << 20))
+  var worst = 0.0
+  for pair in quartered_product(limbs, limbs, fourier.max_size) {
+    for values in [pair.real, pair.imaginary] {
+      for value in values {
+        column = value / F64(fourier.max_size)
+        worst = max(worst, (column - column.round()).abs())
+      }
+    }
+  }
+
+  expect worst < 0.1
+}
+
+test "so their product is exact, in the largest transform and just past it" {
+  set_time_limit(120s)
+  number = Whole { limbs: square_wave(largest_size / 2 + each(0, lanes), each(0, 426_470)) }
+  square = number.times(number)
+  expect square.limbs.all(limb => -max_limb <= limb <= max_limb)
+
+  reducer = Reducer((1 << 49) - 81)
+  expect reducer.remainder(square) == wide.power(reducer.remainder(number), 2, reducer.modulus)
+}
+
+// Such columns wrap around, so both factors can fill the transform, and a column is twice as large.
+test "so are the middle columns of the longest factors that fit" {
+  set_time_limit(120s)
+  limbs = List<Limb>.filled(largest_size - lanes, max_limb)
+  from = limbs.size - lanes
+  expected =
+    List.filled_by(2 * lanes, i => (limbs.size - (i + 1 - lanes).abs()) * max_limb * max_limb)
+  expect_value(columns(limbs, limbs, from, from + 2 * lanes), value_of(expected))
 }
