@@ -40,11 +40,19 @@ test "a number comes back from its remainders" (limbs: List<u64>, count: u8) {
   expect_round_trip(primes, division.remainder)
 }
 
-// The first 101 odd primes fill a leaf, and 1,025 make more leaves than the tree keeps.
+// The first 101 odd primes fill a leaf.
 test "so do the least and the greatest, in a tree of any shape" {
   primes = primes_between(3, 10_000)[..each(1, 16, 17, 33, 101, 102, 103, 104, 250, 1_025)]
   greatest = product_of(primes).checked_sub(natural(1)) else panic("it's positive")
   expect_round_trip(primes, each(Nat.zero(), natural(1), greatest.shr(1), greatest))
+}
+
+test "so they do where the tree's lower nodes are dropped and made again" {
+  primes = primes_between(word_limit - 15_000, word_limit)
+  expect leaf_bounds(primes).size > 2 * kept_nodes
+
+  greatest = product_of(primes).checked_sub(natural(1)) else panic("it's positive")
+  expect_round_trip(primes, each(natural(1), greatest.shr(1), greatest))
 }
 
 test "the tree is balanced" {

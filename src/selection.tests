@@ -28,6 +28,17 @@ test "no prime is lost or invented where one sieve ends and the next begins" {
     == Budget(720, 2 * sieve_width).affordable(candidates).filter(prime => is_suitable(720, prime))
 }
 
+// Few of the smallest primes suit this index.
+test "nor where the first round isn't enough" {
+  (index, bits) = (73_513_440, 100)
+  budget = Budget(index, bits)
+  chosen = suitable_primes(index, bits)
+  largest = Int(chosen[chosen.size - 1])
+  expect largest > budget.reach()
+  candidates = primes.odd_primes_between(3, largest + 1).map(prime => Prime(prime))
+  expect chosen == budget.affordable(candidates).filter(prime => is_suitable(index, prime))
+}
+
 test "the spare is suitable too" { expect next_suitable_prime(22, 20) == 29 }
 
 test "wide primes are enough for each number, and no step is wasted" {
