@@ -76,8 +76,6 @@ pub fn coefficient_bits(k: Index) -> List<Size> {
   for j in 1..k + 1 {
     invariant 0 < mantissa <= 1 << mantissa_bits and exponent >= 0
     invariant is_above_falling(mantissa, exponent, k, j - 1)
-    invariant found.size == (j - 1) / 2
-    invariant every i, bits in found { covers_coefficient(1 << bits, k, 2 * i + 2, 1) }
 
     product = (mantissa * 53 * if j == 1 { 1 } else { k + 2 - j }).ceil_div(333)
     excess = max(product.bit_width() - mantissa_bits, 0)
@@ -138,9 +136,7 @@ proof fn falling_stays_below(
   shift_of_sum(exponent, excess)
   prove factorial(min(k + 2 - j, k)) == factor * factorial(k + 1 - j)
   scale = (1 << exponent) * Int(333).power(j - 1) * factorial(k + 1 - j)
-  prove scale >= 0
   mul_monotonic(mantissa * 53 * factor, rounded * (1 << excess) * 333, scale)
-  prove Int(53).power(j - 1) * factorial(k) * (1 << mantissa_bits) <= mantissa * factor * scale
   prove Int(53).power(j) * factorial(k) * (1 << mantissa_bits)
     <= rounded * (1 << excess) * 333 * scale
 }
@@ -148,13 +144,6 @@ proof fn falling_stays_below(
 proof fn exponent_covers_coefficient(mantissa: Int, exponent: Int, k: Int, j: Int) {
   require 1 <= j <= k, mantissa <= 1 << mantissa_bits, is_above_falling(mantissa, exponent, k, j)
   claim covers_coefficient(1 << (exponent + 2), k, j, 1)
-
-  shift_of_sum(exponent, 2)
-  mul_monotonic(
-    mantissa,
-    1 << mantissa_bits,
-    (1 << exponent) * (Int(333).power(j) * factorial(k + 1 - j)),
-  )
 }
 
 proof fn power_of_two_is_shift(n: Int) {
@@ -167,8 +156,6 @@ proof fn power_of_two_is_shift(n: Int) {
 pub proof fn more_covers(number: Int, more: Int, k: Int, j: Int, scale: Int) {
   require number <= more, covers_coefficient(number, k, j, scale)
   claim covers_coefficient(more, k, j, scale)
-
-  mul_monotonic(number, more, Int(333).power(j) * factorial(k + 1 - j))
 }
 
 pub proof fn covers_in_proportion(number: Int, k: Int, j: Int, scale: Int, more: Int) {

@@ -152,8 +152,6 @@ pub fn trim(edit limbs: List<Limb>) {
   claim value_of(limbs) == value_of(old limbs)
 
   while limbs.last() == 0 {
-    invariant value_of(limbs) == value_of(old limbs)
-
     proof value_of_joined(limbs[..limbs.size - 1], [0])
     limbs.pop()
   }

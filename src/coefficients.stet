@@ -219,10 +219,6 @@ fn batch_bits(k: Index, factors: [List<Factor>]) -> List<Size> {
   bounds = bound.coefficient_bits(k)
   var found = List.filled(factors.size.ceil_div(lanes), Size(0))
   for i, bits in bounds {
-    invariant every done in 0..i {
-      found[done / lanes] >= bounds[done] + bits_in(factors[done]) + 2
-    }
-
     found[i / lanes] =
       max(found[i / lanes], bits + factors[i].sum(factor => factor.bit_width()) + 2)
   }
@@ -245,19 +241,13 @@ fn bands_of(prime_counts: [Size]) -> List<Band> {
 
   var bands = List<Band>(), first = 0
   while first < prime_counts.size {
-    invariant 0 <= first <= prime_counts.size and are_in_a_row(bands, first)
     invariant every band in bands {
       band.end <= prime_counts.size
         and every batch in band.first..band.end { prime_counts[batch] == band.primes }
     }
 
     var end = first + 1
-    while prime_counts.get(end) == prime_counts[first] {
-      invariant first < end <= prime_counts.size
-        and every batch in first..end { prime_counts[batch] == prime_counts[first] }
-
-      end += 1
-    }
+    while prime_counts.get(end) == prime_counts[first] { end += 1 }
 
     bands.push(Band { first, end, primes: prime_counts[first] })
     first = end
@@ -345,11 +335,7 @@ fn multiplied(factors: [Factor]) -> Whole {
   claim result.value() == product(factors)
 
   var found = Whole.of(1)
-  for i, factor in factors {
-    invariant found.value() == product(factors[..i])
-
-    found = found.times_int(factor)
-  }
+  for factor in factors { found = found.times_int(factor) }
 
   found
 }

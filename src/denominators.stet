@@ -77,10 +77,6 @@ pub fn of_coefficients(k: Index) -> List<List<Factor>> {
       product(factors) == coefficient_by_rule(k, 2 * i + 2, done - 1)
     }
 
-    prove every number in done + 1..prime { not primes.prime(number) } by {
-      prove not odd_primes.has(number)
-    }
-
     prove every i in 0..k / 2 {
       coefficient_by_rule(k, 2 * i + 2, prime - 2) == coefficient_by_rule(k, 2 * i + 2, done - 1)
     } by {
@@ -89,10 +85,6 @@ pub fn of_coefficients(k: Index) -> List<List<Factor>> {
 
     add_shares(edit found, k, prime)
     spec done = prime
-  }
-
-  prove every number in done + 1..end { not primes.prime(number) } by {
-    prove not odd_primes.has(number)
   }
 
   prove every i, factors in found {
@@ -123,7 +115,6 @@ fn add_shares(edit found: [List<Factor>], k: Index, prime: Divisor) {
 
     times = 1 + multiplicity(j, prime) - carries(j - 1, k + 1 - j, prime)
     prove share_by_rule(k, j, prime) == prime.power(max(times, 0))
-    prove every other in j + 1..j + step { other % step != 0 }
     add_power(edit found[j / 2 - 1], prime, max(times, 0))
     j += step
   }
@@ -147,7 +138,6 @@ fn multiplicity(number: Word, prime: Divisor) -> Size {
   require number >= 1
   claim result == in_factorial(number, prime) - in_factorial(number - 1, prime)
 
-  prove (number - 1) / prime == number / prime - if number % prime == 0 { 1 } else { 0 }
   if u32(number) % u32(prime) == 0 { 1 + multiplicity(number / prime, prime) } else { 0 }
 }
 
@@ -159,7 +149,6 @@ fn carries(a: Word, b: Word, prime: Divisor) -> Size {
   var count = 0, carry = u32(0), a_left = u32(a), b_left = u32(b)
   base = u32(prime)
   while min(a_left, b_left) > 0 or carry > 0 {
-    invariant carry <= 1
     invariant count + in_binomial(a_left, b_left, carry, prime) == in_binomial(a, b, 0, prime)
 
     proof one_digit(a_left, b_left, carry, prime)

@@ -29,7 +29,6 @@ pub simd fn append(edit text: List<u8>, number: Whole) {
   spec before = text
   text.grow_by(4 * body.size, '0')
   write_body(edit text.last_items(4 * body.size), body, sign)
-  prove text == before + text[before.size..]
   proof head_and_body_make_the_number(number, sign, head, text[before.size..])
 }
 
@@ -37,9 +36,7 @@ pub simd fn append(edit text: List<u8>, number: Whole) {
 inline fn last_borrows(limbs: [Limb], sign: Sign) -> Bool {
   claim result == (borrow_at(limbs, sign, 0, limbs.size) == 1)
 
-  for at, limb in reverse limbs {
-    invariant borrow_at(limbs, sign, 0, limbs.size) == borrow_at(limbs, sign, 0, at)
-
+  for limb in reverse limbs {
     if limb != 0 { return sign * limb < 0 }
   }
 
@@ -55,7 +52,6 @@ inline fn write_body(edit digits: [u8], body: [Limb], sign: Sign) {
   blocks = body.size / block_size
   for block in 0..blocks {
     invariant borrow == borrow_at(body, sign, 0, block * block_size)
-    invariant are_written(digits, body, sign, 0, block * block_size)
 
     at = block * block_size
     spec before = digits

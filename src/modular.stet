@@ -152,5 +152,4 @@ proof fn square_and_double(exponent: Int, value: Int) {
   claim root * root * (1 + exponent % 2) % value == Int(2).power(exponent) % value
 
   power_of_sum(2, exponent / 2, exponent / 2)
-  power_of_remainder(2, exponent / 2, value)
 }

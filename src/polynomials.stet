@@ -82,7 +82,6 @@ pub fn Polynomial.at(self, n: Whole) -> Ratio {
 
     own = @reduced[i]
     scaled = wide.multiply(own.above, weight, spare)
-    proof one_more_term(@terms[i..], n.value(), spare)
     sum = Ratio {
       above: wide.reduce(i128(scaled) * sum.below + i128(sum.above) * own.below, spare),
       below: wide.multiply(own.below, sum.below, spare),
@@ -90,19 +89,6 @@ pub fn Polynomial.at(self, n: Whole) -> Ratio {
   }
 
   sum
-}
-
-proof fn one_more_term(terms: [Term], x: Int, modulus: Int) {
-  require terms.size > 0, modulus > 0
-
-  spec numerator = terms[0].coefficient.numerator.value().floor_mod(modulus)
-  spec denominator = terms[0].coefficient.denominator.value().floor_mod(modulus)
-  spec scaled = (numerator * x.power(terms[0].power).floor_mod(modulus)).floor_mod(modulus)
-  spec rest_above = above(terms[1..], x).floor_mod(modulus)
-  spec rest_below = below(terms[1..]).floor_mod(modulus)
-  claim above(terms, x).floor_mod(modulus)
-    == (scaled * rest_below + rest_above * denominator).floor_mod(modulus)
-  claim below(terms).floor_mod(modulus) == (denominator * rest_below).floor_mod(modulus)
 }
 
 proof fn higher_power(x: Int, power: Int, gap: Int, modulus: Int) {

@@ -98,11 +98,8 @@ fn check_growth(polynomial: Polynomial, exponent: Index) {
   claim succeeds == grows_by_the_power(polynomial.terms, exponent)
 
   (now, before) = (polynomial.at(Whole.of(sample)), polynomial.at(Whole.of(sample - 1)))
-  proof power_of_remainder(sample, exponent, spare)
   expected = wide.multiply(wide.power(sample, exponent, spare), now.below, spare)
   prove expected == (Int(sample).power(exponent) * below(polynomial.terms)).floor_mod(spare)
-  prove (now.above - before.above).floor_mod(spare)
-    == (above(polynomial.terms, sample) - above(polynomial.terms, sample - 1)).floor_mod(spare)
   if now.below == 0 or (now.above - before.above).floor_mod(spare) != expected {
     fail FailedSum.formula
   }
@@ -253,6 +250,5 @@ fn append_unsigned(edit text: List<u8>, term: Term) {
   }
 
   proof wholes.top_limb_decides(coefficient.numerator)
-  proof wholes.top_limb_decides(coefficient.denominator)
   text.extend(if power == 1 { "n" } else { "n^{power}" })
 }

@@ -62,12 +62,6 @@ const all_trials: List<Trials> = odd_primes_between(3, 47_000).chunks(16).map(fe
 fn Trials.new(some_primes: [Divisor]) -> Trials {
   var primes = [u32(0); 16], inverses = [u32(0); 16], largest_quotients = [u32(0); 16]
   for k in 0..16 {
-    invariant every i in 0..k {
-      primes[i] >= 3
-        and primes[i] * inverses[i] % (1 << 32) == 1
-        and largest_quotients[i] * primes[i] < 1 << 32
-    }
-
     odd = u32(some_primes[min(k, some_primes.size - 1)])
     primes[k] = odd
     inverses[k] = inverse_of(odd)
@@ -94,8 +88,6 @@ pub simd fn each_prime_power(number: Word, visit: fn(PrimePower)) {
   for twos in 1..=number.trailing_zeros() { visit(PrimePower { prime: 2, power: 1 << twos }) }
 
   for trials in all_trials {
-    invariant rest >= 1
-
     if trials.primes[0] * trials.primes[0] > rest { break }
 
     var divisors =
@@ -153,12 +145,6 @@ pub fn odd_primes_between(low: Divisor, high: Int) -> List<Divisor> {
     if not is_composite[i] { found.push(first + 2 * i) }
   }
 
-  prove every number in low..high {
-    if number % 2 == 1 and prime(number) { found.has(number) }
-  } by {
-    prove not is_composite[(number - first) / 2]
-  }
-
   found
 }
 
@@ -195,15 +181,7 @@ inline fn cross_out(edit is_composite: [Bool], first: Int, factor: Divisor) {
   partner = max(first.ceil_div(factor), factor) | 1
   prove partner % 2 == 1
     and max(first.ceil_div(factor), factor) <= partner <= max(first.ceil_div(factor), factor) + 1
-  prove factor * partner == 2 * (factor * (partner / 2)) + factor
-  prove factor * partner >= first
-  prove every i in 0..(factor * partner - first) / 2 {
-    not is_small_factor(factor, first + 2 * i)
-  } by {
-    if first + 2 * i >= factor * factor {
-      odd_multiples_are_apart(first + 2 * i, factor, partner - 2)
-    }
-  }
+  prove every i in 0..(factor * partner - first) / 2 { not is_small_factor(factor, first + 2 * i) }
 
   var at = (factor * partner - first) / 2
   spec var multiple = partner
@@ -217,7 +195,6 @@ inline fn cross_out(edit is_composite: [Bool], first: Int, factor: Divisor) {
         == ((old is_composite)[i] or (i < at and is_small_factor(factor, first + 2 * i)))
     }
 
-    prove is_small_factor(factor, first + 2 * at)
     prove every i in at + 1..at + factor { not is_small_factor(factor, first + 2 * i) } by {
       odd_multiples_are_apart(first + 2 * i, factor, multiple)
     }
@@ -241,16 +218,12 @@ proof fn odd_multiples_are_apart(number: Int, factor: Int, multiple: Int) {
   require factor >= 2, multiple >= 0, multiple % 2 == 1, number % 2 == 1
   require factor * multiple < number < factor * (multiple + 2)
   claim number % factor != 0
-
-  prove if number % factor == 0 { number / factor == multiple + 1 }
-  prove factor * (multiple + 1) == 2 * (factor * ((multiple + 1) / 2))
 }
 
 proof fn small_factors_decide(number: Int, halves: Int) {
   require number >= 3, number % 2 == 1, halves >= 1, number < (2 * halves + 1) * (2 * halves + 1)
   claim has_small_factor(number, halves) == not prime(number)
 
-  primes_have_no_small_factor(number, halves)
   if not has_small_factor(number, halves) {
     prove every divisor in 2..2 * halves + 1 { not is_small_factor(divisor, number) } by {
       odd_factors_are_enough(number, halves, divisor)
@@ -260,12 +233,6 @@ proof fn small_factors_decide(number: Int, halves: Int) {
       prove if number % divisor == 0 { is_small_factor(min(divisor, number / divisor), number) }
     }
   }
-}
-
-proof fn primes_have_no_small_factor(number: Int, halves: Int) {
-  claim if prime(number) { not has_small_factor(number, halves) }
-
-  if halves > 1 { primes_have_no_small_factor(number, halves - 1) }
 }
 
 proof fn odd_factors_are_enough(number: Int, halves: Int, divisor: Int) {

@@ -33,8 +33,6 @@ pub fn largest(count: Size) -> List<WidePrime> {
 
   var found = List<WidePrime>(), windows_done = 0
   while found.size < count {
-    invariant windows_done >= 0 and are_primes_among(found, 0, windows_done * window_size)
-
     windows = (12 * (count - found.size)).ceil_div(window_size)
 
     // There are a quarter of a million. An answer that needs more has over 10^11 digits.

@@ -28,7 +28,6 @@ pub fn Reducer.new(modulus: Modulus) -> Reducer {
   var lows = [Half(0); block_size], highs = [Half(0); block_size], weight: Residue = 1
   for at in 0..block_size {
     invariant weight == place(at) % modulus
-    invariant every i in 0..at { lows[i] + highs[i] * half_limit == place(i) % modulus }
 
     (lows[at], highs[at]) = (Half(weight % half_limit), Half(weight / half_limit))
     weight = wide.multiply(weight, base, modulus)
@@ -73,12 +72,12 @@ inline fn Reducer.block_sum(self, block: [Limb]) -> i128 {
 
   var low = 0, high = 0
   for i, limb in block {
+    // Each product has at most 40 bits, so neither sum can overflow.
     invariant -i * (1 << 40) <= low <= i * (1 << 40) and -i * (1 << 40) <= high <= i * (1 << 40)
     invariant (low + high * half_limit).floor_mod(@modulus)
       == value_of(block[..i]).floor_mod(@modulus)
 
     proof value_of_joined(block[..i], [limb])
-    proof wide.same_sums(low + high * half_limit, value_of(block[..i]), limb, place(i), @modulus)
     low += Int(limb) * Int(@lows[i])
     high += Int(limb) * Int(@highs[i])
   }

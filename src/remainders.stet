@@ -37,8 +37,6 @@ pub fn suitable_among(index: EvenIndex, candidates: [Prime]) -> List<Prime> {
   var found = List<Prime>()
   found.reserve_exact(candidates.size)
   for i, prime in candidates {
-    invariant found == candidates[..i].filter(earlier => suitable(index, earlier))
-
     if prime % 2 == 1 and powers[i] != 1 { found.push(prime) }
   }
 

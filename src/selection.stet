@@ -133,9 +133,6 @@ pub fn select_wide(bits: [Size], step: Size) -> WideSelection {
   for at, wanted in bits {
     invariant 0 <= count <= available.size and counts.size == at
     invariant estimate.value() <= product(available[..count])
-    invariant every i, enough in counts {
-      enough <= count and product(available[..enough]) >= 1 << bits[i]
-    }
 
     while estimate.floor_log2() < wanted {
       invariant 0 <= count <= available.size and estimate.value() <= product(available[..count])
@@ -183,7 +180,6 @@ fn Estimate.times_wide(self, factor: WidePrime) -> Estimate {
   claim result.value() <= @value() * factor
 
   rough = @times(factor >> dropped_bits)
-  proof shift_of_sum(rough.exponent, dropped_bits)
   Estimate { ..rough, exponent: rough.exponent + dropped_bits }
 }
 

@@ -35,7 +35,6 @@ proof fn square_and_multiply(base: Int, exponent: Int, modulus: Int) {
     == if exponent % 2 == 1 { square * base % modulus } else { square }
 
   power_of_sum(base, exponent / 2, exponent / 2)
-  power_of_remainder(base, exponent / 2, modulus)
 }
 
 pub proof fn same_sums(a: Int, b: Int, factor: Int, weight: Int, modulus: Int) {

@@ -19,10 +19,7 @@ pub proof fn zeros_add_nothing(limbs: [Int], padded: [Int]) {
   claim value_of(padded) == value_of(limbs)
   decreases padded.size
 
-  if padded.size > limbs.size {
-    value_of_joined(padded[..padded.size - 1], [0])
-    zeros_add_nothing(limbs, padded[..padded.size - 1])
-  }
+  if padded.size > limbs.size { zeros_add_nothing(limbs, padded[..padded.size - 1]) }
 }
 
 proof fn value_of_sums(a: [Int], b: [Int], sums: [Int]) {
@@ -40,7 +37,6 @@ proof fn value_of_changed(before: [Int], after: [Int], from: Int, to: Int) {
 
   value_of_joined(before[..from], before[from..])
   value_of_joined(before[from..to], before[to..])
-  value_of_joined(after[..from], after[from..])
   value_of_joined(after[from..to], after[to..])
 }
 

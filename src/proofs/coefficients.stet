@@ -11,7 +11,6 @@ proof fn product_fits_its_bits(factors: [Factor]) {
     product_fits_its_bits(earlier)
     prove bits_in(factors) == bits_in(earlier) + last.bit_width()
     shift_of_sum(bits_in(earlier), last.bit_width())
-    product_grows(product(earlier), last, 1 << bits_in(earlier), 1 << last.bit_width())
   }
 }
 
@@ -25,7 +24,6 @@ proof fn bits_add_up(k: Int, j: Int, bits: Int, factors: [Factor], total: Int) {
   shift_of_sum(bits, total - bits)
   shift_of_sum(bits_in(factors), total - bits - bits_in(factors))
   prove 1 << (total - bits - bits_in(factors)) >= 4
-  prove 4 * product(factors) <= 1 << (total - bits)
   bound.covers_in_proportion(1 << bits, k, j, 4 * product(factors), 1 << total)
 }
 
@@ -39,10 +37,4 @@ proof fn more_primes_are_more(primes: [WidePrime], few: Int, many: Int) {
 proof fn more_is_enough(number: Int, more: Int, k: Int, batch: Int) {
   require number <= more, is_enough(number, k, batch)
   claim is_enough(more, k, batch)
-
-  prove every i in batch * lanes..min((batch + 1) * lanes, k / 2) {
-    bound.covers_coefficient(more, k, 2 * i + 2, 4 * denominator_of(k, i))
-  } by {
-    bound.more_covers(number, more, k, 2 * i + 2, 4 * denominator_of(k, i))
-  }
 }

@@ -75,18 +75,6 @@ proof fn one_more_block(
   claim borrow_at(block, sign, first, count) == borrow_at(body, sign, 0, at + count)
 
   block_has_same_borrows(body, block, sign, at, count)
-  prove every i in at..at + count { carrying.is_in_range(body[i]) } by {
-    prove block[i - at] == body[i]
-  }
-
-  prove every i in after.size - 4 * (at + count)..after.size - 4 * at {
-    after[i] == character(digit_at(body, sign, 0, body.size - 1 - i / 4), i % 4)
-  } by {
-    block_has_same_borrows(body, block, sign, at, body.size - 1 - i / 4 - at)
-    j = i + characters.size + 4 * at - after.size
-    prove j % 4 == i % 4 and block.size - 1 - j / 4 == body.size - 1 - i / 4 - at
-    prove characters[j] == character(digit_at(block, sign, first, block.size - 1 - j / 4), j % 4)
-  }
 }
 
 // The number that the head and the limbs from `at` up stand for.
@@ -109,9 +97,7 @@ proof fn upper_part_is_written(text: [u8], body: [Limb], sign: Sign, head: Int, 
   if at < body.size {
     upper_part_is_written(text, body, sign, head, at + 1)
     (from, digit) = (4 * (body.size - at - 1), digit_at(body, sign, 0, at))
-    prove every i in 0..4 { text[from + i] == character(digit, i) }
     four_more_characters(upper_part(body, sign, head, at + 1), digit, text[from..from + 4])
-    prove text[..from + 4] == text[..from] + text[from..from + 4]
   }
 }
 
@@ -121,11 +107,6 @@ proof fn four_more_characters(upper: Int, digit: Int, text: [u8]) {
     text.size == 4,
     every i in 0..4 { text[i] == character(digit, i) }
   claim decimal(upper * base + digit) == decimal(upper) + text
-
-  prove decimal(upper * 10 + digit / 1_000) == decimal(upper) + [text[0]]
-  prove decimal(upper * 100 + digit / 100) == decimal(upper * 10 + digit / 1_000) + [text[1]]
-  prove decimal(upper * 1_000 + digit / 10) == decimal(upper * 100 + digit / 100) + [text[2]]
-  prove decimal(upper * base + digit) == decimal(upper * 1_000 + digit / 10) + [text[3]]
 }
 
 proof fn upper_part_has_the_value(limbs: [Limb], size: Int, sign: Sign, head: Int, at: Int) {
@@ -135,10 +116,7 @@ proof fn upper_part_has_the_value(limbs: [Limb], size: Int, sign: Sign, head: In
     == sign * value_of(limbs[at..]) - borrow_at(limbs[..size], sign, 0, at)
   decreases size - at
 
-  if at < size {
-    upper_part_has_the_value(limbs, size, sign, head, at + 1)
-    prove value_of(limbs[at..]) == limbs[at] + base * value_of(limbs[at + 1..])
-  }
+  if at < size { upper_part_has_the_value(limbs, size, sign, head, at + 1) }
 }
 
 proof fn head_and_body_make_the_number(number: Whole, sign: Sign, head: Int, text: [u8]) {
@@ -152,13 +130,8 @@ proof fn head_and_body_make_the_number(number: Whole, sign: Sign, head: Int, tex
 
   claim number.is_balanced() and decimal(number.value().abs()) == signed_decimal(head) + text
 
-  prove number.is_balanced()
-  wholes.top_limb_decides(number)
   upper_part_has_the_value(number.limbs, size, sign, head, 0)
-  if size > 0 {
-    prove value_of(number.limbs[size..]) == number.limbs[size] + base * number.limbs[size + 1]
-    upper_part_is_written(text, body, sign, head, 0)
-  }
+  if size > 0 { upper_part_is_written(text, body, sign, head, 0) }
 }
 
 proof fn bytes_interleave(tens: u32, units: u32) {

@@ -77,6 +77,5 @@ proof fn pairs_keep_value(limbs: [Int], digits: [Int]) {
     cut = 2 * (digits.size - 1)
     pairs_keep_value(limbs[..cut], digits[..digits.size - 1])
     value_of_joined(limbs[..cut], limbs[cut..])
-    prove value_of(limbs[cut..]) == digits[digits.size - 1]
   }
 }

@@ -12,7 +12,6 @@ proof fn proths_theorem(number: Int) {
   if Int(3).power(number / 2) % number == number - 1 {
     root = Int(3).power(number >> twos)
     power_of_power(3, number >> twos, 1 << (twos - 1))
-    prove (root.power(1 << (twos - 1)) + 1) % number == 0
     prove every divisor in 2..number { number % divisor != 0 } by {
       if number % divisor == 0 {
         divisors_are_large(number, root, twos - 1, divisor, number / divisor)
@@ -33,10 +32,6 @@ proof fn divisors_are_large(number: Int, root: Int, bits: Int, divisor: Int, par
   claim divisor >= 2 * (1 << bits)
 
   order = 2 * (1 << bits)
-  power_of_remainder(root, 1 << bits, divisor)
-  prove divisor > 2
-  prove root.power(1 << bits) + 1 == (root.power(1 << bits) + 1) / number * partner * divisor
-  prove (root.power(1 << bits) + 1) % divisor == 0
   prove every j in 0..order {
     every i in 0..j { root.power(i) % divisor != root.power(j) % divisor }
   } by {
@@ -61,10 +56,6 @@ proof fn powers_differ(root: Int, bits: Int, modulus: Int, i: Int, j: Int) {
   power_of_sum(root, i, rest)
   power_of_sum(root, j, rest)
   power_of_power(root, 1 << bits, 2)
-  power_of_remainder(root, i, modulus)
-  power_of_remainder(root, j, modulus)
-  power_of_remainder(root, rest, modulus)
-  power_of_remainder(root, 1 << bits, modulus)
   powers_of_minus_one(root.power(1 << bits), 2, modulus)
   no_smaller_order(root, bits, modulus, i + rest)
   same_products(root.power(i), root.power(j), root.power(rest), modulus)
@@ -83,13 +74,11 @@ proof fn no_smaller_order(root: Int, bits: Int, modulus: Int, exponent: Int) {
 
   if exponent % 2 == 0 {
     power_of_power(root, 2, 1 << (bits - 1))
-    power_of_power(root, 2, exponent / 2)
     no_smaller_order(root.power(2), bits - 1, modulus, exponent / 2)
   } else {
+    // One number is both a power of this one, and an odd power of -1.
     power_of_power(root, exponent, 1 << bits)
     power_of_power(root, 1 << bits, exponent)
-    power_of_remainder(root, 1 << bits, modulus)
-    power_of_remainder(root, exponent, modulus)
     powers_of_minus_one(root.power(1 << bits), exponent, modulus)
     power_of_remainder(root.power(exponent), 1 << bits, modulus)
     powers_of_one(1 << bits)
@@ -100,14 +89,7 @@ proof fn powers_of_minus_one(base: Int, exponent: Int, modulus: Int) {
   require base >= 0, exponent >= 0, modulus > 2, (base + 1) % modulus == 0
   claim base.power(exponent) % modulus == if exponent % 2 == 0 { 1 } else { modulus - 1 }
 
-  if exponent > 0 {
-    powers_of_minus_one(base, exponent - 1, modulus)
-    power_of_remainder(base, exponent - 1, modulus)
-    prove base % modulus == modulus - 1
-    prove (modulus - 1) * (modulus - 1) % modulus == 1
-    prove base.power(exponent) % modulus
-      == base.power(exponent - 1) % modulus * (base % modulus) % modulus
-  }
+  if exponent > 0 { powers_of_minus_one(base, exponent - 1, modulus) }
 }
 
 proof fn powers_of_one(exponent: Int) {
