@@ -14,8 +14,8 @@
 1. The fraction that I get is exactly the Bernoulli number that I asked for, in lowest terms.
 2. The primes that are used always multiply to more than a proven bound on the numerator.
 3. A prime that can't give a remainder for my index is never used.
-4. I never see a numerator that hasn't passed the check of a spare prime, which had no part in
-   building it.
+4. I never see a numerator, a sign, a formula or a total that hasn't passed the check of a spare
+   prime, which had no part in building it.
 5. I get the same digits on any number of threads.
 6. A power sum's formula and total are exactly what I'd get by adding up the powers.
 

@@ -47,7 +47,7 @@ For one Bernoulli number:
 | For most primes, its sum is laid out as a grid, and added up 512 numbers at a time. | cycles, tiling, diagonals, grids, strips |
 | For the others, and for the spare, it's taken along chains of halvings. | halving |
 | The Chinese remainder theorem joins the remainders. | joining |
-| A spare prime checks the result. | bernoulli |
+| A spare prime checks the result, with its sign. | bernoulli, reducing |
 
 For a power sum, whose coefficients come from B(0) to B(K) by Faulhaber's formula:
 
@@ -58,39 +58,75 @@ For a power sum, whose coefficients come from B(0) to B(K) by Faulhaber's formul
 | One power series for each prime gives the remainders of all of the numerators. | series, coefficients |
 | They're joined eight numerators at a time, and a spare prime checks each result. | batch_joining, coefficients |
 | The total is the formula's value. | power_sums |
+| A second spare prime checks the whole formula, and the total. | power_sums, polynomials |
 
 Long numbers are kept in base 10,000, so printing takes no conversion (wholes, carrying, digits).
 They're multiplied by a Fourier transform in floats (products, fourier), and the vector lanes do
-their modular arithmetic in floats too (rows).
+their modular arithmetic in floats too (rows). No proof covers those floats, so their results are
+checked in whole numbers (reducing, wide, long_products). The longer lemmas are in src/proofs/.
 
 ## What's proved
-The theorems above are taken from the textbooks. These facts about `number` are proved for every
-index:
+It isn't proved that an answer is right. What's proved is that it's built from enough suitable
+primes, that it passes the checks below, and that it's printed as it is. The proofs cover every
+index and exponent, but only the runs that end without a panic or running out of memory.
+
+They take these from the textbooks: the divisibility rule (von Staudt and Clausen, with Adams's
+theorem and Legendre's formula for a power sum), Euler's bound, Voronoi's congruence and Faulhaber's
+formula. That a fraction is in lowest terms rests on the first.
+
+For `number`:
+- B(0) is 1, B(1) is -1/2, and the other odd ones are 0.
 - The denominator is exactly the product that the divisibility rule describes.
 - The primes that are joined multiply to more than 4 × denominator × n! × (53/333)^n, which Euler's
-  formula puts above the numerator of B(n). That they're all primes, suitable and different is only
-  tested.
-- The spare is a suitable prime above a million. That it isn't one of the others is only tested.
-- Adding, multiplying and raising to a power modulo a word give the exact remainder. The vector
-  lanes do most of the work, with arithmetic of their own, which is only tested.
+  formula puts above the numerator of B(n).
+- They're all primes, all different and all suitable: each is odd, and doesn't divide 2^n - 1. No
+  unsuitable prime is ever asked for a remainder.
+- The spare is a suitable prime above a million, and isn't one of the others.
 
-Nothing is proved about `sum`. Its bounds, denominators and choice of primes are only tested.
+For `sum`:
+- The formula has just the powers of n that Faulhaber's has, and starts with n^(K+1)/(K+1) and, if
+  K isn't 0, n^K/2.
+- Each other denominator is exactly what the divisibility rule describes.
+- The join of each numerator is given primes that multiply to at least four times Euler's bound on
+  it, which for B(j) is 4 × denominator × (53/333)^j × K! / (K + 1 - j)!.
+- They're all primes and all different, and so are the two spares. Proth's theorem is proved for
+  this. Each is far above K + 2, which is all that it takes to be suitable.
+
+For both:
+- The output is the checked answer to the index, or to the K and N, that was asked for, in decimal.
+  Nothing is printed if a spare's check fails, and the exit code is then 1. Reading the command line
+  is only tested, apart from turning the digits of N into a number.
+- The sieve lists exactly the odd primes, and factoring ends. That the factors are right is only
+  tested.
+- Adding, subtracting and taking the remainder of long numbers is exact. So are the sums,
+  products and powers modulo a prime in modular and wide. The vector lanes do most of the work, with
+  arithmetic of their own, which is only tested.
 
 ## What's checked on every run
-- Each reconstructed numerator has to have the right remainder modulo a spare prime, or nothing is
-  printed. It's proved that `number` never skips this check, though the code that finds the two
-  remainders is only tested. That `sum` makes the check is only tested.
-- For `number`, the spare's remainder comes from the chains, so it checks the grids as well as the
-  join. For `sum`, it comes from the same code as the others, so it catches a bad remainder or a
-  bad join, but not a wrong series or denominator.
-- A power sum's total has to come out whole.
+It's proved that no joined numerator, formula or total skips these checks, and that each is made on
+the exact value of the number that's then printed. A wrong number has about one chance in the spare
+prime of passing.
+
+| Check | What it catches | What's only tested in it |
+|-|-|-|
+| A Bernoulli number's numerator, with its sign, has the remainder that the spare calls for. | A bad grid, remainder, join or sign | Finding that remainder. It comes from the chains, which some of the other primes use too. |
+| So does each numerator in a formula. | A bad remainder or join | Finding that remainder. It comes from the same series as the others. |
+| S(x) - S(x - 1) is x^K for one fixed x of 48 bits, modulo the second spare. | A wrong series, denominator, sign or power too | Nothing |
+| A total is the formula's value at N, modulo the second spare. | A bad product in floats | Nothing |
+
+Two more checks end in a panic: that an exact quotient times its factor is the number, which is
+worked out by proved long multiplication, and that each limb is in range when it's printed.
 
 ## What's only tested
-- The remainders, the joining, and so the numerator itself. Every digit is compared with other
-  methods for all indexes to 300, and for some to 3,000. For a few larger ones, up to 5,000,000 in
-  slow/, the tests check the length, the first 45 digits and the remainder modulo the denominator.
-  Larger indexes haven't been run whole, though the largest primes are tested alone.
+- The remainders, from the grids, the chains and the series, both joins, and so the numerators
+  themselves. Every digit is compared with other methods for all indexes to 300, and for some to
+  3,000. For a few larger ones, up to 5,000,000 in slow/, the tests check the length, the first 45
+  digits and the remainder modulo the denominator. Larger indexes haven't been run whole, though the
+  largest primes, and the joins' largest transforms, are tested alone.
 - Power sums, against adding up the powers: exactly for some exponents to 1,500, and modulo a prime
   for a few larger ones, up to 24,000 in slow/.
-- Arithmetic on long numbers, including that rounding never changes a product, and all printing.
+- All arithmetic in floats, including that rounding never changes a product. In the largest
+  transform, on the worst limbs that a search found, the error is 0.04, and it would take 0.5.
+- That the program gives an answer at all, with no panic and no failed check.
 - That the digits are the same on 1, 2, 3, 7 and 16 threads.
+- That a build without AVX-512 passes the same checks of answers, primes and joins.
