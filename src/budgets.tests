@@ -28,3 +28,22 @@ test "past its end, a budget affords every prime" {
 
 // The primes from here to 2^31 have enough bits for the largest index.
 expect Budget(indexes.max_index, 2_250_000_000).end() <= 1 << 29
+
+type ManyBits = Int where 1_000_000 <= it <= 2_250_000_000
+
+// A budget that falls short is made up by the primes past its end, which are the slowest. The bits
+// are judged from a sample of the primes, which is good to a few percent.
+test "a budget that passes over a prime has enough bits without it" (
+  half_index: u32,
+  bits: ManyBits,
+) {
+  set_time_limit(120s)
+  budget = Budget(2 * (Int(half_index) % (indexes.max_index / 2)) + 2, bits)
+  (stride, width) = (budget.end() / 64, 1_500)
+  middles = List.filled_by(64, i => i * stride + stride / 2)
+  sample = middles.flat_map(low => primes_between(low, low + width))
+
+  affordable = budget.affordable(sample)
+  afforded_bits = affordable.sum(prime => F64(prime).log2()) * F64(stride) / F64(width)
+  expect affordable == sample or afforded_bits > 0.85 * F64(bits)
+}
