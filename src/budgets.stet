@@ -36,7 +36,7 @@ pub fn Budget.new(index: EvenIndex, bits: Size) -> Budget {
 
   // The primes below x have about x / ln(2) bits.
   wanted = 0.7 * F64(bits) + 8.0 * F64(bits).sqrt()
-  max_cost = (grids.prime_limit / 2).partition_point(cost => {
+  max_cost = Method.chains.cost(grids.prime_limit).partition_point(cost => {
     Method.all.sum(method => {
       share = unhindered * if factors.has(3) { method.share_with_triples } else { method.share }
       hindered = if method is :chains { 1.0 - unhindered } else { 0.0 }
@@ -47,14 +47,20 @@ pub fn Budget.new(index: EvenIndex, bits: Size) -> Budget {
   Budget { exponent: u32(index - 1), factors, max_cost }
 }
 
-fn Method.largest(self, cost: Int) -> Int { max(cost - @setup, 0) * 100 / @percent }
+fn Method.cost(self, prime: Int) -> Int { prime * @percent / 100 + @setup }
+
+// A budget only chooses among the primes below the grids' limit. The others are all slower.
+fn Method.largest(self, cost: Int) -> Int {
+  min(max(cost - @setup, 0) * 100 / @percent, grids.prime_limit)
+}
 
 // From here on every prime is affordable, so that a budget can't leave too few.
-pub fn Budget.end(self) -> Int { 2 * @max_cost }
+pub fn Budget.end(self) -> Int { min(2 * @max_cost, grids.prime_limit) }
 
 // About how far the primes will go.
 pub fn Budget.reach(self) -> Int {
-  if @factors.has(3) { Method.triples.largest(@max_cost) } else { @max_cost }
+  fastest = if @factors.has(3) { Method.triples } else { Method.pairs }
+  fastest.largest(@max_cost)
 }
 
 // Returns the candidates that are within the budget, in the same order.
