@@ -1,9 +1,19 @@
 #!/bin/sh
 # When the primes of 49 bits run out, the program stops as out of memory, and prints no formula.
+# It doesn't work for long first, so each run gets three seconds of processor time.
 set -eu
 
-status=0
-"$PROGRAM" sum 800000 > output 2> errors || status=$?
-test "$status" = 102
-test ! -s output
-grep -q "out of memory" errors
+expect_refusal() {
+  status=0
+  (ulimit -t 3 && exec "$PROGRAM" sum "$1") > output 2> errors || status=$?
+  if [ "$status" != 102 ]; then
+    echo "sum $1 ended with $status" >&2
+    exit 1
+  fi
+
+  test ! -s output
+  grep -q "out of memory" errors
+}
+
+expect_refusal 800000
+expect_refusal 100000000
