@@ -15,5 +15,11 @@ expect_refusal() {
   grep -q "out of memory" errors
 }
 
-expect_refusal 800000
-expect_refusal 100000000
+# The primes run out just below the first of these, and each is a quarter more than the last.
+exponent=728000
+while [ "$exponent" -lt 100000000 ]; do
+  expect_refusal "$exponent"
+  exponent=$((exponent + exponent / 4))
+done
+
+for exponent in 800000 100000000; do expect_refusal "$exponent"; done
