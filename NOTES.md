@@ -25,5 +25,5 @@
 - S(0) is 0 for every exponent.
 - `--threads` is an upper limit: it never starts more threads than there are cores.
 - Nothing is printed until the whole answer is ready, so the answer has to fit in memory.
-- An exponent above about 780,000 always ends as out of memory, since the primes of 49 bits run out.
-  Its formula would have over 700 billion digits.
+- An exponent above about 727,000 always ends as out of memory, since the primes of 49 bits run out.
+  Its formula would have over 600 billion digits.

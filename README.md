@@ -17,7 +17,7 @@ Build it with `stet release -o out/bernoulli`, and then:
 
 - `number INDEX` prints B(INDEX) in lowest terms. B(1) is -1/2.
 - `sum K [N]` prints the formula for S(n) = 1^K + 2^K + … + n^K, and with N, the total S(N).
-- INDEX and K may be 0 to 100,000,000, though a K above about 780,000 runs out of memory. N may have
+- INDEX and K may be 0 to 100,000,000, though a K above about 727,000 runs out of memory. N may have
   any number of digits.
 - The exit code is 1 if a spare prime's check fails, 2 for a wrong argument, and 3 if the output
   can't be written.

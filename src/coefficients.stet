@@ -24,6 +24,9 @@ import ./selection
 import ./series
 import ./wholes { Whole }
 
+// The wide primes run out a little below this. A plan would find that too, but slowly.
+const max_planned_exponent = 730_000
+
 pub data Coefficient { numerator: Whole, denominator: Whole }
 
 // The batches `first..end`, which all use the same number of primes. A batch is eight coefficients.
@@ -96,6 +99,7 @@ pub fn for_exponent(k: Index) -> List<Coefficient> {
   claim never uses Forest.join except [Plan.join]
 
   if k < 2 { return [] }
+  if k > max_planned_exponent { out_of_memory() }
 
   plan = Plan(k)
   plan.coefficients(remainder_tables(k, plan.factors, plan.forest.primes, plan.bands))
