@@ -31,6 +31,13 @@ type Threads = Int where it >= 1
 Options is cli.Cli { threads as "-j --threads COUNT", command as "COMMAND" }
 
 fn run(command: Command) {
+  // It answers the request that it was given, once, and only succeeds if that's been printed.
+  claim before print_number(index) { command == :number(index) }
+  claim before print_sum(exponent, last) { command == :sum(exponent, last) }
+  claim print_number.calls.size + print_sum.calls.size <= 1
+  claim succeeds == ((print_number returned _) or (print_sum returned _))
+  claim never uses Stdout except [print_number, print_sum]
+
   match command {
     :number(index) => print_number(index)
     :sum(exponent, last) => print_sum(exponent, last)
@@ -43,7 +50,7 @@ fn print_number(index: Index) {
     any bernoulli.number(asked) returned fraction { asked == index and text == fraction.written() }
   }
 
-  claim if succeeds { io.write_stdout.calls.size == 1 }
+  claim if succeeds { io.write_stdout.calls.size == 1 and io.write_stdout returned _ }
   claim never uses Stdout except [io.write_stdout]
 
   io.write_stdout(bernoulli.number(index).line())
@@ -60,7 +67,7 @@ fn print_sum(exponent: Index, last: Digits?) {
     }
   }
 
-  claim if succeeds { write_sum.calls.size == 1 }
+  claim if succeeds { write_sum.calls.size == 1 and write_sum returned _ }
   claim never uses Stdout except [write_sum]
 
   formula = power_sums.formula(exponent)
@@ -105,8 +112,20 @@ fn write_sum(formula: Formula, total: Total?) {
 }
 
 fn main() -> u8 {
+  // It runs the command that was read, once, and the exit code says how that ended.
+  claim before run(command) {
+    any cli.read<Options> returned options { command == options.command }
+  }
+
+  claim run.calls.size <= 1
+  claim if not (cli.read<Options> failed _) { (result == 0) == (run returned _) }
+  claim if (bernoulli.number failed _) or (power_sums.formula failed _) or (Formula.total failed _) {
+    result == 1
+  }
+
   claim if (run failed FailedCheck) or (run failed FailedSum) { result == 1 }
-  claim never uses Stdout except [print_number, print_sum, cli.read, cli.report]
+  claim if (run failed io.Error) { result == 3 }
+  claim never uses Stdout except [run, cli.read, cli.report]
 
   options = cli.read<Options>("bernoulli") catch e { return cli.report(e) }
   if options.threads is some(threads) { cores.at_most(threads) }
