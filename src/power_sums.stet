@@ -199,7 +199,12 @@ fn whole_sum(terms: [Term], scales: [Whole], powers: Powers) -> Whole {
   high.plus(low)
 }
 
-pub fn Formula.size(self) -> Size { @polynomial.terms.size }
+pub fn Formula.size(self) -> Size {
+  // This many terms are printed, so none of Faulhaber's is left out.
+  claim result == min(@exponent + 1, 2) + @exponent / 2
+
+  @polynomial.terms.size
+}
 
 // The first `count` terms, written so that an algebra system can read them, as in
 // `1/2*n^2 + 1/2*n`.
