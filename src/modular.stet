@@ -1,4 +1,5 @@
 // Arithmetic modulo a number that fits in 31 bits, with no division after the setup.
+import big
 
 pub const word_limit = 1 << 31
 
@@ -114,8 +115,12 @@ pub fn Modulus.divide(self, a: Word, b: Word) -> Word {
 
 // Returns the remainder of a number that has these digits in base 2^64, with the lowest first.
 pub fn Modulus.reduce_limbs(self, limbs: [u64]) -> Word {
+  claim result == big.limbs_value(limbs) % @value
+
   var rest: Word = 0
-  for limb in reverse limbs {
+  for i, limb in reverse limbs {
+    invariant rest == big.limbs_value(limbs[i..]) % @value
+
     rest = @reduce((rest << 32) + Int(limb >> 32))
     rest = @reduce((rest << 32) + Int(limb & 0xffff_ffff))
   }
