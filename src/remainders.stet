@@ -67,6 +67,8 @@ pub fn magnitude_remainders(index: EvenIndex, denominator: Nat, primes: [Prime])
 }
 
 fn fill_batch(index: EvenIndex, denominator: Nat, primes: [u32], edit found: [u32]) {
+  proved require every prime in primes { suitable(index, prime) }
+
   exponents = primes.map(prime => u32(index - 1) % (prime - 1))
   quotients = diagonals.quotients(primes, exponents)
 
