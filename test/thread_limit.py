@@ -1,0 +1,32 @@
+#!/usr/bin/env python3
+"""Counts the built program's threads as it runs. No claim can speak of `--threads`."""
+import os
+import subprocess
+import sys
+import time
+from pathlib import Path
+
+if not Path("/proc/self/task").is_dir():
+    Path(os.environ["SKIP_FILE"]).write_text("counting threads takes Linux's /proc\n")
+    sys.exit()
+
+
+def most_threads(limit, request):
+    # STET_CORES allows more threads than the limit even on a machine that has few cores.
+    process = subprocess.Popen(
+        [os.environ["PROGRAM"], "--threads", str(limit), *request.split()],
+        stdout=subprocess.DEVNULL,
+        env={**os.environ, "STET_CORES": "8"},
+    )
+    most = 0
+    while process.poll() is None:
+        most = max(most, len(os.listdir(f"/proc/{process.pid}/task")))
+        time.sleep(0.001)
+    assert process.returncode == 0, request
+    return most
+
+
+for request in ["number 200000", "sum 12000 123456789"]:
+    for limit in [1, 3]:
+        most = most_threads(limit, request)
+        assert most == limit, f"{request} used {most} threads, with a limit of {limit}"
