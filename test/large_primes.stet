@@ -1,12 +1,25 @@
 // The largest primes are only chosen for indexes that take hours. But any index can use them, so
-// this checks them on one whose numerator is known.
+// this checks them on one whose numerator is known, and then compares the grids with the chains.
 import /src/denominators
+import /src/indexes { EvenIndex }
 import /src/modular { Divisor, Prime }
 import /src/primes
 import /src/remainders
 
 fn check(prime: Divisor, remainder: Int) {
   if remainder != 2_577_687_858_367 % prime { panic("B(34) is wrong modulo {prime}") }
+}
+
+// The index has to be 2 modulo 4, so that the numerator is its own magnitude.
+fn compare_with_chains(index: EvenIndex, low: Divisor) {
+  denominator = denominators.denominator(index)
+  near = primes.odd_primes_between(low, low + 400).map(prime => Prime(prime))
+  chosen = remainders.suitable_among(index, near)
+  for i, remainder in remainders.magnitude_remainders(index, denominator, chosen) {
+    if remainder != remainders.numerator_remainder(index, denominator, chosen[i]) {
+      panic("a grid and the chains differ for B({index}) modulo {chosen[i]}")
+    }
+  }
 }
 
 fn main() {
@@ -26,5 +39,10 @@ fn main() {
     for i, remainder in remainders.magnitude_remainders(34, denominator, chosen) {
       check(chosen[i], remainder)
     }
+  }
+
+  // A large index uses the grids right up to their limit. Only the second of these has triples.
+  for index in [99_999_998, 99_999_994] {
+    for low in [100_000_000, 300_000_000, (1 << 29) - 400] { compare_with_chains(index, low) }
   }
 }
