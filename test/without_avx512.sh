@@ -12,7 +12,7 @@ tests=$(cd "$(dirname "$0")" && pwd)
 here=$(pwd)
 cd "$tests/.."
 stet build src/main.stet --no-avx512 -o "$here/bernoulli"
-for script in large_primes large_joins; do
+for script in large_primes large_joins large_series; do
   stet build "test/$script.stet" --no-avx512 -o "$here/$script"
 done
 
@@ -20,3 +20,4 @@ cd "$here"
 PROGRAM=./bernoulli "$tests/reference.py"
 ./large_primes
 ./large_joins
+./large_series
