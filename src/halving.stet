@@ -1,5 +1,5 @@
-// Adds up signed powers along a chain of halvings modulo an odd number. Nearly all of the
-// program's time is spent here.
+// Adds up signed powers along a chain of halvings modulo an odd number. That serves the spare,
+// and the primes that have no grid.
 //
 // The chain from y is y, y/2, y/4 and so on. Each number in it contributes its power, with a plus
 // if the number is odd and a minus if it's even. Two facts make that cheap:
