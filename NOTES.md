@@ -6,6 +6,12 @@
 - **How large may an index be?** The spec gives no limit, but word-sized primes run out. The
   program takes an index or an exponent of up to 100,000,000. A Bernoulli number uses primes below
   2^31, and a power sum uses primes of 49 bits.
+- **Should a formula that can't fit in the machine's memory be refused?** The program doesn't look at
+  how much there is. From an exponent of about 180,000 on a machine with 24 GB, it would fill the
+  memory until the system stops it. A lower limit on the exponent would prevent that, but would also
+  refuse formulas that a larger machine could give.
+- **Should a total's spare prime depend on N?** It's fixed, so its check is weak for an N that's a
+  multiple of it. Choosing one that doesn't divide N would mean reducing the formula again.
 - **Does a power sum have to build each Bernoulli number first?** The program doesn't. It scales
   the Bernoulli numbers' remainders, and joins the numerators of the formula's coefficients. Each of
   those has its own bound, and its own check by a spare prime.

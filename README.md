@@ -17,14 +17,18 @@ Build it with `stet release -o out/bernoulli`, and then:
 
 - `number INDEX` prints B(INDEX) in lowest terms. B(1) is -1/2.
 - `sum K [N]` prints the formula for S(n) = 1^K + 2^K + … + n^K, and with N, the total S(N).
-- INDEX and K may be 0 to 100,000,000, though a K above about 727,000 runs out of memory. N may have
-  any number of digits.
-- The exit code is 1 if a spare prime's check fails, 2 for a wrong argument, and 3 if the output
-  can't be written.
+- INDEX and K may be 0 to 100,000,000. But a formula's memory grows with the square of K, to about
+  7 GB for 100,000, and a K above about 727,000 always ends as out of memory.
+- N may have as many digits as the system allows in one argument, which on Linux is 131,071.
+- The exit code is 1 if a spare prime's check fails, 2 for a wrong argument, 3 if the answer can't be
+  written, 101 for a panic or if the help can't be written, and 102 for out of memory. If the
+  machine's memory fills up, the system may kill the program first.
 
-Ten times the index takes up to 100 times as long. These times are from four cores with AVX-512.
-With only AVX2, a large number takes about five times as long, and a power sum up to twice as long.
-A development build has no vector instructions, and is far slower.
+Ten times the index takes about 100 times as long. Past about 37,000,000 the grids' primes run out,
+and the time climbs faster, to a day or more for the largest index. These times are from four cores
+with AVX-512, and another such machine took three times as long. With only AVX2, a large number
+takes about five times as long, and a power sum up to twice as long. A development build has no
+vector instructions, and is far slower.
 
 | Request | Digits | Time | Memory |
 |-|-:|-:|-:|
@@ -94,8 +98,9 @@ For `sum`:
 
 For both:
 - The output is the checked answer to the index, or to the K and N, that was asked for, in decimal.
-  Nothing is printed if a spare's check fails, and the exit code is then 1. Reading the command line
-  is only tested, apart from turning the digits of N into a number.
+  Nothing is printed if a spare's check fails, and the exit code is then 1. A request only ends with
+  0 if its whole answer was written. Reading the command line is only tested, apart from turning the
+  digits of N into a number.
 - The sieve lists exactly the odd primes, and factoring ends. That the factors are right is only
   tested.
 - Adding, subtracting and taking the remainder of long numbers is exact. So are the sums,
@@ -105,7 +110,8 @@ For both:
 ## What's checked on every run
 It's proved that no joined numerator, formula or total skips these checks, and that each is made on
 the exact value of the number that's then printed. A wrong number has about one chance in the spare
-prime of passing.
+prime of passing. The exception is a total whose N is a multiple of the second spare,
+281,473,567,424,513. Its check then misses any error that's later multiplied by N.
 
 | Check | What it catches | What's only tested in it |
 |-|-|-|
@@ -121,12 +127,12 @@ worked out by proved long multiplication, and that each limb is in range when it
 - The remainders, from the grids, the chains and the series, both joins, and so the numerators
   themselves. Every digit is compared with other methods for all indexes to 300, and for some to
   3,000. For a few larger ones, up to 5,000,000 in slow/, the tests check the length, the first 45
-  digits and the remainder modulo the denominator. Larger indexes haven't been run whole, though the
-  largest primes, and the joins' largest transforms, are tested alone.
+  digits and the remainder modulo the denominator. No test runs a larger index whole, but the
+  choice of its primes, the largest primes and the joins' largest transforms are tested alone.
 - Power sums, against adding up the powers: exactly for some exponents to 1,500, and modulo a prime
-  for a few larger ones, up to 24,000 in slow/.
+  for a few larger ones, up to 24,000 in slow/. The longest series are tested alone.
 - All arithmetic in floats, including that rounding never changes a product. In the largest
   transform, on the worst limbs that a search found, the error is 0.04, and it would take 0.5.
 - That the program gives an answer at all, with no panic and no failed check.
-- That the digits are the same on 1, 2, 3, 7 and 16 threads.
-- That a build without AVX-512 passes the same checks of answers, primes and joins.
+- That the digits are the same on 1, 2, 3, 7 and 16 threads, and that `--threads` is obeyed.
+- That a build without AVX-512 passes the same checks of answers, primes, series and joins.
