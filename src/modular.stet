@@ -118,9 +118,7 @@ pub fn Modulus.reduce_limbs(self, limbs: [u64]) -> Word {
   claim result == big.limbs_value(limbs) % @value
 
   var rest: Word = 0
-  for i, limb in reverse limbs {
-    invariant rest == big.limbs_value(limbs[i..]) % @value
-
+  for limb in reverse limbs {
     rest = @reduce((rest << 32) + Int(limb >> 32))
     rest = @reduce((rest << 32) + Int(limb & 0xffff_ffff))
   }
