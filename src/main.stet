@@ -50,7 +50,10 @@ fn print_number(index: Index) {
     any bernoulli.number(asked) returned fraction { asked == index and text == fraction.written() }
   }
 
-  claim if succeeds { io.write_stdout.calls.size == 1 and io.write_stdout returned _ }
+  claim if succeeds {
+    io.write_stdout.calls.size == 1 and io.write_stdout returned _
+  }
+
   claim never uses Stdout except [io.write_stdout]
 
   io.write_stdout(bernoulli.number(index).line())
@@ -119,12 +122,10 @@ fn main() -> u8 {
 
   claim run.calls.size <= 1
   claim if not (cli.read<Options> failed _) { (result == 0) == (run returned _) }
-  claim if (bernoulli.number failed _) or (power_sums.formula failed _) or (Formula.total failed _) {
-    result == 1
-  }
-
+  claim if bernoulli.number failed _ { result == 1 }
+  claim if (power_sums.formula failed _) or (Formula.total failed _) { result == 1 }
   claim if (run failed FailedCheck) or (run failed FailedSum) { result == 1 }
-  claim if (run failed io.Error) { result == 3 }
+  claim if run failed io.Error(_) { result == 3 }
   claim never uses Stdout except [run, cli.read, cli.report]
 
   options = cli.read<Options>("bernoulli") catch e { return cli.report(e) }
