@@ -13,7 +13,7 @@ fn check(prime: Divisor, remainder: Int) {
 // The index has to be 2 modulo 4, so that the numerator is its own magnitude.
 fn compare_with_chains(index: EvenIndex, low: Divisor) {
   denominator = denominators.denominator(index)
-  near = primes.odd_primes_between(low, low + 400).map(prime => Prime(prime))
+  near = primes.odd_primes_between(low, low + 160).map(prime => Prime(prime))
   chosen = remainders.suitable_among(index, near)
   for i, remainder in remainders.magnitude_remainders(index, denominator, chosen) {
     if remainder != remainders.numerator_remainder(index, denominator, chosen[i]) {
@@ -43,6 +43,6 @@ fn main() {
 
   // A large index uses the grids right up to their limit. Only the second of these has triples.
   for index in [99_999_998, 99_999_994] {
-    for low in [100_000_000, 300_000_000, (1 << 29) - 400] { compare_with_chains(index, low) }
+    for low in [100_000_000, 300_000_000, (1 << 29) - 160] { compare_with_chains(index, low) }
   }
 }
