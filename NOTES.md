@@ -1,20 +1,12 @@
 # Notes
 
 ## Open questions about the spec
-- **Which sign does B(1) have?** Both are in use. The program prints -1/2, as the DLMF does.
-- **Where does a power sum start and stop?** The program adds 1^k + 2^k + … + n^k, with n included.
-- **How large may an index be?** The spec gives no limit, but word-sized primes run out. The
-  program takes an index or an exponent of up to 100,000,000. A Bernoulli number uses primes below
-  2^31, and a power sum uses primes of 49 bits.
 - **Should a formula that can't fit in the machine's memory be refused?** The program doesn't look at
   how much there is. From an exponent of about 180,000 on a machine with 24 GB, it would fill the
   memory until the system stops it. A lower limit on the exponent would prevent that, but would also
   refuse formulas that a larger machine could give.
 - **Should a total's spare prime depend on N?** It's fixed, so its check is weak for an N that's a
   multiple of it. Choosing one that doesn't divide N would mean reducing the formula again.
-- **Does a power sum have to build each Bernoulli number first?** The program doesn't. It scales
-  the Bernoulli numbers' remainders, and joins the numerators of the formula's coefficients. Each of
-  those has its own bound, and its own check by a spare prime.
 
 ## Rules that must always hold
 1. The fraction that I get is exactly the Bernoulli number that I asked for, in lowest terms.
@@ -26,6 +18,12 @@
 6. A power sum's formula and total are exactly what I'd get by adding up the powers.
 
 ## Other rules
+- B(1) is -1/2.
+- A power sum runs from 1 to n, with n included.
+- An index may be 0 to 100,000,000.
+- A power sum needn't build each Bernoulli number first. The program scales their remainders, and
+  joins the numerators of the formula's coefficients. Each has its own bound and its own check.
+- The program doesn't look at how much memory the machine has.
 - A whole Bernoulli number is printed with no denominator, so B(0) is `1` and B(3) is `0`.
 - A formula lists the highest power first. It leaves out terms that are 0, and a coefficient of 1.
 - S(0) is 0 for every exponent.
