@@ -52,6 +52,13 @@ test "it refuses a bad exponent or n" with scenarios {
   })
 }
 
+test "it refuses an exponent that no machine could answer" with scenarios {
+  with_tool(() => {
+    expect_refusal("sum 800000", "K must be 0 to 100000")
+    expect_refusal("--threads 1 sum 100000000 5", "K must be 0 to 100000")
+  })
+}
+
 test "it says when its output is lost" with scenarios {
   with_tool(() => {
     process = start_command("number 12")
