@@ -30,6 +30,9 @@ type Threads = Int where it >= 1
 
 Options is cli.Cli { threads as "-j --threads COUNT", command as "COMMAND" }
 
+// No work on a formula is ever begun for an exponent above the limit.
+claim before power_sums.formula(exponent) { exponent <= 100_000 }
+
 fn run(command: Command) {
   // It answers the request that it was given, once, and only succeeds if that's been printed.
   claim before print_number(index) { command == :number(index) }

@@ -1,4 +1,5 @@
 // These tests run the real main on a simulated machine.
+import big { Nat }
 import server/scenarios { CommandResult, run_command, start_command }
 
 fn with_tool(scene: fn()) { scenarios.run(main, autostart: false, scene) }
@@ -57,6 +58,12 @@ test "it refuses an exponent that no machine could answer" with scenarios {
     expect_refusal("sum 800000", "K must be 0 to 100000")
     expect_refusal("--threads 1 sum 100000000 5", "K must be 0 to 100000")
   })
+}
+
+test "it gives the limit for any exponent above it" (excess: Nat, n: u64?) with scenarios {
+  exponent = excess.add(Nat.from_u64(100_001))
+  last = if n is some(number) { " {number}" } else { "" }
+  with_tool(() => expect_refusal("sum {exponent}{last}", "K must be 0 to 100000"))
 }
 
 test "it says when its output is lost" with scenarios {
