@@ -1,10 +1,6 @@
 # Notes
 
 ## Open questions about the spec
-- **Should a formula that can't fit in the machine's memory be refused?** The program doesn't look at
-  how much there is. From an exponent of about 180,000 on a machine with 24 GB, it would fill the
-  memory until the system stops it. A lower limit on the exponent would prevent that, but would also
-  refuse formulas that a larger machine could give.
 - **Should a total's spare prime depend on N?** It's fixed, so its check is weak for an N that's a
   multiple of it. Choosing one that doesn't divide N would mean reducing the formula again.
 
@@ -16,6 +12,8 @@
    prime, which had no part in building it.
 5. I get the same digits on any number of threads.
 6. A power sum's formula and total are exactly what I'd get by adding up the powers.
+7. An exponent above the limit, which is 100,000 on every machine, is refused before any work is
+   done.
 
 ## Other rules
 - B(1) is -1/2.
@@ -29,5 +27,3 @@
 - S(0) is 0 for every exponent.
 - `--threads` is an upper limit: it never starts more threads than there are cores.
 - Nothing is printed until the whole answer is ready, so the answer has to fit in memory.
-- An exponent above about 727,000 always ends as out of memory, since the primes of 49 bits run out.
-  Its formula would have over 600 billion digits.

@@ -17,8 +17,9 @@ Build it with `stet release -o out/bernoulli`, and then:
 
 - `number INDEX` prints B(INDEX) in lowest terms. B(1) is -1/2.
 - `sum K [N]` prints the formula for S(n) = 1^K + 2^K + … + n^K, and with N, the total S(N).
-- INDEX and K may be 0 to 100,000,000. But a formula's memory grows with the square of K, to about
-  7 GB for 100,000, and a K above about 727,000 always ends as out of memory.
+- INDEX may be 0 to 100,000,000.
+- K may be 0 to 100,000, with or without N, and a larger one is a wrong argument. A formula's memory
+  grows with the square of K, to about 7 GB for 100,000.
 - N may have as many digits as the system allows in one argument, which on Linux is 131,071.
 - The exit code is 1 if a spare prime's check fails, 2 for a wrong argument, 3 if the answer can't be
   written, 101 for a panic or if the help can't be written, and 102 for out of memory. If the
@@ -88,6 +89,7 @@ For `number`:
 - The spare is a suitable prime above a million, and isn't one of the others.
 
 For `sum`:
+- No work on a formula is begun for a K above 100,000.
 - The formula has just the powers of n that Faulhaber's has, and starts with n^(K+1)/(K+1) and, if
   K isn't 0, n^K/2.
 - Each other denominator is exactly what the divisibility rule describes.

@@ -8,7 +8,7 @@
 // That much is taken from the textbooks. The code works this out in whole numbers, and only ever
 // rounds up, so that there's no floating-point error to allow for.
 import big { Nat }
-import ./indexes { EvenIndex, Index }
+import ./indexes { EvenIndex, Exponent }
 
 const mantissa_bits = 30
 
@@ -68,7 +68,7 @@ pub spec fn covers_coefficient(number: Int, k: Int, j: Int, scale: Int) -> Bool 
 }
 
 // Returns a number of bits that's enough for each coefficient, for j = 2, 4 and so on to k.
-pub fn coefficient_bits(k: Index) -> List<Size> {
+pub fn coefficient_bits(k: Exponent) -> List<Size> {
   claim result.size == k / 2
   claim every i, bits in result { covers_coefficient(1 << bits, k, 2 * i + 2, 1) }
 

@@ -15,7 +15,7 @@ import ./batch_joining { Forest, Root }
 import ./bernoulli { FailedCheck }
 import ./bound
 import ./denominators { Factor }
-import ./indexes { Index }
+import ./indexes { Exponent }
 import ./primes { product }
 import ./proth { WidePrime }
 import ./reducing { Reducer }
@@ -23,9 +23,6 @@ import ./rows { Moduli, Row, lanes, repeated, row }
 import ./selection
 import ./series
 import ./wholes { Whole }
-
-// The wide primes run out a little below this. A plan would find that too, but slowly.
-const max_planned_exponent = 730_000
 
 pub data Coefficient { numerator: Whole, denominator: Whole }
 
@@ -36,7 +33,7 @@ fn Band.size(self) -> Size { @end - @first }
 
 // All that's decided before any remainder is found.
 type Plan {
-  k: Index,
+  k: Exponent,
   factors: List<List<Factor>>,
   forest: Forest,
   bands: List<Band>,
@@ -79,7 +76,7 @@ spec fn start_of(bands: [Band], i: Int) -> Int {
   if 0 < i <= bands.size { bands[i - 1].end } else { 0 }
 }
 
-pub spec fn are_checked(coefficients: [Coefficient], k: Index) -> Bool {
+pub spec fn are_checked(coefficients: [Coefficient], k: Exponent) -> Bool {
   coefficients.size == k / 2 and (k < 2 or Plan(k).has_passed(coefficients, 0))
 }
 
@@ -92,20 +89,19 @@ spec fn Plan.has_passed(self, coefficients: [Coefficient], first: Int) -> Bool {
 }
 
 // Returns the coefficients for the exponent k.
-pub fn for_exponent(k: Index) -> List<Coefficient> {
+pub fn for_exponent(k: Exponent) -> List<Coefficient> {
   // No coefficient is left out. Each has the denominator of the divisibility rule, and a numerator
   // with the remainder that the spare prime calls for.
   claim if succeeds { are_checked(result, k) }
   claim never uses Forest.join except [Plan.join]
 
   if k < 2 { return [] }
-  if k > max_planned_exponent { out_of_memory() }
 
   plan = Plan(k)
   plan.coefficients(remainder_tables(k, plan.factors, plan.forest.primes, plan.bands))
 }
 
-fn Plan.new(k: Index) -> Plan {
+fn Plan.new(k: Exponent) -> Plan {
   claim result.k == k
 
   factors = denominators.of_coefficients(k)
@@ -181,7 +177,7 @@ type Progress { started: Size, tables: List<List<Row>> }
 // Returns a table for each band. It has the remainders modulo the first eight primes, then those
 // modulo the next eight, and so on.
 fn remainder_tables(
-  k: Index,
+  k: Exponent,
   factors: [List<Factor>],
   primes: [WidePrime],
   bands: [Band],
@@ -214,7 +210,7 @@ fn remainder_tables(
 }
 
 // Returns enough bits for four times any numerator in each batch, since a join needs some room.
-fn batch_bits(k: Index, factors: [List<Factor>]) -> List<Size> {
+fn batch_bits(k: Exponent, factors: [List<Factor>]) -> List<Size> {
   proved require factors.size == k / 2
   proved require every i, own in factors { product(own) == denominator_of(k, i) }
   claim result.size == factors.size.ceil_div(lanes)
@@ -264,7 +260,7 @@ fn bands_of(prime_counts: [Size]) -> List<Band> {
 // left as zeros, and so is the rest of the last batch.
 simd fn remainders_from(
   first: Size,
-  k: Index,
+  k: Exponent,
   factors: [List<Factor>],
   primes: [WidePrime],
 ) -> List<Row> {
@@ -302,7 +298,7 @@ simd fn remainders_from(
   found
 }
 
-inline fn next_scale(moduli: Moduli, scale: Row, k: Index, t: Size) -> Row {
+inline fn next_scale(moduli: Moduli, scale: Row, k: Exponent, t: Size) -> Row {
   falling = repeated(F64((k + 1 - 2 * t) * (k - 2 * t)))
   moduli.multiply(scale, moduli.multiply(falling, repeated(F64(2 * t - 1))))
 }

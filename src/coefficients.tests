@@ -1,6 +1,6 @@
 import ./plain
 
-fn expect_plain_coefficients(k: Index, numbers: [plain.Ratio]) {
+fn expect_plain_coefficients(k: Exponent, numbers: [plain.Ratio]) {
   expect for_exponent(k)
       .map(c => (plain.value_of(c.numerator.limbs), plain.value_of(c.denominator.limbs)))
     == plain.coefficients(k, numbers)

@@ -1,6 +1,6 @@
 // The denominator of a Bernoulli number, by the theorem of von Staudt and Clausen.
 import big { Nat }
-import ./indexes { EvenIndex, Index }
+import ./indexes { EvenIndex, Exponent }
 import ./modular { Divisor, Word }
 import ./primes { product }
 
@@ -59,7 +59,7 @@ pub type Factor = Int where 2 <= it < 1 << 49
 
 // Returns the denominators of the coefficients that B(2), B(4) and so on make in the formula for
 // the exponent k. Each is a list of its factors.
-pub fn of_coefficients(k: Index) -> List<List<Factor>> {
+pub fn of_coefficients(k: Exponent) -> List<List<Factor>> {
   claim result.size == k / 2
   claim every i, factors in result {
     product(factors) == coefficient_by_rule(k, 2 * i + 2, 2 * i + 2)
@@ -97,7 +97,7 @@ pub fn of_coefficients(k: Index) -> List<List<Factor>> {
   found
 }
 
-fn add_shares(edit found: [List<Factor>], k: Index, prime: Divisor) {
+fn add_shares(edit found: [List<Factor>], k: Exponent, prime: Divisor) {
   require found.size == k / 2, prime == 2 or prime % 2 == 1
   claim every i, factors in found {
     product(factors) == product((old found)[i]) * share_by_rule(k, 2 * i + 2, prime)

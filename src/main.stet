@@ -4,7 +4,7 @@ import cores
 import io
 import ./bernoulli { FailedCheck }
 import ./digits
-import ./indexes { Index }
+import ./indexes { Exponent, Index, max_exponent }
 import ./power_sums { FailedSum, Formula }
 import ./wholes { Whole }
 
@@ -19,8 +19,8 @@ data Options {
 
 type Command =
   | number(index: Index)  // print the Bernoulli number B(INDEX), in lowest terms
-  // print the formula for 1^K + 2^K + ... + n^K, and its total for n = N
-  | sum(k: Index, n: Digits?)
+  // print the formula for 1^K + 2^K + ... + n^K (K is 0 to 100000), and its total for n = N
+  | sum(k: Exponent, n: Digits?)
 
 // This is read as text, since the command line's own reader of a Nat stops at 5,000 digits.
 type Digits = Text
@@ -62,7 +62,7 @@ fn print_number(index: Index) {
   io.write_stdout(bernoulli.number(index).line())
 }
 
-fn print_sum(exponent: Index, last: Digits?) {
+fn print_sum(exponent: Exponent, last: Digits?) {
   // Nothing is printed until the formula and the total have both passed their checks.
   claim before write_sum(formula, total) {
     formula.exponent == exponent and match total {
@@ -117,6 +117,15 @@ fn write_sum(formula: Formula, total: Total?) {
   io.write_stdout(text)
 }
 
+// The command line's own reader leaves out the limit if K is too long for an Int.
+fn with_exponent_limit(take error: cli.Error) -> cli.Error {
+  if error.reason is :invalid and error.name == "K" {
+    return cli.invalid("bernoulli", "K must be 0 to {max_exponent}")
+  }
+
+  error
+}
+
 fn main() -> u8 {
   // It runs the command that was read, once, and the exit code says how that ended.
   claim before run(command) {
@@ -131,7 +140,7 @@ fn main() -> u8 {
   claim if run failed io.Error(_) { result == 3 }
   claim never uses Stdout except [run, cli.read, cli.report]
 
-  options = cli.read<Options>("bernoulli") catch e { return cli.report(e) }
+  options = cli.read<Options>("bernoulli") catch e { return cli.report(with_exponent_limit(e)) }
   if options.threads is some(threads) { cores.at_most(threads) }
 
   run(options.command) catch e {

@@ -47,14 +47,17 @@ test "it prints a formula, and a total if it's given an n" with scenarios {
 
 test "it refuses a bad exponent or n" with scenarios {
   with_tool(() => {
-    expect_refusal("sum -1 10", "K must be 0 to 100000000")
+    expect_refusal("sum -1 10", "K must be 0 to 100000")
+    expect_refusal("sum ten", "K has to be an integer")
     expect_refusal("sum 2 -10", "N: expected a whole number, 0 or more")
     expect_refusal("sum 2 1e6", "N: expected a whole number, 0 or more")
   })
 }
 
-test "it refuses an exponent that no machine could answer" with scenarios {
+test "it refuses an exponent above the limit" with scenarios {
   with_tool(() => {
+    expect_refusal("sum 100001", "K must be 0 to 100000")
+    expect_refusal("sum {"9".repeat(30)}", "K must be 0 to 100000")
     expect_refusal("sum 800000", "K must be 0 to 100000")
     expect_refusal("--threads 1 sum 100000000 5", "K must be 0 to 100000")
   })
@@ -64,6 +67,12 @@ test "it gives the limit for any exponent above it" (excess: Nat, n: u64?) with 
   exponent = excess.add(Nat.from_u64(100_001))
   last = if n is some(number) { " {number}" } else { "" }
   with_tool(() => expect_refusal("sum {exponent}{last}", "K must be 0 to 100000"))
+}
+
+test "the help gives the exponent's limit" with scenarios {
+  with_tool(() => {
+    expect run_command(each("--help", "sum --help")).stdout.contains("(K is 0 to {max_exponent})")
+  })
 }
 
 test "it says when its output is lost" with scenarios {

@@ -6,7 +6,7 @@
 import parallel
 import ./coefficients { Coefficient }
 import ./digits
-import ./indexes { Index }
+import ./indexes { Exponent }
 import ./products { both }
 import ./polynomials { Polynomial, Term, above, below, spare }
 import ./wholes { Whole }
@@ -29,13 +29,13 @@ pub FailedSum is Shown {
 }
 
 // A polynomial in n. The highest power comes first, and no coefficient is 0.
-pub type Formula { pub readonly exponent: Index, polynomial: Polynomial }
+pub type Formula { pub readonly exponent: Exponent, polynomial: Polynomial }
   claim has_faulhabers_terms(@polynomial.terms, @exponent)
   claim grows_by_the_power(@polynomial.terms, @exponent)
 
 // The first two terms are n^(k+1)/(k+1) and n^k/2. The others have every second power from there
 // down, and coefficients that have passed their own checks.
-spec fn has_faulhabers_terms(terms: [Term], k: Index) -> Bool {
+spec fn has_faulhabers_terms(terms: [Term], k: Exponent) -> Bool {
   terms.size == min(k + 1, 2) + k / 2
     and is_one_over(terms[0], k + 1, power: k + 1)
     and (k == 0 or is_one_over(terms[1], 2, power: k))
@@ -57,13 +57,13 @@ spec fn grows_by_the_power(terms: [Term], k: Int) -> Bool {
       == (Int(sample).power(k) * below(terms)).floor_mod(spare)
 }
 
-pub fn formula(exponent: Index) -> Formula {
+pub fn formula(exponent: Exponent) -> Formula {
   claim if succeeds { result.exponent == exponent }
 
   Formula(exponent, coefficients.for_exponent(exponent))
 }
 
-fn Formula.new(exponent: Index, take found: List<Coefficient>) -> Formula {
+fn Formula.new(exponent: Exponent, take found: List<Coefficient>) -> Formula {
   proved require coefficients.are_checked(found, exponent)
   claim if succeeds { result.exponent == exponent }
 
@@ -94,7 +94,7 @@ fn one_over(denominator: Int, power: Size) -> Term {
 
 // The first spare's remainders come from the same series and denominators as the others. This check
 // uses neither.
-fn check_growth(polynomial: Polynomial, exponent: Index) {
+fn check_growth(polynomial: Polynomial, exponent: Exponent) {
   claim succeeds == grows_by_the_power(polynomial.terms, exponent)
 
   (now, before) = (polynomial.at(Whole.of(sample)), polynomial.at(Whole.of(sample - 1)))

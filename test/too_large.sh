@@ -1,24 +1,25 @@
 #!/bin/sh
-# When the primes of 49 bits run out, the program stops as out of memory, and prints no formula.
-# It doesn't work for long first, so each run gets three seconds of processor time.
+# An exponent above the limit is a wrong argument, and the program's one line gives the limit.
+# It does no work first, so each run gets one second of processor time.
 set -eu
 
 expect_refusal() {
   status=0
-  (ulimit -t 3 && exec "$PROGRAM" sum "$1") > output 2> errors || status=$?
-  if [ "$status" != 102 ]; then
-    echo "sum $1 ended with $status" >&2
+  (ulimit -t 1 && exec "$PROGRAM" sum "$@") > output 2> errors || status=$?
+  if [ "$status" != 2 ]; then
+    echo "sum $* ended with $status" >&2
     exit 1
   fi
 
   test ! -s output
-  grep -q "out of memory" errors
+  test "$(cat errors)" = "bernoulli: K must be 0 to 100000 (see --help)"
 }
 
-# The primes run out just below the first of these, and each is a quarter more than the last.
-exponent=728000
+# Each of these is a quarter more than the last.
+exponent=100001
 while [ "$exponent" -lt 100000000 ]; do
   expect_refusal "$exponent"
+  expect_refusal "$exponent" 5
   exponent=$((exponent + exponent / 4))
 done
 
