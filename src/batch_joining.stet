@@ -14,9 +14,6 @@ import ./wholes { Whole }
 pub const leaf_size = 16
 const max_children = 16
 
-// The sum for a node with this many primes just fits in the largest transform.
-const max_child_size = 512 * leaf_size
-
 // Sixteen primes of 49 bits multiply to at most this many limbs.
 const leaf_limbs = 60
 
@@ -49,7 +46,7 @@ pub spec fn Forest.primes_under(self, root: Root) -> [Int] {
 // Returns how many primes each child should have, in a node with this many.
 pub fn child_size(primes: Size) -> Size {
   var size = leaf_size
-  while size * max_children < primes and size < max_child_size { size *= 2 }
+  while size * max_children < primes { size *= 2 }
   size
 }
 

@@ -41,7 +41,7 @@ test "so they do with the most children, and with two levels" {
   expect_round_trip(leaf_size * each(max_children, max_children + 1), each(1, 8, max_children), 1)
 }
 
-test "a node has at most 16 children, until they're as large as they can be" {
+test "a node has at most 16 children" {
   expect [16, 256, 272, 2_048, 4_112].map(primes => child_size(primes)) == [16, 16, 32, 128, 512]
-  expect child_size(1_000_000) == max_child_size
+  expect child_size(32_768) == 2_048
 }

@@ -15,6 +15,12 @@ test "the coefficients are those of the plain method" {
   for k in [199, 255, 300] { expect_plain_coefficients(k, numbers) }
 }
 
+test "the largest exponent has fewer primes than the scripts try in joins and series" {
+  k = indexes.max_exponent
+  bits = batch_bits(k, denominators.of_coefficients(k))
+  expect selection.select_wide(bits, batch_joining.leaf_size).primes.size < 32_768
+}
+
 fn Plan.tables(self) -> List<List<Row>> { remainder_tables(@k, @factors, @forest.primes, @bands) }
 
 test "the spare prime catches any one wrong numerator" {

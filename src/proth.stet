@@ -35,8 +35,10 @@ pub fn largest(count: Size) -> List<WidePrime> {
   while found.size < count {
     windows = (12 * (count - found.size)).ceil_div(window_size)
 
-    // There are a quarter of a million. An answer that needs more has over 10^11 digits.
-    if 6 * (windows_done + windows) * window_size > first_multiplier { out_of_memory() }
+    // There are a quarter of a million, and the largest exponent takes about a tenth of them.
+    if 6 * (windows_done + windows) * window_size > first_multiplier {
+      panic("the wide primes are enough for every exponent")
+    }
 
     for i, window in parallel.filled_by(windows, i => primes_in(windows_done + i)) {
       invariant are_primes_among(found, 0, (windows_done + i) * window_size)

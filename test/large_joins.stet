@@ -44,7 +44,6 @@ fn main() {
   // These multiply to over half a million limbs, which is more than one transform holds.
   check_join(word_limit - 5_000_000)
 
-  // The first has three levels, and the second has more than 16 of the largest children.
-  check_batch_join(257 * leaf_size)
-  check_batch_join(8_193 * leaf_size)
+  // These have three levels, and each size of child. The last has more primes than any exponent.
+  for leaves in [257, 513, 1_025, 2_048] { check_batch_join(leaves * leaf_size) }
 }

@@ -1,6 +1,7 @@
-// The longest series and the smallest wide primes are only reached by formulas of hundreds of
+// The longest series and the smallest wide primes are only reached by formulas of several
 // gigabytes. But any series can use them, so this inverts random ones.
 import random
+import /src/indexes { max_exponent }
 import /src/proth { WidePrime }
 import /src/rows { Moduli, lanes, row }
 import /src/series
@@ -23,9 +24,9 @@ fn check_reciprocal(size: Size, chosen: [WidePrime]) {
 }
 
 fn main() {
-  // The largest exponent that can be answered has about this many primes, and the last size.
-  all = proth.largest(232_000)
-  for size in [16_385, 65_536, 131_072, 262_144, 364_000] {
+  // The largest exponent has fewer primes than this, and the last size.
+  all = proth.largest(32_768)
+  for size in [16_385, 32_768, max_exponent / 2 + 1] {
     check_reciprocal(size, all.first_items(lanes))
     check_reciprocal(size, all.last_items(lanes))
   }
