@@ -101,3 +101,8 @@ test "a total is right where n is a multiple of the spare, or one more" {
   n = natural(spare * 3 + each(0, 1))
   expect formula(1).total_at(n) == n.mul(n.add(natural(1))).shr(1)
 }
+
+test "a total that's too large by n is refused, even where n is the spare" {
+  (sums, n) = (formula(2), Whole.of(each(281_473_567_424_512, 281_473_567_424_513)))
+  expect sums.check_total(n, sums.total(n).plus(n)) fails FailedSum.total
+}
