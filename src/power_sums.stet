@@ -120,6 +120,20 @@ pub spec fn Formula.is_total(self, n: Whole, total: Whole) -> Bool {
     == above(@polynomial.terms, n.value()).floor_mod(spare)
 }
 
+// A slip of under 46 bits never passes for the total, however many times it's then multiplied by n.
+pub proof fn multiplied_slips_are_caught(
+  sums: Formula,
+  n: Whole,
+  total: Whole,
+  wrong: Whole,
+  slip: Int,
+  times: Int,
+) {
+  require sums.is_total(n, total), n.value() > 0, 0 < slip.abs() < 1 << 46, times >= 0
+  require wrong.value() == total.value() + slip * n.value().power(times)
+  claim not sums.is_total(n, wrong)
+}
+
 fn Formula.check_total(self, n: Whole, total: Whole) {
   claim succeeds == @is_total(n, total)
 

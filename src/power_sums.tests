@@ -1,5 +1,6 @@
 import big { Nat }
 import ./plain
+import ./proth
 
 fn Formula.text(self) -> Text {
   var text = List<u8>()
@@ -105,4 +106,32 @@ test "a total is right where n is a multiple of the spare, or one more" {
 test "a total that's too large by n is refused, even where n is the spare" {
   (sums, n) = (formula(2), Whole.of(each(281_473_567_424_512, 281_473_567_424_513)))
   expect sums.check_total(n, sums.total(n).plus(n)) fails FailedSum.total
+}
+
+// The first few primes of the spare's form, from the spare down.
+fn possible_spares() -> List<Int> {
+  List.filled_by(100, i => spare - i * (3 << 25)).filter(number => proth.passes_test(number))
+}
+
+type Slight = Int where 1 <= it <= 1_000_000
+
+// Each prime goes into n up to twice.
+test "a slip that's multiplied by n is refused, whichever primes divide n" (
+  exponent: SmallExponent,
+  factor: Slight,
+  repeats: [u8; 5],
+  slip: Slight,
+) {
+  (sums, spares) = (formula(exponent), possible_spares())
+  var n = Whole.of(factor)
+  for i, count in repeats {
+    for _ in 0..(Int(count) + 1) % 3 { n = n.times_int(spares[i]) }
+  }
+
+  total = sums.total(n)
+  var error = Whole.of(slip)
+  for _ in 0..=exponent + 1 {
+    expect sums.check_total(n, total.plus(error)) fails FailedSum.total
+    error = error.times(n).negated()
+  }
 }
