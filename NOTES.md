@@ -1,19 +1,21 @@
 # Notes
 
 ## Open questions about the spec
-- **Should a total's spare prime depend on N?** It's fixed, so its check is weak for an N that's a
-  multiple of it. Choosing one that doesn't divide N would mean reducing the formula again.
+None.
 
 ## Rules that must always hold
 1. The fraction that I get is exactly the Bernoulli number that I asked for, in lowest terms.
 2. The primes that are used always multiply to more than a proven bound on the numerator.
 3. A prime that can't give a remainder for my index is never used.
-4. I never see a numerator, a sign, a formula or a total that hasn't passed the check of a spare
-   prime, which had no part in building it.
+4. I never see a numerator, a sign or a formula that hasn't passed the check of a spare prime, which
+   had no part in building it.
 5. I get the same digits on any number of threads.
 6. A power sum's formula and total are exactly what I'd get by adding up the powers.
 7. An exponent above the limit, which is 100,000 on every machine, is refused before any work is
    done.
+8. I never see a total above 0 unless it has passed the check of a spare prime that had no part in
+   building it and doesn't divide my N.
+9. Every request within the limits gets the same answer as before.
 
 ## Other rules
 - B(1) is -1/2.
@@ -24,6 +26,7 @@
 - The program doesn't look at how much memory the machine has.
 - A whole Bernoulli number is printed with no denominator, so B(0) is `1` and B(3) is `0`.
 - A formula lists the highest power first. It leaves out terms that are 0, and a coefficient of 1.
-- S(0) is 0 for every exponent.
+- S(0) is 0 for every exponent. Every prime divides 0, so that total has no spare.
+- No N is refused for being a multiple of the primes that serve as spares. It only takes longer.
 - `--threads` is an upper limit: it never starts more threads than there are cores.
 - Nothing is printed until the whole answer is ready, so the answer has to fit in memory.

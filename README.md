@@ -63,7 +63,8 @@ For a power sum, whose coefficients come from B(0) to B(K) by Faulhaber's formul
 | One power series for each prime gives the remainders of all of the numerators. | series, coefficients |
 | They're joined eight numerators at a time, and a spare prime checks each result. | batch_joining, coefficients |
 | The total is the formula's value. | power_sums |
-| A second spare prime checks the whole formula, and the total. | power_sums, polynomials |
+| A second spare prime checks the whole formula. | power_sums, polynomials, spares |
+| It checks the total too, unless it divides N. Then the next spare that doesn't is used. | power_sums, polynomials, spares |
 
 Long numbers are kept in base 10,000, so printing takes no conversion (wholes, carrying, digits).
 They're multiplied by a Fourier transform in floats (products, fourier), and the vector lanes do
@@ -95,8 +96,11 @@ For `sum`:
 - Each other denominator is exactly what the divisibility rule describes.
 - The join of each numerator is given primes that multiply to at least four times Euler's bound on
   it, which for B(j) is 4 × denominator × (53/333)^j × K! / (K + 1 - j)!.
-- They're all primes and all different, and so are the two spares. Proth's theorem is proved for
-  this. Each is far above K + 2, which is all that it takes to be suitable.
+- They're all primes and all different, and the spares are primes that aren't among them. Proth's
+  theorem is proved for this. Each is far above K + 2, which makes it suitable for the formula.
+- S(0) is 0. For any other N, the total's spare is a prime above 2^46 that divides neither N nor a
+  denominator. So if a total is off by a number below 2^46, or by that times any power of N, it can't
+  pass the check that the formula's true value passes.
 
 For both:
 - The output is the checked answer to the index, or to the K and N, that was asked for, in decimal.
@@ -112,15 +116,14 @@ For both:
 ## What's checked on every run
 It's proved that no joined numerator, formula or total skips these checks, and that each is made on
 the exact value of the number that's then printed. A wrong number has about one chance in the spare
-prime of passing. The exception is a total whose N is a multiple of the second spare,
-281,473,567,424,513. Its check then misses any error that's later multiplied by N.
+prime of passing. S(0) needs no check, since it's proved to be 0.
 
 | Check | What it catches | What's only tested in it |
 |-|-|-|
 | A Bernoulli number's numerator, with its sign, has the remainder that the spare calls for. | A bad grid, remainder, join or sign | Finding that remainder. It comes from the chains, which some of the other primes use too. |
 | So does each numerator in a formula. | A bad remainder or join | Finding that remainder. It comes from the same series as the others. |
 | S(x) - S(x - 1) is x^K for one fixed x of 48 bits, modulo the second spare. | A wrong series, denominator, sign or power too | Nothing |
-| A total is the formula's value at N, modulo the second spare. | A bad product in floats | Nothing |
+| A total is the formula's value at N, modulo a spare that doesn't divide N. | A bad product in floats | Nothing |
 
 Two more checks end in a panic: that an exact quotient times its factor is the number, which is
 worked out by proved long multiplication, and that each limb is in range when it's printed.

@@ -30,7 +30,8 @@ type Threads = Int where it >= 1
 
 Options is cli.Cli { threads as "-j --threads COUNT", command as "COMMAND" }
 
-// No work on a formula is ever begun for an exponent above the limit.
+// No work on a formula is ever begun for an exponent above the limit. `Exponent` sees to that, so
+// this only fails if that type is widened or left out.
 claim before power_sums.formula(exponent) { exponent <= 100_000 }
 
 fn run(command: Command) {

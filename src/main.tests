@@ -45,6 +45,25 @@ test "it prints a formula, and a total if it's given an n" with scenarios {
   })
 }
 
+test "it gives a total for an n that the usual spare divides" with scenarios {
+  with_tool(() => {
+    expect_output("sum 0 281473567424513", "S(n) = n\nS(281473567424513) = 281473567424513\n")
+    expect_output("sum 5 0", "S(n) = 1/6*n^6 + 1/2*n^5 + 5/12*n^4 - 1/12*n^2\nS(0) = 0\n")
+    expect_output(
+      "sum 2 281473567424513",
+      "S(n) = 1/3*n^3 + 1/2*n^2 + 1/6*n\n"
+        + "S(281473567424513) = 7433470078251046937011134738790623444205569\n",
+    )
+
+    expect_output(
+      "sum 3 792273691586818658759532871690",
+      "S(n) = 1/4*n^4 + 1/2*n^3 + 1/4*n^2\nS(792273691586818658759532871690) = "
+        + "98501070008590165420886000396978300950382705168055777261898674533261348598299447960634347"
+        + "402280353432293276089581571025\n",
+    )
+  })
+}
+
 test "it refuses a bad exponent or n" with scenarios {
   with_tool(() => {
     expect_refusal("sum -1 10", "K must be 0 to 100000")
@@ -86,4 +105,7 @@ test "it says when its output is lost" with scenarios {
 expect "{FailedCheck { index: 12, spare: 1_048_583 }}"
   == "B(12) failed its check modulo the spare prime 1048583"
 
-expect "{FailedSum.total}" == "the total failed its check modulo the spare prime 281473567424513"
+expect "{FailedSum.formula}"
+  == "the formula failed its check modulo the spare prime 281473567424513"
+
+expect "{FailedSum.total(101)}" == "the total failed its check modulo the spare prime 101"

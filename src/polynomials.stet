@@ -1,21 +1,11 @@
-// The terms of a polynomial with fractions for coefficients, and its values modulo a second spare
-// prime. These are for checks that share no method with the code that found the terms.
+// The terms of a polynomial with fractions for coefficients, and its values modulo a spare prime.
+// These are for checks that share no method with the code that found the terms.
 import parallel
 import ./coefficients { Coefficient }
-import ./primes
-import ./proth
 import ./reducing { Reducer }
+import ./spares
 import ./wholes { Whole }
-import ./wide { Residue }
-
-// It's too small to be a `proth.WidePrime`, so no numerator is built from it.
-pub const spare = (8_388_566 << 25) + 1
-
-claim primes.prime(spare) and spare < 1 << 48 by {
-  prove is_spare_prime == proth.passes_test(spare)
-}
-
-const is_spare_prime: Bool = proth.passes_test(spare)
+import ./wide { Modulus, Residue }
 
 pub data Term { coefficient: Coefficient, power: Size }
 
@@ -32,55 +22,65 @@ pub spec fn below(terms: [Term]) -> Int {
   first.coefficient.denominator.value() * below(terms[1..])
 }
 
-// A fraction modulo the spare.
+// A fraction modulo a spare.
 pub data Ratio { above: Residue, below: Residue }
 
-// Some terms, from the highest power down, and their coefficients modulo the spare.
+// Some terms, from the highest power down, and their coefficients modulo the usual spare.
 pub type Polynomial { pub readonly terms: List<Term>, reduced: List<Ratio> }
-  claim @reduced.size == @terms.size
-  claim every i, term in @terms {
-    @reduced[i].above == term.coefficient.numerator.value().floor_mod(spare)
-      and @reduced[i].below == term.coefficient.denominator.value().floor_mod(spare)
+  claim are_reduced(@reduced, @terms, spares.usual)
+
+spec fn are_reduced(reduced: [Ratio], terms: [Term], spare: Modulus) -> Bool {
+  reduced.size == terms.size and every i, term in terms {
+    reduced[i].above == term.coefficient.numerator.value().floor_mod(spare)
+      and reduced[i].below == term.coefficient.denominator.value().floor_mod(spare)
   }
-
-const reducer = Reducer(spare)
-
-pub fn remainder(number: Whole) -> Residue {
-  claim result == number.value().floor_mod(spare)
-
-  reducer.remainder(number)
 }
 
 pub fn Polynomial.new(take terms: List<Term>) -> Polynomial {
   claim result.terms == old terms
 
-  reduced = parallel.map(terms, term => {
-    Ratio {
-      above: remainder(term.coefficient.numerator),
-      below: remainder(term.coefficient.denominator),
-    }
-  })
-
+  reduced = reduce(terms, spares.usual)
   Polynomial { terms, reduced }
 }
 
-// Returns the value at n, modulo the spare.
-pub fn Polynomial.at(self, n: Whole) -> Ratio {
+fn reduce(terms: [Term], spare: Modulus) -> List<Ratio> {
+  claim are_reduced(result, terms, spare)
+
+  reducer = Reducer(spare)
+  parallel.map(terms, term => {
+    Ratio {
+      above: reducer.remainder(term.coefficient.numerator),
+      below: reducer.remainder(term.coefficient.denominator),
+    }
+  })
+}
+
+// Returns the value at n, modulo a spare. Any but the usual one has to reduce the terms again.
+pub fn Polynomial.at(self, n: Whole, spare: Modulus) -> Ratio {
   claim result.above == above(@terms, n.value()).floor_mod(spare)
   claim result.below == below(@terms).floor_mod(spare)
 
-  x = remainder(n)
+  if spare == spares.usual { return value_at(@terms, @reduced, n, spare) }
+  value_at(@terms, reduce(@terms, spare), n, spare)
+}
+
+fn value_at(terms: [Term], reduced: [Ratio], n: Whole, spare: Modulus) -> Ratio {
+  proved require are_reduced(reduced, terms, spare)
+  claim result.above == above(terms, n.value()).floor_mod(spare)
+  claim result.below == below(terms).floor_mod(spare)
+
+  x = Reducer(spare).remainder(n)
   var sum = Ratio { above: 0, below: 1 }, weight: Residue = 1, power = 0
-  for i, term in reverse @terms {
+  for i, term in reverse terms {
     invariant power >= 0 and weight == n.value().power(power).floor_mod(spare)
-    invariant sum.above == above(@terms[i..], n.value()).floor_mod(spare)
-    invariant sum.below == below(@terms[i..]).floor_mod(spare)
+    invariant sum.above == above(terms[i..], n.value()).floor_mod(spare)
+    invariant sum.below == below(terms[i..]).floor_mod(spare)
 
     gap = Size(term.power - power)
     proof higher_power(n.value(), power, gap, spare)
     (weight, power) = (wide.multiply(weight, wide.power(x, gap, spare), spare), term.power)
 
-    own = @reduced[i]
+    own = reduced[i]
     scaled = wide.multiply(own.above, weight, spare)
     sum = Ratio {
       above: wide.reduce(i128(scaled) * sum.below + i128(sum.above) * own.below, spare),

@@ -7,8 +7,11 @@ import parallel
 import ./coefficients { Coefficient }
 import ./digits
 import ./indexes { Exponent }
+import ./primes
 import ./products { both }
-import ./polynomials { Polynomial, Term, above, below, spare }
+import ./polynomials { Polynomial, Term, above, below }
+import ./reducing { Reducer }
+import ./spares { usual }
 import ./wholes { Whole }
 import ./wide
 
@@ -20,11 +23,14 @@ const max_runs = 16
 const sample = 141_421_356_237_309
 
 // Only a bug or faulty hardware can cause this.
-pub type FailedSum = formula | total
+pub type FailedSum = formula | total(spare: Int)
 
 pub FailedSum is Shown {
   fn text(self) -> LogLine {
-    "the {@name} failed its check modulo the spare prime {spare}"
+    match self {
+      :formula => "the formula failed its check modulo the spare prime {usual}"
+      :total(spare) => "the total failed its check modulo the spare prime {spare}"
+    }
   }
 }
 
@@ -49,12 +55,12 @@ spec fn is_one_over(term: Term, denominator: Int, power: Int) -> Bool {
     and term.power == power
 }
 
-// S(x) - S(x - 1) is x^k, modulo the spare, at the sample. With no constant term, only the true
-// formula grows like that everywhere.
+// S(x) - S(x - 1) is x^k, modulo the usual spare, at the sample. With no constant term, only the
+// true formula grows like that everywhere.
 spec fn grows_by_the_power(terms: [Term], k: Int) -> Bool {
-  below(terms).floor_mod(spare) != 0
-    and (above(terms, sample) - above(terms, sample - 1)).floor_mod(spare)
-      == (Int(sample).power(k) * below(terms)).floor_mod(spare)
+  below(terms).floor_mod(usual) != 0
+    and (above(terms, sample) - above(terms, sample - 1)).floor_mod(usual)
+      == (Int(sample).power(k) * below(terms)).floor_mod(usual)
 }
 
 pub fn formula(exponent: Exponent) -> Formula {
@@ -97,10 +103,11 @@ fn one_over(denominator: Int, power: Size) -> Term {
 fn check_growth(polynomial: Polynomial, exponent: Exponent) {
   claim succeeds == grows_by_the_power(polynomial.terms, exponent)
 
-  (now, before) = (polynomial.at(Whole.of(sample)), polynomial.at(Whole.of(sample - 1)))
-  expected = wide.multiply(wide.power(sample, exponent, spare), now.below, spare)
-  prove expected == (Int(sample).power(exponent) * below(polynomial.terms)).floor_mod(spare)
-  if now.below == 0 or (now.above - before.above).floor_mod(spare) != expected {
+  now = polynomial.at(Whole.of(sample), usual)
+  before = polynomial.at(Whole.of(sample - 1), usual)
+  expected = wide.multiply(wide.power(sample, exponent, usual), now.below, usual)
+  prove expected == (Int(sample).power(exponent) * below(polynomial.terms)).floor_mod(usual)
+  if now.below == 0 or (now.above - before.above).floor_mod(usual) != expected {
     fail FailedSum.formula
   }
 }
@@ -109,15 +116,24 @@ fn check_growth(polynomial: Polynomial, exponent: Exponent) {
 pub fn Formula.total(self, n: Whole) -> Whole {
   claim if succeeds { @is_total(n, result) }
 
+  // Every prime divides 0, so none could check this, but there's nothing to add up.
+  if n.is_zero() { return Whole.of(0) }
+
   total = unchecked_total(@polynomial.terms, n)
   @check_total(n, total)
   total
 }
 
-// Whether the total is the formula's value at n, modulo the spare.
+// S(0) is 0. Any other total is the formula's value at n, modulo a spare that divides neither n nor
+// a denominator.
 pub spec fn Formula.is_total(self, n: Whole, total: Whole) -> Bool {
-  (total.value() * below(@polynomial.terms)).floor_mod(spare)
-    == above(@polynomial.terms, n.value()).floor_mod(spare)
+  if n.value() == 0 { return total.value() == 0 }
+  spare = spares.for_total(n)
+  spares.is_spare(spare)
+    and n.value().floor_mod(spare) != 0
+    and below(@polynomial.terms).floor_mod(spare) != 0
+    and (total.value() * below(@polynomial.terms)).floor_mod(spare)
+      == above(@polynomial.terms, n.value()).floor_mod(spare)
 }
 
 // A slip of under 46 bits never passes for the total, however many times it's then multiplied by n.
@@ -132,15 +148,22 @@ pub proof fn multiplied_slips_are_caught(
   require sums.is_total(n, total), n.value() > 0, 0 < slip.abs() < 1 << 46, times >= 0
   require wrong.value() == total.value() + slip * n.value().power(times)
   claim not sums.is_total(n, wrong)
+
+  spec spare = spares.for_total(n)
+  primes.divides_no_power(spare, n.value(), times)
+  primes.divides_no_product(spare, slip, n.value().power(times))
+  primes.divides_no_product(spare, slip * n.value().power(times), below(sums.polynomial.terms))
 }
 
 fn Formula.check_total(self, n: Whole, total: Whole) {
+  require not n.is_zero()
   claim succeeds == @is_total(n, total)
 
-  expected = @polynomial.at(n)
-  if wide.multiply(polynomials.remainder(total), expected.below, spare) != expected.above {
-    fail FailedSum.total
-  }
+  spare = spares.for_total(n)
+  expected = @polynomial.at(n, spare)
+  found = wide.multiply(Reducer(spare).remainder(total), expected.below, spare)
+  prove found == (total.value() * below(@polynomial.terms)).floor_mod(spare)
+  if expected.below == 0 or found != expected.above { fail FailedSum.total(spare) }
 }
 
 fn unchecked_total(terms: [Term], n: Whole) -> Whole {

@@ -90,27 +90,27 @@ test "a formula with one wrong coefficient is refused" {
 test "a total with one wrong limb or the wrong sign is refused" {
   (sums, n) = (formula(each(0, 1, 50)), Whole.parse("123456789012345678901234567890"))
   total = sums.total(n)
-  expect sums.check_total(n, total.negated()) fails FailedSum.total
+  expect sums.check_total(n, total.negated()) fails FailedSum.total(_)
   for at in 0..total.size() {
     var limbs = copy total.limbs
     limbs[at] += 1
-    expect sums.check_total(n, Whole.trimmed(limbs)) fails FailedSum.total
+    expect sums.check_total(n, Whole.trimmed(limbs)) fails FailedSum.total(_)
   }
 }
 
 test "a total is right where n is a multiple of the spare, or one more" {
-  n = natural(spare * 3 + each(0, 1))
+  n = natural(usual * 3 + each(0, 1))
   expect formula(1).total_at(n) == n.mul(n.add(natural(1))).shr(1)
 }
 
 test "a total that's too large by n is refused, even where n is the spare" {
   (sums, n) = (formula(2), Whole.of(each(281_473_567_424_512, 281_473_567_424_513)))
-  expect sums.check_total(n, sums.total(n).plus(n)) fails FailedSum.total
+  expect sums.check_total(n, sums.total(n).plus(n)) fails FailedSum.total(_)
 }
 
-// The first few primes of the spare's form, from the spare down.
+// The first few primes of the usual spare's form, from that one down.
 fn possible_spares() -> List<Int> {
-  List.filled_by(100, i => spare - i * (3 << 25)).filter(number => proth.passes_test(number))
+  List.filled_by(100, i => usual - i * (3 << 25)).filter(number => proth.passes_test(number))
 }
 
 type Slight = Int where 1 <= it <= 1_000_000
@@ -122,16 +122,16 @@ test "a slip that's multiplied by n is refused, whichever primes divide n" (
   repeats: [u8; 5],
   slip: Slight,
 ) {
-  (sums, spares) = (formula(exponent), possible_spares())
+  (sums, divisors) = (formula(exponent), possible_spares())
   var n = Whole.of(factor)
   for i, count in repeats {
-    for _ in 0..(Int(count) + 1) % 3 { n = n.times_int(spares[i]) }
+    for _ in 0..(Int(count) + 1) % 3 { n = n.times_int(divisors[i]) }
   }
 
   total = sums.total(n)
   var error = Whole.of(slip)
   for _ in 0..=exponent + 1 {
-    expect sums.check_total(n, total.plus(error)) fails FailedSum.total
+    expect sums.check_total(n, total.plus(error)) fails FailedSum.total(_)
     error = error.times(n).negated()
   }
 }

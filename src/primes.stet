@@ -255,3 +255,35 @@ proof fn wrapped_quotient_is_exact(number: Int, odd: Int, inverse: Int, quotient
   require quotient == number * inverse % (1 << 32), quotient * odd < 1 << 32
   claim quotient * odd == number
 }
+
+// This is Euclid's lemma.
+pub proof fn divides_no_product(divisor: Int, a: Int, b: Int) {
+  require prime(divisor), a.floor_mod(divisor) != 0, b.floor_mod(divisor) != 0
+  claim (a * b).floor_mod(divisor) != 0
+
+  divides_no_small_multiple(divisor, a.floor_mod(divisor), b.floor_mod(divisor))
+}
+
+// If the prime divided a * b, then it would also divide the smaller (divisor % a) * b.
+proof fn divides_no_small_multiple(divisor: Int, a: Int, b: Int) {
+  require prime(divisor), 0 < a < divisor, 0 < b < divisor
+  claim a * b % divisor != 0
+  decreases a
+
+  if a > 1 {
+    divides_no_small_multiple(divisor, divisor % a, b)
+    if a * b % divisor == 0 {
+      division_is_unique(divisor % a * b, divisor, b - divisor / a * (a * b / divisor), 0)
+    }
+  }
+}
+
+pub proof fn divides_no_power(divisor: Int, base: Int, exponent: Int) {
+  require prime(divisor), base.floor_mod(divisor) != 0, exponent >= 0
+  claim base.power(exponent).floor_mod(divisor) != 0
+
+  if exponent > 0 {
+    divides_no_power(divisor, base, exponent - 1)
+    divides_no_product(divisor, base, base.power(exponent - 1))
+  }
+}

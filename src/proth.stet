@@ -15,6 +15,9 @@ const twos = 25
 // This is the largest c that's tried, and the others are 3 apart.
 const first_multiplier = (1 << 24) - 2
 
+// This is the gap between the numbers that are tried.
+pub const spacing = 3 << twos
+
 // Each thread tries this many at a time, and about one in 11 is prime.
 const window_size = 256
 
