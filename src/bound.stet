@@ -75,6 +75,8 @@ pub fn coefficient_bits(k: Exponent) -> List<Size> {
   var found = List<Size>(), mantissa = 1 << mantissa_bits, exponent = 0
   for j in 1..k + 1 {
     invariant 0 < mantissa <= 1 << mantissa_bits and exponent >= 0
+
+    // The bound for j - 1 is never rounded down.
     invariant is_above_falling(mantissa, exponent, k, j - 1)
 
     product = (mantissa * 53 * if j == 1 { 1 } else { k + 2 - j }).ceil_div(333)

@@ -150,7 +150,11 @@ pub proof fn multiplied_slips_are_caught(
   claim not sums.is_total(n, wrong)
 
   spec spare = spares.for_total(n)
+
+  // The spare divides none of the three factors of the gap between the two sides of the check.
   primes.divides_no_power(spare, n.value(), times)
+
+  // The slip is smaller than the spare.
   primes.divides_no_product(spare, slip, n.value().power(times))
   primes.divides_no_product(spare, slip * n.value().power(times), below(sums.polynomial.terms))
 }

@@ -76,8 +76,10 @@ proof fn no_smaller_order(root: Int, bits: Int, modulus: Int, exponent: Int) {
     power_of_power(root, 2, 1 << (bits - 1))
     no_smaller_order(root.power(2), bits - 1, modulus, exponent / 2)
   } else {
-    // One number is both a power of this one, and an odd power of -1.
+    // One number is a power of this one.
     power_of_power(root, exponent, 1 << bits)
+
+    // The same number is an odd power of -1.
     power_of_power(root, 1 << bits, exponent)
     powers_of_minus_one(root.power(1 << bits), exponent, modulus)
     power_of_remainder(root.power(exponent), 1 << bits, modulus)
