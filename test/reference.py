@@ -104,6 +104,16 @@ def check_large_power_sum(exponent, n):
     assert value % prime == expected, f"the formula for {exponent}"
 
 
+def multiple_of_most_spares():
+    """Returns the product of the first spare primes, as many as Linux allows in one argument."""
+    product, limit = 1, 10**131_071
+    for candidate in range(281_473_567_424_513, 0, -(3 << 25)):
+        if pow(3, candidate // 2, candidate) == candidate - 1:
+            if product * candidate >= limit:
+                return product
+            product *= candidate
+
+
 if sys.argv[1:2] == ["number"]:
     check_large_number(int(sys.argv[2]))
 elif sys.argv[1:2] == ["sum"]:
@@ -116,3 +126,5 @@ else:
         check_power_sum(exponent, 1000)
     for exponent, n in [(7, 7**50_000), (2000, 3**2095), (5001, 1_234_567_890_123), (10_000, 10**6)]:
         check_large_power_sum(exponent, n)
+    check_large_power_sum(5, multiple_of_most_spares())
+    check_large_power_sum(3000, 281_473_567_424_513 * 281_472_057_475_073)
