@@ -135,7 +135,10 @@ worked out by proved long multiplication, and that each limb is in range when it
   digits and the remainder modulo the denominator. No test runs a larger index whole, but the
   choice of its primes, the largest primes and the joins' largest transforms are tested alone.
 - Power sums, against adding up the powers: exactly for some exponents to 1,500, and modulo a prime
-  for a few larger ones, up to 24,000 in slow/. The longest series are tested alone.
+  for a few larger ones, up to 24,000 in slow/. For 100,000, slow/ checks just a total. The longest
+  series and the deepest joins are tested alone.
+- That a K above the limit is refused at once, with the code 2, and that `--help` gives the limit.
+- That there's a spare for every N, up to the longest product of spares that Linux allows.
 - All arithmetic in floats, including that rounding never changes a product. In the largest
   transform, on the worst limbs that a search found, the error is 0.04, and it would take 0.5.
 - That the program gives an answer at all, with no panic and no failed check.

@@ -1,7 +1,7 @@
 #!/usr/bin/env python3
 """Compares the built program with methods that it doesn't use.
 
-With `number INDEX` or `sum K N` as its arguments, it checks just that large answer.
+With `number INDEX`, `sum K N` or `total K N` as its arguments, it checks just that large answer.
 """
 import os
 import subprocess
@@ -13,6 +13,9 @@ from math import gcd, isqrt, prod
 sys.set_int_max_str_digits(0)
 setcontext(Context(prec=60, Emax=MAX_EMAX, Emin=MIN_EMIN))
 PI = Decimal("3.14159265358979323846264338327950288419716939937510582097494459")
+
+# Large power sums are checked modulo this, which has to be above the exponent + 1.
+PRIME = 100_003
 
 
 def run(*arguments):
@@ -86,22 +89,37 @@ def check_power_sum(exponent, n):
     assert evaluate(formula, n) == expected, f"the formula for {exponent}"
 
 
-def check_large_power_sum(exponent, n):
-    """Checks the formula and the total modulo a prime, which has to be above the exponent + 1."""
-    prime = 100_003
-    formula, total = run("sum", exponent, n).splitlines()
-
+def check_total(exponent, n, total):
+    """Checks the total's line modulo the prime, and returns its remainder."""
     # The powers repeat modulo the prime, and each whole round adds up to 0.
-    expected = sum(pow(i, exponent, prime) for i in range(1, n % prime + 1)) % prime
-    assert remainder(total.removeprefix(f"S({n}) = "), prime) == expected, f"the total for {exponent}"
+    expected = sum(pow(i, exponent, PRIME) for i in range(1, n % PRIME + 1)) % PRIME
+    assert remainder(total.removeprefix(f"S({n}) = "), PRIME) == expected, f"the total for {exponent}"
+    return expected
+
+
+def check_total_alone(exponent, n):
+    """Drops the formula as it's printed, since it may be too large to keep."""
+    command = [os.environ["PROGRAM"], "sum", str(exponent), str(n)]
+    with subprocess.Popen(command, stdout=subprocess.PIPE, text=True) as process:
+        while (piece := process.stdout.readline(1 << 20)) and not piece.endswith("\n"):
+            pass
+        total = process.stdout.read().strip()
+    assert process.returncode == 0, f"the exit code for {exponent}"
+    check_total(exponent, n, total)
+
+
+def check_large_power_sum(exponent, n):
+    """Checks the formula and the total modulo the prime."""
+    formula, total = run("sum", exponent, n).splitlines()
+    expected = check_total(exponent, n, total)
 
     value = 0
     for numerator, denominator, power in terms_of(formula):
         sign, below = -1 if numerator.startswith("-") else 1, int(denominator)
-        above = sign * remainder(numerator.removeprefix("-"), prime * below)
+        above = sign * remainder(numerator.removeprefix("-"), PRIME * below)
         assert gcd(above, below) == 1, f"the coefficient of n^{power} isn't in lowest terms"
-        value += above * pow(below, -1, prime) * pow(n, power, prime)
-    assert value % prime == expected, f"the formula for {exponent}"
+        value += above * pow(below, -1, PRIME) * pow(n, power, PRIME)
+    assert value % PRIME == expected, f"the formula for {exponent}"
 
 
 def multiple_of_most_spares():
@@ -118,6 +136,8 @@ if sys.argv[1:2] == ["number"]:
     check_large_number(int(sys.argv[2]))
 elif sys.argv[1:2] == ["sum"]:
     check_large_power_sum(int(sys.argv[2]), int(sys.argv[3]))
+elif sys.argv[1:2] == ["total"]:
+    check_total_alone(int(sys.argv[2]), int(sys.argv[3]))
 else:
     check_every_digit([*range(2, 2600, 38), 720, 2048, 2520, 3000])
     for index in [30_030, 110_880, 262_146]:
