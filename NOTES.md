@@ -15,7 +15,6 @@ None.
    done.
 8. I never see a total above 0 unless it has passed the check of a spare prime that had no part in
    building it and doesn't divide my N.
-9. Every request within the limits gets the same answer as before.
 
 ## Other rules
 - B(1) is -1/2.

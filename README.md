@@ -99,8 +99,8 @@ For `sum`:
 - They're all primes and all different, and the spares are primes that aren't among them. Proth's
   theorem is proved for this. Each is far above K + 2, which makes it suitable for the formula.
 - S(0) is 0. For any other N, the total's spare is a prime above 2^46 that divides neither N nor a
-  denominator. So if a total is off by a number below 2^46, or by that times any power of N, it can't
-  pass the check that the formula's true value passes.
+  denominator. So two different totals can't both pass its check if the gap between them is below
+  2^46, or is such a number times a power of N.
 
 For both:
 - The output is the checked answer to the index, or to the K and N, that was asked for, in decimal.
