@@ -15,6 +15,11 @@ None.
    done.
 8. I never see a total above 0 unless it has passed the check of a spare prime that had no part in
    building it and doesn't divide my N.
+9. Whenever a table stops, what it has printed is the beginning of the right table, with no index
+   missing, repeated or out of order. It only ends with 0 if all of it was written.
+10. Each line of a table agrees with `number` for its index, on any number of threads, and wherever
+    the table starts.
+11. Rules 2 to 4 hold for each numerator in a table, before any of its line is printed.
 
 ## Other rules
 - B(1) is -1/2.
@@ -28,4 +33,11 @@ None.
 - S(0) is 0 for every exponent. Every prime divides 0, so that total has no spare.
 - No N is refused for being a multiple of the primes that serve as spares. It only takes longer.
 - `--threads` is an upper limit: it never starts more threads than there are cores.
-- Nothing is printed until the whole answer is ready, so the answer has to fit in memory.
+- `number` and `sum` print nothing until the whole answer is ready, so it has to fit in memory. A
+  table is printed as the work goes on, and its memory doesn't keep growing with its count of lines.
+- A table never keeps a line waiting for a later number that takes seconds.
+- A table whose check fails has printed only whole lines, all from before the index that it names.
+  It may stop some lines short of that index, since close numbers are worked out together.
+- A table finds that its output is closed or full when it next writes. So it first finishes the
+  numbers that it's working on.
+- A table of denominators builds no numerator, so no spare prime checks it.
