@@ -6,6 +6,7 @@ import ./bernoulli { FailedCheck }
 import ./digits
 import ./indexes { Exponent, Index, max_exponent }
 import ./power_sums { FailedSum, Formula }
+import ./tables { Line, Table }
 import ./wholes { Whole }
 
 // A piece of output this large still fits in a cache.
@@ -19,6 +20,7 @@ data Options {
 
 type Command =
   | number(index: Index)  // print the Bernoulli number B(INDEX), in lowest terms
+  | table(Table)          // print each index from FIRST to LAST, and its Bernoulli number
   // print the formula for 1^K + 2^K + ... + n^K (K is 0 to 100000), and its total for n = N
   | sum(k: Exponent, n: Digits?)
 
@@ -37,13 +39,16 @@ claim before power_sums.formula(exponent) { exponent <= 100_000 }
 fn run(command: Command) {
   // It answers the request that it was given, once, and only succeeds if that's been printed.
   claim before print_number(index) { command == :number(index) }
+  claim before print_table(table) { command == :table(table) }
   claim before print_sum(exponent, last) { command == :sum(exponent, last) }
-  claim print_number.calls.size + print_sum.calls.size <= 1
-  claim succeeds == ((print_number returned _) or (print_sum returned _))
-  claim never uses Stdout except [print_number, print_sum]
+  claim print_number.calls.size + print_table.calls.size + print_sum.calls.size <= 1
+  claim succeeds
+    == ((print_number returned _) or (print_table returned _) or (print_sum returned _))
+  claim never uses Stdout except [print_number, print_table, print_sum]
 
   match command {
     :number(index) => print_number(index)
+    :table(table) => print_table(table)
     :sum(exponent, last) => print_sum(exponent, last)
   }
 }
@@ -61,6 +66,22 @@ fn print_number(index: Index) {
   claim never uses Stdout except [io.write_stdout]
 
   io.write_stdout(bernoulli.number(index).line())
+}
+
+// Writes whole lines, and keeps none waiting while it works on later ones.
+fn print_table(table: Table) {
+  var text = List<u8>()
+  for row in 0..table.size() {
+    index = table.index(row)
+    if text.size >= piece_size or (indexes.takes_work(index) and not text.is_empty()) {
+      io.write_stdout(text)
+      text.clear()
+    }
+
+    Line { index, number: bernoulli.number(index) }.append_to(edit text)
+  }
+
+  io.write_stdout(text)
 }
 
 fn print_sum(exponent: Exponent, last: Digits?) {

@@ -34,6 +34,44 @@ test "it refuses a bad index or number of threads" with scenarios {
   })
 }
 
+test "it prints a table" with scenarios {
+  with_tool(() => {
+    expect_output(
+      "table 0 12",
+      "0 1\n1 -1/2\n2 1/6\n3 0\n4 -1/30\n5 0\n6 1/42\n7 0\n8 -1/30\n9 0\n10 5/66\n11 0\n"
+        + "12 -691/2730\n",
+    )
+
+    expect_output("table 12 12", "12 -691/2730\n")
+    expect_output("table 0 0", "0 1\n")
+  })
+}
+
+test "a table's steps don't pass its last index" with scenarios {
+  with_tool(() => {
+    expect_output(
+      "--threads 3 table 32 110 --step 36",
+      "32 -7709321041217/510\n68 -78773130858718728141909149208474606244347001/30\n"
+        + "104 -3195336313638300112871033527961742746711896060782727383271034701628495683655497212"
+        + "24053/1590\n",
+    )
+
+    expect_output("table 1 100000000 --step 99999998", "1 -1/2\n99999999 0\n")
+    expect_output("table 2 100000000 --step 100000000", "2 1/6\n")
+  })
+}
+
+test "it refuses a bad table" with scenarios {
+  with_tool(() => {
+    expect_refusal("table 5 4", "FIRST is above LAST")
+    expect_refusal("table 5", "too few arguments for FIRST LAST: expected 2")
+    expect_refusal("table -1 4", "FIRST must be 0 to 100000000")
+    expect_refusal("table 0 100000001", "LAST must be 0 to 100000000")
+    expect_refusal("table 0 ten", "LAST has to be an integer")
+    expect_refusal("table 0 10 --step {each(-1, 0, 100_000_001)}", "--step must be 1 to 100000000")
+  })
+}
+
 test "it prints a formula, and a total if it's given an n" with scenarios {
   with_tool(() => {
     expect_output("sum 1", "S(n) = 1/2*n^2 + 1/2*n\n")
@@ -96,7 +134,7 @@ test "the help gives the exponent's limit" with scenarios {
 
 test "it says when its output is lost" with scenarios {
   with_tool(() => {
-    process = start_command("number 12")
+    process = start_command(each("number 12", "table 12 12", "table 0 100000000"))
     process.close_output()
     expect process.wait_for_exit(1m) == 3
   })
