@@ -1,4 +1,5 @@
 // Assembles a Bernoulli number from its remainders modulo small primes.
+import big { Nat }
 import parallel
 import ./bound
 import ./denominators
@@ -39,6 +40,24 @@ pub fn number(index: Index) -> Fraction {
   if index % 2 == 1 { return Fraction.of(0, 1) }
 
   even_number(index)
+}
+
+// Returns just the denominator of B(index), which takes no remainders.
+pub fn denominator_alone(index: Index) -> Nat {
+  claim result.value() == denominator_of(index)
+
+  if indexes.takes_work(index) { return denominators.denominator(index) }
+  Nat.from_u64(if index == 1 { 2 } else { 1 })
+}
+
+pub spec fn denominator_of(index: Index) -> Int {
+  if index == 1 {
+    2
+  } else if index % 2 == 1 {
+    1
+  } else {
+    denominators.product_by_rule(index, index)
+  }
 }
 
 fn even_number(index: EvenIndex) -> Fraction {

@@ -12,6 +12,7 @@ test "the first 301 numbers are those of the plain method" {
     found = number(index)
     expect plain.value_of(found.numerator.limbs) == expected.numerator
     expect found.denominator == expected.denominator
+    expect denominator_alone(index) == expected.denominator
   }
 }
 

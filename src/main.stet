@@ -6,7 +6,7 @@ import ./bernoulli { FailedCheck }
 import ./digits
 import ./indexes { Exponent, Index, max_exponent }
 import ./power_sums { FailedSum, Formula }
-import ./tables { Line, Table }
+import ./tables { Table }
 import ./wholes { Whole }
 
 // A piece of output this large still fits in a cache.
@@ -78,7 +78,7 @@ fn print_table(table: Table) {
       text.clear()
     }
 
-    Line { index, number: bernoulli.number(index) }.append_to(edit text)
+    table.line(index).append_to(edit text)
   }
 
   io.write_stdout(text)

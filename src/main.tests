@@ -61,6 +61,24 @@ test "a table's steps don't pass its last index" with scenarios {
   })
 }
 
+test "a table may have only numerators, or only denominators" with scenarios {
+  with_tool(() => {
+    expect_output(
+      "table 1 22 --step 3 --only numerator",
+      "1 -1\n4 -1\n7 0\n10 5\n13 0\n16 -3617\n19 0\n22 854513\n",
+    )
+
+    expect_output("table 0 0 --only numerator", "0 1\n")
+    expect_output("table 0 4 --only denominator", "0 1\n1 2\n2 6\n3 1\n4 30\n")
+    expect_output("table 0 24 --only denominator --step 12", "0 1\n12 2730\n24 2730\n")
+    expect_output(
+      "table 99999996 100000000 --only denominator",
+      "99999996 54591810\n99999997 1\n99999998 282\n99999999 1\n"
+        + "100000000 394815332706046542049668428841497001870\n",
+    )
+  })
+}
+
 test "it refuses a bad table" with scenarios {
   with_tool(() => {
     expect_refusal("table 5 4", "FIRST is above LAST")
@@ -69,6 +87,7 @@ test "it refuses a bad table" with scenarios {
     expect_refusal("table 0 100000001", "LAST must be 0 to 100000000")
     expect_refusal("table 0 ten", "LAST has to be an integer")
     expect_refusal("table 0 10 --step {each(-1, 0, 100_000_001)}", "--step must be 1 to 100000000")
+    expect_refusal("table 0 10 --only sign", "--only has to be one of numerator, denominator")
   })
 }
 

@@ -1,17 +1,24 @@
 // Which lines a table of Bernoulli numbers has, and how they're printed.
+import big { Nat }
 import cli
+import ./bernoulli
+import ./digits
 import ./fractions { Fraction }
 import ./indexes { Index, max_index }
 
 pub type Step = Int where 1 <= it <= max_index
+pub type Part = numerator | denominator
 
 pub data Table {
   first: Index,
   last: Index,
   step: Step = 1,  // list only FIRST, FIRST + STEP and so on
+  only: Part?,     // print just this part of each number
 } where first <= last, "FIRST is above LAST"
 
-pub Table is cli.Cli { first as "FIRST", last as "LAST", step as "--step STEP" }
+pub Table is cli.Cli {
+  first as "FIRST", last as "LAST", step as "--step STEP", only as "--only PART"
+}
 
 // Returns the number of lines.
 pub fn Table.size(self) -> Size {
@@ -28,14 +35,41 @@ pub fn Table.index(self, row: Size) -> Index {
   @first + row * @step
 }
 
-pub data Line { index: Index, number: Fraction }
+pub data Line { index: Index, value: Value }
 
-pub spec fn Line.written(self) -> [u8] { decimal(@index) + [' '] + @number.written() }
+// What a line shows. A numerator keeps its denominator, which its check depends on.
+pub type Value = number(Fraction) | numerator(Fraction) | denominator(Nat)
+
+// Works out one line by itself.
+pub fn Table.line(self, index: Index) -> Line {
+  value: Value = match @only {
+    none => :number(bernoulli.number(index))
+    some(:numerator) => :numerator(bernoulli.number(index))
+    some(:denominator) => :denominator(bernoulli.denominator_alone(index))
+  }
+
+  Line { index, value }
+}
+
+pub spec fn Line.written(self) -> [u8] {
+  decimal(@index) + [' '] + match @value {
+    :number(fraction) => fraction.written()
+    :numerator(fraction) => signed_decimal(fraction.numerator.value()) + ['\n']
+    :denominator(number) => decimal(number.value()) + ['\n']
+  }
+}
 
 pub fn Line.append_to(self, edit text: List<u8>) {
   claim text == old text + @written()
 
   text.extend_number(@index, 10)
   text.push(' ')
-  text.extend(@number.line())
+  match @value {
+    :number(fraction) => text.extend(fraction.line())
+    :numerator(fraction) => {
+      digits.append_signed(edit text, fraction.numerator)
+      text.push('\n')
+    }
+    :denominator(number) => text.extend("{number.decimal()}\n")
+  }
 }
