@@ -8,16 +8,28 @@ import ./primes { product }
 pub fn denominator(index: EvenIndex) -> Nat {
   claim result.value() == product_by_rule(index, index)
 
-  var found = Nat.from_u64(1)
-  for divisor in 1..index + 1 {
-    invariant found.value() == product_by_rule(index, divisor - 1)
+  // Each divisor above `middle` is the partner of one that's at most the square root.
+  root = index.isqrt()
+  middle = index / (root + 1)
+  var low = Nat.from_u64(1), high = Nat.from_u64(1)
+  for divisor in 1..root + 1 {
+    invariant low.value() == product_by_rule(index, min(divisor - 1, middle))
+    invariant high.value() * product_by_rule(index, index / divisor)
+      == product_by_rule(index, index)
 
-    if index % divisor == 0 and primes.is_prime(divisor + 1) {
-      found = found.mul(Nat.from_u64(u64(divisor + 1)))
-    }
+    proof only_partners_count(index, divisor, index / divisor)
+    if u32(index) % u32(divisor) != 0 { continue }
+    if divisor <= middle { multiply_if_prime(edit low, divisor + 1) }
+    multiply_if_prime(edit high, index / divisor + 1)
   }
 
-  found
+  low.mul(high)
+}
+
+fn multiply_if_prime(edit found: Nat, number: Word) {
+  claim found.value() == (old found).value() * if primes.prime(number) { number } else { 1 }
+
+  if primes.is_prime(number) { found = found.mul(Nat.from_u64(u64(number))) }
 }
 
 // The product of each prime that's one more than a divisor of `index`, for divisors up to `last`.
@@ -176,6 +188,19 @@ proof fn one_digit(a: Int, b: Int, carry: Int, prime: Int) {
     a / prime + b / prime + next,
     a % prime + b % prime + carry - next * prime,
   )
+}
+
+// Between the quotients by two numbers in a row, the only divisor is the first one's partner.
+proof fn only_partners_count(index: Int, divisor: Int, last: Int) {
+  require index >= 1, divisor >= 1, index / (divisor + 1) <= last <= index / divisor
+
+  spec factor = if last * divisor == index and primes.prime(last + 1) { last + 1 } else { 1 }
+  claim product_by_rule(index, last) == factor * product_by_rule(index, index / (divisor + 1))
+
+  if last > index / (divisor + 1) {
+    only_partners_count(index, divisor, last - 1)
+    prove if index % last == 0 { index / last == divisor }
+  }
 }
 
 proof fn only_primes_count(k: Int, j: Int, low: Int, high: Int) {

@@ -9,6 +9,11 @@ test "a denominator may be too large for a word" {
   expect "{denominator(1_000_000)}" == "936123257411127577818510"
 }
 
+// A square's root is its own partner.
+test "a divisor that's the square root counts once" {
+  expect "{denominator(36)}" == "1919190" and "{denominator(100)}" == "33330"
+}
+
 test "each coefficient has the plain method's denominator" {
   numbers = plain.numbers_up_to(130)
   for k in 0..=130 {
