@@ -95,6 +95,27 @@ fn even_number(index: EvenIndex) -> Fraction {
   fraction
 }
 
+// Checks a number that was built from wide primes. The spare's remainder owes nothing to their
+// series.
+pub fn checked(index: EvenIndex, take fraction: Fraction) -> Fraction {
+  proved require fraction.denominator.value() == denominators.product_by_rule(index, index)
+  claim if succeeds { is_checked(index, result) }
+
+  check(index, fraction, selection.word_spare(index))
+  fraction
+}
+
+// Whether this is one of the known numbers, or has the denominator of the divisibility rule and has
+// passed the check of the spare for either kind of primes.
+pub spec fn is_checked(index: Index, fraction: Fraction) -> Bool {
+  if index == 0 { return fraction.is_just(1, 1) }
+  if index == 1 { return fraction.is_just(-1, 2) }
+  if index % 2 == 1 { return fraction.is_just(0, 1) }
+  fraction.denominator.value() == denominators.product_by_rule(index, index)
+    and (agrees_with_spare(index, fraction, spare_for(index))
+      or agrees_with_spare(index, fraction, selection.word_spare(index)))
+}
+
 spec fn spare_for(index: EvenIndex) -> Divisor {
   selection.select(index, denominators.denominator(index)).spare
 }

@@ -35,13 +35,26 @@ pub fn numerator_bits(index: EvenIndex, denominator: Nat) -> Size {
   growth + denominator.bit_length() + 2
 }
 
-// Returns a power of two that's at least n! * (53/333)^n, as its exponent.
-fn growth_bits(n: EvenIndex) -> Size {
-  claim factorial(n) * Int(53).power(n) <= (1 << result) * Int(333).power(n)
+// Returns a number of bits that's enough for four times the numerator of any B(n) up to B(last), if
+// it has one of these denominators.
+pub fn shared_bits(last: EvenIndex, denominators: [Nat]) -> Size {
+  claim every n in 1..last + 1 {
+    every denominator in denominators { exceeds_bound(1 << result, n, 4 * denominator.value()) }
+  }
+
+  growth = growth_bits(last)
+  widest = denominators.map(denominator => denominator.bit_length()).max() else 0
+  growth + widest + 4
+}
+
+// Returns a power of two that's at least n! * (53/333)^n for each n up to `last`, as its exponent.
+fn growth_bits(last: EvenIndex) -> Size {
+  claim every n in 1..last + 1 { covers_growth(result, n) }
 
   var mantissa = 1 << mantissa_bits, exponent = 0
-  for done in 0..n {
+  for done in 0..last {
     invariant 0 < mantissa <= 1 << mantissa_bits and exponent >= 0
+    invariant every n in 1..done + 1 { covers_growth(exponent, n) }
 
     // The product so far is at most mantissa * 2^(exponent - mantissa_bits).
     invariant is_above_growth(mantissa, exponent, done)
@@ -54,6 +67,10 @@ fn growth_bits(n: EvenIndex) -> Size {
   }
 
   exponent
+}
+
+spec fn covers_growth(bits: Int, n: Int) -> Bool {
+  bits >= 0 and factorial(n) * Int(53).power(n) <= (1 << bits) * Int(333).power(n)
 }
 
 // The coefficient that B(j) makes in the formula for the exponent k is

@@ -153,6 +153,14 @@ pub fn select_wide(bits: [Size], step: Size) -> WideSelection {
   WideSelection { primes: available[..count], counts, spare: available[count] }
 }
 
+// Returns a spare for a numerator that's built from wide primes. It's a word, so it isn't one of
+// them.
+pub fn word_spare(index: EvenIndex) -> Divisor {
+  claim primes.prime(result) and suitable(index, result) and result > 1_000_000
+
+  next_suitable_prime(index, min_spare)
+}
+
 pub spec fn are_distinct_primes(joined: [Int], spare: Int) -> Bool {
   primes.prime(spare)
     and proth.is_decreasing(joined)

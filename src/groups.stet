@@ -1,0 +1,167 @@
+// Many Bernoulli numbers at once, from the same primes.
+//
+// The series of `coefficients` gives the remainders of all of them modulo a prime. That costs as
+// much for a few numbers as for every one up to the last, so it only pays if there are many.
+import big { Nat }
+import parallel
+import cpu/simd512
+import ./batch_joining { Forest, Root }
+import ./bernoulli
+import ./bound
+import ./denominators { product_by_rule }
+import ./fractions { Fraction }
+import ./indexes { max_exponent }
+import ./primes { product }
+import ./proth { WidePrime }
+import ./rows { Moduli, Row, lanes, plus, repeated, row }
+import ./selection
+import ./series
+import ./wholes { Whole }
+
+// The series and the joins go as far as the largest formula takes them.
+pub type Member = Int where 2 <= it <= max_exponent and it % 2 == 0
+
+// A series takes up to 25 MB, so no more than this many are worked on at once.
+const max_series = 32
+
+// `remainders` has a list for each eight primes, with a row for each member.
+pub type Group {
+  pub readonly members: List<Member>,
+  denominators: List<Nat>,
+  forest: Forest,
+  root: Root,
+  remainders: List<List<Row>>,
+}
+  // Each denominator follows the divisibility rule.
+  claim @denominators.size == @members.size
+  claim every i, index in @members { @denominators[i].value() == product_by_rule(index, index) }
+
+  claim every index in @members { are_fit_for(@forest.primes_under(@root), index) }
+
+// Whether these are different primes, that suit the series and multiply to more than four times the
+// bound on the numerator. A join needs over twice, since it finds the sign too.
+spec fn are_fit_for(joined: [Int], index: Int) -> Bool {
+  proth.is_decreasing(joined)
+    and (every prime in joined { primes.prime(prime) and prime > index + 2 })
+    and bound.exceeds_bound(product(joined), index, 4 * product_by_rule(index, index))
+}
+
+// Finds the members' remainders.
+pub fn Group.new(take members: List<Member>) -> Group {
+  claim result.members == old members
+
+  last = members.max() else panic("a group has members")
+  below = parallel.map(members, index => denominators.denominator(index))
+  chosen = selection.select_wide([bound.shared_bits(last, below)], batch_joining.leaf_size)
+  forest = Forest(chosen.primes)
+
+  var remainders = List.filled(forest.primes.size / lanes, List<Row>())
+  remainders.parallel_chunks(remainders.size.ceil_div(max_series), (first, edit part) => {
+    for i in 0..part.size {
+      part[i] = remainders_of(members, below, last, forest.primes.chunk(first + i, lanes))
+    }
+  })
+
+  root = forest.root(forest.primes.size)
+  Group { members, denominators: below, forest, root, remainders }
+}
+
+// Returns the numerators' remainders, with a prime in each lane. Zeros follow them, so that a batch
+// can start at any member.
+simd fn remainders_of(
+  members: [Member],
+  below: [Nat],
+  last: Member,
+  few: [WidePrime],
+) -> List<Row> {
+  simd512.enable()
+  moduli = Moduli(row(lane => F64(few[lane])))
+
+  // To avoid dividing, this is the series over its last term.
+  var terms = List.filled(last / 2 + 1, repeated(1.0)), term = repeated(1.0)
+  for t in reverse 0..last / 2 {
+    term = moduli.multiply(term, repeated(F64((2 * t + 3) * (2 * t + 4))))
+    terms[t] = term
+  }
+
+  // B(2t) is -2t * (2t - 2)! times term t of the true reciprocal.
+  var numbers = series.reciprocal(moduli, terms), scale = term
+  for t in 1..=last / 2 {
+    numbers[t] = moduli.multiply(moduli.multiply(numbers[t], repeated(F64(-2 * t))), scale)
+    scale = moduli.multiply(scale, repeated(F64((2 * t - 1) * 2 * t)))
+  }
+
+  var found = List.filled(members.size + lanes - 1, repeated(0.0))
+  for i, index in members {
+    found[i] = moduli.multiply(numbers[index / 2], reduced(moduli, below[i]))
+  }
+
+  found
+}
+
+inline fn reduced(moduli: Moduli, number: Nat) -> Row {
+  var rest = repeated(0.0)
+  for limb in reverse number.limbs {
+    for half in [u32(limb >> 32), u32.wrap(limb)] {
+      rest = plus(moduli.multiply(rest, repeated(F64(1 << 32))), repeated(F64(half)))
+    }
+  }
+
+  rest
+}
+
+// Returns the Bernoulli numbers of the members `from..to`.
+pub fn Group.numbers(self, from: Size, to: Size) -> List<Fraction> {
+  require from <= to <= @members.size
+  claim if succeeds { result.size == to - from and @has_passed(result, from) }
+  claim never uses Forest.join except [Group.join]
+
+  batches = parallel.filled_by((to - from).ceil_div(lanes), i => {
+    @batch(from + i * lanes, min(from + (i + 1) * lanes, to))
+  })
+
+  var all = List<Fraction>()
+  for at, batch in take batches {
+    invariant all.size == min(at * lanes, to - from) and @has_passed(all, from)
+
+    all.append(batch)
+  }
+
+  all
+}
+
+// Whether these are the checked numbers of the members from the place `first` on.
+pub spec fn Group.has_passed(self, numbers: [Fraction], first: Int) -> Bool {
+  every i, number in numbers {
+    @members.get(first + i) is some(index) and bernoulli.is_checked(index, number)
+  }
+}
+
+fn Group.batch(self, from: Size, to: Size) -> List<Fraction> {
+  require from < to <= min(from + lanes, @members.size)
+  claim if succeeds { result.size == to - from and @has_passed(result, from) }
+
+  var found = List<Fraction>()
+  for i, numerator in take @join(from, to) {
+    invariant found.size == i and @has_passed(found, from)
+
+    fraction = Fraction { numerator, denominator: @denominators[from + i] }
+    found.push(bernoulli.checked(@members[from + i], fraction))
+  }
+
+  found
+}
+
+// Every join goes through here, and has to be shown to have the right primes.
+fn Group.join(self, from: Size, to: Size) -> List<Whole> {
+  require from < to <= min(from + lanes, @members.size)
+  proved require every index in @members[from..to] {
+    are_fit_for(@forest.primes_under(@root), index)
+  }
+
+  claim result.size == to - from
+
+  var numerators = @forest.join(@root, at => @remainders[at][from..])
+  numerators.remove_range(to - from, lanes)
+  numerators
+}
