@@ -110,6 +110,8 @@ inline fn reduced(moduli: Moduli, number: Nat) -> Row {
   rest
 }
 
+pub fn Group.place_of(self, index: Int) -> Size? { @members.find_where(member => member == index) }
+
 // Returns the Bernoulli numbers of the members `from..to`.
 pub fn Group.numbers(self, from: Size, to: Size) -> List<Fraction> {
   require from <= to <= @members.size

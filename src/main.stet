@@ -5,6 +5,7 @@ import io
 import ./bernoulli { FailedCheck }
 import ./digits
 import ./indexes { Exponent, Index, max_exponent }
+import ./listing { Lister }
 import ./power_sums { FailedSum, Formula }
 import ./tables { Table }
 import ./wholes { Whole }
@@ -70,15 +71,15 @@ fn print_number(index: Index) {
 
 // Writes whole lines, and keeps none waiting while it works on later ones.
 fn print_table(table: Table) {
-  var text = List<u8>()
+  var lister = Lister(table), text = List<u8>()
   for row in 0..table.size() {
     index = table.index(row)
-    if text.size >= piece_size or (indexes.takes_work(index) and not text.is_empty()) {
+    if text.size >= piece_size or not (lister.is_ready(index) or text.is_empty()) {
       io.write_stdout(text)
       text.clear()
     }
 
-    table.line(index).append_to(edit text)
+    lister.line(index).append_to(edit text)
   }
 
   io.write_stdout(text)

@@ -40,15 +40,32 @@ pub data Line { index: Index, value: Value }
 // What a line shows. A numerator keeps its denominator, which its check depends on.
 pub type Value = number(Fraction) | numerator(Fraction) | denominator(Nat)
 
+// Whether a line shows the part that was asked for, of a number that has passed its check.
+pub spec fn Table.is_right(self, line: Line) -> Bool {
+  match line.value {
+    :number(fraction) => @only is none and bernoulli.is_checked(line.index, fraction)
+    :numerator(fraction) => @only is some(:numerator) and bernoulli.is_checked(line.index, fraction)
+    :denominator(number) =>
+      @only is some(:denominator) and number.value() == bernoulli.denominator_of(line.index)
+  }
+}
+
 // Works out one line by itself.
 pub fn Table.line(self, index: Index) -> Line {
-  value: Value = match @only {
-    none => :number(bernoulli.number(index))
-    some(:numerator) => :numerator(bernoulli.number(index))
-    some(:denominator) => :denominator(bernoulli.denominator_alone(index))
+  claim if succeeds { result.index == index and @is_right(result) }
+
+  if @only is some(:denominator) {
+    return Line { index, value: :denominator(bernoulli.denominator_alone(index)) }
   }
 
-  Line { index, value }
+  @line_with(index, bernoulli.number(index))
+}
+
+pub fn Table.line_with(self, index: Index, take number: Fraction) -> Line {
+  proved require bernoulli.is_checked(index, number) and @only is not some(:denominator)
+  claim result.index == index and @is_right(result)
+
+  Line { index, value: if @only is none { :number(number) } else { :numerator(number) } }
 }
 
 pub spec fn Line.written(self) -> [u8] {

@@ -1,0 +1,112 @@
+// Works out a table's lines, some at a time. The choices here only decide the time and the memory,
+// since each way gives the same line.
+import parallel
+import ./bernoulli
+import ./fractions { Fraction }
+import ./groups { Group, Member }
+import ./indexes { Index, max_exponent, takes_work }
+import ./tables { Line, Table }
+
+// This many lines come out before any has to wait for a group.
+const first_lines = 16
+
+// This many denominators are found at a time, and this many of a group's numbers.
+const denominators_at_once = 4_096
+const numbers_at_once = 256
+
+// A group's remainders take about two bytes for each of its members, times its last index.
+const max_area = 400_000_000
+
+// `ready` has the next lines that take work.
+pub type Lister { pub readonly table: Table, ready: Deque<Line>, group: Group? }
+  claim every line in @ready { @table.is_right(line) }
+
+pub fn Lister.new(table: Table) -> Lister {
+  claim result.table == table
+
+  Lister { table, ready: Deque(), group: none }
+}
+
+// Whether the line for this index can be had with no wait.
+pub fn Lister.is_ready(self, index: Index) -> Bool {
+  not takes_work(index) or @ready.first()?.index == index
+}
+
+// Returns the line for one of the table's indexes. That's fastest if they're asked for in order.
+pub fn Lister.line(edit self, index: Index) -> Line {
+  require @table.first <= index <= @table.last
+  claim @table == old @table
+  claim if succeeds { result.index == index and @table.is_right(result) }
+
+  if not takes_work(index) { return @table.line(index) }
+  if not @is_ready(index) {
+    @ready.clear()
+    for line in take @lines_from(index) { @ready.push_back(line) }
+  }
+
+  @ready.pop_front() else panic("the line is ready")
+}
+
+// Returns the line for this even index, and any later ones that are best worked out with it.
+fn Lister.lines_from(edit self, index: Index) -> List<Line> {
+  require index <= @table.last, takes_work(index)
+  claim @table == old @table
+  claim if succeeds {
+    result.first()?.index == index and every line in result { @table.is_right(line) }
+  }
+
+  if @table.only is some(:denominator) {
+    count = min((@table.last - index) / gap(@table) + 1, denominators_at_once)
+    return parallel.filled_by(count, i => @table.line(index + i * gap(@table)))
+  }
+
+  if @group?.place_of(index) is none {
+    // There's only room for one group, so the old one goes first.
+    @group = none
+    @group = members_from(@table, index).map(members => Group(members))
+  }
+
+  group = @group else return [@table.line(index)]
+  from = group.place_of(index) else panic("the group has this index")
+  var lines = List<Line>()
+  for i, number in take group.numbers(from, min(from + numbers_at_once, group.members.size)) {
+    lines.push(@table.line_with(group.members[from + i], number))
+  }
+
+  lines
+}
+
+// The distance from one even index in the table to the next.
+fn gap(table: Table) -> Int {
+  if table.step % 2 == 0 { table.step } else { 2 * table.step }
+}
+
+// Returns the members of a group that starts at this even index, or none if one at a time is
+// better.
+fn members_from(table: Table, index: Index) -> List<Member>? {
+  require index <= table.last, takes_work(index)
+  claim if result is some(members) { members.first() == index }
+
+  if index > max_exponent or index < table.first + first_lines * table.step { return none }
+
+  count = (group_end(table, index) - index) / gap(table) + 1
+  members = List.filled_by(count, i => Member(index + i * gap(table)))
+
+  // By measurement, a group takes less time than last/400 + 4 numbers of its last one's size.
+  last = members[count - 1]
+  if members.sum() >= last * (last / 400 + 4) { members } else { none }
+}
+
+// Each group pays for a series up to its last index, so they're laid out from the end of the table,
+// where that costs most. Each number takes as many primes as the last, so none is under half of it.
+fn group_end(table: Table, index: Member) -> Int {
+  require index <= table.last
+  claim index <= result <= min(table.last, max_exponent)
+
+  var end = min(table.last, max_exponent)
+  loop {
+    earlier = max(end / 2, end - max_area / end * gap(table))
+    if earlier < index { return end }
+    end = earlier
+  }
+}

@@ -1,0 +1,89 @@
+import ./plain
+import ./tables { Part }
+
+type Small = Int where 0 <= it <= 120
+
+fn text_of(table: Table) -> Text {
+  var lister = Lister(table), text = List<u8>()
+  for row in 0..table.size() { lister.line(table.index(row)).append_to(edit text) }
+  text.into_text() else panic("a table is ASCII")
+}
+
+fn plain_text(table: Table) -> Text {
+  numbers = plain.numbers_up_to(table.last)
+  var text = ""
+  for index in table.first..=table.last by table.step {
+    plain.Ratio { numerator, denominator } = numbers[index]
+    text.add(match table.only {
+      none if denominator.to_u64() != 1 => "{index} {numerator}/{denominator}\n"
+      none | some(:numerator) => "{index} {numerator}\n"
+      some(:denominator) => "{index} {denominator}\n"
+    })
+  }
+
+  text
+}
+
+// Returns the groups that a table is cut into, with each number that's found by itself as a group
+// of one.
+fn groups_of(table: Table) -> List<List<Int>> {
+  var found = List<List<Int>>(), done = 0
+  for index in table.first..=table.last by table.step {
+    if index <= done or index % 2 == 1 { continue }
+    members: List<Int> = members_from(table, index)?.map(member => Int(member)) else [index]
+    done = members[members.size - 1]
+    found.push(members)
+  }
+
+  found
+}
+
+test "any table is that of the plain method" (a: Small, b: Small, stride: u8, only: Part?) {
+  table = Table { first: min(a, b), last: max(a, b), step: 1 + stride % 6, only }
+  expect text_of(table) == plain_text(table)
+}
+
+test "so is a table that has several groups" {
+  table = Table { first: each(0, 1), last: 300, step: each(1, 3), only: each(none, :numerator) }
+  expect groups_of(table).count(members => members.size > 1) >= 2
+  expect text_of(table) == plain_text(table)
+}
+
+test "a group that's joined in several pieces has the lines of single numbers" {
+  table = Table { first: 600, last: 1_201, only: none }
+  expect groups_of(table).any(members => members.size > numbers_at_once)
+
+  var expected = List<u8>()
+  for index in 600..=1_201 {
+    expected.extend(concat(["{index} ", bernoulli.number(index).line()]))
+  }
+
+  expect text_of(table).bytes == expected
+}
+
+test "a line is right even if it's asked for out of order" (asked: List<Small>) {
+  table = Table { first: 0, last: 120, only: none }
+  expected = plain_text(table)
+  var lister = Lister(table)
+  for index in asked {
+    var text = List<u8>()
+    lister.line(index).append_to(edit text)
+    expect text == "{expected.lines()[index]}\n".bytes
+  }
+}
+
+test "a long table has few groups, and each fits in memory" {
+  found = groups_of(Table { first: 0, last: each(10_000, 65_537, 100_000), only: none })
+  expect found.size < 32
+  expect found.all(members => members.size * members[members.size - 1] <= max_area)
+}
+
+test "short, sparse and large tables are worked out a number at a time" {
+  (first, last, step) = each((99_990, 100_000, 1), (0, 100_000, 20_000), (1_000_000, 1_010_000, 1))
+  expect groups_of(Table { first, last, step, only: none }).all(members => members.size == 1)
+}
+
+test "a table's first lines don't wait for a group" {
+  found = groups_of(Table { first: 90_000, last: 100_000, only: none })
+  expect found[..8].all(members => members.size == 1) and found[8].size > 1
+}
