@@ -44,6 +44,14 @@ pub fn shared_bits(last: EvenIndex, denominators: [Nat]) -> Size {
 
   growth = growth_bits(last)
   widest = denominators.map(denominator => denominator.bit_length()).max() else 0
+  prove every n in 1..last + 1 {
+    every denominator in denominators {
+      exceeds_bound(1 << (growth + widest + 4), n, 4 * denominator.value())
+    }
+  } by {
+    width_adds_to_growth(growth, n, denominator, widest)
+  }
+
   growth + widest + 4
 }
 
@@ -63,7 +71,12 @@ fn growth_bits(last: EvenIndex) -> Size {
     excess = max(product.bit_width() - mantissa_bits, 0)
     rounded = ((product - 1) >> excess) + 1
     proof rounding_up_stays_above(mantissa, exponent, done, rounded, excess)
+    prove every n in 1..done + 1 { covers_growth(exponent + excess, n) } by {
+      more_bits_cover_growth(exponent, excess, n)
+    }
+
     (mantissa, exponent) = (rounded, exponent + excess)
+    proof exponent_covers_growth(mantissa, exponent, done + 1)
   }
 
   exponent
@@ -137,6 +150,30 @@ proof fn rounding_up_stays_above(mantissa: Int, exponent: Int, n: Int, rounded: 
   prove growth * (53 * (n + 1)) <= mantissa * scale * (53 * (n + 1))
 }
 
+proof fn exponent_covers_growth(mantissa: Int, exponent: Int, n: Int) {
+  require n >= 0, mantissa <= 1 << mantissa_bits, is_above_growth(mantissa, exponent, n)
+  claim covers_growth(exponent, n)
+}
+
+proof fn more_bits_cover_growth(bits: Int, more: Int, n: Int) {
+  require n >= 0, more >= 0, covers_growth(bits, n)
+  claim covers_growth(bits + more, n)
+
+  shift_of_sum(bits, more)
+}
+
+proof fn width_adds_to_growth(growth: Int, n: Int, denominator: Nat, width: Int) {
+  require n >= 0, covers_growth(growth, n), denominator.bit_length() <= width
+  claim exceeds_bound(1 << (growth + width + 4), n, 4 * denominator.value())
+
+  big.bit_size_upper_bound(denominator.value())
+  power_of_two_is_shift(denominator.bit_length())
+  shift_of_sum(denominator.bit_length(), width - denominator.bit_length())
+  prove denominator.value() < 1 << width
+  shift_of_sum(growth, width)
+  shift_of_sum(growth + width, 4)
+}
+
 proof fn falling_stays_below(
   mantissa: Int,
   exponent: Int,
@@ -170,6 +207,11 @@ proof fn power_of_two_is_shift(n: Int) {
   claim big.power(2, n) == 1 << n
 
   if n > 0 { power_of_two_is_shift(n - 1) }
+}
+
+pub proof fn more_exceeds(number: Int, more: Int, index: Int, denominator: Int) {
+  require index >= 0, number <= more, exceeds_bound(number, index, denominator)
+  claim exceeds_bound(more, index, denominator)
 }
 
 pub proof fn more_covers(number: Int, more: Int, k: Int, j: Int, scale: Int) {

@@ -52,8 +52,7 @@ pub fn Group.new(take members: List<Member>) -> Group {
 
   last = members.max() else panic("a group has members")
   below = parallel.map(members, index => denominators.denominator(index))
-  chosen = selection.select_wide([bound.shared_bits(last, below)], batch_joining.leaf_size)
-  forest = Forest(chosen.primes)
+  forest = Forest(primes_for(last, below))
 
   var remainders = List.filled(forest.primes.size / lanes, List<Row>())
   remainders.parallel_chunks(remainders.size.ceil_div(max_series), (first, edit part) => {
@@ -64,6 +63,27 @@ pub fn Group.new(take members: List<Member>) -> Group {
 
   root = forest.root(forest.primes.size)
   Group { members, denominators: below, forest, root, remainders }
+}
+
+fn primes_for(last: Member, below: [Nat]) -> List<WidePrime> {
+  claim proth.is_decreasing(result) and every prime in result { primes.prime(prime) }
+  claim every index in 1..last + 1 {
+    every denominator in below {
+      bound.exceeds_bound(product(result), index, 4 * denominator.value())
+    }
+  }
+
+  bits = bound.shared_bits(last, below)
+  chosen = selection.select_wide([bits], batch_joining.leaf_size)
+  prove every index in 1..last + 1 {
+    every denominator in below {
+      bound.exceeds_bound(product(chosen.primes), index, 4 * denominator.value())
+    }
+  } by {
+    bound.more_exceeds(1 << bits, product(chosen.primes), index, 4 * denominator.value())
+  }
+
+  chosen.primes
 }
 
 // Returns the numerators' remainders, with a prime in each lane. Zeros follow them, so that a batch
@@ -121,6 +141,10 @@ pub fn Group.numbers(self, from: Size, to: Size) -> List<Fraction> {
   batches = parallel.filled_by((to - from).ceil_div(lanes), i => {
     @batch(from + i * lanes, min(from + (i + 1) * lanes, to))
   })
+
+  prove every i, batch in batches {
+    batch.size == min(lanes, to - from - i * lanes) and @has_passed(batch, from + i * lanes)
+  }
 
   var all = List<Fraction>()
   for at, batch in take batches {

@@ -17,19 +17,19 @@ const numbers_at_once = 256
 // A group's remainders take about two bytes for each of its members, times its last index.
 const max_area = 400_000_000
 
-// `ready` has the next lines that take work.
-pub type Lister { pub readonly table: Table, ready: Deque<Line>, group: Group? }
+// `ready` has the next lines that take work, from the last back.
+pub type Lister { pub readonly table: Table, ready: List<Line>, group: Group? }
   claim every line in @ready { @table.is_right(line) }
 
 pub fn Lister.new(table: Table) -> Lister {
   claim result.table == table
 
-  Lister { table, ready: Deque(), group: none }
+  Lister { table, ready: [], group: none }
 }
 
 // Whether the line for this index can be had with no wait.
 pub fn Lister.is_ready(self, index: Index) -> Bool {
-  not takes_work(index) or @ready.first()?.index == index
+  not takes_work(index) or @ready.last()?.index == index
 }
 
 // Returns the line for one of the table's indexes. That's fastest if they're asked for in order.
@@ -40,11 +40,11 @@ pub fn Lister.line(edit self, index: Index) -> Line {
 
   if not takes_work(index) { return @table.line(index) }
   if not @is_ready(index) {
-    @ready.clear()
-    for line in take @lines_from(index) { @ready.push_back(line) }
+    @ready = @lines_from(index)
+    @ready.reverse()
   }
 
-  @ready.pop_front() else panic("the line is ready")
+  @ready.pop() else panic("the line is ready")
 }
 
 // Returns the line for this even index, and any later ones that are best worked out with it.
@@ -57,7 +57,7 @@ fn Lister.lines_from(edit self, index: Index) -> List<Line> {
 
   if @table.only is some(:denominator) {
     count = min((@table.last - index) / gap(@table) + 1, denominators_at_once)
-    return parallel.filled_by(count, i => @table.line(index + i * gap(@table)))
+    return parallel.filled_by(count, i => tables.denominator_line(index + i * gap(@table)))
   }
 
   if @group?.place_of(index) is none {

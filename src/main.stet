@@ -7,7 +7,7 @@ import ./digits
 import ./indexes { Exponent, Index, max_exponent }
 import ./listing { Lister }
 import ./power_sums { FailedSum, Formula }
-import ./tables { Table }
+import ./tables { Line, Table }
 import ./wholes { Whole }
 
 // A piece of output this large still fits in a cache.
@@ -71,8 +71,27 @@ fn print_number(index: Index) {
 
 // Writes whole lines, and keeps none waiting while it works on later ones.
 fn print_table(table: Table) {
+  // Each write leaves the output as the table's first lines, whole and checked.
+  claim before io.write_stdout(text) {
+    io.printed() is some(out)
+      and out + text == tables.written(lines_found())
+      and table.starts_with(lines_found())
+  }
+
+  claim if succeeds {
+    io.printed() == tables.written(lines_found()) and lines_found().size == table.size()
+  }
+
+  claim if (bernoulli.number failed _) or (Lister.line failed _) { fails FailedCheck }
+  claim never uses Stdout except [io.write_stdout]
+
   var lister = Lister(table), text = List<u8>()
   for row in 0..table.size() {
+    invariant lister.table == table
+      and lines_found().size == row
+      and table.starts_with(lines_found())
+    invariant io.printed() is some(out) and out + text == tables.written(lines_found())
+
     index = table.index(row)
     if text.size >= piece_size or not (lister.is_ready(index) or text.is_empty()) {
       io.write_stdout(text)
@@ -84,6 +103,8 @@ fn print_table(table: Table) {
 
   io.write_stdout(text)
 }
+
+spec fn lines_found() -> [Line] { Lister.line.calls.filter_map(call => call.result) }
 
 fn print_sum(exponent: Exponent, last: Digits?) {
   // Nothing is printed until the formula and the total have both passed their checks.
@@ -157,7 +178,7 @@ fn main() -> u8 {
 
   claim run.calls.size <= 1
   claim if not (cli.read<Options> failed _) { (result == 0) == (run returned _) }
-  claim if bernoulli.number failed _ { result == 1 }
+  claim if (bernoulli.number failed _) or (Lister.line failed _) { result == 1 }
   claim if (power_sums.formula failed _) or (Formula.total failed _) { result == 1 }
   claim if (run failed FailedCheck) or (run failed FailedSum) { result == 1 }
   claim if run failed io.Error(_) { result == 3 }

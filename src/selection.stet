@@ -124,6 +124,9 @@ pub fn select_wide(bits: [Size], step: Size) -> WideSelection {
     count <= result.primes.size and product(result.primes[..count]) >= 1 << bits[i]
   }
 
+  // The last number takes them all.
+  claim if result.counts.last() is some(count) { count == result.primes.size }
+
   // Each is a prime, none is used twice, and the spare isn't one of the others.
   claim are_distinct_primes(result.primes, result.spare)
 

@@ -30,7 +30,6 @@ pub fn Table.size(self) -> Size {
 
 pub fn Table.index(self, row: Size) -> Index {
   require row < @size()
-  claim result == @first + row * @step
 
   @first + row * @step
 }
@@ -50,15 +49,23 @@ pub spec fn Table.is_right(self, line: Line) -> Bool {
   }
 }
 
+// Whether these are the table's first lines, with none missing, repeated or out of order.
+pub spec fn Table.starts_with(self, lines: [Line]) -> Bool {
+  every row, line in lines {
+    line.index == @first + row * @step and line.index <= @last and @is_right(line)
+  }
+}
+
 // Works out one line by itself.
 pub fn Table.line(self, index: Index) -> Line {
   claim if succeeds { result.index == index and @is_right(result) }
 
-  if @only is some(:denominator) {
-    return Line { index, value: :denominator(bernoulli.denominator_alone(index)) }
-  }
-
+  if @only is some(:denominator) { return denominator_line(index) }
   @line_with(index, bernoulli.number(index))
+}
+
+pub fn denominator_line(index: Index) -> Line {
+  Line { index, value: :denominator(bernoulli.denominator_alone(index)) }
 }
 
 pub fn Table.line_with(self, index: Index, take number: Fraction) -> Line {
@@ -67,6 +74,8 @@ pub fn Table.line_with(self, index: Index, take number: Fraction) -> Line {
 
   Line { index, value: if @only is none { :number(number) } else { :numerator(number) } }
 }
+
+pub spec fn written(lines: [Line]) -> [u8] { lines.flat_map(line => line.written()) }
 
 pub spec fn Line.written(self) -> [u8] {
   decimal(@index) + [' '] + match @value {
