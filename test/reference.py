@@ -36,9 +36,12 @@ def tangent_numbers(count):
 
 def check_every_digit(indexes):
     tangents = tangent_numbers(max(indexes) // 2)
-    for n in indexes:
+    lines = run("table", 0, max(indexes)).splitlines()
+    for n in range(2, max(indexes) + 1, 2):
         expected = Fraction((-1) ** (n // 2 - 1) * n * tangents[n // 2], 2**n * (2**n - 1))
-        assert run("number", n) == f"{expected}\n", f"B({n})"
+        assert lines[n] == f"{n} {expected}", f"the table's line for {n}"
+        if n in indexes:
+            assert run("number", n) == f"{expected}\n", f"B({n})"
 
 
 def remainder(digits, modulus):

@@ -26,7 +26,7 @@ def most_threads(limit, request):
     return most
 
 
-for request in ["number 200000", "sum 12000 123456789"]:
+for request in ["number 200000", "sum 12000 123456789", "table 0 12000"]:
     for limit in [1, 3]:
         most = most_threads(limit, request)
         assert most == limit, f"{request} used {most} threads, with a limit of {limit}"
