@@ -35,6 +35,8 @@ pub fn number(index: Index) -> Fraction {
       and agrees_with_spare(index, result, spare_for(index))
   }
 
+  claim if fails FailedCheck(failure) { failure.index == index }
+
   if index == 0 { return Fraction.of(1, 1) }
   if index == 1 { return Fraction.of(-1, 2) }
   if index % 2 == 1 { return Fraction.of(0, 1) }
@@ -65,6 +67,8 @@ fn even_number(index: EvenIndex) -> Fraction {
     result.denominator.value() == denominators.product_by_rule(index, index)
       and agrees_with_spare(index, result, spare_for(index))
   }
+
+  claim if fails FailedCheck(failure) { failure.index == index }
 
   // The primes that are joined multiply to more than the bound on the numerator.
   claim before joining.join(joined, _, _) {
@@ -100,6 +104,7 @@ fn even_number(index: EvenIndex) -> Fraction {
 pub fn checked(index: EvenIndex, take fraction: Fraction) -> Fraction {
   proved require fraction.denominator.value() == denominators.product_by_rule(index, index)
   claim if succeeds { is_checked(index, result) }
+  claim if fails FailedCheck(failure) { failure.index == index }
 
   check(index, fraction, selection.word_spare(index))
   fraction
@@ -130,6 +135,7 @@ spec fn agrees_with_spare(index: EvenIndex, fraction: Fraction, spare: Divisor) 
 fn check(index: EvenIndex, fraction: Fraction, spare: Divisor) {
   proved require suitable(index, spare)
   claim succeeds == agrees_with_spare(index, fraction, spare)
+  claim if fails FailedCheck(failure) { failure.index == index }
 
   expected = numerator_remainder(index, fraction.denominator, spare)
   if Reducer(spare).remainder(fraction.numerator) != expected { fail FailedCheck { index, spare } }

@@ -6,7 +6,7 @@ import big { Nat }
 import parallel
 import cpu/simd512
 import ./batch_joining { Forest, Root }
-import ./bernoulli
+import ./bernoulli { FailedCheck }
 import ./bound
 import ./denominators { product_by_rule }
 import ./fractions { Fraction }
@@ -32,6 +32,8 @@ pub type Group {
   root: Root,
   remainders: List<List<Row>>,
 }
+  claim @members.is_sorted()
+
   // Each denominator follows the divisibility rule.
   claim @denominators.size == @members.size
   claim every i, index in @members { @denominators[i].value() == product_by_rule(index, index) }
@@ -48,9 +50,10 @@ spec fn are_fit_for(joined: [Int], index: Int) -> Bool {
 
 // Finds the members' remainders.
 pub fn Group.new(take members: List<Member>) -> Group {
+  require members.is_sorted()
   claim result.members == old members
 
-  last = members.max() else panic("a group has members")
+  last = members.last() else panic("a group has members")
   below = parallel.map(members, index => denominators.denominator(index))
   forest = Forest(primes_for(last, below))
 
@@ -136,6 +139,7 @@ pub fn Group.place_of(self, index: Int) -> Size? { @members.find_where(member =>
 pub fn Group.numbers(self, from: Size, to: Size) -> List<Fraction> {
   require from <= to <= @members.size
   claim if succeeds { result.size == to - from and @has_passed(result, from) }
+  claim if fails FailedCheck(failure) { failure.index >= @members[from] }
   claim never uses Forest.join except [Group.join]
 
   batches = parallel.filled_by((to - from).ceil_div(lanes), i => {
@@ -166,6 +170,7 @@ pub spec fn Group.has_passed(self, numbers: [Fraction], first: Int) -> Bool {
 fn Group.batch(self, from: Size, to: Size) -> List<Fraction> {
   require from < to <= min(from + lanes, @members.size)
   claim if succeeds { result.size == to - from and @has_passed(result, from) }
+  claim if fails FailedCheck(failure) { failure.index >= @members[from] }
 
   var found = List<Fraction>()
   for i, numerator in take @join(from, to) {

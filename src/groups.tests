@@ -32,7 +32,7 @@ test "one wrong remainder stops the numbers, and the failure names its index" {
   var group = Group(evens(200, 240, 2))
   (member, prime) = (each(0, 7, 8, 20), each(0, group.forest.primes.size - 1))
   group.remainders[prime / lanes][member][prime % lanes] += 1.0
-  expect group.numbers(0, 21) fails bernoulli.FailedCheck(check) and check.index == 200 + 2 * member
+  expect group.numbers(0, 21) fails FailedCheck(check) and check.index == 200 + 2 * member
   expect group.numbers(0, member).size == member
 }
 
@@ -41,7 +41,7 @@ test "the spare catches a sign that's wrong for every prime" {
   var group = Group(evens(200, 240, 2))
   member = each(0, 1)
   for edit list in group.remainders { list[member] = rows.minus(repeated(0.0), list[member]) }
-  expect group.numbers(0, 21) fails bernoulli.FailedCheck(check) and check.index == 200 + 2 * member
+  expect group.numbers(0, 21) fails FailedCheck(check) and check.index == 200 + 2 * member
 }
 
 test "the largest group has fewer primes than the scripts try in joins and series" {

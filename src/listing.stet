@@ -1,7 +1,7 @@
 // Works out a table's lines, some at a time. The choices here only decide the time and the memory,
 // since each way gives the same line.
 import parallel
-import ./bernoulli
+import ./bernoulli { FailedCheck }
 import ./fractions { Fraction }
 import ./groups { Group, Member }
 import ./indexes { Index, max_exponent, takes_work }
@@ -37,6 +37,7 @@ pub fn Lister.line(edit self, index: Index) -> Line {
   require @table.first <= index <= @table.last
   claim @table == old @table
   claim if succeeds { result.index == index and @table.is_right(result) }
+  claim if fails FailedCheck(failure) { failure.index >= index }
 
   if not takes_work(index) { return @table.line(index) }
   if not @is_ready(index) {
@@ -54,6 +55,8 @@ fn Lister.lines_from(edit self, index: Index) -> List<Line> {
   claim if succeeds {
     result.first()?.index == index and every line in result { @table.is_right(line) }
   }
+
+  claim if fails FailedCheck(failure) { failure.index >= index }
 
   if @table.only is some(:denominator) {
     count = min((@table.last - index) / gap(@table) + 1, denominators_at_once)

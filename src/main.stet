@@ -83,6 +83,12 @@ fn print_table(table: Table) {
   }
 
   claim if (bernoulli.number failed _) or (Lister.line failed _) { fails FailedCheck }
+
+  // A failed check names an index that's after all of those lines.
+  claim if fails FailedCheck(failure) {
+    every line in lines_found() { line.index < failure.index }
+  }
+
   claim never uses Stdout except [io.write_stdout]
 
   var lister = Lister(table), text = List<u8>()
