@@ -1,12 +1,20 @@
 # bernoulli
 
-Prints exact Bernoulli numbers, and exact formulas for sums of powers. Each numerator is worked out
-modulo many small primes, on all cores, and the remainders are joined in a balanced tree.
+Prints exact Bernoulli numbers, tables of them, and exact formulas for sums of powers. Each
+numerator is worked out modulo many small primes, on all cores, and the remainders are joined in a
+balanced tree.
 
 Build it with `stet release -o out/bernoulli`, and then:
 
     $ out/bernoulli number 12
     -691/2730
+    $ out/bernoulli table 10 12
+    10 5/66
+    11 0
+    12 -691/2730
+    $ out/bernoulli table 12 30 --step 12 --only numerator
+    12 -691
+    24 -236364091
     $ out/bernoulli sum 4
     S(n) = 1/5*n^5 + 1/2*n^4 + 1/3*n^3 - 1/30*n
     $ out/bernoulli sum 2 100
@@ -16,8 +24,15 @@ Build it with `stet release -o out/bernoulli`, and then:
     376791
 
 - `number INDEX` prints B(INDEX) in lowest terms. B(1) is -1/2.
+- `table FIRST LAST` prints a line for each index from FIRST to LAST, with the index, a space and
+  what `number` prints. FIRST can't be above LAST.
+  - `--step STEP` lists only FIRST, FIRST + STEP and so on. STEP may be 1 to 100,000,000.
+  - `--only numerator` or `--only denominator` prints just that part. The numerator has the sign,
+    and a whole number's denominator is 1.
+  - A table is printed as the work goes on, and stops when it can't be written. If a check fails,
+    the message names the index. Keep the lines that you have, and start again after the last.
 - `sum K [N]` prints the formula for S(n) = 1^K + 2^K + … + n^K, and with N, the total S(N).
-- INDEX may be 0 to 100,000,000.
+- INDEX, FIRST and LAST may be 0 to 100,000,000.
 - K may be 0 to 100,000, with or without N, and a larger one is a wrong argument. A formula's memory
   grows with the square of K, to about 7 GB for 100,000.
 - N may have as many digits as the system allows in one argument, which on Linux is 131,071.
@@ -39,6 +54,22 @@ vector instructions, and is far slower.
 | `number 2500000` | 12,913,689 | 10 s | 117 MB |
 | `sum 1000 1000000` | 0.5 million | 0.004 s | 4 MB |
 | `sum 10000 1000000` | 75 million | 0.12 s | 79 MB |
+
+Up to the index 100,000, a table's numbers share their work if there are enough of them. Otherwise
+each takes as long as `number` does, though denominators alone are quick at any index. These times
+are from a slower machine with four cores, with the output thrown away.
+
+| Request | Time | Memory | To compare |
+|-|-:|-:|-|
+| `table 0 10000` | 0.2 s | 62 MB | `sum 10000` takes 0.15 s |
+| `table 0 30000` | 2.5 s | 470 MB | `sum 30000` takes 2.2 s |
+| `table 0 100000`, which prints 9 GB | 58 s | 1.2 GB | `sum 100000` takes 36 s |
+| `table 0 100000 --step 36` | 20 s | 550 MB | |
+| `table 0 100000 --step 20000` | 0.2 s | 16 MB | |
+| `table 99990 100000` | 0.4 s | 17 MB | Its six even numbers take 0.4 s one at a time |
+| `table 1000000 1000004` | 10 s | 77 MB | Its three take 10 s |
+| `table 0 1000000 --only denominator` | 0.4 s | 2 MB | |
+| `table 99000000 100000000 --only denominator` | 3.8 s | 4 MB | |
 
 ## How it works
 For one Bernoulli number:
@@ -65,6 +96,16 @@ For a power sum, whose coefficients come from B(0) to B(K) by Faulhaber's formul
 | The total is the formula's value. | power_sums |
 | A second spare prime checks the whole formula. | power_sums, polynomials, spares |
 | It checks the total too, unless it divides N. Then the next spare that doesn't is used. | power_sums, polynomials, spares |
+
+For a table:
+
+| Step | Modules in src/ |
+|-|-|
+| The even indexes to 100,000 are cut into groups that fit in memory. Where a group wouldn't pay, and past there, each number is found as above. | listing |
+| A group's numbers share primes of 49 bits, which exceed Euler's bound on each numerator. | groups, bound, selection |
+| The power sums' series gives their remainders, and they're joined a few hundred at a time. | groups, series, batch_joining |
+| A spare prime checks each one, with its sign, by Voronoi's congruence. | bernoulli |
+| The lines are written in order, before any work on later ones. | tables, main |
 
 Long numbers are kept in base 10,000, so printing takes no conversion (wholes, carrying, digits).
 They're multiplied by a Fourier transform in floats (products, fourier), and the vector lanes do
@@ -102,11 +143,23 @@ For `sum`:
   denominator. So two different totals can't both pass its check if the gap between them is below
   2^46, or is such a number times a power of N.
 
-For both:
-- The output is the checked answer to the index, or to the K and N, that was asked for, in decimal.
-  Nothing is printed if a spare's check fails, and the exit code is then 1. A request only ends with
-  0 if its whole answer was written. Reading the command line is only tested, apart from turning the
-  digits of N into a number.
+For `table`:
+- Each write leaves the output as the table's first lines, whole, with no index missing, repeated or
+  out of order. Each line has the part that was asked for, of a number that has passed its check. A
+  denominator that's printed alone needs none.
+- If a check fails, the index that it names is after all of those lines.
+- The first two numbers, the zeros and the denominators are as for `number`, and so is all of a
+  number that's found by itself. That a group's numerators are the same as `number`'s is only tested.
+- In a group, the join of each numerator is given primes that multiply to more than four times the
+  bound that `number` has. They're all primes and all different, and each is above the index + 2,
+  which makes it suitable for the series.
+- Such a numerator's spare is a suitable prime above a million, and too small to be one of those.
+
+For all three:
+- The output is the checked answer to what was asked for, in decimal. If a spare's check fails, the
+  exit code is 1, and `number` and `sum` print nothing. A request only ends with 0 if its whole
+  answer was written. Reading the command line is only tested, apart from turning the digits of N
+  into a number.
 - The sieve lists exactly the odd primes, and factoring ends. That the factors are right is only
   tested.
 - Adding, subtracting and taking the remainder of long numbers is exact. So are the sums,
@@ -121,6 +174,7 @@ prime of passing. S(0) needs no check, since it's proved to be 0.
 | Check | What it catches | What's only tested in it |
 |-|-|-|
 | A Bernoulli number's numerator, with its sign, has the remainder that the spare calls for. | A bad grid, remainder, join or sign | Finding that remainder. It comes from the chains, which some of the other primes use too. |
+| So does each numerator in a table's group. | A bad series, join or sign | Finding that remainder. It comes from the chains, which a group doesn't use. |
 | So does each numerator in a formula. | A bad remainder or join | Finding that remainder. It comes from the same series as the others. |
 | S(x) - S(x - 1) is x^K for one fixed x of 48 bits, modulo the second spare. | A wrong series, denominator, sign or power too | Nothing |
 | A total is the formula's value at N, modulo a spare that doesn't divide N. | A bad product in floats | Nothing |
@@ -134,6 +188,10 @@ worked out by proved long multiplication, and that each limb is in range when it
   3,000. For a few larger ones, up to 5,000,000 in slow/, the tests check the length, the first 45
   digits and the remainder modulo the denominator. No test runs a larger index whole, but the
   choice of its primes, the largest primes and the joins' largest transforms are tested alone.
+- Tables, against other methods for every digit to 3,000, and against `number` for some lines to
+  12,000, or to 100,000 in slow/. Denominators alone are compared with a sieve's to 1,000,000.
+- That a table's lines don't wait for a slow number, that it stops when its output is closed, and its
+  time and memory.
 - Power sums, against adding up the powers: exactly for some exponents to 1,500, and modulo a prime
   for a few larger ones, up to 24,000 in slow/. For 100,000, slow/ checks just a total. The longest
   series and the deepest joins are tested alone.
