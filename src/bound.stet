@@ -27,7 +27,6 @@ pub spec fn exceeds_bound(number: Int, index: Int, denominator: Int) -> Bool {
 pub fn numerator_bits(index: EvenIndex, denominator: Nat) -> Size {
   claim exceeds_bound(1 << result, index, denominator.value())
 
-  proof big.bit_size_upper_bound(denominator.value())
   proof power_of_two_is_shift(denominator.bit_length())
   growth = growth_bits(index)
   proof shift_of_sum(growth, denominator.bit_length())
@@ -62,19 +61,17 @@ fn growth_bits(last: EvenIndex) -> Size {
   var mantissa = 1 << mantissa_bits, exponent = 0
   for done in 0..last {
     invariant 0 < mantissa <= 1 << mantissa_bits and exponent >= 0
-    invariant every n in 1..done + 1 { covers_growth(exponent, n) }
 
     // The product so far is at most mantissa * 2^(exponent - mantissa_bits).
     invariant is_above_growth(mantissa, exponent, done)
+
+    // The exponent never falls, so it still covers the earlier products.
+    invariant every n in 1..done + 1 { covers_growth(exponent, n) }
 
     product = (mantissa * 53 * (done + 1)).ceil_div(333)
     excess = max(product.bit_width() - mantissa_bits, 0)
     rounded = ((product - 1) >> excess) + 1
     proof rounding_up_stays_above(mantissa, exponent, done, rounded, excess)
-    prove every n in 1..done + 1 { covers_growth(exponent + excess, n) } by {
-      more_bits_cover_growth(exponent, excess, n)
-    }
-
     (mantissa, exponent) = (rounded, exponent + excess)
     proof exponent_covers_growth(mantissa, exponent, done + 1)
   }
@@ -155,23 +152,13 @@ proof fn exponent_covers_growth(mantissa: Int, exponent: Int, n: Int) {
   claim covers_growth(exponent, n)
 }
 
-proof fn more_bits_cover_growth(bits: Int, more: Int, n: Int) {
-  require n >= 0, more >= 0, covers_growth(bits, n)
-  claim covers_growth(bits + more, n)
-
-  shift_of_sum(bits, more)
-}
-
 proof fn width_adds_to_growth(growth: Int, n: Int, denominator: Nat, width: Int) {
   require n >= 0, covers_growth(growth, n), denominator.bit_length() <= width
   claim exceeds_bound(1 << (growth + width + 4), n, 4 * denominator.value())
 
-  big.bit_size_upper_bound(denominator.value())
   power_of_two_is_shift(denominator.bit_length())
   shift_of_sum(denominator.bit_length(), width - denominator.bit_length())
-  prove denominator.value() < 1 << width
   shift_of_sum(growth, width)
-  shift_of_sum(growth + width, 4)
 }
 
 proof fn falling_stays_below(
@@ -207,11 +194,6 @@ proof fn power_of_two_is_shift(n: Int) {
   claim big.power(2, n) == 1 << n
 
   if n > 0 { power_of_two_is_shift(n - 1) }
-}
-
-pub proof fn more_exceeds(number: Int, more: Int, index: Int, denominator: Int) {
-  require index >= 0, number <= more, exceeds_bound(number, index, denominator)
-  claim exceeds_bound(more, index, denominator)
 }
 
 pub proof fn more_covers(number: Int, more: Int, k: Int, j: Int, scale: Int) {

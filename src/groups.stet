@@ -77,16 +77,7 @@ fn primes_for(last: Member, below: [Nat]) -> List<WidePrime> {
   }
 
   bits = bound.shared_bits(last, below)
-  chosen = selection.select_wide([bits], batch_joining.leaf_size)
-  prove every index in 1..last + 1 {
-    every denominator in below {
-      bound.exceeds_bound(product(chosen.primes), index, 4 * denominator.value())
-    }
-  } by {
-    bound.more_exceeds(1 << bits, product(chosen.primes), index, 4 * denominator.value())
-  }
-
-  chosen.primes
+  selection.select_wide([bits], batch_joining.leaf_size).primes
 }
 
 // Returns the numerators' remainders, with a prime in each lane. Zeros follow them, so that a batch
