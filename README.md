@@ -149,7 +149,8 @@ For `table`:
   denominator that's printed alone needs none.
 - If a check fails, the index that it names is after all of those lines.
 - The first two numbers, the zeros and the denominators are as for `number`, and so is all of a
-  number that's found by itself. That a group's numerators are the same as `number`'s is only tested.
+  number that's found by itself. That a group's numerators are the same as `number`'s is only
+  tested.
 - In a group, the join of each numerator is given primes that multiply to more than four times the
   bound that `number` has. They're all primes and all different, and each is above the index + 2,
   which makes it suitable for the series.
@@ -190,8 +191,8 @@ worked out by proved long multiplication, and that each limb is in range when it
   choice of its primes, the largest primes and the joins' largest transforms are tested alone.
 - Tables, against other methods for every digit to 3,000, and against `number` for some lines to
   12,000, or to 100,000 in slow/. Denominators alone are compared with a sieve's to 1,000,000.
-- That a table's lines don't wait for a slow number, that it stops when its output is closed, and its
-  time and memory.
+- That a table's lines don't wait for a slow number, that it stops when its output is closed, and
+  its time and memory.
 - Power sums, against adding up the powers: exactly for some exponents to 1,500, and modulo a prime
   for a few larger ones, up to 24,000 in slow/. For 100,000, slow/ checks just a total. The longest
   series and the deepest joins are tested alone.
