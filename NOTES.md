@@ -20,6 +20,12 @@ None.
 10. Each line of a table agrees with `number` for its index, on any number of threads, and wherever
     the table starts.
 11. Rules 2 to 4 hold for each numerator in a table, before any of its line is printed.
+12. A remainder from `--mod` is exactly what I'd get by reducing the fraction that `number` prints
+    for that index. It's `undefined` just if my prime divides the denominator.
+13. A table's remainders agree with those of `number`, on any number of threads, and wherever the
+    table starts.
+14. A modulus that isn't a prime from 2 to 100,000,000 is refused before any work is done. So is
+    `--mod` with `--only`, or with `sum`.
 
 ## Other rules
 - B(1) is -1/2.
@@ -40,4 +46,8 @@ None.
   It may stop some lines short of that index, since close numbers are worked out together.
 - A table finds that its output is closed or full when it next writes. So it first finishes the
   numbers that it's working on.
-- A table of denominators builds no numerator, so no spare prime checks it.
+- A table of denominators builds no numerator, so no spare prime checks it. Nor does one check a
+  remainder from `--mod`, for the same reason.
+- A remainder takes a few seconds at most, for any index and prime. So does all of
+  `table 2 100000 --step 2 --mod 100003`.
+- `--mod` comes after the command's name, as `--step` does.
