@@ -7,6 +7,7 @@ import ./digits
 import ./indexes { Exponent, Index, max_exponent }
 import ./listing { Lister }
 import ./power_sums { FailedSum, Formula }
+import ./residues { UserPrime }
 import ./tables { Line, Table }
 import ./wholes { Whole }
 
@@ -20,10 +21,16 @@ data Options {
 }
 
 type Command =
-  | number(index: Index)  // print the Bernoulli number B(INDEX), in lowest terms
-  | table(Table)          // print each index from FIRST to LAST, and its Bernoulli number
+  // print the Bernoulli number B(INDEX), in lowest terms, or with --mod P, modulo the prime P
+  | number(index: Index, NumberOptions)
+  | table(Table)  // print each index from FIRST to LAST, and its Bernoulli number
   // print the formula for 1^K + 2^K + ... + n^K (K is 0 to 100000), and its total for n = N
   | sum(k: Exponent, n: Digits?)
+
+data NumberOptions {
+  // print just the remainder modulo P, a prime up to 100000000, or "undefined" if there's none
+  prime: UserPrime?,
+}
 
 // This is read as text, since the command line's own reader of a Nat stops at 5,000 digits.
 type Digits = Text
@@ -32,6 +39,7 @@ type Digits = Text
 type Threads = Int where it >= 1
 
 Options is cli.Cli { threads as "-j --threads COUNT", command as "COMMAND" }
+NumberOptions is cli.Cli { prime as "--mod P" }
 
 // No work on a formula is ever begun for an exponent above the limit. `Exponent` sees to that, so
 // this only fails if that type is widened or left out.
@@ -39,7 +47,7 @@ claim before power_sums.formula(exponent) { exponent <= 100_000 }
 
 fn run(command: Command) {
   // It answers the request that it was given, once, and only succeeds if that's been printed.
-  claim before print_number(index) { command == :number(index) }
+  claim before print_number(index, prime) { command == :number(index, NumberOptions { prime }) }
   claim before print_table(table) { command == :table(table) }
   claim before print_sum(exponent, last) { command == :sum(exponent, last) }
   claim print_number.calls.size + print_table.calls.size + print_sum.calls.size <= 1
@@ -48,16 +56,22 @@ fn run(command: Command) {
   claim never uses Stdout except [print_number, print_table, print_sum]
 
   match command {
-    :number(index) => print_number(index)
+    :number(index, options) => print_number(index, options.prime)
     :table(table) => print_table(table)
     :sum(exponent, last) => print_sum(exponent, last)
   }
 }
 
-fn print_number(index: Index) {
-  // All that's printed is the number that was asked for, once it has passed its check.
+fn print_number(index: Index, prime: UserPrime?) {
+  // All that's printed is the number that was asked for, once it has passed its check, or else its
+  // remainder if there's a prime.
   claim before io.write_stdout(text) {
-    any bernoulli.number(asked) returned fraction { asked == index and text == fraction.written() }
+    match prime {
+      none => any bernoulli.number(asked) returned fraction {
+        asked == index and text == fraction.written()
+      }
+      some(modulus) => text == residues.written(residues.of(index, modulus))
+    }
   }
 
   claim if succeeds {
@@ -66,7 +80,10 @@ fn print_number(index: Index) {
 
   claim never uses Stdout except [io.write_stdout]
 
-  io.write_stdout(bernoulli.number(index).line())
+  io.write_stdout(match prime {
+    none => bernoulli.number(index).line()
+    some(modulus) => residues.line(residues.of(index, modulus))
+  })
 }
 
 // Writes whole lines, and keeps none waiting while it works on later ones.

@@ -34,6 +34,35 @@ test "it refuses a bad index or number of threads" with scenarios {
   })
 }
 
+test "it prints a number's remainder modulo a prime" with scenarios {
+  with_tool(() => {
+    expect_output("number 12 --mod 691", "0\n")
+    expect_output("number 0 --mod 2", "1\n")
+    expect_output("number 1 --mod 11", "5\n")
+    expect_output("number 99999999 --mod 99999989", "0\n")
+    expect_output("number 100000000 --mod 1000003", "608205\n")
+  })
+}
+
+test "there's no remainder if the prime divides the denominator" with scenarios {
+  with_tool(() => {
+    expect_output("number 1 --mod 2", "undefined\n")
+    expect_output("number 12 --mod {each(2, 3, 5, 7, 13)}", "undefined\n")
+  })
+}
+
+test "it refuses a modulus that isn't a prime within the limit" with scenarios {
+  // The last two are the square of a prime, and the first prime past the limit.
+  modulus = each(-7, 0, 1, 15, 561, 100_000_000, 1 << 40, 99_460_729, 100_000_007)
+  with_tool(() => {
+    expect_refusal("number 10 --mod {modulus}", "--mod: expected a prime from 2 to 100000000")
+  })
+}
+
+test "a sum takes no modulus" with scenarios {
+  with_tool(() => expect_refusal("sum {each("2", "2 10")} --mod 11", "unknown option --mod"))
+}
+
 test "it prints a table" with scenarios {
   with_tool(() => {
     expect_output(

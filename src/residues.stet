@@ -39,6 +39,18 @@ pub fn of(index: Index, prime: UserPrime) -> Residue {
   Congruence(prime).residue(index)
 }
 
+pub spec fn written(residue: Residue) -> [u8] {
+  remainder = residue else return "undefined\n".bytes
+  decimal(remainder) + ['\n']
+}
+
+pub fn line(residue: Residue) -> List<u8> {
+  claim result == written(residue)
+
+  remainder = residue else return copy "undefined\n".bytes
+  "{remainder}\n".into_bytes()
+}
+
 // All that the indexes have in common, for one prime.
 pub type Congruence { modulus: Modulus, root: Word, weights: List<Weight> }
 
