@@ -5,26 +5,37 @@ import ./bernoulli { FailedCheck }
 import ./fractions { Fraction }
 import ./groups { Group, Member }
 import ./indexes { Index, max_exponent, takes_work }
+import ./residues { Congruence }
 import ./tables { Line, Table }
 
 // This many lines come out before any has to wait for a group.
 const first_lines = 16
 
-// This many denominators are found at a time, and this many of a group's numbers.
-const denominators_at_once = 4_096
+// This many denominators or remainders are found at a time, and this many of a group's numbers.
+const short_lines_at_once = 4_096
 const numbers_at_once = 256
+
+// A remainder's time grows with its prime, so the count at a time, times the prime, is within this.
+// That's under a second's work for one core.
+const max_residue_work = 1 << 32
 
 // A group's remainders take about two bytes for each of its members, times its last index.
 const max_area = 400_000_000
 
 // `ready` has the next lines that take work, from the last back.
-pub type Lister { pub readonly table: Table, ready: List<Line>, group: Group? }
+pub type Lister {
+  pub readonly table: Table,
+  ready: List<Line>,
+  group: Group?,
+  congruence: Congruence?,
+}
   claim every line in @ready { @table.is_right(line) }
+  claim @congruence == @table.prime.map(prime => Congruence(prime))
 
 pub fn Lister.new(table: Table) -> Lister {
   claim result.table == table
 
-  Lister { table, ready: [], group: none }
+  Lister { table, ready: [], group: none, congruence: table.prime.map(prime => Congruence(prime)) }
 }
 
 // Whether the line for this index can be had with no wait.
@@ -58,9 +69,16 @@ fn Lister.lines_from(edit self, index: Index) -> List<Line> {
 
   claim if fails FailedCheck(failure) { failure.index >= index }
 
+  count = min((@table.last - index) / gap(@table) + 1, short_lines_at_once)
   if @table.only is some(:denominator) {
-    count = min((@table.last - index) / gap(@table) + 1, denominators_at_once)
     return parallel.filled_by(count, i => tables.denominator_line(index + i * gap(@table)))
+  }
+
+  if @congruence is some(congruence) {
+    return parallel.filled_by(min(count, max_residue_work / congruence.modulus.value), i => {
+      even = index + i * gap(@table)
+      Line { index: even, value: :residue(congruence.residue(even)) }
+    })
   }
 
   if @group?.place_of(index) is none {

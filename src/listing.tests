@@ -1,4 +1,5 @@
 import ./plain
+import ./primes
 import ./tables { Part }
 
 type Small = Int where 0 <= it <= 120
@@ -15,6 +16,7 @@ fn plain_text(table: Table) -> Text {
   for index in table.first..=table.last by table.step {
     plain.Ratio { numerator, denominator } = numbers[index]
     text.add(match table.only {
+      none if table.prime is some(prime) => "{index} {plain_residue(numbers[index], prime)}\n"
       none if denominator.to_u64() != 1 => "{index} {numerator}/{denominator}\n"
       none | some(:numerator) => "{index} {numerator}\n"
       some(:denominator) => "{index} {denominator}\n"
@@ -22,6 +24,18 @@ fn plain_text(table: Table) -> Text {
   }
 
   text
+}
+
+// Tries each remainder in turn.
+fn plain_residue(number: plain.Ratio, prime: Size) -> Text {
+  sign = if number.numerator.negative { -1 } else { 1 }
+  above = sign * plain.remainder(number.numerator.magnitude, prime)
+  below = plain.remainder(number.denominator, prime)
+  for remainder in 0..prime {
+    if (above - remainder * below) % prime == 0 { return "{remainder}" }
+  }
+
+  "undefined"
 }
 
 // Returns the groups that a table is cut into, with each number that's found by itself as a group
@@ -47,6 +61,31 @@ test "so is a table that has several groups" {
   table = Table { first: each(0, 1), last: 300, step: each(1, 3), only: each(none, :numerator) }
   expect groups_of(table).count(members => members.size > 1) >= 2
   expect text_of(table) == plain_text(table)
+}
+
+test "so is any table of remainders" (a: Small, b: Small, stride: u8, place: u8) {
+  candidates = [2] + primes.odd_primes_between(3, 200)
+  prime = candidates[place % candidates.size]
+  table = Table { first: min(a, b), last: max(a, b), step: 1 + stride % 6, only: none, prime }
+  expect text_of(table) == plain_text(table)
+}
+
+test "remainders that are found in several batches are those of single numbers" {
+  (first, step) = (each(0, 99_000_001), each(1, 2, 7))
+  table = Table {
+    first,
+    last: first + 2 * step * short_lines_at_once + 50,
+    step,
+    only: none,
+    prime: 37,
+  }
+
+  var expected = List<u8>()
+  for index in first..=table.last by step {
+    expected.extend(concat(["{index} ", residues.line(residues.of(index, 37))]))
+  }
+
+  expect text_of(table).bytes == expected
 }
 
 test "a group that's joined in several pieces has the lines of single numbers" {

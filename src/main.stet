@@ -23,7 +23,8 @@ data Options {
 type Command =
   // print the Bernoulli number B(INDEX), in lowest terms, or with --mod P, modulo the prime P
   | number(index: Index, NumberOptions)
-  | table(Table)  // print each index from FIRST to LAST, and its Bernoulli number
+  // print each index from FIRST to LAST, and its Bernoulli number, or with --mod P, its remainder
+  | table(Table)
   // print the formula for 1^K + 2^K + ... + n^K (K is 0 to 100000), and its total for n = N
   | sum(k: Exponent, n: Digits?)
 

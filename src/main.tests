@@ -55,7 +55,9 @@ test "it refuses a modulus that isn't a prime within the limit" with scenarios {
   // The last two are the square of a prime, and the first prime past the limit.
   modulus = each(-7, 0, 1, 15, 561, 100_000_000, 1 << 40, 99_460_729, 100_000_007)
   with_tool(() => {
-    expect_refusal("number 10 --mod {modulus}", "--mod: expected a prime from 2 to 100000000")
+    for request in ["number 10", "table 0 10"] {
+      expect_refusal("{request} --mod {modulus}", "--mod: expected a prime from 2 to 100000000")
+    }
   })
 }
 
@@ -108,6 +110,15 @@ test "a table may have only numerators, or only denominators" with scenarios {
   })
 }
 
+test "a table may have remainders modulo a prime" with scenarios {
+  with_tool(() => {
+    expect_output("table 0 4 --mod 11", "0 1\n1 5\n2 2\n3 0\n4 4\n")
+    expect_output("table 28 34 --step 2 --mod 37", "28 29\n30 2\n32 0\n34 2\n")
+    expect_output("table 0 3 --mod 2", "0 1\n1 undefined\n2 undefined\n3 0\n")
+    expect_output("table 99999999 100000000 --mod 1000003", "99999999 0\n100000000 608205\n")
+  })
+}
+
 test "it refuses a bad table" with scenarios {
   with_tool(() => {
     expect_refusal("table 5 4", "FIRST is above LAST")
@@ -117,6 +128,8 @@ test "it refuses a bad table" with scenarios {
     expect_refusal("table 0 ten", "LAST has to be an integer")
     expect_refusal("table 0 10 --step {each(-1, 0, 100_000_001)}", "--step must be 1 to 100000000")
     expect_refusal("table 0 10 --only sign", "--only has to be one of numerator, denominator")
+    expect_refusal("table 0 4 --mod 11 --only numerator", "--mod can't be used with --only")
+    expect_refusal("table 0 4 --only denominator --mod 11", "--mod can't be used with --only")
   })
 }
 
@@ -177,6 +190,20 @@ test "it gives the limit for any exponent above it" (excess: Nat, n: u64?) with 
 test "the help gives the exponent's limit" with scenarios {
   with_tool(() => {
     expect run_command(each("--help", "sum --help")).stdout.contains("(K is 0 to {max_exponent})")
+  })
+}
+
+test "the help describes --mod" with scenarios {
+  with_tool(() => {
+    expect run_command(each("--help", "number --help", "table --help")).stdout.contains("--mod P")
+  })
+}
+
+test "it says when its remainders are lost" with scenarios {
+  with_tool(() => {
+    process = start_command("{each("number 12", "table 0 100000000")} --mod 37")
+    process.close_output()
+    expect process.wait_for_exit(1m) == 3
   })
 }
 

@@ -52,7 +52,7 @@ pub fn line(residue: Residue) -> List<u8> {
 }
 
 // All that the indexes have in common, for one prime.
-pub type Congruence { modulus: Modulus, root: Word, weights: List<Weight> }
+pub type Congruence { pub readonly modulus: Modulus, root: Word, weights: List<Weight> }
 
 pub fn Congruence.new(prime: UserPrime) -> Congruence {
   modulus = Modulus(prime)

@@ -5,6 +5,7 @@ import ./bernoulli
 import ./digits
 import ./fractions { Fraction }
 import ./indexes { Index, max_index }
+import ./residues { Residue, UserPrime }
 
 pub type Step = Int where 1 <= it <= max_index
 pub type Part = numerator | denominator
@@ -14,10 +15,14 @@ pub data Table {
   last: Index,
   step: Step = 1,  // list only FIRST, FIRST + STEP and so on
   only: Part?,     // print just this part of each number
-} where first <= last, "FIRST is above LAST"
+  // print just the remainders modulo P, a prime up to 100000000, or "undefined" where there's none
+  prime: UserPrime? = none,
+}
+  where first <= last, "FIRST is above LAST",
+    only is none or prime is none, "--mod can't be used with --only"
 
 pub Table is cli.Cli {
-  first as "FIRST", last as "LAST", step as "--step STEP", only as "--only PART"
+  first as "FIRST", last as "LAST", step as "--step STEP", only as "--only PART", prime as "--mod P"
 }
 
 // Returns the number of lines.
@@ -37,15 +42,18 @@ pub fn Table.index(self, row: Size) -> Index {
 pub data Line { index: Index, value: Value }
 
 // What a line shows. A numerator keeps its denominator, which its check depends on.
-pub type Value = number(Fraction) | numerator(Fraction) | denominator(Nat)
+pub type Value = number(Fraction) | numerator(Fraction) | denominator(Nat) | residue(Residue)
 
-// Whether a line shows the part that was asked for, of a number that has passed its check.
+// Whether a line shows the part that was asked for, of a number that has passed its check, or
+// the remainder that `number` gives.
 pub spec fn Table.is_right(self, line: Line) -> Bool {
   match line.value {
-    :number(fraction) => @only is none and bernoulli.is_checked(line.index, fraction)
+    :number(fraction) =>
+      @only is none and @prime is none and bernoulli.is_checked(line.index, fraction)
     :numerator(fraction) => @only is some(:numerator) and bernoulli.is_checked(line.index, fraction)
     :denominator(number) =>
       @only is some(:denominator) and number.value() == bernoulli.denominator_of(line.index)
+    :residue(residue) => @prime is some(prime) and residue == residues.of(line.index, prime)
   }
 }
 
@@ -60,6 +68,10 @@ pub spec fn Table.starts_with(self, lines: [Line]) -> Bool {
 pub fn Table.line(self, index: Index) -> Line {
   claim if succeeds { result.index == index and @is_right(result) }
 
+  if @prime is some(prime) {
+    return Line { index, value: :residue(residues.of(index, prime)) }
+  }
+
   if @only is some(:denominator) { return denominator_line(index) }
   @line_with(index, bernoulli.number(index))
 }
@@ -70,6 +82,7 @@ pub fn denominator_line(index: Index) -> Line {
 
 pub fn Table.line_with(self, index: Index, take number: Fraction) -> Line {
   proved require bernoulli.is_checked(index, number) and @only is not some(:denominator)
+  proved require @prime is none
   claim result.index == index and @is_right(result)
 
   Line { index, value: if @only is none { :number(number) } else { :numerator(number) } }
@@ -82,6 +95,7 @@ pub spec fn Line.written(self) -> [u8] {
     :number(fraction) => fraction.written()
     :numerator(fraction) => signed_decimal(fraction.numerator.value()) + ['\n']
     :denominator(number) => decimal(number.value()) + ['\n']
+    :residue(residue) => residues.written(residue)
   }
 }
 
@@ -97,5 +111,6 @@ pub fn Line.append_to(self, edit text: List<u8>) {
       text.push('\n')
     }
     :denominator(number) => text.extend("{number.decimal()}\n")
+    :residue(residue) => text.extend(residues.line(residue))
   }
 }
