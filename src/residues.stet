@@ -12,8 +12,10 @@ import ./indexes { EvenIndex, Index }
 import ./modular { Divisor, Modulus, Word }
 import ./primes
 
+pub const max_prime = 100_000_000
+
 pub type UserPrime = Int
-  where 2 <= it <= 100_000_000 and primes.is_prime(it), "expected a prime from 2 to 100000000"
+  where 2 <= it <= max_prime and primes.is_prime(it), "expected a prime from 2 to 100000000"
 
 // This is none if the prime divides the denominator.
 pub type Residue = Word?
@@ -66,7 +68,7 @@ pub fn Congruence.new(prime: UserPrime) -> Congruence {
 }
 
 // Returns the least number whose powers have every remainder but 0. The modulus has to be a prime.
-fn primitive_root(modulus: Modulus) -> Word {
+pub fn primitive_root(modulus: Modulus) -> Word {
   order = modulus.value - 1
   var factors = List<Divisor>()
   primes.each_prime_power(order, part => factors.push_unique(part.prime))

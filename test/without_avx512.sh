@@ -18,6 +18,7 @@ done
 
 cd "$here"
 PROGRAM=./bernoulli "$tests/reference.py"
+PROGRAM=./bernoulli "$tests/residues.py"
 ./large_primes
 ./large_joins
 ./large_series

@@ -1,0 +1,19 @@
+// A weight is kept in a byte, so this checks the primitive root of every prime that `--mod` allows.
+import parallel
+import /src/modular { Modulus }
+import /src/primes
+import /src/residues
+
+const window_size = 1_000_000
+
+fn largest_root_in(window: Size) -> Int {
+  low = window * window_size
+  odd_primes = primes.odd_primes_between(max(low, 3), low + window_size)
+  roots = odd_primes.map(prime => residues.primitive_root(Modulus(prime)))
+  roots.max() else panic("each window has a prime")
+}
+
+fn main() {
+  largest = parallel.filled_by(residues.max_prime.ceil_div(window_size), largest_root_in).max()
+  if largest != 113 { panic("the largest primitive root isn't 113") }
+}

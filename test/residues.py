@@ -1,0 +1,94 @@
+#!/usr/bin/env python3
+"""Compares the remainders from `--mod` with the fractions that the built program prints."""
+import os
+import resource
+import subprocess
+from math import isqrt
+
+# The largest prime that's allowed, the one with the largest primitive root, and a divisor of
+# 2^64 - 1, which the multiplier 2 wouldn't suit for each 64th index.
+LARGE_PRIMES = [99_999_989, 90_441_961, 6_700_417]
+
+
+def run(request, seconds=1800):
+    """The limit is on processor time, which depends little on what else is running."""
+    return subprocess.run(
+        [os.environ["PROGRAM"], *request.split()],
+        check=True,
+        stdout=subprocess.PIPE,
+        text=True,
+        preexec_fn=lambda: resource.setrlimit(resource.RLIMIT_CPU, (seconds, seconds)),
+    ).stdout
+
+
+def remainder(digits, prime):
+    rest = 0
+    for at in range(0, len(digits), 1000):
+        piece = digits[at : at + 1000]
+        rest = (rest * pow(10, len(piece), prime) + int(piece)) % prime
+    return rest
+
+
+def reduced(fraction, prime):
+    numerator, _, denominator = fraction.strip().partition("/")
+    below = remainder(denominator or "1", prime)
+    if below == 0:
+        return "undefined"
+    sign = -1 if numerator.startswith("-") else 1
+    return str(sign * remainder(numerator.removeprefix("-"), prime) * pow(below, -1, prime) % prime)
+
+
+def check_table(request, primes):
+    lines = [line.split() for line in run(request).splitlines()]
+    for prime in primes:
+        expected = [f"{index} {reduced(fraction, prime)}" for index, fraction in lines]
+        assert run(f"{request} --mod {prime}").splitlines() == expected, f"{request} modulo {prime}"
+
+
+def check_number(index, primes):
+    fraction = run(f"number {index}")
+    for prime in primes:
+        found = run(f"number {index} --mod {prime}", seconds=5)
+        assert found == reduced(fraction, prime) + "\n", f"B({index}) modulo {prime}"
+
+
+def check_search(prime):
+    """Checks a whole search for irregular indexes, and compares some of its lines with `number`."""
+    last = prime - 3
+    lines = run(f"table 2 {last} --step 2 --mod {prime}", seconds=10).splitlines()
+    found = dict(map(int, line.split()) for line in lines)
+    assert list(found) == list(range(2, last + 1, 2)), f"the indexes for {prime}"
+    for index in [*range(2, last, 9998), last]:
+        assert str(found[index]) == reduced(run(f"number {index}"), prime), f"B({index}) for {prime}"
+
+    # The sum of C(p - 1, k) * B(k) for k below p - 1 is 0, and C(p - 1, k) is (-1)^k modulo p. So
+    # these lines add up to -3/2, and a wrong one anywhere shows here.
+    assert (2 * sum(found.values()) + 3) % prime == 0, f"the total for {prime}"
+
+
+def check_closed_output(prime):
+    """The whole table would take days."""
+    command = [os.environ["PROGRAM"], "table", "2", "100000000", "--step", "2", "--mod", str(prime)]
+    with subprocess.Popen(command, stdout=subprocess.PIPE, stderr=subprocess.DEVNULL) as process:
+        try:
+            assert process.stdout.readline() == b"2 %d\n" % pow(6, -1, prime)
+            process.stdout.close()
+            assert process.wait(timeout=60) == 3
+        finally:
+            process.kill()
+
+
+small_primes = [p for p in range(2, 110) if all(p % q for q in range(2, isqrt(p) + 1))]
+check_table("table 0 1500", [*small_primes, 691, 1499, 8191, 65_537])
+check_table("table 0 130", LARGE_PRIMES)
+check_table("table 1001 9000 --step 37", [37, 149, 3617, 131_071])
+
+# These are multiples of a prime or of one less, or powers to which 2 is 1 modulo a prime.
+for index in [100_002, 131_070, 131_072, 131_074]:
+    check_number(index, [2, 3, 65_537, 100_003, 131_071, *LARGE_PRIMES])
+
+assert run("--threads 2 number 99999998 --mod 99999989", seconds=5) == "93181808\n"
+assert run("number 99999988 --mod 99999989", seconds=5) == "undefined\n"
+for prime in [100_003, 65_537, 131_071]:
+    check_search(prime)
+check_closed_output(99_999_989)
