@@ -4,7 +4,7 @@ import parallel
 import ./bernoulli { FailedCheck }
 import ./fractions { Fraction }
 import ./groups { Group, Member }
-import ./indexes { Index, max_exponent, takes_work }
+import ./indexes { EvenIndex, Index, max_exponent, takes_work }
 import ./residues { Congruence }
 import ./tables { Line, Table }
 
@@ -30,7 +30,7 @@ pub type Lister {
   congruence: Congruence?,
 }
   claim every line in @ready { @table.is_right(line) }
-  claim @congruence == @table.prime.map(prime => Congruence(prime))
+  claim @congruence?.prime == @table.prime
 
 pub fn Lister.new(table: Table) -> Lister {
   claim result.table == table
@@ -75,10 +75,7 @@ fn Lister.lines_from(edit self, index: Index) -> List<Line> {
   }
 
   if @congruence is some(congruence) {
-    return parallel.filled_by(min(count, max_residue_work / congruence.modulus.value), i => {
-      even = index + i * gap(@table)
-      Line { index: even, value: :residue(congruence.residue(even)) }
-    })
+    return residue_lines(@table, congruence, index, min(count, max_residue_work / congruence.prime))
   }
 
   if @group?.place_of(index) is none {
@@ -91,10 +88,31 @@ fn Lister.lines_from(edit self, index: Index) -> List<Line> {
   from = group.place_of(index) else panic("the group has this index")
   var lines = List<Line>()
   for i, number in take group.numbers(from, min(from + numbers_at_once, group.members.size)) {
+    invariant lines.size == i and every line in lines { @table.is_right(line) }
+    invariant if i > 0 { lines[0].index == index }
+
     lines.push(@table.line_with(group.members[from + i], number))
   }
 
   lines
+}
+
+fn residue_lines(
+  table: Table,
+  congruence: Congruence,
+  first: EvenIndex,
+  count: Size,
+) -> List<Line> {
+  proved require table.prime == congruence.prime
+  claim result.size == count
+  claim every i, line in result {
+    line.index == first + i * gap(table) and table.is_right(line)
+  }
+
+  parallel.filled_by(count, i => {
+    index = first + i * gap(table)
+    Line { index, value: :residue(congruence.residue(index)) }
+  })
 }
 
 // The distance from one even index in the table to the next.

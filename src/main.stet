@@ -71,7 +71,9 @@ fn print_number(index: Index, prime: UserPrime?) {
       none => any bernoulli.number(asked) returned fraction {
         asked == index and text == fraction.written()
       }
-      some(modulus) => text == residues.written(residues.of(index, modulus))
+      some(modulus) => any residues.of(_, _) returned residue {
+        residues.is_residue(index, modulus, residue) and text == residues.written(residue)
+      }
     }
   }
 

@@ -109,6 +109,7 @@ pub fn powers_of_two(moduli: [Modulus], exponent: Size) -> List<Word> {
 // Returns `a / b`. The modulus has to be a prime that doesn't divide `b`.
 pub fn Modulus.divide(self, a: Word, b: Word) -> Word {
   require 0 < b < @value
+  claim result == a * (b.power(@value - 2) % @value) % @value
 
   @multiply(a, @power(b, @value - 2))
 }

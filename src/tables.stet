@@ -45,7 +45,7 @@ pub data Line { index: Index, value: Value }
 pub type Value = number(Fraction) | numerator(Fraction) | denominator(Nat) | residue(Residue)
 
 // Whether a line shows the part that was asked for, of a number that has passed its check, or
-// the remainder that `number` gives.
+// its remainder.
 pub spec fn Table.is_right(self, line: Line) -> Bool {
   match line.value {
     :number(fraction) =>
@@ -53,7 +53,7 @@ pub spec fn Table.is_right(self, line: Line) -> Bool {
     :numerator(fraction) => @only is some(:numerator) and bernoulli.is_checked(line.index, fraction)
     :denominator(number) =>
       @only is some(:denominator) and number.value() == bernoulli.denominator_of(line.index)
-    :residue(residue) => @prime is some(prime) and residue == residues.of(line.index, prime)
+    :residue(residue) => @prime is some(prime) and residues.is_residue(line.index, prime, residue)
   }
 }
 
