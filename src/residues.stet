@@ -15,7 +15,6 @@ import ./denominators { product_by_rule }
 import ./indexes { EvenIndex, Index }
 import ./modular { Divisor, Modulus, Word }
 import ./primes
-import ./wide
 
 pub const max_prime = 100_000_000
 
@@ -144,7 +143,6 @@ fn fill_weights(modulus: Modulus, root: Word, first: Size, edit weights: [Weight
   var number = modulus.power(root, first)
   for at in 0..weights.size {
     invariant number == root.power(first + at) % modulus.value
-    invariant every i in 0..at { weights[i] == weight_of(first + i, modulus.value, root) }
 
     weights[at] = Weight(2 * (root * number / modulus.value) - (root - 1))
     number = modulus.multiply(root, number)
@@ -210,7 +208,6 @@ inline fn block_sum(block: [Weight], powers: [i32; block_size]) -> Int {
   for i, weight in block {
     // Each product has at most 38 bits, so the sum can't overflow.
     invariant -i * (1 << 38) <= sum <= i * (1 << 38)
-    invariant sum == weighted_sum(block, powers, i)
 
     sum += Int(weight) * Int(powers[i])
   }

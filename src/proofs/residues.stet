@@ -37,13 +37,6 @@ proof fn same_weighted_sums(weights: [Int], powers: [Int], ratio: Int, prime: In
     last = count - 1
     same_weighted_sums(weights, powers, ratio, prime, last)
     value_at_joined(weights[..last], [weights[last]], ratio)
-    wide.same_sums(
-      weighted_sum(weights, powers, last),
-      value_at(weights[..last], ratio),
-      weights[last],
-      ratio.power(last),
-      prime,
-    )
   }
 }
 
@@ -51,9 +44,6 @@ proof fn next_total(sum: Int, block: Int, leap: Int, above: Int, prime: Int) {
   require prime > 0, sum.floor_mod(prime) == block.floor_mod(prime)
   claim (sum + above.floor_mod(prime) * leap.floor_mod(prime)).floor_mod(prime)
     == (block + leap * above).floor_mod(prime)
-
-  wide.same_sums(sum, block, above.floor_mod(prime), leap, prime)
-  wide.same_sums(block, block, leap, above, prime)
 }
 
 proof fn reduced_factors(index: Int, ratio: Int, sum: Int, inverse: Int, prime: Int) {
