@@ -2,7 +2,7 @@
 
 Prints exact Bernoulli numbers, tables of them, and exact formulas for sums of powers. Each
 numerator is worked out modulo many small primes, on all cores, and the remainders are joined in a
-balanced tree.
+balanced tree. It can also give just a number's remainder modulo a prime of your own.
 
 Build it with `stet release -o out/bernoulli`, and then:
 
@@ -15,6 +15,13 @@ Build it with `stet release -o out/bernoulli`, and then:
     $ out/bernoulli table 12 30 --step 12 --only numerator
     12 -691
     24 -236364091
+    $ out/bernoulli number 12 --mod 691
+    0
+    $ out/bernoulli table 30 36 --step 2 --mod 37
+    30 2
+    32 0
+    34 2
+    36 undefined
     $ out/bernoulli sum 4
     S(n) = 1/5*n^5 + 1/2*n^4 + 1/3*n^3 - 1/30*n
     $ out/bernoulli sum 2 100
@@ -31,6 +38,11 @@ Build it with `stet release -o out/bernoulli`, and then:
     and a whole number's denominator is 1.
   - A table is printed as the work goes on, and stops when it can't be written. If a check fails,
     the message names the index. Keep the lines that you have, and start again after the last.
+- `--mod P`, after `number` or `table`, prints each number modulo P in place of the fraction. That's
+  the r from 0 to P - 1 for which P divides numerator - r × denominator, so B(1) is 5 modulo 11.
+  - If P divides the denominator, it prints `undefined`, and the exit code is still 0.
+  - P may be any prime from 2 to 100,000,000, above or below the index. Any other P is a wrong
+    argument, and so is `--mod` with `--only` or with `sum`.
 - `sum K [N]` prints the formula for S(n) = 1^K + 2^K + … + n^K, and with N, the total S(N).
 - INDEX, FIRST and LAST may be 0 to 100,000,000.
 - K may be 0 to 100,000, with or without N, and a larger one is a wrong argument. A formula's memory
@@ -71,6 +83,18 @@ are from a slower machine with four cores, with the output thrown away.
 | `table 0 1000000 --only denominator` | 0.4 s | 2 MB | |
 | `table 99000000 100000000 --only denominator` | 3.8 s | 4 MB | |
 
+With `--mod`, the time for each even index grows with P, and hardly depends on the index. The memory
+is about P/2 bytes, or 50 MB for the largest. These times are from the slower machine too.
+
+| Request | Time |
+|-|-:|
+| `number 100000000 --mod 1000003` | 0.003 s |
+| `number 99999998 --mod 99999989` | 0.08 s, or 0.3 s on one thread |
+| `table 2 100000 --step 2 --mod 100003` | 0.12 s |
+| `table 2 1000000 --step 2 --mod 1000003` | 9 s |
+| `table 0 10000 --mod 99999989` | 13 s |
+| `table 0 100000000 --mod 37` | 4.4 s |
+
 ## How it works
 For one Bernoulli number:
 
@@ -107,6 +131,15 @@ For a table:
 | A spare prime checks each one, with its sign, by Voronoi's congruence. | bernoulli |
 | The lines are written in order, before any work on later ones. | tables, main |
 
+For `--mod P`:
+
+| Step | Modules in src/ |
+|-|-|
+| An even index has no remainder if P - 1 divides it. | residues |
+| The least primitive root of P gives (P - 1)/2 small weights, which serve every index. | residues |
+| By Voronoi's congruence, a polynomial with those weights gives the remainder. | residues |
+| A table's remainders are found in batches, on all cores. | listing |
+
 Long numbers are kept in base 10,000, so printing takes no conversion (wholes, carrying, digits).
 They're multiplied by a Fourier transform in floats (products, fourier), and the vector lanes do
 their modular arithmetic in floats too (rows). No proof covers those floats, so their results are
@@ -121,7 +154,7 @@ They take these from the textbooks: the divisibility rule (von Staudt and Clause
 theorem and Legendre's formula for a power sum), Euler's bound, Voronoi's congruence and Faulhaber's
 formula. That a fraction is in lowest terms rests on the first.
 
-For `number`:
+For `number`, without `--mod`:
 - B(0) is 1, B(1) is -1/2, and the other odd ones are 0.
 - The denominator is exactly the product that the divisibility rule describes.
 - The primes that are joined multiply to more than 4 × denominator × n! × (53/333)^n, which Euler's
@@ -146,7 +179,7 @@ For `sum`:
 For `table`:
 - Each write leaves the output as the table's first lines, whole, with no index missing, repeated or
   out of order. Each line has the part that was asked for, of a number that has passed its check. A
-  denominator that's printed alone needs none.
+  denominator that's printed alone needs none, and nor does a remainder.
 - If a check fails, the index that it names is after all of those lines.
 - The first two numbers, the zeros and the denominators are as for `number`, and so is all of a
   number that's found by itself. That a group's numerators are the same as `number`'s is only
@@ -156,11 +189,19 @@ For `table`:
   which makes it suitable for the series.
 - Such a numerator's spare is a suitable prime above a million, and too small to be one of those.
 
-For all three:
-- The output is the checked answer to what was asked for, in decimal. If a spare's check fails, the
-  exit code is 1, and `number` and `sum` print nothing. A request only ends with 0 if its whole
-  answer was written. Reading the command line is only tested, apart from turning the digits of N
-  into a number.
+For `--mod`, where no numerator is built, and so no spare checks the answer:
+- It prints `undefined` just if P divides the denominator that `number` prints.
+- Otherwise it prints a number from 0 to P - 1. That's the right one for B(0), B(1) and the zeros.
+  For an even index, it's exactly what Voronoi's congruence gives with the multiplier that was
+  found. That this multiplier is a primitive root is only tested, and so is that the answer matches
+  the printed fraction.
+- A table's line has the same remainder as `number` gives for its index, wherever the table starts.
+
+For every request:
+- The output is the answer to what was asked for, in decimal, after any check that it has. If a
+  spare's check fails, the exit code is 1, and `number` and `sum` print nothing. A request only ends
+  with 0 if its whole answer was written. Reading the command line is only tested, apart from
+  turning the digits of N into a number.
 - The sieve lists exactly the odd primes, and factoring ends. That the factors are right is only
   tested.
 - Adding, subtracting and taking the remainder of long numbers is exact. So are the sums,
@@ -191,6 +232,11 @@ worked out by proved long multiplication, and that each limb is in range when it
   choice of its primes, the largest primes and the joins' largest transforms are tested alone.
 - Tables, against other methods for every digit to 3,000, and against `number` for some lines to
   12,000, or to 100,000 in slow/. Denominators alone are compared with a sieve's to 1,000,000.
+- Remainders from `--mod`, against the fractions: for every prime below 300 with every index to 130,
+  and for some primes up to the largest, with some indexes to 131,074. Indexes up to the largest are
+  compared with the chains. Three whole searches for irregular indexes are checked by their totals.
+- That every P that's allowed has a multiplier small enough for its weights, that a wrong P is
+  refused, and how long `--mod` takes.
 - That a table's lines don't wait for a slow number, that it stops when its output is closed, and
   its time and memory.
 - Power sums, against adding up the powers: exactly for some exponents to 1,500, and modulo a prime
