@@ -1,0 +1,49 @@
+# Reviews
+
+## 2027-01-09, at e7b26ea, after `--mod`
+No bug was found.
+
+### What was tried
+The right answers came from code that shares nothing with the program: the plain recurrence modulo
+a prime, and the sum of the powers below P, modulo P². Times are for a release build on four cores
+with AVX-512.
+
+- `--mod`: every prime below 5,000 with every index to 700, against the fractions. Then 19,000
+  random numbers and as many tables, with P and the index up to their limits, and the index at or
+  beside a multiple of P, P - 1, P² or P(P - 1).
+- The multiplier of `--mod`, which README.md calls only tested. It's the least primitive root for
+  each of the 5,761,454 odd primes that are allowed.
+- 10,900 random tables to 100,000, with each `--only`, many steps and 1 to 4 threads, and 4,400
+  numbers to 2,000,000, all modulo a prime. 300 denominators to 100,000,000, exactly.
+- 46,000 totals, modulo a prime, with N up to 131,071 digits, leading zeros, and runs of 0000, 4999,
+  5000 and 9999. Also five more of up to 260 million digits.
+- Wrong and oddly written arguments, and output that's full, closed, non-blocking or interrupted.
+
+No fraction above the index 2,000,000, and no formula above K = 30,000, was run in this review.
+
+### For the owner to decide
+None of these breaks a rule in SPEC.md or NOTES.md, but each could hurt a user.
+
+1. **Should a table that's cut short be able to end in half a line?** Its last line can then look
+   whole, with a wrong value. With the output's file limited to 2,048 bytes,
+   `table 2 100000 --step 2 --mod 100003` ends in `426 5`, and the right line is `426 5421`. The
+   exit code is 3, there's a message, and that line has no newline. Ctrl-C while a pipe is full
+   cuts a line too, with no message. Someone who starts again after the last line would keep the
+   wrong value.
+2. **Should a table of small indexes be this slow modulo a large P?** README.md says that a line's
+   time grows with P. So the remainders can take far longer than the fractions that they replace:
+
+   | Request | With `--mod 99999989` | Without |
+   |-|-:|-:|
+   | `--threads 1 table 0 10000` | 67 s | 0.4 s |
+   | `table 0 30000` | 44 s | 1.8 s |
+
+3. **Should a table get ten times slower past 100,000?** README.md says that numbers share their
+   work only up to there. `table 96000 100000` takes 7 s, and `table 100000 104000` takes 72 s.
+4. **May a line wait for its whole group?** NOTES.md says that no line waits for a later number that
+   takes seconds. But `--threads 1 table 90000 100000` prints nothing for 16 s before the line for
+   90016, while it does the work that the later lines share. No one number there takes a second.
+5. **Should a very long total have a limit, or a warning?** With an N of 131,071 digits, `sum 1000`
+   takes 10 s, `sum 2000` takes 38 s, and `sum 4000` takes 129 s and 1.5 GB. At that rate, K =
+   100,000 would need most of a day and over 30 GB. It's allowed, and README.md gives only the
+   formula's memory, which is 7 GB.
