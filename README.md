@@ -146,9 +146,11 @@ their modular arithmetic in floats too (rows). No proof covers those floats, so 
 checked in whole numbers (reducing, wide, long_products). The longer lemmas are in src/proofs/.
 
 ## What's proved
-It isn't proved that an answer is right. What's proved is that it's built from enough suitable
-primes, that it passes the checks below, and that it's printed as it is. The proofs cover every
-index and exponent, but only the runs that end without a panic or running out of memory.
+It isn't proved that an answer is right. What's proved is that a numerator is built from enough
+suitable primes, that it passes the checks below, and that it's printed as it is. A remainder from
+`--mod`, or a denominator that's printed alone, needs no numerator, so no spare prime checks it. The
+proofs cover every index and exponent, but only the runs that end without a panic or running out of
+memory.
 
 They take these from the textbooks: the divisibility rule (von Staudt and Clausen, with Adams's
 theorem and Legendre's formula for a power sum), Euler's bound, Voronoi's congruence and Faulhaber's
@@ -177,31 +179,31 @@ For `sum`:
   2^46, or is such a number times a power of N.
 
 For `table`:
-- Each write leaves the output as the table's first lines, whole, with no index missing, repeated or
-  out of order. Each line has the part that was asked for, of a number that has passed its check. A
-  denominator that's printed alone needs none, and nor does a remainder.
-- If a check fails, the index that it names is after all of those lines.
-- The first two numbers, the zeros and the denominators are as for `number`, and so is all of a
-  number that's found by itself. That a group's numerators are the same as `number`'s is only
-  tested.
-- In a group, the join of each numerator is given primes that multiply to more than four times the
-  bound that `number` has. They're all primes and all different, and each is above the index + 2,
-  which makes it suitable for the series.
-- Such a numerator's spare is a suitable prime above a million, and too small to be one of those.
+- The lines come in order from FIRST, with no index missing or repeated. Each has the part that was
+  asked for, and any numerator in it has passed its check.
+- Each write that finishes ends with a whole line. But a full disk or Ctrl-C can stop a write
+  halfway, and leave `426 5` for `426 5421`. So drop a last line that has no newline.
+- If a check fails, the index that it names is after all of the printed lines.
+- B(0), B(1), the zeros and the denominators are the same as `number`'s. That the other numerators
+  are the same is only tested.
+- A number that's found by itself has the primes and the spare that are described for `number`.
+- Where a group of numbers shares its primes, they multiply to more than four times the bound on
+  each numerator. They're all primes, all different, and all above the index + 2, which makes them
+  suitable. The spare is a suitable prime above a million, and isn't one of them.
 
-For `--mod`, where no numerator is built, and so no spare checks the answer:
+For `--mod`:
 - It prints `undefined` just if P divides the denominator that `number` prints.
-- Otherwise it prints a number from 0 to P - 1. That's the right one for B(0), B(1) and the zeros.
-  For an even index, it's exactly what Voronoi's congruence gives with the multiplier that was
-  found. That this multiplier is a primitive root is only tested, and so is that the answer matches
-  the printed fraction.
+- Otherwise it prints a number from 0 to P - 1, which is the right one for B(0), B(1) and the zeros.
+- For any other index, that it matches the fraction is only tested. What's proved is that it follows
+  a formula from Voronoi's congruence, which is right if it's given a primitive root of P. Finding
+  that root is only tested, and a wrong one could give a wrong remainder with no warning.
 - A table's line has the same remainder as `number` gives for its index, wherever the table starts.
 
 For every request:
-- The output is the answer to what was asked for, in decimal, after any check that it has. If a
-  spare's check fails, the exit code is 1, and `number` and `sum` print nothing. A request only ends
-  with 0 if its whole answer was written. Reading the command line is only tested, apart from
-  turning the digits of N into a number.
+- It prints just what was worked out for the request, in decimal. Reading the request from the
+  command line is only tested, apart from turning the digits of N into a number.
+- If a spare's check fails, the exit code is 1, and `number` and `sum` print nothing.
+- A request only ends with 0 if its whole answer was written.
 - The sieve lists exactly the odd primes, and factoring ends. That the factors are right is only
   tested.
 - Adding, subtracting and taking the remainder of long numbers is exact. So are the sums,
