@@ -47,3 +47,28 @@ None of these breaks a rule in SPEC.md or NOTES.md, but each could hurt a user.
    takes 10 s, `sum 2000` takes 38 s, and `sum 4000` takes 129 s and 1.5 GB. At that rate, K =
    100,000 would need most of a day and over 30 GB. It's allowed, and README.md gives only the
    formula's memory, which is 7 GB.
+
+## 2027-01-09, at 18d9719, a second review
+No bug was found. The five questions above are still open, and this review adds none.
+
+### What was tried
+This looked where the first didn't: at the largest answers, at each coefficient of a formula, and at
+whole ranges in place of samples. Times are for `stet build`, on four cores with AVX-512.
+
+- Formulas for every K to 8,000, and 17 larger ones up to 100,000, each with a total. Every
+  coefficient is in lowest terms, and matches the plain recurrence modulo 2^61 - 1.
+- Every even index to 100,000: `number` on one thread has the same digits as the table on four.
+- Nine numbers from 2,097,152 to 10,000,000, and B(37,000,004), which needs primes past the grids'
+  limit. That one has 234 million digits, and took 51 minutes on shared cores. Each has the right
+  sign, size and denominator, and the right remainders modulo its denominator and 1,000,000,007.
+- Through a caller that isn't committed: 421,000 remainders for indexes up to the largest and primes
+  up to 2^31, against the chains, and 1,600 of them against a separate sum. They favored primes with
+  short cycles, and indexes beside a multiple of p or p - 1. Also, choosing the primes succeeds for
+  57 indexes from 2,000,000 to the largest.
+- A build without AVX-512 gives the same output for six large requests, and meets `--mod`'s times.
+- Output to a terminal, a socket and a pipe while the program is stopped and resumed, and to a
+  reader that waits for 75 s. Also one core, a small stack, and huge counts of threads.
+- Too little memory gives the exit code 102, and leaves a table with whole lines. A table from
+  100,002 on was under 50 MB after 5,000 lines, and had nearly stopped growing.
+
+No fraction above the index 37,000,004 was run, and x86-64 is the only processor that was tried.
