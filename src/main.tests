@@ -13,6 +13,15 @@ fn expect_refusal(arguments: Str, message: Str) {
     == CommandResult { exit_code: 2, stderr: "bernoulli: {message} (see --help)\n" }
 }
 
+const incomplete = `bernoulli: the output is incomplete: "standard output": it's closed`
+
+fn message_when_closed(arguments: Str) -> Text {
+  process = start_command(arguments)
+  process.close_output()
+  expect process.wait_for_exit(1m) == 3
+  process.stderr()
+}
+
 test "it prints a number in lowest terms" with scenarios {
   with_tool(() => {
     expect_output("number 0", "1\n")
@@ -212,6 +221,24 @@ test "it says when its output is lost" with scenarios {
     process = start_command(each("number 12", "table 12 12", "table 0 100000000"))
     process.close_output()
     expect process.wait_for_exit(1m) == 3
+  })
+}
+
+type Small = Int where 0 <= it <= 40
+
+test "any table that can't be written warns of a cut line" (first: Small, more: Small)
+    with scenarios {
+  options = each("", " --step 3", " --only numerator", " --only denominator", " --mod 37")
+  with_tool(() => {
+    expect message_when_closed("table {first} {first + more}{options}")
+      == "{incomplete}; drop a last line that has no newline\n"
+  })
+}
+
+test "any other answer that can't be written is just incomplete" with scenarios {
+  with_tool(() => {
+    expect message_when_closed(each("number 12", "number 12 --mod 37", "sum 2 100"))
+      == "{incomplete}\n"
   })
 }
 

@@ -1,7 +1,9 @@
 #!/usr/bin/env python3
 """Cuts the built program's tables short. A line only counts once it has its newline."""
 import os
+import random
 import resource
+import signal
 import subprocess
 from pathlib import Path
 
@@ -10,6 +12,10 @@ ADVICE = "; drop a last line that has no newline\n"
 
 def command(request):
     return [os.environ["PROGRAM"], *request.split()]
+
+
+def output(request):
+    return subprocess.run(command(request), check=True, stdout=subprocess.PIPE, text=True).stdout
 
 
 def cut_at(size, request):
@@ -31,7 +37,46 @@ def expect_warning(message, reason):
     assert message == expected, message
 
 
+def expect_recovery(text, first, last, step, options):
+    """Does as README.md says: drops a last line that has no newline, and starts again."""
+    kept = text[: text.rfind("\n") + 1]
+    again = int(kept.splitlines()[-1].split()[0]) + step if kept else first
+    whole, rest = (output(f"table {n} {last} --step {step} {options}") for n in (first, again))
+    assert kept + rest == whole, f"table {first} {last} --step {step} {options}, after {len(text)}"
+
+
+def check_any_cut(rng, options):
+    first, step = rng.randrange(50), rng.randrange(1, 5)
+    last = first + rng.choice([0, 3, 100, 1500])
+    request = f"table {first} {last} --step {step} {options}"
+    text, message = cut_at(rng.randrange(len(output(request))), request)
+    expect_warning(message, "it's too large")
+    expect_recovery(text, first, last, step, options)
+
+
+def check_interrupt():
+    """The table is far longer than a pipe holds, so Ctrl-C stops it partway, with no message."""
+    with subprocess.Popen(
+        command("table 0 3000"),
+        stdout=subprocess.PIPE,
+        stderr=subprocess.PIPE,
+        text=True,
+        preexec_fn=lambda: signal.signal(signal.SIGINT, signal.SIG_DFL),
+    ) as process:
+        text = process.stdout.read(500_000)
+        process.send_signal(signal.SIGINT)
+        text += process.stdout.read()
+        assert (process.wait(), process.stderr.read()) == (-signal.SIGINT, "")
+    expect_recovery(text, 0, 3000, 1, "")
+
+
 # The right line is `426 5421`.
 text, message = cut_at(2048, "table 2 100000 --step 2 --mod 100003")
 assert text.endswith("\n426 5")
 expect_warning(message, "it's too large")
+
+rng = random.Random(1)
+for options in ["", "--only numerator", "--only denominator", "--mod 37", "--mod 100003"]:
+    for _ in range(30):
+        check_any_cut(rng, options)
+check_interrupt()
