@@ -16,7 +16,9 @@ None.
 8. I never see a total above 0 unless it has passed the check of a spare prime that had no part in
    building it and doesn't divide my N.
 9. Whenever a table stops, what it has printed is the beginning of the right table, with no index
-   missing, repeated or out of order. It only ends with 0 if all of it was written.
+   missing, repeated or out of order. A line only counts once it has its newline. The table only
+   ends with 0 if all of it was written, and with 3, its message tells me to drop a last line that
+   has no newline.
 10. Each line of a table agrees with `number` for its index, on any number of threads, and wherever
     the table starts.
 11. Rules 2 to 4 hold for each numerator in a table, before any of its line is printed.

@@ -37,7 +37,11 @@ Build it with `stet release -o out/bernoulli`, and then:
   - `--only numerator` or `--only denominator` prints just that part. The numerator has the sign,
     and a whole number's denominator is 1.
   - A table is printed as the work goes on, and stops when it can't be written. If a check fails,
-    the message names the index. Keep the lines that you have, and start again after the last.
+    the message names the index.
+  - A line only counts once it has its newline. A full disk or Ctrl-C can cut a write, and leave
+    `426 5` for `426 5421`. So to start again, drop a last line that has no newline, keep the
+    others, and go on from the next index. With the exit code 3, the message says to drop it too.
+    Ctrl-C gives no message.
 - `--mod P`, after `number` or `table`, prints each number modulo P in place of the fraction. That's
   the r from 0 to P - 1 for which P divides numerator - r × denominator, so B(1) is 5 modulo 11.
   - If P divides the denominator, it prints `undefined`, and the exit code is still 0.
@@ -181,8 +185,7 @@ For `sum`:
 For `table`:
 - The lines come in order from FIRST, with no index missing or repeated. Each has the part that was
   asked for, and any numerator in it has passed its check.
-- Each write that finishes ends with a whole line. But a full disk or Ctrl-C can stop a write
-  halfway, and leave `426 5` for `426 5421`. So drop a last line that has no newline.
+- Each write that finishes ends with a whole line. One that's cut may not.
 - If a check fails, the index that it names is after all of the printed lines.
 - B(0), B(1), the zeros and the denominators are the same as `number`'s. That the other numerators
   are the same is only tested.
@@ -241,6 +244,8 @@ worked out by proved long multiplication, and that each limb is in range when it
   refused, and how long `--mod` takes.
 - That a table's lines don't wait for a slow number, that it stops when its output is closed, and
   its time and memory.
+- That a table that can't be written warns of a cut line, and that starting again as described above
+  gives the whole table, after a full file or Ctrl-C.
 - Power sums, against adding up the powers: exactly for some exponents to 1,500, and modulo a prime
   for a few larger ones, up to 24,000 in slow/. For 100,000, slow/ checks just a total. The longest
   series and the deepest joins are tested alone.

@@ -196,6 +196,12 @@ fn with_exponent_limit(take error: cli.Error) -> cli.Error {
   error
 }
 
+// The user keeps a table's lines, but a write can be cut anywhere, and half a line can look whole.
+fn lost_output(command: Command, reason: io.Error) -> LogLine {
+  if command is not :table(_) { return "the output is incomplete: {reason}" }
+  "the output is incomplete: {reason}; drop a last line that has no newline"
+}
+
 fn main() -> u8 {
   // It runs the command that was read, once, and the exit code says how that ended.
   claim before run(command) {
@@ -217,7 +223,7 @@ fn main() -> u8 {
     return match e {
       FailedCheck(check) => io.report(1, "bernoulli: {check}")
       FailedSum(check) => io.report(1, "bernoulli: {check}")
-      io.Error(reason) => io.report(3, "bernoulli: the output is incomplete: {reason}")
+      io.Error(reason) => io.report(3, "bernoulli: {lost_output(options.command, reason)}")
     }
   }
 
