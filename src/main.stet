@@ -56,6 +56,15 @@ fn run(command: Command) {
     == ((print_number returned _) or (print_table returned _) or (print_sum returned _))
   claim never uses Stdout except [print_number, print_table, print_sum]
 
+  // No work on a sum is ever begun if K times the count of N's digits is above the limit.
+  claim before print_sum(exponent, last) {
+    if last is some(text) {
+      exponent * decimal(value_of_digits(text, 10)).size <= 1_000_000_000
+    }
+  }
+
+  claim never uses Formula.total except [print_sum]
+
   match command {
     :number(index, options) => print_number(index, options.prime)
     :table(table) => print_table(table)
