@@ -28,6 +28,8 @@ None.
     table starts.
 14. A modulus that isn't a prime from 2 to 100,000,000 is refused before any work is done. So is
     `--mod` with `--only`, or with `sum`.
+15. A total is refused before any work is done if K times the count of N's digits, without leading
+    zeros, is above 1,000,000,000. No other total is refused for its length.
 
 ## Other rules
 - B(1) is -1/2.

@@ -51,7 +51,12 @@ Build it with `stet release -o out/bernoulli`, and then:
 - INDEX, FIRST and LAST may be 0 to 100,000,000.
 - K may be 0 to 100,000, with or without N, and a larger one is a wrong argument. A formula's memory
   grows with the square of K, to about 7 GB for 100,000.
-- N may have as many digits as the system allows in one argument, which on Linux is 131,071.
+- K times the count of N's digits may be at most 1,000,000,000, and more is a wrong argument.
+  Leading zeros don't count. So K = 100,000 allows 10,000 digits, and K = 7,629 allows 131,071,
+  which is the most that Linux allows in one argument.
+- A long total costs far more than its formula. With an N of 131,071 digits, `sum 1000` took 26
+  seconds and 415 MB, and `sum 2000` took 98 seconds and 753 MB. At the limit, with K = 100,000, a
+  total took 19 minutes and 9 GB.
 - The exit code is 1 if a spare prime's check fails, 2 for a wrong argument, 3 if the answer can't be
   written, 101 for a panic or if the help can't be written, and 102 for out of memory. If the
   machine's memory fills up, the system may kill the program first.
@@ -170,7 +175,8 @@ For `number`, without `--mod`:
 - The spare is a suitable prime above a million, and isn't one of the others.
 
 For `sum`:
-- No work on a formula is begun for a K above 100,000.
+- No work on a formula is begun for a K above 100,000, or if K times the count of N's digits is
+  above 1,000,000,000. The test for that second limit passes every K and N that are within it.
 - The formula has just the powers of n that Faulhaber's has, and starts with n^(K+1)/(K+1) and, if
   K isn't 0, n^K/2.
 - Each other denominator is exactly what the divisibility rule describes.
@@ -249,7 +255,8 @@ worked out by proved long multiplication, and that each limb is in range when it
 - Power sums, against adding up the powers: exactly for some exponents to 1,500, and modulo a prime
   for a few larger ones, up to 24,000 in slow/. For 100,000, slow/ checks just a total. The longest
   series and the deepest joins are tested alone.
-- That a K above the limit is refused at once, with the code 2, and that `--help` gives the limit.
+- That a K or a total above its limit is refused at once, with the code 2, and that `--help` gives
+  both limits. No test works out a total at the limit.
 - That there's a spare for every N, up to the longest product of spares that Linux allows.
 - All arithmetic in floats, including that rounding never changes a product. In the largest
   transform, on the worst limbs that a search found, the error is 0.04, and it would take 0.5.

@@ -14,6 +14,9 @@ import ./wholes { Whole }
 // A piece of output this large still fits in a cache.
 const piece_size = 1 << 18
 
+// A total has about K times as many digits as N. With this many, it takes up to about 9 GB.
+const max_total_digits = 1_000_000_000
+
 // Prints exact Bernoulli numbers, and formulas for sums of powers.
 data Options {
   threads: Threads?,  // use at most COUNT threads, and not one for each core
@@ -26,12 +29,16 @@ type Command =
   // print each index from FIRST to LAST, and its Bernoulli number, or with --mod P, its remainder
   | table(Table)
   // print the formula for 1^K + 2^K + ... + n^K (K is 0 to 100000), and its total for n = N
-  | sum(k: Exponent, n: Digits?)
+  // (K times the count of N's digits is at most 1000000000)
+  | sum(Sum)
 
 data NumberOptions {
   // print just the remainder modulo P, a prime up to 100000000, or "undefined" if there's none
   prime: UserPrime?,
 }
+
+data Sum { exponent: Exponent, last: Digits? }
+  where is_allowed(exponent, last), "K times the count of N's digits must be at most 1000000000"
 
 // This is read as text, since the command line's own reader of a Nat stops at 5,000 digits.
 type Digits = Text
@@ -41,6 +48,32 @@ type Threads = Int where it >= 1
 
 Options is cli.Cli { threads as "-j --threads COUNT", command as "COMMAND" }
 NumberOptions is cli.Cli { prime as "--mod P" }
+Sum is cli.Cli { exponent as "K", last as "N" }
+
+fn is_allowed(exponent: Exponent, last: Digits?) -> Bool {
+  // Just the totals above the limit are refused, however many zeros N starts with.
+  claim result == is_within_limit(exponent, last)
+
+  text = last else return true
+  zeros = text.bytes.skip(0, "0")
+  proof zeros_do_not_count(text, zeros)
+  proof one_decimal(text.bytes[zeros..])
+  i128(exponent) * (text.size - zeros) <= max_total_digits
+}
+
+spec fn is_within_limit(exponent: Int, last: Digits?) -> Bool {
+  text = last else return true
+  exponent * decimal(value_of_digits(text, 10)).size <= 1_000_000_000
+}
+
+proof fn zeros_do_not_count(text: [u8], zeros: Int) {
+  require 0 <= zeros <= text.size, every i in 0..zeros { text[i] == '0' }
+  claim value_of_digits(text, 10) == value_of_digits(text[zeros..], 10)
+
+  if text.size > 0 {
+    zeros_do_not_count(text[..text.size - 1], min(zeros, text.size - 1))
+  }
+}
 
 // No work on a formula is ever begun for an exponent above the limit. `Exponent` sees to that, so
 // this only fails if that type is widened or left out.
@@ -50,25 +83,23 @@ fn run(command: Command) {
   // It answers the request that it was given, once, and only succeeds if that's been printed.
   claim before print_number(index, prime) { command == :number(index, NumberOptions { prime }) }
   claim before print_table(table) { command == :table(table) }
-  claim before print_sum(exponent, last) { command == :sum(exponent, last) }
+  claim before print_sum(exponent, last) {
+    command is :sum(sum) and sum.exponent == exponent and sum.last == last
+  }
+
   claim print_number.calls.size + print_table.calls.size + print_sum.calls.size <= 1
   claim succeeds
     == ((print_number returned _) or (print_table returned _) or (print_sum returned _))
   claim never uses Stdout except [print_number, print_table, print_sum]
 
   // No work on a sum is ever begun if K times the count of N's digits is above the limit.
-  claim before print_sum(exponent, last) {
-    if last is some(text) {
-      exponent * decimal(value_of_digits(text, 10)).size <= 1_000_000_000
-    }
-  }
-
+  claim before print_sum(exponent, last) { is_within_limit(exponent, last) }
   claim never uses Formula.total except [print_sum]
 
   match command {
     :number(index, options) => print_number(index, options.prime)
     :table(table) => print_table(table)
-    :sum(exponent, last) => print_sum(exponent, last)
+    :sum(sum) => print_sum(sum.exponent, sum.last)
   }
 }
 

@@ -196,6 +196,40 @@ test "it gives the limit for any exponent above it" (excess: Nat, n: u64?) with 
   with_tool(() => expect_refusal("sum {exponent}{last}", "K must be 0 to 100000"))
 }
 
+const total_limit = "K times the count of N's digits must be at most 1000000000"
+
+test "it refuses a total above the limit" with scenarios {
+  with_tool(() => {
+    expect_refusal("sum 100000 1{"0".repeat(10_000)}", total_limit)
+    expect_refusal("--threads 1 sum 62501 {"9".repeat(16_000)}", total_limit)
+  })
+}
+
+// These would take minutes, so they're only read.
+test "a total at the limit is allowed, and one more digit isn't" {
+  (exponent, size) = each((100_000, 10_000), (62_500, 16_000), (7_629, 131_078))
+  n = "0".repeat(each(0, 300)) + each("1", "9").pad_end(size, '0')
+  expect cli.parse<Options>("bernoulli", ["sum", "{exponent}", n]) succeeds
+  expect cli.parse<Options>("bernoulli", ["sum", "{exponent}", n + "0"]) fails cli.Error { .. }
+}
+
+test "leading zeros don't count" with scenarios {
+  expect is_allowed(max_exponent, "0".repeat(131_071))
+  with_tool(() => {
+    expect_output(
+      "sum 2 {"0".repeat(300)}100",
+      "S(n) = 1/3*n^3 + 1/2*n^2 + 1/6*n\nS(100) = 338350\n",
+    )
+  })
+}
+
+test "the help gives the total's limit" with scenarios {
+  with_tool(() => {
+    help = run_command(each("--help", "sum --help")).stdout
+    expect help.contains("K times the count of N's digits is at most {max_total_digits}")
+  })
+}
+
 test "the help gives the exponent's limit" with scenarios {
   with_tool(() => {
     expect run_command(each("--help", "sum --help")).stdout.contains("(K is 0 to {max_exponent})")
