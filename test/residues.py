@@ -21,6 +21,14 @@ def run(request, seconds=1800):
     ).stdout
 
 
+def seconds_for(request):
+    """Returns processor seconds, which depend little on what else is running."""
+    before = resource.getrusage(resource.RUSAGE_CHILDREN)
+    subprocess.run([os.environ["PROGRAM"], *request.split()], check=True, stdout=subprocess.DEVNULL)
+    after = resource.getrusage(resource.RUSAGE_CHILDREN)
+    return after.ru_utime + after.ru_stime - before.ru_utime - before.ru_stime
+
+
 def remainder(digits, prime):
     rest = 0
     for at in range(0, len(digits), 1000):
@@ -66,6 +74,13 @@ def check_search(prime):
     assert (2 * sum(found.values()) + 3) % prime == 0, f"the total for {prime}"
 
 
+def check_time(request, prime):
+    """Remainders may take twice as long as the fractions, or a second if that's more."""
+    request = f"--threads 1 {request}"
+    seconds = seconds_for(f"{request} --mod {prime}")
+    assert seconds <= 1 or seconds <= 2 * seconds_for(request), f"{request} --mod {prime}: {seconds} s"
+
+
 def check_closed_output(prime):
     """The whole table would take days."""
     command = [os.environ["PROGRAM"], "table", "2", "100000000", "--step", "2", "--mod", str(prime)]
@@ -92,3 +107,4 @@ assert run("number 99999988 --mod 99999989", seconds=5) == "undefined\n"
 for prime in [100_003, 65_537, 131_071]:
     check_search(prime)
 check_closed_output(99_999_989)
+check_time("table 0 10000", 99_999_989)
