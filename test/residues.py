@@ -1,9 +1,12 @@
 #!/usr/bin/env python3
 """Compares the remainders from `--mod` with the fractions that the built program prints."""
 import os
+import random
 import resource
+import signal
 import subprocess
-from math import isqrt
+import sys
+from math import ceil, isqrt
 
 # The largest prime that's allowed, the one with the largest primitive root, and a divisor of
 # 2^64 - 1, which the multiplier 2 wouldn't suit for each 64th index.
@@ -21,12 +24,19 @@ def run(request, seconds=1800):
     ).stdout
 
 
-def seconds_for(request):
-    """Returns processor seconds, which depend little on what else is running."""
-    before = resource.getrusage(resource.RUSAGE_CHILDREN)
-    subprocess.run([os.environ["PROGRAM"], *request.split()], check=True, stdout=subprocess.DEVNULL)
-    after = resource.getrusage(resource.RUSAGE_CHILDREN)
-    return after.ru_utime + after.ru_stime - before.ru_utime - before.ru_stime
+def seconds_for(request, limit):
+    """Returns the processor seconds of a run that's stopped at the limit, and checks its memory."""
+    process = subprocess.Popen(
+        [os.environ["PROGRAM"], *request.split()],
+        stdout=subprocess.DEVNULL,
+        preexec_fn=lambda: resource.setrlimit(resource.RLIMIT_CPU, (limit, limit)),
+    )
+    _, status, usage = os.wait4(process.pid, 0)
+    if os.WIFSIGNALED(status) and os.WTERMSIG(status) in (signal.SIGXCPU, signal.SIGKILL):
+        return limit
+    assert status == 0, request
+    assert usage.ru_maxrss * (1 if sys.platform == "darwin" else 1024) < 2 * 10**9, request
+    return usage.ru_utime + usage.ru_stime
 
 
 def remainder(digits, prime):
@@ -77,8 +87,24 @@ def check_search(prime):
 def check_time(request, prime):
     """Remainders may take twice as long as the fractions, or a second if that's more."""
     request = f"--threads 1 {request}"
-    seconds = seconds_for(f"{request} --mod {prime}")
-    assert seconds <= 1 or seconds <= 2 * seconds_for(request), f"{request} --mod {prime}: {seconds} s"
+    seconds = seconds_for(f"{request} --mod {prime}", limit=10)
+    assert seconds < 10, f"{request} --mod {prime} was stopped"
+    if seconds > 1:
+        fractions = seconds_for(request, limit=ceil(seconds / 2))
+        assert seconds <= 2 * fractions, f"{request} --mod {prime} took {seconds} s"
+
+
+def is_prime(number):
+    return all(number % factor for factor in range(2, isqrt(number) + 1))
+
+
+def check_any_time(rng):
+    """Draws a table of any length and spacing, and a prime of any size."""
+    last = rng.choice([100_000, rng.randrange(100_000), rng.randrange(10_000)])
+    first = last - rng.choice([last, round(last ** rng.random())])
+    step = rng.choice([1, 2, round(10_000 ** rng.random())])
+    limit = rng.choice([100_000_000, round(10 ** rng.uniform(4, 8))])
+    check_time(f"table {first} {last} --step {step}", next(filter(is_prime, range(limit, 1, -1))))
 
 
 def check_closed_output(prime):
@@ -93,7 +119,7 @@ def check_closed_output(prime):
             process.kill()
 
 
-small_primes = [p for p in range(2, 110) if all(p % q for q in range(2, isqrt(p) + 1))]
+small_primes = list(filter(is_prime, range(2, 110)))
 check_table("table 0 1500", [*small_primes, 691, 1499, 8191, 65_537])
 check_table("table 0 130", LARGE_PRIMES)
 check_table("table 1001 9000 --step 37", [37, 149, 3617, 131_071])
@@ -107,4 +133,8 @@ assert run("number 99999988 --mod 99999989", seconds=5) == "undefined\n"
 for prime in [100_003, 65_537, 131_071]:
     check_search(prime)
 check_closed_output(99_999_989)
+
+rng = random.Random(1)
+for _ in range(100):
+    check_any_time(rng)
 check_time("table 0 10000", 99_999_989)
