@@ -5,7 +5,8 @@ import ./bernoulli { FailedCheck }
 import ./fractions { Fraction }
 import ./groups { Group, Member }
 import ./indexes { EvenIndex, Index, max_exponent, takes_work }
-import ./residues { Congruence }
+import ./recurrence
+import ./residues { Congruence, UserPrime }
 import ./tables { Line, Table }
 
 // This many lines come out before any has to wait for a group.
@@ -19,10 +20,14 @@ const numbers_at_once = 256
 // That's under a second's work for one core.
 const max_residue_work = 1 << 32
 
+// The recurrence gets this far in a fraction of a second, so its lines can all be found at once.
+const max_recurrence_index = 100_000
+
 // A group's remainders take about two bytes for each of its members, times its last index.
 const max_area = 400_000_000
 
-// `ready` has the next lines that take work, from the last back.
+// `ready` has the next lines that take work, from the last back. `congruence` is only set up once a
+// line needs it, since that can take far longer than a whole table from the recurrence.
 pub type Lister {
   pub readonly table: Table,
   ready: List<Line>,
@@ -30,12 +35,12 @@ pub type Lister {
   congruence: Congruence?,
 }
   claim every line in @ready { @table.is_right(line) }
-  claim @congruence?.prime == @table.prime
+  claim if @congruence is some(congruence) { congruence.prime == @table.prime }
 
 pub fn Lister.new(table: Table) -> Lister {
   claim result.table == table
 
-  Lister { table, ready: [], group: none, congruence: table.prime.map(prime => Congruence(prime)) }
+  Lister { table, ready: [], group: none, congruence: none }
 }
 
 // Whether the line for this index can be had with no wait.
@@ -74,8 +79,14 @@ fn Lister.lines_from(edit self, index: Index) -> List<Line> {
     return parallel.filled_by(count, i => tables.denominator_line(index + i * gap(@table)))
   }
 
-  if @congruence is some(congruence) {
-    return residue_lines(@table, congruence, index, min(count, max_residue_work / congruence.prime))
+  if @table.prime is some(prime) {
+    if recurrence_end(@table, prime, index) is some(last) {
+      return recurrence_lines(@table, prime, index, last)
+    }
+
+    if @congruence is none { @congruence = Congruence(prime) }
+    congruence = @congruence else panic("the congruence is set up")
+    return residue_lines(@table, congruence, index, min(count, max_residue_work / prime))
   }
 
   if @group?.place_of(index) is none {
@@ -113,6 +124,39 @@ fn residue_lines(
     index = first + i * gap(table)
     Line { index, value: :residue(congruence.residue(index)) }
   })
+}
+
+fn recurrence_lines(
+  table: Table,
+  prime: UserPrime,
+  first: EvenIndex,
+  last: EvenIndex,
+) -> List<Line> {
+  require first <= last, last + 1 < prime
+  proved require table.prime == prime
+  claim result.first()?.index == first and every line in result { table.is_right(line) }
+
+  found = recurrence.up_to(last, prime)
+  List.filled_by((last - first) / gap(table) + 1, i => {
+    index = first + i * gap(table)
+    Line { index, value: :residue(found[index / 2 - 1]) }
+  })
+}
+
+// Returns the last index that the recurrence should give, from this even one on, or none if
+// Voronoi's congruence is better.
+fn recurrence_end(table: Table, prime: UserPrime, index: EvenIndex) -> EvenIndex? {
+  claim if result is some(last) { index <= last and last + 1 < prime }
+
+  end = min(table.last, min(prime - 2, max_recurrence_index))
+  if index > end { return none }
+
+  count = (end - index) / gap(table) + 1
+  last = index + (count - 1) * gap(table)
+
+  // By measurement, they're the same work where count * prime is last^2 / 14. But the recurrence
+  // only uses one core, so it has to do better than that.
+  if count * prime >= last * last / 4 { last } else { none }
 }
 
 // The distance from one even index in the table to the next.

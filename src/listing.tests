@@ -38,6 +38,15 @@ fn plain_residue(number: plain.Ratio, prime: Size) -> Text {
   "undefined"
 }
 
+fn single_residues(table: Table, prime: UserPrime) -> Text {
+  var text = List<u8>()
+  for index in table.first..=table.last by table.step {
+    text.extend(concat(["{index} ", residues.line(residues.of(index, prime))]))
+  }
+
+  text.into_text() else panic("a table is ASCII")
+}
+
 // Returns the groups that a table is cut into, with each number that's found by itself as a group
 // of one.
 fn groups_of(table: Table) -> List<List<Int>> {
@@ -80,12 +89,27 @@ test "remainders that are found in several batches are those of single numbers" 
     prime: 37,
   }
 
-  var expected = List<u8>()
-  for index in first..=table.last by step {
-    expected.extend(concat(["{index} ", residues.line(residues.of(index, 37))]))
-  }
+  expect text_of(table) == single_residues(table, 37)
+}
 
-  expect text_of(table).bytes == expected
+test "so are those on both sides of where the recurrence has to stop" {
+  (first, step, prime) = (each(0, 1, 100), each(1, 2, 3), each(5, 211, 223))
+  table = Table { first, last: 500, step, only: none, prime }
+  expect recurrence_end(Table { ..table, first: 2, step: 1 }, prime, 2) == prime - 3
+  expect text_of(table) == single_residues(table, prime)
+}
+
+test "the recurrence is only used where it's quick, and quicker than the congruence" {
+  prime = 99_999_989
+  (first, last, step, end) = each(
+    (2, 10_000, 4, some(9_998)),
+    (90_000, 100_000_000, 1, some(100_000)),
+    (10, 100_000_000, 99_999_988, some(10)),
+    (99_990, 100_000, 1, none),
+    (100_002, 200_000, 1, none),
+  )
+
+  expect recurrence_end(Table { first, last, step, only: none, prime }, prime, first) == end
 }
 
 test "a group that's joined in several pieces has the lines of single numbers" {

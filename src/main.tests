@@ -128,6 +128,16 @@ test "a table may have remainders modulo a prime" with scenarios {
   })
 }
 
+test "a table of small indexes may have remainders modulo the largest prime" with scenarios {
+  with_tool(() => {
+    expect_output(
+      "table 0 12 --mod 99999989",
+      "0 1\n1 49999994\n2 16666665\n3 0\n4 96666656\n5 0\n6 59523803\n7 0\n8 96666656\n9 0\n"
+        + "10 25757573\n11 0\n12 85677646\n",
+    )
+  })
+}
+
 test "it refuses a bad table" with scenarios {
   with_tool(() => {
     expect_refusal("table 5 4", "FIRST is above LAST")

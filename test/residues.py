@@ -70,6 +70,15 @@ def check_number(index, primes):
         assert found == reduced(fraction, prime) + "\n", f"B({index}) modulo {prime}"
 
 
+def check_against_numbers(first, last, step, prime):
+    """Compares a table's first and last lines, and some between, with single remainders."""
+    request = f"table {first} {last} --step {step} --mod {prime}"
+    lines, indexes = run(request, seconds=10).splitlines(keepends=True), range(first, last + 1, step)
+    assert [int(line.split()[0]) for line in lines] == list(indexes), request
+    for row in {*range(0, len(lines), len(lines) // 4 + 1), *range(len(lines))[-4:]}:
+        assert lines[row] == f"{indexes[row]} " + run(f"number {indexes[row]} --mod {prime}"), request
+
+
 def check_search(prime):
     """Checks a whole search for irregular indexes, and compares some of its lines with `number`."""
     last = prime - 3
@@ -123,12 +132,21 @@ small_primes = list(filter(is_prime, range(2, 110)))
 check_table("table 0 1500", [*small_primes, 691, 1499, 8191, 65_537])
 check_table("table 0 130", LARGE_PRIMES)
 check_table("table 1001 9000 --step 37", [37, 149, 3617, 131_071])
+check_table("table 2 10000 --step 4", [9973, *LARGE_PRIMES])
+check_table("table 0 700 --step 2", [691])
+
+# These end on each side of where the recurrence stops: at 100,000, or 3 below the prime.
+for prime in [99_991, 100_003, 1_000_003, 99_999_989]:
+    check_against_numbers(0, 100_004, 2, prime)
+check_against_numbers(0, 99_992, 2, 99_991)
+check_against_numbers(50_001, 100_000, 7, 90_441_961)
 
 # These are multiples of a prime or of one less, or powers to which 2 is 1 modulo a prime.
 for index in [100_002, 131_070, 131_072, 131_074]:
     check_number(index, [2, 3, 65_537, 100_003, 131_071, *LARGE_PRIMES])
 
 assert run("--threads 2 number 99999998 --mod 99999989", seconds=5) == "93181808\n"
+assert run("table 10 100000000 --step 99999988 --mod 99999989") == "10 25757573\n99999998 93181808\n"
 assert run("number 99999988 --mod 99999989", seconds=5) == "undefined\n"
 for prime in [100_003, 65_537, 131_071]:
     check_search(prime)

@@ -5,7 +5,8 @@ set -eu
 long=1234567890123456789012345678901234567890123456789012345678901234567890
 for request in "number 2" "number 5040" "number 60000" "sum 700 123456789" "sum 3000 $long" \
   "table 0 3000" "table 1001 5000 --step 7 --only numerator" "table 0 20000 --only denominator" \
-  "number 100000000 --mod 1000003" "table 1 30000 --step 3 --mod 300007"; do
+  "number 100000000 --mod 1000003" "table 1 30000 --step 3 --mod 300007" \
+  "table 1 130000 --step 3 --mod 300007"; do
   "$PROGRAM" --threads 1 $request > expected
   test -s expected
   for threads in 2 3 7 16; do
