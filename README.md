@@ -162,8 +162,8 @@ proofs cover every index and exponent, but only the runs that end without a pani
 memory.
 
 They take these from the textbooks: the divisibility rule (von Staudt and Clausen, with Adams's
-theorem and Legendre's formula for a power sum), Euler's bound, Voronoi's congruence and Faulhaber's
-formula. That a fraction is in lowest terms rests on the first.
+theorem and Legendre's formula for a power sum), Euler's bound and his recurrence, Voronoi's
+congruence and Faulhaber's formula. That a fraction is in lowest terms rests on the first.
 
 For `number`, without `--mod`:
 - B(0) is 1, B(1) is -1/2, and the other odd ones are 0.
@@ -203,10 +203,12 @@ For `table`:
 For `--mod`:
 - It prints `undefined` just if P divides the denominator that `number` prints.
 - Otherwise it prints a number from 0 to P - 1, which is the right one for B(0), B(1) and the zeros.
-- For any other index, that it matches the fraction is only tested. What's proved is that it follows
-  a formula from Voronoi's congruence, which is right if it's given a primitive root of P. Finding
-  that root is only tested, and a wrong one could give a wrong remainder with no warning.
-- A table's line has the same remainder as `number` gives for its index, wherever the table starts.
+- For any other index, that it matches the fraction is only tested. What's proved is that `number`
+  follows a formula from Voronoi's congruence, which is right if it's given a primitive root of P.
+  Finding that root is only tested, and a wrong one could give a wrong remainder with no warning.
+- A table's line either has the same remainder as `number` gives, or follows Euler's recurrence, for
+  a P above the index + 1. That the recurrence agrees with `number`, and so that a line is the same
+  wherever the table starts, is only tested.
 
 For every request:
 - It prints just what was worked out for the request, in decimal. Reading the request from the
@@ -246,8 +248,11 @@ worked out by proved long multiplication, and that each limb is in range when it
 - Remainders from `--mod`, against the fractions: for every prime below 300 with every index to 130,
   and for some primes up to the largest, with some indexes to 131,074. Indexes up to the largest are
   compared with the chains. Three whole searches for irregular indexes are checked by their totals.
+- That a table's remainders from the recurrence agree with `number`: with the fractions for each
+  suitable prime below 300 and each index to 130, and for some primes up to the largest with indexes
+  to 10,000. They're compared with `number --mod` for some indexes to 100,000.
 - That every P that's allowed has a multiplier small enough for its weights, that a wrong P is
-  refused, and how long `--mod` takes.
+  refused, and how long `--mod` takes. A hundred random tables are timed, on one thread.
 - That a table's lines don't wait for a slow number, that it stops when its output is closed, and
   its time and memory.
 - That a table that can't be written warns of a cut line, and that starting again as described above

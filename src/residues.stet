@@ -62,11 +62,15 @@ pub spec fn is_residue(index: Index, prime: Divisor, residue: Int?) -> Bool {
     } else if index % 2 == 1 {
       remainder == 0
     } else {
-      remainder == by_voronoi(index, prime, primitive_root(Modulus(prime)))
+      root_for(prime) is some(root) and remainder == by_voronoi(index, prime, root)
     }
 }
 
-// That leaves no choice, so a table and `number` agree.
+// Claims ask for the root this way because a table may never look for one, and the prover won't
+// assume that the search would have returned.
+fn root_for(prime: Divisor) -> Int? { primitive_root(Modulus(prime)) }
+
+// That leaves no choice, so `number` agrees with each table's line that's found this way.
 claim every index: Index, prime: UserPrime, a: Residue, b: Residue {
   if is_residue(index, prime, a) and is_residue(index, prime, b) { a == b }
 }

@@ -5,6 +5,7 @@ import ./bernoulli
 import ./digits
 import ./fractions { Fraction }
 import ./indexes { Index, max_index }
+import ./recurrence
 import ./residues { Residue, UserPrime }
 
 pub type Step = Int where 1 <= it <= max_index
@@ -45,7 +46,7 @@ pub data Line { index: Index, value: Value }
 pub type Value = number(Fraction) | numerator(Fraction) | denominator(Nat) | residue(Residue)
 
 // Whether a line shows the part that was asked for, of a number that has passed its check, or
-// its remainder.
+// its remainder by either method. That those two agree is only tested.
 pub spec fn Table.is_right(self, line: Line) -> Bool {
   match line.value {
     :number(fraction) =>
@@ -53,7 +54,9 @@ pub spec fn Table.is_right(self, line: Line) -> Bool {
     :numerator(fraction) => @only is some(:numerator) and bernoulli.is_checked(line.index, fraction)
     :denominator(number) =>
       @only is some(:denominator) and number.value() == bernoulli.denominator_of(line.index)
-    :residue(residue) => @prime is some(prime) and residues.is_residue(line.index, prime, residue)
+    :residue(residue) => @prime is some(prime)
+      and (recurrence.is_residue(line.index, prime, residue)
+        or residues.is_residue(line.index, prime, residue))
   }
 }
 

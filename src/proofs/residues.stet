@@ -1,7 +1,7 @@
 // When a prime divides a denominator, and why a sum can be taken in blocks and reduced as it goes.
 part of residues
 
-proof fn divides_denominator(prime: Int, index: Int, last: Int) {
+pub proof fn divides_denominator(prime: Int, index: Int, last: Int) {
   require primes.prime(prime), index >= 1, last >= 0
   claim (product_by_rule(index, last) % prime == 0)
     == (prime - 1 <= last and index % (prime - 1) == 0)
