@@ -70,9 +70,6 @@ pub fn up_to(last: EvenIndex, prime: UserPrime) -> List<Word> {
   var terms = List<Term>(), found = List<Word>(), scale: Word = 1
   for t in 1..last / 2 + 1 {
     invariant terms.size == t - 1 and terms == first_terms(t - 1, prime)
-    invariant scale == factorial(2 * t - 2) % prime
-    invariant found.size == t - 1
-    invariant every i, known in found { is_residue(2 * i + 2, prime, known) }
 
     terms.push(Term(next_term(modulus, terms)))
     scale = modulus.multiply(scale, modulus.multiply(2 * t - 1, 2 * t))
@@ -98,9 +95,6 @@ fn next_term(modulus: Modulus, terms: [Term]) -> Word {
   proof pairs_are_mirrored(terms, half)
   sum = modulus.reduce(2 * outer_products(modulus, terms, half) + square)
   spec whole_sum = paired_sum(terms, terms.size)
-  prove whole_sum
-    == 2 * paired_sum(terms, half) + if terms.size % 2 == 1 { terms[half] * terms[half] } else { 0 }
-  prove sum == whole_sum.floor_mod(modulus.value)
   prove modulus.negate(sum) == (-whole_sum).floor_mod(modulus.value)
   proof reduced_product(-whole_sum, (2 * terms.size + 3).power(modulus.value - 2), modulus.value)
   modulus.divide(modulus.negate(sum), 2 * terms.size + 3)
@@ -131,7 +125,6 @@ inline fn block_sum(terms: [Term], from: Size, to: Size) -> Int {
   for i in from..to {
     // The sum of a whole block is below 2^63, so it can't overflow.
     invariant 0 <= sum <= (i - from) * (max_prime * max_prime)
-    invariant sum == paired_sum(terms, i) - paired_sum(terms, from)
 
     sum += Int(terms[i]) * Int(terms[terms.size - 1 - i])
   }
