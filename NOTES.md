@@ -52,6 +52,8 @@ None.
   numbers that it's working on.
 - A table of denominators builds no numerator, so no spare prime checks it. Nor does one check a
   remainder from `--mod`, for the same reason.
+- For every P, a table with `--mod` and a LAST up to 100,000 takes at most about twice as long as
+  the same table without it, or a second if that's more. It stays within 2 GB.
 - A remainder takes a few seconds at most, for any index and prime. So does all of
   `table 2 100000 --step 2 --mod 100003`.
 - `--mod` comes after the command's name, as `--step` does.

@@ -92,8 +92,10 @@ are from a slower machine with four cores, with the output thrown away.
 | `table 0 1000000 --only denominator` | 0.4 s | 2 MB | |
 | `table 99000000 100000000 --only denominator` | 3.8 s | 4 MB | |
 
-With `--mod`, the time for each even index grows with P, and hardly depends on the index. The memory
-is about P/2 bytes, or 50 MB for the largest. These times are from the slower machine too.
+With `--mod`, a table that ends by 100,000 takes at most about twice as long as its fractions, or a
+second if that's more, for any P. For `number`, and for a table's lines past 100,000, the time for
+each even index grows with P, and hardly depends on the index. The memory is at most about P/2
+bytes, or 50 MB for the largest. These times are from the slower machine too.
 
 | Request | Time |
 |-|-:|
@@ -101,7 +103,9 @@ is about P/2 bytes, or 50 MB for the largest. These times are from the slower ma
 | `number 99999998 --mod 99999989` | 0.08 s, or 0.3 s on one thread |
 | `table 2 100000 --step 2 --mod 100003` | 0.12 s |
 | `table 2 1000000 --step 2 --mod 1000003` | 9 s |
-| `table 0 10000 --mod 99999989` | 13 s |
+| `table 0 10000 --mod 99999989` | 0.004 s |
+| `table 0 100000 --mod 99999989` | 0.15 s |
+| `table 100002 110000 --mod 99999989` | 16 s |
 | `table 0 100000000 --mod 37` | 4.4 s |
 
 ## How it works
@@ -148,6 +152,7 @@ For `--mod P`:
 | The least primitive root of P gives (P - 1)/2 small weights, which serve every index. | residues |
 | By Voronoi's congruence, a polynomial with those weights gives the remainder. | residues |
 | A table's remainders are found in batches, on all cores. | listing |
+| Where it's faster, a table's indexes to 100,000 that are below P - 1 come from Euler's recurrence instead, on one core. | listing, recurrence |
 
 Long numbers are kept in base 10,000, so printing takes no conversion (wholes, carrying, digits).
 They're multiplied by a Fourier transform in floats (products, fourier), and the vector lanes do
