@@ -77,8 +77,11 @@ vector instructions, and is far slower.
 | `sum 10000 1000000` | 75 million | 0.12 s | 79 MB |
 
 Up to the index 100,000, a table's numbers share their work if there are enough of them. Otherwise
-each takes as long as `number` does, though denominators alone are quick at any index. These times
-are from a slower machine with four cores, with the output thrown away.
+each takes as long as `number` does, though denominators alone are quick at any index.
+
+A line may wait for work that it shares with later lines, so a table's output can pause for a while.
+`--threads 1 table 90000 100000` has paused for a minute. These times are from a slower machine with
+four cores, with the output thrown away.
 
 | Request | Time | Memory | To compare |
 |-|-:|-:|-|
@@ -258,8 +261,8 @@ worked out by proved long multiplication, and that each limb is in range when it
   to 10,000. They're compared with `number --mod` for some indexes to 100,000.
 - That every P that's allowed has a multiplier small enough for its weights, that a wrong P is
   refused, and how long `--mod` takes. A hundred random tables are timed, on one thread.
-- That a table's lines don't wait for a slow number, that it stops when its output is closed, and
-  its time and memory.
+- That a table's line doesn't wait for a slow number that it shares no work with, that the table
+  stops when its output is closed, and its time and memory.
 - That a table that can't be written warns of a cut line, and that starting again as described above
   gives the whole table, after a full file or Ctrl-C.
 - Power sums, against adding up the powers: exactly for some exponents to 1,500, and modulo a prime

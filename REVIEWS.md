@@ -72,3 +72,5 @@ whole ranges in place of samples. Times are for `stet build`, on four cores with
   100,002 on was under 50 MB after 5,000 lines, and had nearly stopped growing.
 
 No fraction above the index 37,000,004 was run, and x86-64 is the only processor that was tried.
+
+The owner has since settled all five questions, and NOTES.md has the rules.
