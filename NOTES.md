@@ -46,7 +46,7 @@ None.
 - `number` and `sum` print nothing until the whole answer is ready, so it has to fit in memory. A
   table is printed as the work goes on, and its memory doesn't keep growing with its count of lines.
 - A line may wait for work that it shares with later lines, even for a minute or more. It never
-  waits for a slow number that's found by itself.
+  waits for a slow later number that's found by itself.
 - Past the index 100,000, a table may take as long as its numbers do one at a time.
 - A table whose check fails has printed only whole lines, all from before the index that it names.
   It may stop some lines short of that index, since close numbers are worked out together.

@@ -56,7 +56,7 @@ Build it with `stet release -o out/bernoulli`, and then:
   which is the most that Linux allows in one argument.
 - A long total costs far more than its formula. With an N of 131,071 digits, `sum 1000` took 26
   seconds and 415 MB, and `sum 2000` took 98 seconds and 753 MB. At the limit, with K = 100,000, a
-  total took 19 minutes and 9 GB.
+  total took 19 minutes and 9 GB. With K = 7,629, it took 17 minutes and 3 GB.
 - The exit code is 1 if a spare prime's check fails, 2 for a wrong argument, 3 if the answer can't be
   written, 101 for a panic or if the help can't be written, and 102 for out of memory. If the
   machine's memory fills up, the system may kill the program first.
@@ -261,8 +261,8 @@ worked out by proved long multiplication, and that each limb is in range when it
   to 10,000. They're compared with `number --mod` for some indexes to 100,000.
 - That every P that's allowed has a multiplier small enough for its weights, that a wrong P is
   refused, and how long `--mod` takes. A hundred random tables are timed, on one thread.
-- That a table's line doesn't wait for a slow number that it shares no work with, that the table
-  stops when its output is closed, and its time and memory.
+- That a table's line doesn't wait for a slow later number that it shares no work with, that the
+  table stops when its output is closed, and its time and memory.
 - That a table that can't be written warns of a cut line, and that starting again as described above
   gives the whole table, after a full file or Ctrl-C.
 - Power sums, against adding up the powers: exactly for some exponents to 1,500, and modulo a prime
