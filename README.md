@@ -80,8 +80,8 @@ Up to the index 100,000, a table's numbers share their work if there are enough 
 each takes as long as `number` does, though denominators alone are quick at any index.
 
 A line may wait for work that it shares with later lines, so a table's output can pause for a while.
-`--threads 1 table 90000 100000` has paused for a minute. These times are from a slower machine with
-four cores, with the output thrown away.
+`--threads 1 table 90000 100000` has paused for a minute. The times below are from a slower machine
+with four cores, with the output thrown away.
 
 | Request | Time | Memory | To compare |
 |-|-:|-:|-|
@@ -184,7 +184,7 @@ For `number`, without `--mod`:
 
 For `sum`:
 - No work on a formula is begun for a K above 100,000, or if K times the count of N's digits is
-  above 1,000,000,000. The test for that second limit passes every K and N that are within it.
+  above 1,000,000,000. That second limit refuses no K and N that are within it.
 - The formula has just the powers of n that Faulhaber's has, and starts with n^(K+1)/(K+1) and, if
   K isn't 0, n^K/2.
 - Each other denominator is exactly what the divisibility rule describes.
