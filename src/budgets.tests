@@ -1,9 +1,6 @@
 import ./diagonals
+import ./helpers { primes_between }
 import ./modular { Modulus }
-
-fn primes_between(low: Int, high: Int) -> List<Prime> {
-  primes.odd_primes_between(low, high).map(prime => Prime(prime))
-}
 
 // A grid is also no use in the rare case that 2^index is a cube root of 1, which a budget ignores.
 test "a small budget affords just the primes that have a grid" {

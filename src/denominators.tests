@@ -1,3 +1,4 @@
+import ./helpers { natural }
 import ./plain
 
 test "the first denominators, as OEIS A002445 lists them" {
@@ -18,8 +19,8 @@ test "each coefficient has the plain method's denominator" {
   numbers = plain.numbers_up_to(130)
   for k in 0..=130 {
     found = of_coefficients(k).map(factors => {
-      var product = Nat.from_u64(1)
-      for factor in factors { product = product.mul(Nat.from_u64(u64(factor))) }
+      var product = natural(1)
+      for factor in factors { product = product.mul(natural(factor)) }
       product
     })
 

@@ -1,13 +1,7 @@
 import big { Nat }
+import ./helpers { natural, primes_between }
 import ./modular { word_limit }
 import ./plain
-import ./primes { odd_primes_between }
-
-fn primes_between(low: Int, high: Int) -> List<Prime> {
-  odd_primes_between(low, high).map(prime => Prime(prime))
-}
-
-fn natural(number: Size) -> Nat { Nat.from_u64(u64(number)) }
 
 fn product_of(primes: [Prime]) -> Nat {
   var product = natural(1)

@@ -28,11 +28,8 @@ fn plain_text(table: Table) -> Text {
 
 // Tries each remainder in turn.
 fn plain_residue(number: plain.Ratio, prime: Size) -> Text {
-  sign = if number.numerator.negative { -1 } else { 1 }
-  above = sign * plain.remainder(number.numerator.magnitude, prime)
-  below = plain.remainder(number.denominator, prime)
   for remainder in 0..prime {
-    if (above - remainder * below) % prime == 0 { return "{remainder}" }
+    if number.has_remainder(remainder, prime) { return "{remainder}" }
   }
 
   "undefined"

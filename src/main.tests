@@ -14,6 +14,7 @@ fn expect_refusal(arguments: Str, message: Str) {
 }
 
 const incomplete = `bernoulli: the output is incomplete: "standard output": it's closed`
+const cut_warning = "{incomplete}; drop a last line that has no newline\n"
 
 fn message_when_closed(arguments: Str) -> Text {
   process = start_command(arguments)
@@ -399,20 +400,9 @@ test "the help describes --mod" with scenarios {
   })
 }
 
-test "it says when its remainders are lost" with scenarios {
-  with_tool(() => {
-    process = start_command("{each("number 12", "table 0 100000000")} --mod 37")
-    process.close_output()
-    expect process.wait_for_exit(1m) == 3
-  })
-}
-
-test "it says when its output is lost" with scenarios {
-  with_tool(() => {
-    process = start_command(each("number 12", "table 12 12", "table 0 100000000"))
-    process.close_output()
-    expect process.wait_for_exit(1m) == 3
-  })
+test "a table stops when its output is lost, however long it is" with scenarios {
+  request = each("table 12 12", "table 0 100000000", "table 0 100000000 --mod 37")
+  with_tool(() => { expect message_when_closed(request) == cut_warning })
 }
 
 type Small = Int where 0 <= it <= 40
@@ -421,8 +411,7 @@ test "any table that can't be written warns of a cut line" (first: Small, more: 
     with scenarios {
   options = each("", " --step 3", " --only numerator", " --only denominator", " --mod 37")
   with_tool(() => {
-    expect message_when_closed("table {first} {first + more}{options}")
-      == "{incomplete}; drop a last line that has no newline\n"
+    expect message_when_closed("table {first} {first + more}{options}") == cut_warning
   })
 }
 

@@ -1,4 +1,5 @@
 import big
+import ./helpers { natural }
 
 test "the largest values don't overflow" {
   modulus = Modulus(word_limit - 1)
@@ -22,5 +23,3 @@ test "a long number's remainder agrees with the library's" (value: Divisor, limb
   expected = big.Nat.from_limbs(limbs).div_rem(natural(value))?.remainder
   expect expected == natural(Modulus(value).reduce_limbs(limbs))
 }
-
-fn natural(number: Size) -> big.Nat { big.Nat.from_u64(u64(number)) }

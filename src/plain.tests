@@ -60,6 +60,19 @@ pub fn remainder(number: Nat, divisor: Size) -> Int {
   division.remainder.to_integer().to_int() else panic("a remainder is below its divisor")
 }
 
+// Returns the remainder of the numerator, with its sign, from 0 to the divisor - 1.
+pub fn Ratio.numerator_remainder(self, divisor: Size) -> Int {
+  sign = if @numerator.negative { -1 } else { 1 }
+  (sign * remainder(@numerator.magnitude, divisor)).floor_mod(divisor)
+}
+
+// Whether `found` is this fraction modulo a prime, by the definition: the prime divides the
+// numerator less `found` times the denominator.
+pub fn Ratio.has_remainder(self, found: Int, prime: Size) -> Bool {
+  0 <= found < prime
+    and (@numerator_remainder(prime) - found * remainder(@denominator, prime)) % prime == 0
+}
+
 test "the plain method finds B(12)" {
   expect numbers_up_to(12)[12]
     == Ratio { numerator: Integer.from_int(-691), denominator: Nat.from_u64(2730) }

@@ -1,4 +1,5 @@
 import big { Nat }
+import ./helpers { natural }
 import ./plain
 import ./proth
 
@@ -7,8 +8,6 @@ fn Formula.text(self) -> Text {
   for i in 0..@size() { @append_term(edit text, i) }
   text.utf8_lossy()
 }
-
-fn natural(number: Size) -> Nat { Nat.from_u64(u64(number)) }
 
 fn Formula.total_at(self, n: Nat) -> Nat {
   total = @total(Whole.parse("{n}"))

@@ -8,13 +8,7 @@ test "every prime above the index + 1 gives the fraction's remainder" {
     last = min(130, prime - 3)
     found = up_to(last, prime)
     expect found.size == last / 2
-    for i, remainder in found {
-      plain.Ratio { numerator, denominator } = numbers[2 * i + 2]
-      sign = if numerator.negative { -1 } else { 1 }
-      above = sign * plain.remainder(numerator.magnitude, prime)
-      expect remainder < prime
-      expect (above - remainder * plain.remainder(denominator, prime)) % prime == 0
-    }
+    for i, remainder in found { expect numbers[2 * i + 2].has_remainder(remainder, prime) }
   }
 }
 

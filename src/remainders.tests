@@ -3,9 +3,7 @@ import ./plain
 import ./primes
 
 fn expect_true_remainder(index: EvenIndex, number: plain.Ratio, prime: Divisor) {
-  sign = if number.numerator.negative { -1 } else { 1 }
-  expect numerator_remainder(index, number.denominator, prime)
-    == (sign * plain.remainder(number.numerator.magnitude, prime)).floor_mod(prime)
+  expect numerator_remainder(index, number.denominator, prime) == number.numerator_remainder(prime)
 }
 
 test "every suitable prime gives the true remainder, even one that's below the index" {

@@ -4,15 +4,9 @@ import ./remainders
 
 fn primes_below(limit: Int) -> List<Divisor> { [2] + primes.odd_primes_between(3, limit) }
 
-// Checks the definition: the prime divides the numerator less the remainder times the denominator.
 fn expect_residue(found: Residue, number: plain.Ratio, prime: Int) {
-  sign = if number.numerator.negative { -1 } else { 1 }
-  above = sign * plain.remainder(number.numerator.magnitude, prime)
-  below = plain.remainder(number.denominator, prime)
-  expect (found is none) == (below == 0)
-  if found is some(remainder) {
-    expect remainder < prime and (above - remainder * below) % prime == 0
-  }
+  expect (found is none) == (plain.remainder(number.denominator, prime) == 0)
+  if found is some(remainder) { expect number.has_remainder(remainder, prime) }
 }
 
 test "every small prime gives the fraction's remainder, whether it's above or below the index" {

@@ -1,8 +1,9 @@
 import ./denominators { denominator }
+import ./helpers { natural }
 
 fn exact_product(numbers: [Prime]) -> Nat {
-  var total = Nat.from_u64(1)
-  for number in numbers { total = total.mul(Nat.from_u64(u64(number))) }
+  var total = natural(1)
+  for number in numbers { total = total.mul(natural(number)) }
   total
 }
 
@@ -46,9 +47,9 @@ test "wide primes are enough for each number, and no step is wasted" {
   chosen = select_wide(bits, 4)
   expect not chosen.primes.has(chosen.spare) and chosen.counts.last() == chosen.primes.size
 
-  var product = Nat.from_u64(1), lengths: List<Int> = [1]
+  var product = natural(1), lengths: List<Int> = [1]
   for prime in chosen.primes {
-    product = product.mul(Nat.from_u64(u64(prime)))
+    product = product.mul(natural(prime))
     lengths.push(product.bit_length())
   }
 
