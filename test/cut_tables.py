@@ -1,35 +1,22 @@
 #!/usr/bin/env python3
 """Cuts the built program's tables short. A line only counts once it has its newline."""
-import os
 import random
-import resource
 import signal
-import subprocess
 from pathlib import Path
+from subprocess import PIPE
+
+from program import output, started
 
 ADVICE = "; drop a last line that has no newline\n"
-
-
-def command(request):
-    return [os.environ["PROGRAM"], *request.split()]
-
-
-def output(request):
-    return subprocess.run(command(request), check=True, stdout=subprocess.PIPE, text=True).stdout
 
 
 def cut_at(size, request):
     """Returns what's written to a file that's limited to this size, and the message."""
     with open("table", "wb") as file:
-        ended = subprocess.run(
-            command(request),
-            stdout=file,
-            stderr=subprocess.PIPE,
-            text=True,
-            preexec_fn=lambda: resource.setrlimit(resource.RLIMIT_FSIZE, (size, size)),
-        )
-    assert ended.returncode == 3, f"{request}, cut at {size}"
-    return Path("table").read_text(), ended.stderr
+        with started(request, file_size=size, stdout=file, stderr=PIPE, text=True) as process:
+            message = process.stderr.read()
+            assert process.wait() == 3, f"{request}, cut at {size}"
+    return Path("table").read_text(), message
 
 
 def expect_warning(message, reason):
@@ -56,13 +43,7 @@ def check_any_cut(rng, options):
 
 def check_interrupt():
     """The table is far longer than a pipe holds, so Ctrl-C stops it partway, with no message."""
-    with subprocess.Popen(
-        command("table 0 3000"),
-        stdout=subprocess.PIPE,
-        stderr=subprocess.PIPE,
-        text=True,
-        preexec_fn=lambda: signal.signal(signal.SIGINT, signal.SIG_DFL),
-    ) as process:
+    with started("table 0 3000", stderr=PIPE, text=True) as process:
         text = process.stdout.read(500_000)
         process.send_signal(signal.SIGINT)
         text += process.stdout.read()

@@ -3,12 +3,12 @@
 
 With `number INDEX`, `sum K N` or `total K N` as its arguments, it checks just that large answer.
 """
-import os
-import subprocess
 import sys
 from decimal import MAX_EMAX, MIN_EMIN, Context, Decimal, setcontext
 from fractions import Fraction
 from math import gcd, isqrt, prod
+
+from program import output, remainder, started
 
 sys.set_int_max_str_digits(0)
 setcontext(Context(prec=60, Emax=MAX_EMAX, Emin=MIN_EMIN))
@@ -16,11 +16,6 @@ PI = Decimal("3.14159265358979323846264338327950288419716939937510582097494459")
 
 # Large power sums are checked modulo this, which has to be above the exponent + 1.
 PRIME = 100_003
-
-
-def run(*arguments):
-    command = [os.environ["PROGRAM"], *map(str, arguments)]
-    return subprocess.run(command, check=True, stdout=subprocess.PIPE, text=True).stdout
 
 
 def tangent_numbers(count):
@@ -36,24 +31,16 @@ def tangent_numbers(count):
 
 def check_every_digit(indexes):
     tangents = tangent_numbers(max(indexes) // 2)
-    lines = run("table", 0, max(indexes)).splitlines()
+    lines = output(f"table 0 {max(indexes)}").splitlines()
     for n in range(2, max(indexes) + 1, 2):
         expected = Fraction((-1) ** (n // 2 - 1) * n * tangents[n // 2], 2**n * (2**n - 1))
         assert lines[n] == f"{n} {expected}", f"the table's line for {n}"
         if n in indexes:
-            assert run("number", n) == f"{expected}\n", f"B({n})"
-
-
-def remainder(digits, modulus):
-    rest = 0
-    for at in range(0, len(digits), 1000):
-        piece = digits[at : at + 1000]
-        rest = (rest * 10 ** len(piece) + int(piece)) % modulus
-    return rest
+            assert output(f"number {n}") == f"{expected}\n", f"B({n})"
 
 
 def check_large_number(n):
-    numerator, denominator = run("number", n).strip().split("/")
+    numerator, denominator = output(f"number {n}", seconds=None).strip().split("/")
     sign = -1 if numerator.startswith("-") else 1
     digits = numerator.removeprefix("-")
     assert sign == (-1) ** (n // 2 - 1), f"the sign of B({n})"
@@ -64,7 +51,7 @@ def check_large_number(n):
     primes = [p for p in candidates if all(p % q for q in range(2, isqrt(p) + 1))]
     product = prod(primes)
     assert int(denominator) == product, f"the denominator of B({n})"
-    assert (sign * remainder(digits, product) + sum(product // p for p in primes)) % product == 0
+    assert (remainder(numerator, product) + sum(product // p for p in primes)) % product == 0
 
     # Euler's formula gives the length and the leading digits. At this size, zeta(n) rounds to 1.
     expected = 2 * product * prod(Decimal(k) for k in range(1, n + 1)) / (2 * PI) ** n
@@ -86,7 +73,7 @@ def evaluate(formula, n):
 
 
 def check_power_sum(exponent, n):
-    formula, total = run("sum", exponent, n).splitlines()
+    formula, total = output(f"sum {exponent} {n}").splitlines()
     expected = sum(i**exponent for i in range(1, n + 1))
     assert total == f"S({n}) = {expected}", f"the total for exponent {exponent}"
     assert evaluate(formula, n) == expected, f"the formula for {exponent}"
@@ -102,24 +89,23 @@ def check_total(exponent, n, total):
 
 def check_total_alone(exponent, n):
     """Drops the formula as it's printed, since it may be too large to keep."""
-    command = [os.environ["PROGRAM"], "sum", str(exponent), str(n)]
-    with subprocess.Popen(command, stdout=subprocess.PIPE, text=True) as process:
+    with started(f"sum {exponent} {n}", seconds=None, text=True) as process:
         while (piece := process.stdout.readline(1 << 20)) and not piece.endswith("\n"):
             pass
         total = process.stdout.read().strip()
-    assert process.returncode == 0, f"the exit code for {exponent}"
+        assert process.wait() == 0, f"the exit code for {exponent}"
     check_total(exponent, n, total)
 
 
 def check_large_power_sum(exponent, n):
     """Checks the formula and the total modulo the prime."""
-    formula, total = run("sum", exponent, n).splitlines()
+    formula, total = output(f"sum {exponent} {n}", seconds=None).splitlines()
     expected = check_total(exponent, n, total)
 
     value = 0
     for numerator, denominator, power in terms_of(formula):
-        sign, below = -1 if numerator.startswith("-") else 1, int(denominator)
-        above = sign * remainder(numerator.removeprefix("-"), PRIME * below)
+        below = int(denominator)
+        above = remainder(numerator, PRIME * below)
         assert gcd(above, below) == 1, f"the coefficient of n^{power} isn't in lowest terms"
         value += above * pow(below, -1, PRIME) * pow(n, power, PRIME)
     assert value % PRIME == expected, f"the formula for {exponent}"

@@ -1,50 +1,24 @@
 #!/usr/bin/env python3
 """Compares the remainders from `--mod` with the fractions that the built program prints."""
-import os
 import random
-import resource
-import signal
-import subprocess
-import sys
 from math import ceil, isqrt
+from subprocess import DEVNULL
+
+from program import OutOfTime, cost, output, remainder, started
 
 # The largest prime that's allowed, the one with the largest primitive root, and a divisor of
 # 2^64 - 1, which the multiplier 2 wouldn't suit for each 64th index.
 LARGE_PRIMES = [99_999_989, 90_441_961, 6_700_417]
 
 
-def run(request, seconds=1800):
-    """The limit is on processor time, which depends little on what else is running."""
-    return subprocess.run(
-        [os.environ["PROGRAM"], *request.split()],
-        check=True,
-        stdout=subprocess.PIPE,
-        text=True,
-        preexec_fn=lambda: resource.setrlimit(resource.RLIMIT_CPU, (seconds, seconds)),
-    ).stdout
-
-
 def seconds_for(request, limit):
     """Returns the processor seconds of a run that's stopped at the limit, and checks its memory."""
-    process = subprocess.Popen(
-        [os.environ["PROGRAM"], *request.split()],
-        stdout=subprocess.DEVNULL,
-        preexec_fn=lambda: resource.setrlimit(resource.RLIMIT_CPU, (limit, limit)),
-    )
-    _, status, usage = os.wait4(process.pid, 0)
-    if os.WIFSIGNALED(status) and os.WTERMSIG(status) in (signal.SIGXCPU, signal.SIGKILL):
+    try:
+        seconds, memory = cost(request, limit)
+    except OutOfTime:
         return limit
-    assert status == 0, request
-    assert usage.ru_maxrss * (1 if sys.platform == "darwin" else 1024) < 2 * 10**9, request
-    return usage.ru_utime + usage.ru_stime
-
-
-def remainder(digits, prime):
-    rest = 0
-    for at in range(0, len(digits), 1000):
-        piece = digits[at : at + 1000]
-        rest = (rest * pow(10, len(piece), prime) + int(piece)) % prime
-    return rest
+    assert memory < 2 * 10**9, request
+    return seconds
 
 
 def reduced(fraction, prime):
@@ -52,41 +26,44 @@ def reduced(fraction, prime):
     below = remainder(denominator or "1", prime)
     if below == 0:
         return "undefined"
-    sign = -1 if numerator.startswith("-") else 1
-    return str(sign * remainder(numerator.removeprefix("-"), prime) * pow(below, -1, prime) % prime)
+    return str(remainder(numerator, prime) * pow(below, -1, prime) % prime)
 
 
 def check_table(request, primes):
-    lines = [line.split() for line in run(request).splitlines()]
+    lines = [line.split() for line in output(request).splitlines()]
     for prime in primes:
         expected = [f"{index} {reduced(fraction, prime)}" for index, fraction in lines]
-        assert run(f"{request} --mod {prime}").splitlines() == expected, f"{request} modulo {prime}"
+        found = output(f"{request} --mod {prime}").splitlines()
+        assert found == expected, f"{request} modulo {prime}"
 
 
 def check_number(index, primes):
-    fraction = run(f"number {index}")
+    fraction = output(f"number {index}")
     for prime in primes:
-        found = run(f"number {index} --mod {prime}", seconds=5)
+        found = output(f"number {index} --mod {prime}", seconds=5)
         assert found == reduced(fraction, prime) + "\n", f"B({index}) modulo {prime}"
 
 
 def check_against_numbers(first, last, step, prime):
     """Compares a table's first and last lines, and some between, with single remainders."""
     request = f"table {first} {last} --step {step} --mod {prime}"
-    lines, indexes = run(request, seconds=10).splitlines(keepends=True), range(first, last + 1, step)
+    lines = output(request, seconds=10).splitlines(keepends=True)
+    indexes = range(first, last + 1, step)
     assert [int(line.split()[0]) for line in lines] == list(indexes), request
     for row in {*range(0, len(lines), len(lines) // 4 + 1), *range(len(lines))[-4:]}:
-        assert lines[row] == f"{indexes[row]} " + run(f"number {indexes[row]} --mod {prime}"), request
+        index = indexes[row]
+        assert lines[row] == f"{index} " + output(f"number {index} --mod {prime}"), request
 
 
 def check_search(prime):
     """Checks a whole search for irregular indexes, and compares some of its lines with `number`."""
     last = prime - 3
-    lines = run(f"table 2 {last} --step 2 --mod {prime}", seconds=10).splitlines()
+    lines = output(f"table 2 {last} --step 2 --mod {prime}", seconds=10).splitlines()
     found = dict(map(int, line.split()) for line in lines)
     assert list(found) == list(range(2, last + 1, 2)), f"the indexes for {prime}"
     for index in [*range(2, last, 9998), last]:
-        assert str(found[index]) == reduced(run(f"number {index}"), prime), f"B({index}) for {prime}"
+        expected = reduced(output(f"number {index}"), prime)
+        assert str(found[index]) == expected, f"B({index}) for {prime}"
 
     # The sum of C(p - 1, k) * B(k) for k below p - 1 is 0, and C(p - 1, k) is (-1)^k modulo p. So
     # these lines add up to -3/2, and a wrong one anywhere shows here.
@@ -118,14 +95,10 @@ def check_any_time(rng):
 
 def check_closed_output(prime):
     """The whole table would take days."""
-    command = [os.environ["PROGRAM"], "table", "2", "100000000", "--step", "2", "--mod", str(prime)]
-    with subprocess.Popen(command, stdout=subprocess.PIPE, stderr=subprocess.DEVNULL) as process:
-        try:
-            assert process.stdout.readline() == b"2 %d\n" % pow(6, -1, prime)
-            process.stdout.close()
-            assert process.wait(timeout=60) == 3
-        finally:
-            process.kill()
+    with started(f"table 2 100000000 --step 2 --mod {prime}", stderr=DEVNULL) as process:
+        assert process.stdout.readline() == b"2 %d\n" % pow(6, -1, prime)
+        process.stdout.close()
+        assert process.wait(timeout=60) == 3
 
 
 small_primes = list(filter(is_prime, range(2, 110)))
@@ -145,9 +118,10 @@ check_against_numbers(50_001, 100_000, 7, 90_441_961)
 for index in [100_002, 131_070, 131_072, 131_074]:
     check_number(index, [2, 3, 65_537, 100_003, 131_071, *LARGE_PRIMES])
 
-assert run("--threads 2 number 99999998 --mod 99999989", seconds=5) == "93181808\n"
-assert run("table 10 100000000 --step 99999988 --mod 99999989") == "10 25757573\n99999998 93181808\n"
-assert run("number 99999988 --mod 99999989", seconds=5) == "undefined\n"
+assert output("--threads 2 number 99999998 --mod 99999989", seconds=5) == "93181808\n"
+far_apart = output("table 10 100000000 --step 99999988 --mod 99999989")
+assert far_apart == "10 25757573\n99999998 93181808\n"
+assert output("number 99999988 --mod 99999989", seconds=5) == "undefined\n"
 for prime in [100_003, 65_537, 131_071]:
     check_search(prime)
 check_closed_output(99_999_989)

@@ -3,51 +3,21 @@
 
 With K as its argument, it checks just the table from 0 to K.
 """
-import os
-import resource
-import subprocess
 import sys
-from contextlib import contextmanager
 from math import isqrt
+from subprocess import PIPE
+
+from program import cost, final_cost, output, started
 
 GIGABYTE = 10**9
 
 
-def limit_time():
-    """Ends a table that goes on working when it should have printed a line."""
-    resource.setrlimit(resource.RLIMIT_CPU, (1800, 1800))
-
-
-@contextmanager
-def started(request, stdout=subprocess.PIPE):
-    """Kills the program afterward, since some of these tables would take years."""
-    command = [os.environ["PROGRAM"], *request.split()]
-    with subprocess.Popen(
-        command, stdout=stdout, stderr=subprocess.PIPE, bufsize=1 << 20, preexec_fn=limit_time
-    ) as process:
-        try:
-            yield process
-        finally:
-            process.kill()
-
-
-def output(request):
-    with started(request) as process:
-        text = process.stdout.read()
-        assert process.wait() == 0, request
-    return text
-
-
-def cost(process):
-    """Returns processor seconds, which depend little on what else is running, and peak bytes."""
-    _, status, usage = os.wait4(process.pid, 0)
-    assert status == 0, process.args
-    return usage.ru_utime + usage.ru_stime, usage.ru_maxrss * (1 if sys.platform == "darwin" else 1024)
-
-
 def seconds_for(request):
-    with started(request, stdout=subprocess.DEVNULL) as process:
-        return cost(process)[0]
+    return cost(request)[0]
+
+
+def line_for(index):
+    return f"{index} " + output(f"number {index}")
 
 
 def sieved_denominators(last):
@@ -68,18 +38,18 @@ def check_long_table(last):
     """Checks each line's index, sign and denominator, and compares some whole lines with `number`."""
     denominators, count = sieved_denominators(last), 0
     with started(f"table 0 {last}") as process:
-        for index, line in enumerate(process.stdout):
+        for index, line in enumerate(map(bytes.decode, process.stdout)):
             count += 1
             if index < 2 or index % 998 == 0 or index == last:
-                assert line == b"%d " % index + output(f"number {index}"), f"line {index}"
+                assert line == line_for(index), f"line {index}"
             elif index % 2 == 1:
-                assert line == b"%d 0\n" % index, f"line {index}"
+                assert line == f"{index} 0\n", f"line {index}"
             else:
-                start = b"%d " % index
+                start = f"{index} "
                 assert line.startswith(start), f"the index of line {index}"
-                assert line.startswith(start + b"-") == (index % 4 == 0), f"the sign of line {index}"
-                assert line.endswith(b"/%d\n" % denominators[index]), f"the end of line {index}"
-        seconds, memory = cost(process)
+                assert line.startswith(start + "-") == (index % 4 == 0), f"the sign of line {index}"
+                assert line.endswith(f"/{denominators[index]}\n"), f"the end of line {index}"
+        seconds, memory = final_cost(process)
 
     assert count == last + 1, f"the table to {last} has {count} lines"
     assert memory < 2 * GIGABYTE, f"the table to {last} took {memory} bytes"
@@ -87,25 +57,25 @@ def check_long_table(last):
 
 
 def check_denominators(last):
-    expected = b"".join(b"%d %d\n" % line for line in enumerate(sieved_denominators(last)))
+    expected = "".join("%d %d\n" % line for line in enumerate(sieved_denominators(last)))
     assert output(f"table 0 {last} --only denominator") == expected, "the denominators"
 
 
 def check_against_single_numbers(first, last, step):
     indexes = range(first, last + 1, step)
     request = f"table {first} {last} --step {step}"
-    assert output(request) == b"".join(b"%d " % n + output(f"number {n}") for n in indexes), request
+    assert output(request) == "".join(map(line_for, indexes)), request
     assert seconds_for(request) < 3 * sum(seconds_for(f"number {n}") for n in indexes), request
 
 
 def check_first_line(first):
     """The table's other line would take a day."""
     with started(f"table {first} 100000000 --step {100_000_000 - first}") as process:
-        assert process.stdout.readline() == b"%d " % first + output(f"number {first}"), first
+        assert process.stdout.readline().decode() == line_for(first), first
 
 
 def check_closed_output(options):
-    with started(f"table 0 100000000 {options}") as process:
+    with started(f"table 0 100000000 {options}", stderr=PIPE) as process:
         assert process.stdout.readline() == b"0 1\n", options
         process.stdout.close()
         assert process.wait(timeout=60) == 3, options

@@ -1,10 +1,12 @@
 #!/usr/bin/env python3
 """Counts the built program's threads as it runs. No claim can speak of `--threads`."""
 import os
-import subprocess
 import sys
 import time
 from pathlib import Path
+from subprocess import DEVNULL
+
+from program import started
 
 if not Path("/proc/self/task").is_dir():
     Path(os.environ["SKIP_FILE"]).write_text("counting threads takes Linux's /proc\n")
@@ -13,15 +15,11 @@ if not Path("/proc/self/task").is_dir():
 
 def most_threads(limit, request):
     # STET_CORES allows more threads than the limit even on a machine that has few cores.
-    process = subprocess.Popen(
-        [os.environ["PROGRAM"], "--threads", str(limit), *request.split()],
-        stdout=subprocess.DEVNULL,
-        env={**os.environ, "STET_CORES": "8"},
-    )
-    most = 0
-    while process.poll() is None:
-        most = max(most, len(os.listdir(f"/proc/{process.pid}/task")))
-        time.sleep(0.001)
+    variables, most = {**os.environ, "STET_CORES": "8"}, 0
+    with started(f"--threads {limit} {request}", stdout=DEVNULL, env=variables) as process:
+        while process.poll() is None:
+            most = max(most, len(os.listdir(f"/proc/{process.pid}/task")))
+            time.sleep(0.001)
     assert process.returncode == 0, request
     return most
 
