@@ -119,7 +119,7 @@ For one Bernoulli number:
 | The denominator is the product of the primes p for which p - 1 divides the index. | denominators |
 | Euler's formula bounds the numerator. | bound |
 | The cheapest odd primes are taken until they exceed the bound, skipping any that divides 2^index - 1. | selection, budgets |
-| Voronoi's congruence gives the numerator's remainder modulo each one. | remainders |
+| Voronoi's congruence gives the numerator's remainder modulo each one. | remainders_for_joins |
 | For most primes, its sum is laid out as a grid, and added up 512 numbers at a time. | cycles, tiling, diagonals, grids, strips |
 | For the others, and for the spare, it's taken along chains of halvings. | halving |
 | The Chinese remainder theorem joins the remainders. | joining |
@@ -151,9 +151,9 @@ For `--mod P`:
 
 | Step | Modules in src/ |
 |-|-|
-| An even index has no remainder if P - 1 divides it. | residues |
-| The least primitive root of P gives (P - 1)/2 small weights, which serve every index. | residues |
-| By Voronoi's congruence, a polynomial with those weights gives the remainder. | residues |
+| An even index has no remainder if P - 1 divides it. | remainders_for_mod |
+| The least primitive root of P gives (P - 1)/2 small weights, which serve every index. | remainders_for_mod |
+| By Voronoi's congruence, a polynomial with those weights gives the remainder. | remainders_for_mod |
 | A table's remainders are found in batches, on all cores. | listing |
 | Where it's faster, a table's indexes to 100,000 that are below P - 1 come from Euler's recurrence instead, on one core. | listing, recurrence |
 

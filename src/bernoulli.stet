@@ -9,7 +9,7 @@ import ./joining
 import ./modular { Divisor }
 import ./primes
 import ./reducing { Reducer }
-import ./remainders { numerator_remainder, suitable }
+import ./remainders_for_joins { numerator_remainder, suitable }
 import ./selection
 
 // Only a bug or faulty hardware can cause this.
@@ -89,7 +89,7 @@ fn even_number(index: EvenIndex) -> Fraction {
   // waiting.
   (inverses, found) = parallel.both_complete(
     () => joining.inverse_cofactors(chosen.primes),
-    () => remainders.magnitude_remainders(index, denominator, chosen.primes),
+    () => remainders_for_joins.magnitude_remainders(index, denominator, chosen.primes),
   )
 
   magnitude = joining.join(chosen.primes, found, inverses)

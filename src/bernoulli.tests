@@ -19,7 +19,7 @@ test "the first 301 numbers are those of the plain method" {
 test "the spare prime catches any one wrong remainder" {
   denominator = denominators.denominator(100)
   chosen = selection.select(100, denominator)
-  found = remainders.magnitude_remainders(100, denominator, chosen.primes)
+  found = remainders_for_joins.magnitude_remainders(100, denominator, chosen.primes)
   check(100, joined(chosen.primes, found), chosen.spare)
 
   for i, prime in chosen.primes {
@@ -36,7 +36,7 @@ test "the spare prime catches too few primes" {
   denominator = denominators.denominator(100)
   chosen = selection.select(100, denominator)
   few = chosen.primes[..chosen.primes.size - 3]
-  fraction = joined(few, remainders.magnitude_remainders(100, denominator, few))
+  fraction = joined(few, remainders_for_joins.magnitude_remainders(100, denominator, few))
   expect check(100, fraction, chosen.spare) fails FailedCheck { index: 100, .. }
 }
 

@@ -6,7 +6,7 @@ import ./fractions { Fraction }
 import ./groups { Group, Member }
 import ./indexes { EvenIndex, Index, max_exponent, takes_work }
 import ./recurrence
-import ./residues { Congruence, UserPrime }
+import ./remainders_for_mod { Congruence, UserPrime }
 import ./tables { Line, Table }
 
 // This many lines come out before any has to wait for a group.

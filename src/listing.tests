@@ -38,7 +38,7 @@ fn plain_residue(number: plain.Ratio, prime: Size) -> Text {
 fn single_residues(table: Table, prime: UserPrime) -> Text {
   var text = List<u8>()
   for index in table.first..=table.last by table.step {
-    text.extend(concat(["{index} ", residues.line(residues.of(index, prime))]))
+    text.extend(concat(["{index} ", remainders_for_mod.line(remainders_for_mod.of(index, prime))]))
   }
 
   text.into_text() else panic("a table is ASCII")

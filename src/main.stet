@@ -7,7 +7,7 @@ import ./digits
 import ./indexes { Exponent, Index, max_exponent }
 import ./listing { Lister }
 import ./power_sums { FailedSum, Formula }
-import ./residues { UserPrime }
+import ./remainders_for_mod { UserPrime }
 import ./tables { Line, Table }
 import ./wholes { Whole }
 
@@ -111,8 +111,9 @@ fn print_number(index: Index, prime: UserPrime?) {
       none => any bernoulli.number(asked) returned fraction {
         asked == index and text == fraction.written()
       }
-      some(modulus) => any residues.of(_, _) returned residue {
-        residues.is_residue(index, modulus, residue) and text == residues.written(residue)
+      some(modulus) => any remainders_for_mod.of(_, _) returned residue {
+        remainders_for_mod.is_residue(index, modulus, residue)
+          and text == remainders_for_mod.written(residue)
       }
     }
   }
@@ -125,7 +126,7 @@ fn print_number(index: Index, prime: UserPrime?) {
 
   io.write_stdout(match prime {
     none => bernoulli.number(index).line()
-    some(modulus) => residues.line(residues.of(index, modulus))
+    some(modulus) => remainders_for_mod.line(remainders_for_mod.of(index, modulus))
   })
 }
 

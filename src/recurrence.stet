@@ -4,8 +4,8 @@
 //
 //     (2t + 1) * b(t) = -(b(1) * b(t-1) + b(2) * b(t-2) + … + b(t-1) * b(1)).
 //
-// Its time grows with the square of the last index, but not with the prime, as that of `residues`
-// does.
+// Its time grows with the square of the last index, but not with the prime, as that of Voronoi's
+// congruence in `remainders_for_mod` does.
 part proofs/recurrence
 
 import cpu/simd512
@@ -13,7 +13,7 @@ import ./bernoulli
 import ./bound { factorial }
 import ./indexes { EvenIndex, Index }
 import ./modular { Divisor, Modulus, Word }
-import ./residues { UserPrime, max_prime }
+import ./remainders_for_mod { UserPrime, max_prime }
 
 type Term = u32 where it < max_prime
 

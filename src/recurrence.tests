@@ -1,6 +1,6 @@
 import ./plain
 import ./primes
-import ./residues { Congruence }
+import ./remainders_for_mod { Congruence }
 
 test "every prime above the index + 1 gives the fraction's remainder" {
   numbers = plain.numbers_up_to(130)

@@ -7,7 +7,7 @@ import ./indexes { EvenIndex }
 import ./modular { Divisor, Prime, word_limit }
 import ./primes { is_increasing, product }
 import ./proth { WidePrime }
-import ./remainders { is_suitable, suitable }
+import ./remainders_for_joins { is_suitable, suitable }
 
 // A wrong numerator has about one chance in the spare prime of passing, so it's never a small one.
 const min_spare = 1 << 20
@@ -97,7 +97,7 @@ fn usable_primes(index: EvenIndex, budget: Budget, low: Divisor, high: Int) -> L
   claim are_usable(index, result, low, high)
 
   candidates = primes.odd_primes_between(low, high).map(prime => Prime(prime))
-  remainders.suitable_among(index, budget.affordable(candidates))
+  remainders_for_joins.suitable_among(index, budget.affordable(candidates))
 }
 
 fn next_suitable_prime(index: EvenIndex, after: Divisor) -> Divisor {

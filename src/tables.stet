@@ -6,7 +6,7 @@ import ./digits
 import ./fractions { Fraction }
 import ./indexes { Index, max_index }
 import ./recurrence
-import ./residues { Residue, UserPrime }
+import ./remainders_for_mod { Residue, UserPrime }
 
 pub type Step = Int where 1 <= it <= max_index
 pub type Part = numerator | denominator
@@ -56,7 +56,7 @@ pub spec fn Table.is_right(self, line: Line) -> Bool {
       @only is some(:denominator) and number.value() == bernoulli.denominator_of(line.index)
     :residue(residue) => @prime is some(prime)
       and (recurrence.is_residue(line.index, prime, residue)
-        or residues.is_residue(line.index, prime, residue))
+        or remainders_for_mod.is_residue(line.index, prime, residue))
   }
 }
 
@@ -72,7 +72,7 @@ pub fn Table.line(self, index: Index) -> Line {
   claim if succeeds { result.index == index and @is_right(result) }
 
   if @prime is some(prime) {
-    return Line { index, value: :residue(residues.of(index, prime)) }
+    return Line { index, value: :residue(remainders_for_mod.of(index, prime)) }
   }
 
   if @only is some(:denominator) { return denominator_line(index) }
@@ -98,7 +98,7 @@ pub spec fn Line.written(self) -> [u8] {
     :number(fraction) => fraction.written()
     :numerator(fraction) => signed_decimal(fraction.numerator.value()) + ['\n']
     :denominator(number) => decimal(number.value()) + ['\n']
-    :residue(residue) => residues.written(residue)
+    :residue(residue) => remainders_for_mod.written(residue)
   }
 }
 
@@ -114,6 +114,6 @@ pub fn Line.append_to(self, edit text: List<u8>) {
       text.push('\n')
     }
     :denominator(number) => text.extend("{number.decimal()}\n")
-    :residue(residue) => text.extend(residues.line(residue))
+    :residue(residue) => text.extend(remainders_for_mod.line(residue))
   }
 }

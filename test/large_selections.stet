@@ -4,7 +4,7 @@ import /src/grids
 import /src/indexes { EvenIndex }
 import /src/modular { Prime }
 import /src/primes
-import /src/remainders
+import /src/remainders_for_joins
 import /src/selection
 
 // A prime past the grids' limit takes longer than any below it. So it's only worth using once all
@@ -15,7 +15,7 @@ fn check_selection(index: EvenIndex) {
 
   for low in 3..grids.prime_limit by 1_000_000 {
     candidates = primes.odd_primes_between(low, low + 1_000).map(prime => Prime(prime))
-    for prime in remainders.suitable_among(index, candidates) {
+    for prime in remainders_for_joins.suitable_among(index, candidates) {
       if chosen[chosen.partition_point(other => other < prime)] != prime {
         panic("B({index}) passes over {prime}, and then uses slower primes")
       }

@@ -18,7 +18,7 @@ done
 
 cd "$here"
 PROGRAM=./bernoulli "$tests/reference.py"
-PROGRAM=./bernoulli "$tests/residues.py"
+PROGRAM=./bernoulli "$tests/remainders_for_mod.py"
 ./large_primes
 ./large_joins
 ./large_series

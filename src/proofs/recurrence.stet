@@ -20,5 +20,5 @@ proof fn euler_gives_residue(t: Int, prime: UserPrime) {
   require t >= 1, 2 * t + 1 < prime
   claim is_residue(2 * t, prime, by_euler(t, prime))
 
-  residues.divides_denominator(prime, 2 * t, 2 * t)
+  remainders_for_mod.divides_denominator(prime, 2 * t, 2 * t)
 }

@@ -1,5 +1,5 @@
 // When a prime divides a denominator, and why a sum can be taken in blocks and reduced as it goes.
-part of residues
+part of remainders_for_mod
 
 pub proof fn divides_denominator(prime: Int, index: Int, last: Int) {
   require primes.prime(prime), index >= 1, last >= 0

@@ -1,4 +1,4 @@
-// The remainder of a Bernoulli number's numerator modulo one prime.
+// The remainder of a Bernoulli number's numerator modulo each prime that's joined, or a spare.
 //
 // Voronoi's congruence, with the multiplier 2, says that if B(n) = N/D for an even n, then
 //
@@ -9,10 +9,10 @@
 import big { Nat }
 import ./cycles
 import ./diagonals
-import ./rows
 import ./halving { Chains }
 import ./indexes { EvenIndex }
 import ./modular { Divisor, Modulus, Prime, Word }
+import ./rows
 
 // This many primes are set up together.
 const batch_size = 128

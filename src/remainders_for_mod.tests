@@ -1,6 +1,6 @@
 import ./denominators
 import ./plain
-import ./remainders
+import ./remainders_for_joins
 
 fn primes_below(limit: Int) -> List<Divisor> { [2] + primes.odd_primes_between(3, limit) }
 
@@ -29,7 +29,7 @@ test "so does any prime that the multiplier 2 doesn't suit" {
   numbers = plain.numbers_up_to(100)
   for index in 2..=100 by 2 {
     for prime in primes.odd_primes_between(3, 20_000) {
-      if not remainders.is_suitable(index, prime) {
+      if not remainders_for_joins.is_suitable(index, prime) {
         expect_residue(of(index, prime), numbers[index], prime)
       }
     }
@@ -42,9 +42,9 @@ test "a large index has the remainder that the chains give" (index: EvenIndex, l
     below = plain.remainder(denominator, prime)
     found = of(index, prime)
     expect (found is none) == (below == 0)
-    if remainders.is_suitable(index, prime) {
+    if remainders_for_joins.is_suitable(index, prime) {
       expect found.map(remainder => remainder * below % prime)
-        == remainders.numerator_remainder(index, denominator, prime)
+        == remainders_for_joins.numerator_remainder(index, denominator, prime)
     }
   }
 }

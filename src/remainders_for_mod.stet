@@ -1,13 +1,14 @@
-// A Bernoulli number modulo a prime that the user chose, with none of its digits.
+// What `--mod` prints: a Bernoulli number modulo a prime that the user chose, found with none of
+// its digits.
 //
-// `remainders` uses Voronoi's congruence with the multiplier 2, and skips the primes that this
-// doesn't suit. The user's prime can't be skipped, so the multiplier here is a primitive root g,
-// which suits every even n for which B(n) has a remainder. With r = g^(n-1),
+// `remainders_for_joins` uses Voronoi's congruence with the multiplier 2, and skips the primes that
+// this doesn't suit. The user's prime can't be skipped, so the multiplier here is a primitive root
+// g, which suits every even n for which B(n) has a remainder. With r = g^(n-1),
 //
 //     (g^n - 1) * B(n) = n * r * (w(0) + w(1) * r + w(2) * r^2 + …)   modulo p.
 //
 // There are (p - 1)/2 weights w(i). They're small, and the same for every n.
-part proofs/residues
+part proofs/remainders_for_mod
 
 import cpu/simd512
 import ./bernoulli
