@@ -18,7 +18,7 @@ const numbers_at_once = 256
 
 // A remainder's time grows with its prime, so the count at a time, times the prime, is within this.
 // That's under a second's work for one core.
-const max_residue_work = 1 << 32
+const max_remainder_work = 1 << 32
 
 // The recurrence gets this far in a fraction of a second, so its lines can all be found at once.
 const max_recurrence_index = 100_000
@@ -86,7 +86,7 @@ fn Lister.lines_from(edit self, index: Index) -> List<Line> {
 
     if @congruence is none { @congruence = Congruence(prime) }
     congruence = @congruence else panic("the congruence is set up")
-    return residue_lines(@table, congruence, index, min(count, max_residue_work / prime))
+    return remainder_lines(@table, congruence, index, min(count, max_remainder_work / prime))
   }
 
   if @group?.place_of(index) is none {
@@ -108,7 +108,7 @@ fn Lister.lines_from(edit self, index: Index) -> List<Line> {
   lines
 }
 
-fn residue_lines(
+fn remainder_lines(
   table: Table,
   congruence: Congruence,
   first: EvenIndex,
@@ -122,7 +122,7 @@ fn residue_lines(
 
   parallel.filled_by(count, i => {
     index = first + i * gap(table)
-    Line { index, value: :residue(congruence.residue(index)) }
+    Line { index, value: :remainder(congruence.remainder(index)) }
   })
 }
 
@@ -139,7 +139,7 @@ fn recurrence_lines(
   found = recurrence.up_to(last, prime)
   List.filled_by((last - first) / gap(table) + 1, i => {
     index = first + i * gap(table)
-    Line { index, value: :residue(found[index / 2 - 1]) }
+    Line { index, value: :remainder(found[index / 2 - 1]) }
   })
 }
 

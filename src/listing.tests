@@ -16,7 +16,7 @@ fn plain_text(table: Table) -> Text {
   for index in table.first..=table.last by table.step {
     plain.Ratio { numerator, denominator } = numbers[index]
     text.add(match table.only {
-      none if table.prime is some(prime) => "{index} {plain_residue(numbers[index], prime)}\n"
+      none if table.prime is some(prime) => "{index} {plain_remainder(numbers[index], prime)}\n"
       none if denominator.to_u64() != 1 => "{index} {numerator}/{denominator}\n"
       none | some(:numerator) => "{index} {numerator}\n"
       some(:denominator) => "{index} {denominator}\n"
@@ -27,7 +27,7 @@ fn plain_text(table: Table) -> Text {
 }
 
 // Tries each remainder in turn.
-fn plain_residue(number: plain.Ratio, prime: Size) -> Text {
+fn plain_remainder(number: plain.Ratio, prime: Size) -> Text {
   for remainder in 0..prime {
     if number.has_remainder(remainder, prime) { return "{remainder}" }
   }
@@ -35,7 +35,7 @@ fn plain_residue(number: plain.Ratio, prime: Size) -> Text {
   "undefined"
 }
 
-fn single_residues(table: Table, prime: UserPrime) -> Text {
+fn single_remainders(table: Table, prime: UserPrime) -> Text {
   var text = List<u8>()
   for index in table.first..=table.last by table.step {
     text.extend(concat(["{index} ", remainders_for_mod.line(remainders_for_mod.of(index, prime))]))
@@ -86,14 +86,14 @@ test "remainders that are found in several batches are those of single numbers" 
     prime: 37,
   }
 
-  expect text_of(table) == single_residues(table, 37)
+  expect text_of(table) == single_remainders(table, 37)
 }
 
 test "so are those on both sides of where the recurrence has to stop" {
   (first, step, prime) = (each(0, 1, 100), each(1, 2, 3), each(5, 211, 223))
   table = Table { first, last: 500, step, only: none, prime }
   expect recurrence_end(Table { ..table, first: 2, step: 1 }, prime, 2) == prime - 3
-  expect text_of(table) == single_residues(table, prime)
+  expect text_of(table) == single_remainders(table, prime)
 }
 
 test "the recurrence is only used where it's quick, and quicker than the congruence" {

@@ -111,9 +111,9 @@ fn print_number(index: Index, prime: UserPrime?) {
       none => any bernoulli.number(asked) returned fraction {
         asked == index and text == fraction.written()
       }
-      some(modulus) => any remainders_for_mod.of(_, _) returned residue {
-        remainders_for_mod.is_residue(index, modulus, residue)
-          and text == remainders_for_mod.written(residue)
+      some(modulus) => any remainders_for_mod.of(_, _) returned remainder {
+        remainders_for_mod.follows_voronoi(index, modulus, remainder)
+          and text == remainders_for_mod.written(remainder)
       }
     }
   }

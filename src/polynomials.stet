@@ -5,7 +5,7 @@ import ./coefficients { Coefficient }
 import ./reducing { Reducer }
 import ./spares
 import ./wholes { Whole }
-import ./wide { Modulus, Residue }
+import ./wide { Modulus, Remainder }
 
 pub data Term { coefficient: Coefficient, power: Size }
 
@@ -23,7 +23,7 @@ pub spec fn below(terms: [Term]) -> Int {
 }
 
 // A fraction modulo a spare.
-pub data Ratio { above: Residue, below: Residue }
+pub data Ratio { above: Remainder, below: Remainder }
 
 // Some terms, from the highest power down, and their coefficients modulo the usual spare.
 pub type Polynomial { pub readonly terms: List<Term>, reduced: List<Ratio> }
@@ -70,7 +70,7 @@ fn value_at(terms: [Term], reduced: [Ratio], n: Whole, spare: Modulus) -> Ratio 
   claim result.below == below(terms).floor_mod(spare)
 
   x = Reducer(spare).remainder(n)
-  var sum = Ratio { above: 0, below: 1 }, weight: Residue = 1, power = 0
+  var sum = Ratio { above: 0, below: 1 }, weight: Remainder = 1, power = 0
   for i, term in reverse terms {
     invariant power >= 0 and weight == n.value().power(power).floor_mod(spare)
     invariant sum.above == above(terms[i..], n.value()).floor_mod(spare)

@@ -22,10 +22,10 @@ const block_size = 512
 
 // Whether this is the recurrence's remainder, for a prime that's above all that it divides by, and
 // that doesn't divide the denominator that `number` prints.
-pub spec fn is_residue(index: Index, prime: Divisor, residue: Int?) -> Bool {
+pub spec fn follows_euler(index: Index, prime: Divisor, found: Int?) -> Bool {
   opaque
 
-  remainder = residue else return false
+  remainder = found else return false
   indexes.takes_work(index)
     and index + 1 < prime
     and bernoulli.denominator_of(index) % prime != 0
@@ -64,7 +64,7 @@ spec fn paired_sum(terms: [Int], count: Int) -> Int {
 pub fn up_to(last: EvenIndex, prime: UserPrime) -> List<Word> {
   require last + 1 < prime
   claim result.size == last / 2
-  claim every i, remainder in result { is_residue(2 * i + 2, prime, remainder) }
+  claim every i, remainder in result { follows_euler(2 * i + 2, prime, remainder) }
 
   modulus = Modulus(prime)
   var terms = List<Term>(), found = List<Word>(), scale: Word = 1
@@ -76,7 +76,7 @@ pub fn up_to(last: EvenIndex, prime: UserPrime) -> List<Word> {
     prove scale == factorial(2 * t) % prime
     remainder = modulus.multiply(terms[t - 1], scale)
     prove remainder == by_euler(t, prime)
-    proof euler_gives_residue(t, prime)
+    proof euler_gives_remainder(t, prime)
     found.push(remainder)
   }
 

@@ -15,7 +15,9 @@ test "every prime above the index + 1 gives the fraction's remainder" {
 test "sums of several blocks give Voronoi's remainders, up to the last index that has one" {
   prime = each(2_053, 4_111)
   congruence = Congruence(prime)
-  for i, remainder in up_to(prime - 3, prime) { expect congruence.residue(2 * i + 2) == remainder }
+  for i, remainder in up_to(prime - 3, prime) {
+    expect congruence.remainder(2 * i + 2) == remainder
+  }
 }
 
 test "the largest terms add up exactly" {

@@ -4,7 +4,7 @@
 import cpu/simd512
 import ./carrying { Limb, base, place, value_of, value_of_joined }
 import ./wholes { Whole }
-import ./wide { Modulus, Residue }
+import ./wide { Modulus, Remainder }
 
 const block_size = 256
 
@@ -17,7 +17,7 @@ pub type Reducer {
   pub readonly modulus: Modulus,
   lows: [Half; block_size],
   highs: [Half; block_size],
-  leap: Residue,
+  leap: Remainder,
 }
   claim every i in 0..block_size { @lows[i] + @highs[i] * half_limit == place(i) % @modulus }
   claim @leap == place(block_size) % @modulus
@@ -25,7 +25,7 @@ pub type Reducer {
 pub fn Reducer.new(modulus: Modulus) -> Reducer {
   claim result.modulus == modulus
 
-  var lows = [Half(0); block_size], highs = [Half(0); block_size], weight: Residue = 1
+  var lows = [Half(0); block_size], highs = [Half(0); block_size], weight: Remainder = 1
   for at in 0..block_size {
     invariant weight == place(at) % modulus
 
@@ -36,7 +36,7 @@ pub fn Reducer.new(modulus: Modulus) -> Reducer {
   Reducer { modulus, lows, highs, leap: weight }
 }
 
-pub simd fn Reducer.remainder(self, number: Whole) -> Residue {
+pub simd fn Reducer.remainder(self, number: Whole) -> Remainder {
   claim result == number.value().floor_mod(@modulus)
 
   simd512.enable()

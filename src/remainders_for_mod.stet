@@ -23,7 +23,7 @@ pub type UserPrime = Int
   where 2 <= it <= max_prime and primes.is_prime(it), "expected a prime from 2 to 100000000"
 
 // This is none if the prime divides the denominator.
-pub type Residue = Word?
+pub type MaybeRemainder = Word?
 
 // A weight is nearer to 0 than the root is, and the largest root that's needed is 113.
 type Weight = i8
@@ -35,8 +35,8 @@ const stretch_size = 1 << 16
 const block_size = 512
 
 // Returns B(index) modulo the prime.
-pub fn of(index: Index, prime: UserPrime) -> Residue {
-  claim is_residue(index, prime, result)
+pub fn of(index: Index, prime: UserPrime) -> MaybeRemainder {
+  claim follows_voronoi(index, prime, result)
 
   if index == 0 { return 1 }
   if index == 1 {
@@ -45,15 +45,16 @@ pub fn of(index: Index, prime: UserPrime) -> Residue {
 
   if index % 2 == 1 { return 0 }
 
-  Congruence(prime).residue(index)
+  Congruence(prime).remainder(index)
 }
 
-// There's a remainder just if the prime doesn't divide the denominator that `number` prints.
-pub spec fn is_residue(index: Index, prime: Divisor, residue: Int?) -> Bool {
+// Whether this is a known number's remainder, or the one that Voronoi's congruence gives. There's a
+// remainder just if the prime doesn't divide the denominator that `number` prints.
+pub spec fn follows_voronoi(index: Index, prime: Divisor, found: Int?) -> Bool {
   opaque
 
   is_defined = bernoulli.denominator_of(index) % prime != 0
-  remainder = residue else return not is_defined
+  remainder = found else return not is_defined
   is_defined
     and remainder < prime
     and if index == 0 {
@@ -72,8 +73,8 @@ pub spec fn is_residue(index: Index, prime: Divisor, residue: Int?) -> Bool {
 fn root_for(prime: Divisor) -> Int? { primitive_root(Modulus(prime)) }
 
 // That leaves no choice, so `number` agrees with each table's line that's found this way.
-claim every index: Index, prime: UserPrime, a: Residue, b: Residue {
-  if is_residue(index, prime, a) and is_residue(index, prime, b) { a == b }
+claim every index: Index, prime: UserPrime, a: MaybeRemainder, b: MaybeRemainder {
+  if follows_voronoi(index, prime, a) and follows_voronoi(index, prime, b) { a == b }
 }
 
 // By Fermat's little theorem, multiplying by a number's power p - 2 divides by it.
@@ -95,15 +96,15 @@ spec fn value_at(weights: [Int], ratio: Int) -> Int {
   if weights.size == 0 { 0 } else { weights[0] + ratio * value_at(weights[1..], ratio) }
 }
 
-pub spec fn written(residue: Residue) -> [u8] {
-  remainder = residue else return "undefined\n".bytes
+pub spec fn written(found: MaybeRemainder) -> [u8] {
+  remainder = found else return "undefined\n".bytes
   decimal(remainder) + ['\n']
 }
 
-pub fn line(residue: Residue) -> List<u8> {
-  claim result == written(residue)
+pub fn line(found: MaybeRemainder) -> List<u8> {
+  claim result == written(found)
 
-  remainder = residue else return copy "undefined\n".bytes
+  remainder = found else return copy "undefined\n".bytes
   "{remainder}\n".into_bytes()
 }
 
@@ -154,8 +155,8 @@ fn fill_weights(modulus: Modulus, root: Word, first: Size, edit weights: [Weight
   }
 }
 
-pub fn Congruence.residue(self, index: EvenIndex) -> Residue {
-  claim is_residue(index, @prime, result)
+pub fn Congruence.remainder(self, index: EvenIndex) -> MaybeRemainder {
+  claim follows_voronoi(index, @prime, result)
 
   modulus = @modulus
   proof divides_denominator(@prime, index, index)

@@ -4,7 +4,7 @@ import ./remainders_for_joins
 
 fn primes_below(limit: Int) -> List<Divisor> { [2] + primes.odd_primes_between(3, limit) }
 
-fn expect_residue(found: Residue, number: plain.Ratio, prime: Int) {
+fn expect_remainder(found: MaybeRemainder, number: plain.Ratio, prime: Int) {
   expect (found is none) == (plain.remainder(number.denominator, prime) == 0)
   if found is some(remainder) { expect number.has_remainder(remainder, prime) }
 }
@@ -12,7 +12,7 @@ fn expect_residue(found: Residue, number: plain.Ratio, prime: Int) {
 test "every small prime gives the fraction's remainder, whether it's above or below the index" {
   numbers = plain.numbers_up_to(130)
   for prime in primes_below(300) {
-    for index, number in numbers { expect_residue(of(index, prime), number, prime) }
+    for index, number in numbers { expect_remainder(of(index, prime), number, prime) }
   }
 }
 
@@ -21,7 +21,7 @@ test "so does a prime whose weights end at or near the end of a block or a stret
   congruence = Congruence(prime)
   numbers = plain.numbers_up_to(70)
   for index in 2..=70 by 2 {
-    expect_residue(congruence.residue(index), numbers[index], prime)
+    expect_remainder(congruence.remainder(index), numbers[index], prime)
   }
 }
 
@@ -30,7 +30,7 @@ test "so does any prime that the multiplier 2 doesn't suit" {
   for index in 2..=100 by 2 {
     for prime in primes.odd_primes_between(3, 20_000) {
       if not remainders_for_joins.is_suitable(index, prime) {
-        expect_residue(of(index, prime), numbers[index], prime)
+        expect_remainder(of(index, prime), numbers[index], prime)
       }
     }
   }

@@ -6,7 +6,7 @@ import ./digits
 import ./fractions { Fraction }
 import ./indexes { Index, max_index }
 import ./recurrence
-import ./remainders_for_mod { Residue, UserPrime }
+import ./remainders_for_mod { MaybeRemainder, UserPrime }
 
 pub type Step = Int where 1 <= it <= max_index
 pub type Part = numerator | denominator
@@ -43,7 +43,11 @@ pub fn Table.index(self, row: Size) -> Index {
 pub data Line { index: Index, value: Value }
 
 // What a line shows. A numerator keeps its denominator, which its check depends on.
-pub type Value = number(Fraction) | numerator(Fraction) | denominator(Nat) | residue(Residue)
+pub type Value =
+  | number(Fraction)
+  | numerator(Fraction)
+  | denominator(Nat)
+  | remainder(MaybeRemainder)
 
 // Whether a line shows the part that was asked for, of a number that has passed its check, or
 // its remainder by either method. That those two agree is only tested.
@@ -54,9 +58,9 @@ pub spec fn Table.is_right(self, line: Line) -> Bool {
     :numerator(fraction) => @only is some(:numerator) and bernoulli.is_checked(line.index, fraction)
     :denominator(number) =>
       @only is some(:denominator) and number.value() == bernoulli.denominator_of(line.index)
-    :residue(residue) => @prime is some(prime)
-      and (recurrence.is_residue(line.index, prime, residue)
-        or remainders_for_mod.is_residue(line.index, prime, residue))
+    :remainder(remainder) => @prime is some(prime)
+      and (recurrence.follows_euler(line.index, prime, remainder)
+        or remainders_for_mod.follows_voronoi(line.index, prime, remainder))
   }
 }
 
@@ -72,7 +76,7 @@ pub fn Table.line(self, index: Index) -> Line {
   claim if succeeds { result.index == index and @is_right(result) }
 
   if @prime is some(prime) {
-    return Line { index, value: :residue(remainders_for_mod.of(index, prime)) }
+    return Line { index, value: :remainder(remainders_for_mod.of(index, prime)) }
   }
 
   if @only is some(:denominator) { return denominator_line(index) }
@@ -98,7 +102,7 @@ pub spec fn Line.written(self) -> [u8] {
     :number(fraction) => fraction.written()
     :numerator(fraction) => signed_decimal(fraction.numerator.value()) + ['\n']
     :denominator(number) => decimal(number.value()) + ['\n']
-    :residue(residue) => remainders_for_mod.written(residue)
+    :remainder(remainder) => remainders_for_mod.written(remainder)
   }
 }
 
@@ -114,6 +118,6 @@ pub fn Line.append_to(self, edit text: List<u8>) {
       text.push('\n')
     }
     :denominator(number) => text.extend("{number.decimal()}\n")
-    :residue(residue) => text.extend(remainders_for_mod.line(residue))
+    :remainder(remainder) => text.extend(remainders_for_mod.line(remainder))
   }
 }

@@ -2,21 +2,21 @@
 // it's proved, so it's used to check what the floats have found.
 
 pub type Modulus = Int where 2 <= it < 1 << 49
-pub type Residue = Int where 0 <= it < 1 << 49
+pub type Remainder = Int where 0 <= it < 1 << 49
 
-pub fn reduce(number: i128, modulus: Modulus) -> Residue {
+pub fn reduce(number: i128, modulus: Modulus) -> Remainder {
   claim result == number.floor_mod(modulus)
 
   Int(number.floor_mod(modulus))
 }
 
-pub fn multiply(a: Residue, b: Residue, modulus: Modulus) -> Residue {
+pub fn multiply(a: Remainder, b: Remainder, modulus: Modulus) -> Remainder {
   claim result == a * b % modulus
 
   Int(i128(a) * b % modulus)
 }
 
-pub fn power(base: Residue, exponent: Size, modulus: Modulus) -> Residue {
+pub fn power(base: Remainder, exponent: Size, modulus: Modulus) -> Remainder {
   claim result == base.power(exponent) % modulus
 
   if exponent == 0 { return 1 }

@@ -16,9 +16,9 @@ proof fn reduced_product(a: Int, b: Int, prime: Int) {
 }
 
 // The prime is too large for the divisibility rule to put it in the denominator.
-proof fn euler_gives_residue(t: Int, prime: UserPrime) {
+proof fn euler_gives_remainder(t: Int, prime: UserPrime) {
   require t >= 1, 2 * t + 1 < prime
-  claim is_residue(2 * t, prime, by_euler(t, prime))
+  claim follows_euler(2 * t, prime, by_euler(t, prime))
 
   remainders_for_mod.divides_denominator(prime, 2 * t, 2 * t)
 }
