@@ -128,9 +128,9 @@ fn Chains.after_lanes(self, start: Word, words_per_lane: Size) -> Place {
   }
 
   totals = if @modulus.value <= max_narrow_modulus {
-    @narrow_totals(numbers, words_per_lane)
+    @unreduced_totals(numbers, words_per_lane)
   } else {
-    @wide_totals(numbers, words_per_lane)
+    @reduced_totals(numbers, words_per_lane)
   }
 
   lane_ratio = @modulus.power(@word_ratio, words_per_lane)
@@ -142,11 +142,11 @@ fn Chains.after_lanes(self, start: Word, words_per_lane: Size) -> Place {
   Place { number, total }
 }
 
-simd fn Chains.narrow_totals(self, starts: Lanes, words: Size) -> Lanes {
+simd fn Chains.unreduced_totals(self, starts: Lanes, words: Size) -> Lanes {
   @lane_totals(starts, words, reduces_each_sum: false)
 }
 
-simd fn Chains.wide_totals(self, starts: Lanes, words: Size) -> Lanes {
+simd fn Chains.reduced_totals(self, starts: Lanes, words: Size) -> Lanes {
   @lane_totals(starts, words, reduces_each_sum: true)
 }
 

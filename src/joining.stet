@@ -80,30 +80,30 @@ fn cofactor_sum(span: Span, primes: [Prime], remainders: [u32], inverses: [u32])
   wholes.fraction_sum(left_sum, left_product, right_sum, right_product)
 }
 
-// A leaf works in base 10^8, with a word for each digit.
-const wide_base = u64(base * base)
-type Wide { digits: [u64; leaf_limbs / 2 + 2], size: Size } where size <= leaf_limbs / 2 + 2
+// A leaf works in base 10^8, so each digit is a pair of limbs, and is kept in a word.
+const pair_base = u64(base * base)
+type LeafNumber { digits: [u64; leaf_limbs / 2 + 2], size: Size } where size <= leaf_limbs / 2 + 2
 
-inline fn Wide.of(number: u64) -> Wide {
-  var wide = Wide { digits: [0; leaf_limbs / 2 + 2], size: 1 }
-  wide.digits[0] = number
-  wide
+inline fn LeafNumber.of(number: u64) -> LeafNumber {
+  var found = LeafNumber { digits: [0; leaf_limbs / 2 + 2], size: 1 }
+  found.digits[0] = number
+  found
 }
 
 // Multiplies by a word, and adds `extra(i)` at digit i.
-inline fn Wide.scale(edit self, factor: u32, size: Size, extra: fn(Int) -> u64) {
+inline fn LeafNumber.scale(edit self, factor: u32, size: Size, extra: fn(Int) -> u64) {
   var carry = u64(0), at = 0
   while at < size or carry > 0 {
     total = @digits[at] * factor + extra(at) + carry
-    carry = total / wide_base
-    @digits[at] = total % wide_base
+    carry = total / pair_base
+    @digits[at] = total % pair_base
     at += 1
   }
 
   @size = at
 }
 
-fn Wide.whole(self) -> Whole {
+fn LeafNumber.whole(self) -> Whole {
   var digits = List<Limb>.filled(2 * @size, 0)
   for i, digit in @digits[..@size] {
     (digits[2 * i], digits[2 * i + 1]) = (Limb(u32(digit) % base), Limb(u32(digit) / base))
@@ -113,7 +113,7 @@ fn Wide.whole(self) -> Whole {
 }
 
 fn leaf_sum(primes: [Prime], remainders: [u32], inverses: [u32]) -> (Whole, Whole) {
-  var sum = Wide.of(0), product = Wide.of(1)
+  var sum = LeafNumber.of(0), product = LeafNumber.of(1)
   for i, prime in primes {
     weight = u64(remainders[i]) * u64(inverses[i]) % u64(prime)
     sum.scale(prime, max(sum.size, product.size), at => product.digits[at] * weight)
@@ -124,7 +124,7 @@ fn leaf_sum(primes: [Prime], remainders: [u32], inverses: [u32]) -> (Whole, Whol
 }
 
 fn leaf_product(primes: [Prime]) -> Whole {
-  var product = Wide.of(1)
+  var product = LeafNumber.of(1)
   for prime in primes { product.scale(prime, product.size, _ => 0) }
   product.whole()
 }

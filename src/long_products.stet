@@ -8,7 +8,7 @@ import ./products { both }
 import ./wholes { Whole }
 
 // Two limbs are taken as one digit, which leaves a quarter of the products.
-const wide_base = base * base
+const pair_base = base * base
 type Digit = i32 where -(1 << 26) <= it <= 1 << 26
 
 // With up to this many digits in a factor, a column fits in an Int.
@@ -71,7 +71,7 @@ simd fn piece_product(long: [Limb], short: [Limb]) -> List<Limb> {
 }
 
 inline fn digits_of(limbs: [Limb]) -> List<Digit> {
-  claim result.size == limbs.size.ceil_div(2) and wide_value(result) == value_of(limbs)
+  claim result.size == limbs.size.ceil_div(2) and value_of_pairs(result) == value_of(limbs)
 
   var digits = List<Digit>.filled(limbs.size.ceil_div(2), 0)
   for i in 0..limbs.size / 2 {
@@ -89,8 +89,8 @@ inline fn push_digit(edit limbs: List<Limb>, number: Int) -> Int {
   claim value_of(limbs) + place(limbs.size) * result
     == value_of(old limbs) + place(old limbs.size) * number
 
-  carry = (number + wide_base / 2).floor_div(wide_base)
-  (high, low) = wholes.split(number - carry * wide_base)
+  carry = (number + pair_base / 2).floor_div(pair_base)
+  (high, low) = wholes.split(number - carry * pair_base)
   proof value_of_joined(limbs, [low, high])
   limbs.extend([low, Limb(high)])
   carry

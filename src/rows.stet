@@ -122,11 +122,11 @@ inline fn block(numbers: [u32], at: Size) -> Block {
 simd fn block_powers(values: Block, bases: Block, exponents: Block) -> Block {
   simd512.enable()
   var moduli = [Moduli { values: repeated(0.0), inverses: repeated(0.0) }; 4]
-  var products = [repeated(1.0); 4], squares = [repeated(0.0); 4], wide = [[u64(0); lanes]; 4]
+  var products = [repeated(1.0); 4], squares = [repeated(0.0); 4], bits = [[u64(0); lanes]; 4]
   for i in 0..4 {
     moduli[i] = Moduli(row(k => F64(values[i * lanes + k])))
     squares[i] = row(k => F64(bases[i * lanes + k]))
-    for k in 0..lanes { wide[i][k] = exponents[i * lanes + k] }
+    for k in 0..lanes { bits[i][k] = exponents[i * lanes + k] }
   }
 
   var all_bits = u32(0), bit = u64(1)
@@ -135,7 +135,7 @@ simd fn block_powers(values: Block, bases: Block, exponents: Block) -> Block {
 
   while bit <= all_bits {
     for i in 0..4 {
-      factors = row(k => if (wide[i][k] & bit) != 0 { squares[i][k] } else { 1.0 })
+      factors = row(k => if (bits[i][k] & bit) != 0 { squares[i][k] } else { 1.0 })
       products[i] = moduli[i].multiply(products[i], factors)
       squares[i] = moduli[i].multiply(squares[i], squares[i])
     }

@@ -1,5 +1,5 @@
-// Arithmetic modulo a number of 49 bits, in whole numbers. It's far slower than that of `rows`, but
-// it's proved, so it's used to check what the floats have found.
+// Arithmetic modulo a wide number, which is one of 49 bits, in whole numbers. It's far slower than
+// that of `rows`, but it's proved, so it's used to check what the floats have found.
 
 pub type Modulus = Int where 2 <= it < 1 << 49
 pub type Remainder = Int where 0 <= it < 1 << 49

@@ -1,9 +1,9 @@
 // Why the columns of long multiplication add up to the product.
 part of long_products
 
-spec fn wide_value(digits: [Int]) -> Int {
+spec fn value_of_pairs(digits: [Int]) -> Int {
   last = digits.last() else return 0
-  wide_value(digits[..digits.size - 1]) + place(2 * (digits.size - 1)) * last
+  value_of_pairs(digits[..digits.size - 1]) + place(2 * (digits.size - 1)) * last
 }
 
 // The sum of a[k - j] * b[j].
@@ -37,14 +37,14 @@ proof fn one_more_row(a: [Int], b: [Int], count: Int) {
   spec j = b.size - 1
   claim columns_value(a, b, count)
     == columns_value(a, b[..j], count)
-      + b[j] * place(2 * j) * wide_value(a[..min(max(count - j, 0), a.size)])
+      + b[j] * place(2 * j) * value_of_pairs(a[..min(max(count - j, 0), a.size)])
 
   if count > 0 {
     one_more_row(a, b, count - 1)
     i = count - 1 - j
     if 0 <= i < a.size {
       carrying.places_multiply(2 * i, 2 * j)
-      prove wide_value(a[..i + 1]) == wide_value(a[..i]) + place(2 * i) * a[i]
+      prove value_of_pairs(a[..i + 1]) == value_of_pairs(a[..i]) + place(2 * i) * a[i]
     }
   }
 }
@@ -57,7 +57,7 @@ proof fn no_rows(a: [Int], count: Int) {
 
 proof fn columns_make_product(a: [Int], b: [Int], count: Int) {
   require count >= a.size + b.size
-  claim columns_value(a, b, count) == wide_value(a) * wide_value(b)
+  claim columns_value(a, b, count) == value_of_pairs(a) * value_of_pairs(b)
 
   if b.size > 0 {
     columns_make_product(a, b[..b.size - 1], count)
@@ -70,7 +70,7 @@ proof fn columns_make_product(a: [Int], b: [Int], count: Int) {
 proof fn pairs_keep_value(limbs: [Int], digits: [Int]) {
   require digits.size == limbs.size.ceil_div(2)
   require every i, digit in digits { digit == limbs[2 * i] + base * (limbs.get(2 * i + 1) else 0) }
-  claim wide_value(digits) == value_of(limbs)
+  claim value_of_pairs(digits) == value_of(limbs)
   decreases digits.size
 
   if digits.size > 0 {
