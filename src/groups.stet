@@ -10,7 +10,6 @@ import ./bernoulli { FailedCheck }
 import ./bound
 import ./denominators { product_by_rule }
 import ./fractions { Fraction }
-import ./indexes { max_exponent }
 import ./primes { product }
 import ./proth { WidePrime }
 import ./rows { Moduli, Row, lanes, plus, repeated, row }
@@ -18,8 +17,10 @@ import ./selection
 import ./series
 import ./wholes { Whole }
 
-// The series and the joins go as far as the largest formula takes them.
-pub type Member = Int where 2 <= it <= max_exponent and it % 2 == 0
+// The last index that a group may have. The scripts test the series and the joins this far.
+pub const max_member = 100_000
+
+pub type Member = Int where 2 <= it <= max_member and it % 2 == 0
 
 // A series takes up to 25 MB, so no more than this many are worked on at once.
 const max_series = 32

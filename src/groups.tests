@@ -45,6 +45,6 @@ test "the spare catches a sign that's wrong for every prime" {
 }
 
 test "the largest group has fewer primes than the scripts try in joins and series" {
-  bits = bound.shared_bits(max_exponent, evens(2, max_exponent, 2).map(denominators.denominator))
+  bits = bound.shared_bits(max_member, evens(2, max_member, 2).map(denominators.denominator))
   expect selection.select_wide([bits], batch_joining.leaf_size).primes.size < 32_768
 }

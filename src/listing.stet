@@ -3,8 +3,8 @@
 import parallel
 import ./bernoulli { FailedCheck }
 import ./fractions { Fraction }
-import ./groups { Group, Member }
-import ./indexes { EvenIndex, Index, max_exponent, takes_work }
+import ./groups { Group, Member, max_member }
+import ./indexes { EvenIndex, Index, takes_work }
 import ./recurrence
 import ./remainders_for_mod { Congruence, UserPrime }
 import ./tables { Line, Table }
@@ -170,7 +170,7 @@ fn members_from(table: Table, index: Index) -> List<Member>? {
   require index <= table.last, takes_work(index)
   claim if result is some(members) { members.first() == index }
 
-  if index > max_exponent or index < table.first + first_lines * table.step { return none }
+  if index > max_member or index < table.first + first_lines * table.step { return none }
 
   count = (group_end(table, index) - index) / gap(table) + 1
   members = List.filled_by(count, i => Member(index + i * gap(table)))
@@ -184,9 +184,9 @@ fn members_from(table: Table, index: Index) -> List<Member>? {
 // where that costs most. Each number takes as many primes as the last, so none is under half of it.
 fn group_end(table: Table, index: Member) -> Int {
   require index <= table.last
-  claim index <= result <= min(table.last, max_exponent)
+  claim index <= result <= min(table.last, max_member)
 
-  var end = min(table.last, max_exponent)
+  var end = min(table.last, max_member)
   loop {
     earlier = max(end / 2, end - max_area / end * gap(table))
     if earlier < index { return end }

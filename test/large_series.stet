@@ -1,6 +1,7 @@
 // The longest series and the smallest wide primes are only reached by formulas of several
 // gigabytes. But any series can use them, so this inverts random ones.
 import random
+import /src/groups { max_member }
 import /src/indexes { max_exponent }
 import /src/proth { WidePrime }
 import /src/rows { Moduli, lanes, row }
@@ -24,9 +25,9 @@ fn check_reciprocal(size: Size, chosen: [WidePrime]) {
 }
 
 fn main() {
-  // The largest exponent has fewer primes than this, and the last size.
+  // The largest exponent and the largest group have fewer primes than this, and the last size.
   all = proth.largest(32_768)
-  for size in [16_385, 32_768, max_exponent / 2 + 1] {
+  for size in [16_385, 32_768, max(max_exponent, max_member) / 2 + 1] {
     check_reciprocal(size, all.first_items(lanes))
     check_reciprocal(size, all.last_items(lanes))
   }
