@@ -131,7 +131,7 @@ For a power sum, whose coefficients come from B(0) to B(K) by Faulhaber's formul
 |-|-|
 | Each coefficient's denominator comes from divisibility rules, and Euler's formula bounds its numerator. | denominators, bound |
 | Primes of 49 bits are taken until they exceed each bound. | proth, selection |
-| One power series for each prime gives the remainders of all of the numerators. | series, coefficients |
+| One power series for each prime gives the remainders of all of the numerators. | bernoulli_series, series, coefficients |
 | They're joined eight numerators at a time, and a spare prime checks each result. | batch_joining, coefficients |
 | The total is the formula's value. | power_sums |
 | A second spare prime checks the whole formula. | power_sums, polynomials, spares |
@@ -143,7 +143,7 @@ For a table:
 |-|-|
 | The even indexes to 100,000 are cut into groups that fit in memory. Where a group wouldn't pay, and past there, each number is found as above. | listing |
 | A group's numbers share primes of 49 bits, which exceed Euler's bound on each numerator. | groups, bound, selection |
-| The power sums' series gives their remainders, and they're joined a few hundred at a time. | groups, series, batch_joining |
+| The power sums' series gives their remainders, and they're joined a few hundred at a time. | groups, bernoulli_series, batch_joining |
 | A spare prime checks each one, with its sign, by Voronoi's congruence. | bernoulli |
 | The lines are written in order, before any work on later ones. | tables, main |
 

@@ -1,18 +1,15 @@
 // The coefficients that B(2), B(4) and so on make in Faulhaber's formula, in lowest terms.
 //
-// One series gives the remainders of all of the Bernoulli numbers modulo a prime:
-//
-//     1 / (the sum of 2 * y^t / (2t + 2)!)  =  the sum of (1 - 2t) * B(2t) * y^t / (2t)!.
-//
-// Any prime above k + 2 is suitable for that. The remainders are scaled to those of the
-// coefficients' numerators before they're joined, so that no long number has to be multiplied or
-// reduced.
+// `bernoulli_series` gives the remainders of all of the Bernoulli numbers modulo a prime above
+// k + 2. They're scaled to those of the coefficients' numerators before they're joined, so that no
+// long number has to be multiplied or reduced.
 part proofs/coefficients
 
 import parallel
 import cpu/simd512
 import ./batch_joining { Forest, Root }
 import ./bernoulli { FailedCheck }
+import ./bernoulli_series
 import ./bound
 import ./denominators { Factor }
 import ./indexes { Exponent }
@@ -21,7 +18,6 @@ import ./proth { WidePrime }
 import ./reducing { Reducer }
 import ./rows { Moduli, Row, lanes, repeated, row }
 import ./selection
-import ./series
 import ./wholes { Whole }
 
 pub data Coefficient { numerator: Whole, denominator: Whole }
@@ -267,26 +263,16 @@ simd fn remainders_from(
   simd512.enable()
   moduli = Moduli(row(lane => F64(primes[lane])))
   count = factors.size
+  series = bernoulli_series.up_to(moduli, count)
 
-  // To avoid dividing, these are the series and 1/(1 * 3 * … * (2t - 1)), each over its last term.
-  var terms = List.filled(count + 1, repeated(1.0)), odd_inverses = copy terms
-  var term = repeated(1.0), odd_inverse = repeated(1.0)
-  for t in reverse 0..count {
-    term = moduli.multiply(term, repeated(F64((2 * t + 3) * (2 * t + 4))))
-    odd_inverse = moduli.multiply(odd_inverse, repeated(F64(2 * t + 1)))
-    (terms[t], odd_inverses[t]) = (term, odd_inverse)
-  }
-
-  reciprocal = series.reciprocal(moduli, terms)
-
-  // Coefficient t is B(2t)/(2t)! times the 2t - 1 numbers from k down. `scale` gathers those, and
-  // the odd numbers below 2t - 1.
-  var scale = moduli.multiply(moduli.multiply(term, repeated(-F64(k))), moduli.invert(odd_inverse))
+  // Coefficient t is B(2t)/(2t)! times the 2t - 1 numbers from k down, and B(2t)/(2t)! is
+  // -t * (2t - 2)! * left[t - 1] * right[t]. `scale` is all of that but the last two factors.
+  var scale = repeated(-F64(k))
   for t in 1..=first { scale = next_scale(moduli, scale, k, t) }
 
   var found = List.filled(count.round_up(lanes), repeated(0.0))
   for i in first..count {
-    var remainder = moduli.multiply(moduli.multiply(reciprocal[i + 1], odd_inverses[i + 1]), scale)
+    var remainder = moduli.multiply(moduli.multiply(series.left[i], series.right[i + 1]), scale)
     for factor in factors[i] {
       remainder = moduli.multiply(remainder, repeated(F64(factor)))
     }
@@ -298,9 +284,10 @@ simd fn remainders_from(
   found
 }
 
+// Turns the scale for t into that for t + 1.
 inline fn next_scale(moduli: Moduli, scale: Row, k: Exponent, t: Size) -> Row {
   falling = repeated(F64((k + 1 - 2 * t) * (k - 2 * t)))
-  moduli.multiply(scale, moduli.multiply(falling, repeated(F64(2 * t - 1))))
+  moduli.multiply(scale, moduli.multiply(falling, repeated(F64((2 * t + 2) * (2 * t - 1)))))
 }
 
 // Turns a batch's numerators into coefficients, if each has the remainder that the spare calls for.

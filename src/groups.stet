@@ -1,12 +1,13 @@
 // Many Bernoulli numbers at once, from the same primes.
 //
-// The series of `coefficients` gives the remainders of all of them modulo a prime. That costs as
-// much for a few numbers as for every one up to the last, so it only pays if there are many.
+// `bernoulli_series` gives the remainders of all of them modulo a prime. That costs as much for a
+// few numbers as for every one up to the last, so it only pays if there are many.
 import big { Nat }
 import parallel
 import cpu/simd512
 import ./batch_joining { Forest, Root }
 import ./bernoulli { FailedCheck }
+import ./bernoulli_series
 import ./bound
 import ./denominators { product_by_rule }
 import ./fractions { Fraction }
@@ -14,7 +15,6 @@ import ./primes { product }
 import ./proth { WidePrime }
 import ./rows { Moduli, Row, lanes, plus, repeated, row }
 import ./selection
-import ./series
 import ./wholes { Whole }
 
 // The last index that a group may have. The scripts test the series and the joins this far.
@@ -92,15 +92,9 @@ simd fn remainders_of(
   simd512.enable()
   moduli = Moduli(row(lane => F64(few[lane])))
 
-  // To avoid dividing, this is the series over its last term.
-  var terms = List.filled(last / 2 + 1, repeated(1.0)), term = repeated(1.0)
-  for t in reverse 0..last / 2 {
-    term = moduli.multiply(term, repeated(F64((2 * t + 3) * (2 * t + 4))))
-    terms[t] = term
-  }
-
-  // B(2t) is -2t * (2t - 2)! times term t of the true reciprocal.
-  var numbers = series.reciprocal(moduli, terms), scale = term
+  // B(2t) is -2t * (2t - 2)! times the true term t on the right.
+  series = bernoulli_series.up_to(moduli, last / 2)
+  var numbers = take series.right, scale = series.left[0]
   for t in 1..=last / 2 {
     numbers[t] = moduli.multiply(moduli.multiply(numbers[t], repeated(F64(-2 * t))), scale)
     scale = moduli.multiply(scale, repeated(F64((2 * t - 1) * 2 * t)))
