@@ -8,6 +8,7 @@ part proofs/coefficients
 import parallel
 import cpu/simd512
 import ./batch_joining { Forest, Root }
+import ./batches
 import ./bernoulli { FailedCheck }
 import ./bernoulli_series
 import ./bound
@@ -63,8 +64,8 @@ spec fn is_enough(number: Int, k: Int, batch: Int) -> Bool {
   }
 }
 
-spec fn are_in_a_row(bands: [Band], batches: Int) -> Bool {
-  start_of(bands, bands.size) == batches
+spec fn are_in_a_row(bands: [Band], count: Int) -> Bool {
+  start_of(bands, bands.size) == count
     and every i, band in bands { band.first == start_of(bands, i) and band.first < band.end }
 }
 
@@ -130,25 +131,18 @@ fn Plan.coefficients(self, take tables: List<List<Row>>) -> List<Coefficient> {
 
     table = tables.pop() else panic("each band has a table")
     root = @forest.root(band.primes)
-    var batches = parallel.filled_by(band.size(), i => {
+    var made = parallel.filled_by(band.size(), i => {
       batch = band.first + i
       numerators = @join(root, batch, row_at => table.chunk(row_at * band.size() + i, lanes))
       @checked(numerators, batch, expected, reducer)
     })
 
-    prove every i, batch in batches { @is_batch(batch, band.first + i) }
-    batches.append(found.take())
-    found = batches
+    prove every i, batch in made { @is_batch(batch, band.first + i) }
+    made.append(found.take())
+    found = made
   }
 
-  var all = List<Coefficient>()
-  for at, batch in take found {
-    invariant all.size == min(at * lanes, @k / 2) and @has_passed(all, 0)
-
-    all.append(batch)
-  }
-
-  all
+  batches.items_of(found, @k / 2)
 }
 
 spec fn Plan.is_batch(self, coefficients: [Coefficient], batch: Int) -> Bool {

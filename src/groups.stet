@@ -6,6 +6,7 @@ import big { Nat }
 import parallel
 import cpu/simd512
 import ./batch_joining { Forest, Root }
+import ./batches
 import ./bernoulli { FailedCheck }
 import ./bernoulli_series
 import ./bound
@@ -128,22 +129,15 @@ pub fn Group.numbers(self, from: Size, to: Size) -> List<Fraction> {
   claim if fails FailedCheck(failure) { failure.index >= @members[from] }
   claim never uses Forest.join except [Group.join]
 
-  batches = parallel.filled_by((to - from).ceil_div(lanes), i => {
+  found = parallel.filled_by((to - from).ceil_div(lanes), i => {
     @batch(from + i * lanes, min(from + (i + 1) * lanes, to))
   })
 
-  prove every i, batch in batches {
+  prove every i, batch in found {
     batch.size == min(lanes, to - from - i * lanes) and @has_passed(batch, from + i * lanes)
   }
 
-  var all = List<Fraction>()
-  for at, batch in take batches {
-    invariant all.size == min(at * lanes, to - from) and @has_passed(all, from)
-
-    all.append(batch)
-  }
-
-  all
+  batches.items_of(found, to - from)
 }
 
 // Whether these are the checked numbers of the members from the place `first` on.
