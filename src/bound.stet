@@ -58,25 +58,20 @@ pub fn shared_bits(last: EvenIndex, denominators: [Nat]) -> Size {
 fn growth_bits(last: EvenIndex) -> Size {
   claim every n in 1..last + 1 { covers_growth(result, n) }
 
-  var mantissa = 1 << mantissa_bits, exponent = 0
+  var estimate = UpperEstimate.one()
   for done in 0..last {
-    invariant 0 < mantissa <= 1 << mantissa_bits and exponent >= 0
-
-    // The product so far is at most mantissa * 2^(exponent - mantissa_bits).
-    invariant is_above_growth(mantissa, exponent, done)
+    invariant estimate.is_above(exact_growth(done))
 
     // The exponent never falls, so it still covers the earlier products.
-    invariant every n in 1..done + 1 { covers_growth(exponent, n) }
+    invariant every n in 1..done + 1 { covers_growth(estimate.exponent, n) }
 
-    product = (mantissa * 53 * (done + 1)).ceil_div(333)
-    excess = max(product.bit_width() - mantissa_bits, 0)
-    rounded = ((product - 1) >> excess) + 1
-    proof rounding_up_stays_above(mantissa, exponent, done, rounded, excess)
-    (mantissa, exponent) = (rounded, exponent + excess)
-    proof exponent_covers_growth(mantissa, exponent, done + 1)
+    next = estimate.grown(done + 1)
+    proof stays_above(estimate, next, done + 1, exact_growth(done), exact_growth(done + 1))
+    proof exponent_is_above(next, exact_growth(done + 1))
+    estimate = next
   }
 
-  exponent
+  estimate.exponent
 }
 
 spec fn covers_growth(bits: Int, n: Int) -> Bool {
@@ -99,57 +94,87 @@ pub fn coefficient_bits(k: Exponent) -> List<Size> {
   claim result.size == k / 2
   claim every i, bits in result { covers_coefficient(1 << bits, k, 2 * i + 2, 1) }
 
-  var found = List<Size>(), mantissa = 1 << mantissa_bits, exponent = 0
+  var found = List<Size>(), estimate = UpperEstimate.one()
   for j in 1..k + 1 {
-    invariant 0 < mantissa <= 1 << mantissa_bits and exponent >= 0
+    invariant estimate.is_above(exact_falling(k, j - 1))
+    invariant found.size == (j - 1) / 2
+    invariant every i, bits in found { covers_coefficient(1 << bits, k, 2 * i + 2, 1) }
 
-    // The bound for j - 1 is never rounded down.
-    invariant is_above_falling(mantissa, exponent, k, j - 1)
-
-    product = (mantissa * 53 * if j == 1 { 1 } else { k + 2 - j }).ceil_div(333)
-    excess = max(product.bit_width() - mantissa_bits, 0)
-    rounded = ((product - 1) >> excess) + 1
-    proof falling_stays_below(mantissa, exponent, k, j, rounded, excess)
-    (mantissa, exponent) = (rounded, exponent + excess)
-    proof exponent_covers_coefficient(mantissa, exponent, k, j)
-    if j % 2 == 0 { found.push(exponent + 2) }
+    factor = if j == 1 { 1 } else { k + 2 - j }
+    next = estimate.grown(factor)
+    proof stays_above(estimate, next, factor, exact_falling(k, j - 1), exact_falling(k, j))
+    proof exponent_is_above(next, exact_falling(k, j))
+    prove covers_coefficient(1 << (next.exponent + 2), k, j, 1)
+    estimate = next
+    if j % 2 == 0 { found.push(estimate.exponent + 2) }
   }
 
   found
 }
 
-// Whether mantissa * 2^(exponent - mantissa_bits) is at least above/below.
-spec fn is_above(mantissa: Int, exponent: Int, above: Int, below: Int) -> Bool {
-  exponent >= 0 and above * (1 << mantissa_bits) <= mantissa * ((1 << exponent) * below)
+// This is mantissa * 2^(exponent - mantissa_bits), for the leading bits of a product. It's only
+// ever rounded up.
+type UpperEstimate { mantissa: Int, exponent: Size } where 0 < mantissa <= 1 << mantissa_bits
+
+fn UpperEstimate.one() -> UpperEstimate {
+  UpperEstimate { mantissa: 1 << mantissa_bits, exponent: 0 }
 }
 
-spec fn is_above_growth(mantissa: Int, exponent: Int, n: Int) -> Bool {
-  is_above(mantissa, exponent, factorial(n) * Int(53).power(n), Int(333).power(n))
+// Multiplies by factor * 53/333.
+inline fn UpperEstimate.grown(self, factor: Size) -> UpperEstimate {
+  require factor > 0
+  claim result.scaled() * 333 >= @scaled() * 53 * factor and result.exponent >= @exponent
+
+  product = (@mantissa * 53 * factor).ceil_div(333)
+  excess = max(product.bit_width() - mantissa_bits, 0)
+  proof shift_of_sum(@exponent, excess)
+  UpperEstimate { mantissa: ((product - 1) >> excess) + 1, exponent: @exponent + excess }
 }
 
-spec fn is_above_falling(mantissa: Int, exponent: Int, k: Int, j: Int) -> Bool {
-  is_above(
-    mantissa,
-    exponent,
-    Int(53).power(j) * factorial(k),
-    Int(333).power(j) * factorial(min(k + 1 - j, k)),
-  )
+// This is the estimate times 2^mantissa_bits, which is a whole number.
+spec fn UpperEstimate.scaled(self) -> Int { @mantissa * (1 << @exponent) }
+
+spec fn UpperEstimate.is_above(self, exact: Ratio) -> Bool {
+  exact.above * (1 << mantissa_bits) <= @scaled() * exact.below
 }
 
-proof fn rounding_up_stays_above(mantissa: Int, exponent: Int, n: Int, rounded: Int, excess: Int) {
-  require n >= 0, excess >= 0, is_above_growth(mantissa, exponent, n)
-  require mantissa * 53 * (n + 1) <= rounded * (1 << excess) * 333
-  claim is_above_growth(rounded, exponent + excess, n + 1)
+spec data Ratio { above: Int, below: Int }
 
-  shift_of_sum(exponent, excess)
-  growth = factorial(n) * Int(53).power(n) * (1 << mantissa_bits)
-  scale = (1 << exponent) * Int(333).power(n)
-  prove growth * (53 * (n + 1)) <= mantissa * scale * (53 * (n + 1))
+// This is n! * (53/333)^n.
+spec fn exact_growth(n: Int) -> Ratio {
+  Ratio { above: factorial(n) * Int(53).power(n), below: Int(333).power(n) }
 }
 
-proof fn exponent_covers_growth(mantissa: Int, exponent: Int, n: Int) {
-  require n >= 0, mantissa <= 1 << mantissa_bits, is_above_growth(mantissa, exponent, n)
-  claim covers_growth(exponent, n)
+// This is (53/333)^j * k! / (k + 1 - j)!, or 1 if j is 0.
+spec fn exact_falling(k: Int, j: Int) -> Ratio {
+  Ratio {
+    above: Int(53).power(j) * factorial(k),
+    below: Int(333).power(j) * factorial(min(k + 1 - j, k)),
+  }
+}
+
+// If an estimate and an exact product both grow by factor * 53/333, the estimate is still above.
+proof fn stays_above(
+  estimate: UpperEstimate,
+  next: UpperEstimate,
+  factor: Int,
+  exact: Ratio,
+  next_exact: Ratio,
+) {
+  require factor >= 0, exact.below > 0, next_exact.below > 0, estimate.is_above(exact)
+  require next.scaled() * 333 >= estimate.scaled() * 53 * factor
+  require next_exact.above * exact.below * 333 == exact.above * next_exact.below * 53 * factor
+  claim next.is_above(next_exact)
+
+  (was, now, one) = (estimate.scaled(), next.scaled(), 1 << mantissa_bits)
+  mul_monotonic(exact.above * one, was * exact.below, next_exact.below * 53 * factor)
+  mul_monotonic(was * 53 * factor, now * 333, exact.below * next_exact.below)
+  prove next_exact.above * one * exact.below <= now * next_exact.below * exact.below
+}
+
+proof fn exponent_is_above(estimate: UpperEstimate, exact: Ratio) {
+  require exact.below > 0, estimate.is_above(exact)
+  claim exact.above <= (1 << estimate.exponent) * exact.below
 }
 
 proof fn width_adds_to_growth(growth: Int, n: Int, denominator: Nat, width: Int) {
@@ -159,34 +184,6 @@ proof fn width_adds_to_growth(growth: Int, n: Int, denominator: Nat, width: Int)
   power_of_two_is_shift(denominator.bit_length())
   shift_of_sum(denominator.bit_length(), width - denominator.bit_length())
   shift_of_sum(growth, width)
-}
-
-proof fn falling_stays_below(
-  mantissa: Int,
-  exponent: Int,
-  k: Int,
-  j: Int,
-  rounded: Int,
-  excess: Int,
-) {
-  spec factor = if j == 1 { 1 } else { k + 2 - j }
-
-  require 1 <= j <= k, excess >= 0, is_above_falling(mantissa, exponent, k, j - 1)
-  require mantissa * 53 * factor <= rounded * (1 << excess) * 333
-
-  claim is_above_falling(rounded, exponent + excess, k, j)
-
-  shift_of_sum(exponent, excess)
-  prove factorial(min(k + 2 - j, k)) == factor * factorial(k + 1 - j)
-  scale = (1 << exponent) * Int(333).power(j - 1) * factorial(k + 1 - j)
-  mul_monotonic(mantissa * 53 * factor, rounded * (1 << excess) * 333, scale)
-  prove Int(53).power(j) * factorial(k) * (1 << mantissa_bits)
-    <= rounded * (1 << excess) * 333 * scale
-}
-
-proof fn exponent_covers_coefficient(mantissa: Int, exponent: Int, k: Int, j: Int) {
-  require 1 <= j <= k, mantissa <= 1 << mantissa_bits, is_above_falling(mantissa, exponent, k, j)
-  claim covers_coefficient(1 << (exponent + 2), k, j, 1)
 }
 
 proof fn power_of_two_is_shift(n: Int) {
