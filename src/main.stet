@@ -4,7 +4,7 @@ import cores
 import io
 import ./bernoulli { FailedCheck }
 import ./digits
-import ./indexes { Exponent, Index, max_exponent }
+import ./indexes { Digits, Exponent, Index, total_is_short_enough, max_exponent }
 import ./listing { Lister }
 import ./power_sums { FailedSum, Formula }
 import ./remainders_for_mod { UserPrime }
@@ -13,9 +13,6 @@ import ./wholes { Whole }
 
 // A piece of output this large still fits in a cache.
 const piece_size = 1 << 18
-
-// A total has about K times as many digits as N. With this many, it takes up to about 9 GB.
-const max_total_digits = 1_000_000_000
 
 // Prints exact Bernoulli numbers, and formulas for sums of powers.
 data Options {
@@ -38,42 +35,14 @@ data NumberOptions {
 }
 
 data Sum { exponent: Exponent, last: Digits? }
-  where is_allowed(exponent, last), "K times the count of N's digits must be at most 1000000000"
-
-// This is read as text, since the command line's own reader of a Nat stops at 5,000 digits.
-type Digits = Text
-  where it.size > 0 and it.bytes.all(byte => byte.is_digit()), "expected a whole number, 0 or more"
+  where total_is_short_enough(exponent, last),
+    "K times the count of N's digits must be at most 1000000000"
 
 type Threads = Int where it >= 1
 
 Options is cli.Cli { threads as "-j --threads COUNT", command as "COMMAND" }
 NumberOptions is cli.Cli { prime as "--mod P" }
 Sum is cli.Cli { exponent as "K", last as "N" }
-
-fn is_allowed(exponent: Exponent, last: Digits?) -> Bool {
-  // Just the totals above the limit are refused, however many zeros N starts with.
-  claim result == is_within_limit(exponent, last)
-
-  text = last else return true
-  zeros = text.bytes.skip(0, "0")
-  proof zeros_do_not_count(text, zeros)
-  proof one_decimal(text.bytes[zeros..])
-  i128(exponent) * (text.size - zeros) <= max_total_digits
-}
-
-spec fn is_within_limit(exponent: Int, last: Digits?) -> Bool {
-  text = last else return true
-  exponent * decimal(value_of_digits(text, 10)).size <= 1_000_000_000
-}
-
-proof fn zeros_do_not_count(text: [u8], zeros: Int) {
-  require 0 <= zeros <= text.size, every i in 0..zeros { text[i] == '0' }
-  claim value_of_digits(text, 10) == value_of_digits(text[zeros..], 10)
-
-  if text.size > 0 {
-    zeros_do_not_count(text[..text.size - 1], min(zeros, text.size - 1))
-  }
-}
 
 // No work on a formula is ever begun for an exponent above the limit. `Exponent` sees to that, so
 // this only fails if that type is widened or left out.
@@ -93,7 +62,7 @@ fn run(command: Command) {
   claim never uses Stdout except [print_number, print_table, print_sum]
 
   // No work on a sum is ever begun if K times the count of N's digits is above the limit.
-  claim before print_sum(exponent, last) { is_within_limit(exponent, last) }
+  claim before print_sum(exponent, last) { indexes.total_is_within_limit(exponent, last) }
   claim never uses Formula.total except [print_sum]
 
   match command {

@@ -372,7 +372,7 @@ test "a total at the limit is allowed, and one more digit isn't" {
 }
 
 test "leading zeros don't count" with scenarios {
-  expect is_allowed(max_exponent, "0".repeat(131_071))
+  expect total_is_short_enough(max_exponent, "0".repeat(131_071))
   with_tool(() => {
     expect_output(
       "sum 2 {"0".repeat(300)}100",
@@ -384,7 +384,7 @@ test "leading zeros don't count" with scenarios {
 test "the help gives the total's limit" with scenarios {
   with_tool(() => {
     help = run_command(each("--help", "sum --help")).stdout
-    expect help.contains("K times the count of N's digits is at most {max_total_digits}")
+    expect help.contains("K times the count of N's digits is at most {indexes.max_total_digits}")
   })
 }
 
