@@ -145,7 +145,7 @@ For a table:
 | A group's numbers share primes of 49 bits, which exceed Euler's bound on each numerator. | groups, bound, selection |
 | The power sums' series gives their remainders, and they're joined a few hundred at a time. | groups, bernoulli_series, batch_joining |
 | A spare prime checks each one, with its sign, by Voronoi's congruence. | bernoulli |
-| The lines are written in order, before any work on later ones. | tables, main |
+| The lines are written in order, before any work on later ones. | tables, printing |
 
 For `--mod P`:
 

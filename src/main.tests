@@ -1,6 +1,7 @@
 // These tests run the real main on a simulated machine.
 import big { Nat }
 import server/scenarios { CommandResult, run_command, start_command }
+import ./indexes { max_exponent, max_total_digits, total_is_short_enough }
 
 fn with_tool(scene: fn()) { scenarios.run(main, autostart: false, scene) }
 
@@ -384,7 +385,7 @@ test "leading zeros don't count" with scenarios {
 test "the help gives the total's limit" with scenarios {
   with_tool(() => {
     help = run_command(each("--help", "sum --help")).stdout
-    expect help.contains("K times the count of N's digits is at most {indexes.max_total_digits}")
+    expect help.contains("K times the count of N's digits is at most {max_total_digits}")
   })
 }
 
