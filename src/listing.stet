@@ -2,7 +2,6 @@
 // since each way gives the same line.
 import parallel
 import ./bernoulli { FailedCheck }
-import ./fractions { Fraction }
 import ./groups { Group, Member, max_member }
 import ./indexes { EvenIndex, Index, takes_work }
 import ./recurrence
@@ -34,8 +33,8 @@ pub type Lister {
   group: Group?,
   congruence: Congruence?,
 }
-  claim every line in @ready { @table.is_right(line) }
-  claim if @congruence is some(congruence) { congruence.prime == @table.prime }
+  claim every line in @ready { @table.kind.is_right(line) }
+  claim if @congruence is some(congruence) { @table.kind == :remainders(congruence.prime) }
 
 pub fn Lister.new(table: Table) -> Lister {
   claim result.table == table
@@ -52,10 +51,10 @@ pub fn Lister.is_ready(self, index: Index) -> Bool {
 pub fn Lister.line(edit self, index: Index) -> Line {
   require @table.first <= index <= @table.last
   claim @table == old @table
-  claim if succeeds { result.index == index and @table.is_right(result) }
+  claim if succeeds { result.index == index and @table.kind.is_right(result) }
   claim if fails FailedCheck(failure) { failure.index >= index }
 
-  if not takes_work(index) { return @table.line(index) }
+  if not takes_work(index) { return @table.kind.line(index) }
   if not @is_ready(index) {
     @ready = @lines_from(index)
     @ready.reverse()
@@ -69,17 +68,17 @@ fn Lister.lines_from(edit self, index: Index) -> List<Line> {
   require index <= @table.last, takes_work(index)
   claim @table == old @table
   claim if succeeds {
-    result.first()?.index == index and every line in result { @table.is_right(line) }
+    result.first()?.index == index and every line in result { @table.kind.is_right(line) }
   }
 
   claim if fails FailedCheck(failure) { failure.index >= index }
 
   count = min((@table.last - index) / gap(@table) + 1, short_lines_at_once)
-  if @table.only is some(:denominator) {
-    return parallel.filled_by(count, i => tables.denominator_line(index + i * gap(@table)))
+  if @table.kind is :denominators {
+    return parallel.filled_by(count, i => denominator_line(index + i * gap(@table)))
   }
 
-  if @table.prime is some(prime) {
+  if @table.kind is :remainders(prime) {
     if recurrence_end(@table, prime, index) is some(last) {
       return recurrence_lines(@table, prime, index, last)
     }
@@ -89,23 +88,28 @@ fn Lister.lines_from(edit self, index: Index) -> List<Line> {
     return remainder_lines(@table, congruence, index, min(count, max_remainder_work / prime))
   }
 
+  :numbers(form) = @table.kind else panic("the other kinds have returned")
   if @group?.place_of(index) is none {
     // There's only room for one group, so the old one goes first.
     @group = none
     @group = members_from(@table, index).map(members => Group(members))
   }
 
-  group = @group else return [@table.line(index)]
+  group = @group else return [@table.kind.line(index)]
   from = group.place_of(index) else panic("the group has this index")
   var lines = List<Line>()
   for i, number in take group.numbers(from, min(from + numbers_at_once, group.members.size)) {
-    invariant lines.size == i and every line in lines { @table.is_right(line) }
+    invariant lines.size == i and every line in lines { @table.kind.is_right(line) }
     invariant if i > 0 { lines[0].index == index }
 
-    lines.push(@table.line_with(group.members[from + i], number))
+    lines.push(Line { index: group.members[from + i], value: :number(form, number) })
   }
 
   lines
+}
+
+fn denominator_line(index: Index) -> Line {
+  Line { index, value: :denominator(bernoulli.denominator_alone(index)) }
 }
 
 fn remainder_lines(
@@ -114,10 +118,10 @@ fn remainder_lines(
   first: EvenIndex,
   count: Size,
 ) -> List<Line> {
-  proved require table.prime == congruence.prime
+  proved require table.kind == :remainders(congruence.prime)
   claim result.size == count
   claim every i, line in result {
-    line.index == first + i * gap(table) and table.is_right(line)
+    line.index == first + i * gap(table) and table.kind.is_right(line)
   }
 
   parallel.filled_by(count, i => {
@@ -133,8 +137,8 @@ fn recurrence_lines(
   last: EvenIndex,
 ) -> List<Line> {
   require first <= last, last + 1 < prime
-  proved require table.prime == prime
-  claim result.first()?.index == first and every line in result { table.is_right(line) }
+  proved require table.kind == :remainders(prime)
+  claim result.first()?.index == first and every line in result { table.kind.is_right(line) }
 
   found = recurrence.up_to(last, prime)
   List.filled_by((last - first) / gap(table) + 1, i => {

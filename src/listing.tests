@@ -1,6 +1,6 @@
 import ./plain
 import ./primes
-import ./tables { Part }
+import ./tables { Form, Kind }
 
 type Small = Int where 0 <= it <= 120
 
@@ -15,11 +15,11 @@ fn plain_text(table: Table) -> Text {
   var text = ""
   for index in table.first..=table.last by table.step {
     plain.Ratio { numerator, denominator } = numbers[index]
-    text.add(match table.only {
-      none if table.prime is some(prime) => "{index} {plain_remainder(numbers[index], prime)}\n"
-      none if denominator.to_u64() != 1 => "{index} {numerator}/{denominator}\n"
-      none | some(:numerator) => "{index} {numerator}\n"
-      some(:denominator) => "{index} {denominator}\n"
+    text.add(match table.kind {
+      :numbers(:fraction) if denominator.to_u64() != 1 => "{index} {numerator}/{denominator}\n"
+      :numbers(_) => "{index} {numerator}\n"
+      :denominators => "{index} {denominator}\n"
+      :remainders(prime) => "{index} {plain_remainder(numbers[index], prime)}\n"
     })
   }
 
@@ -58,13 +58,15 @@ fn groups_of(table: Table) -> List<List<Int>> {
   found
 }
 
-test "any table is that of the plain method" (a: Small, b: Small, stride: u8, only: Part?) {
-  table = Table { first: min(a, b), last: max(a, b), step: 1 + stride % 6, only }
+test "any table is that of the plain method" (a: Small, b: Small, stride: u8) {
+  kind: Kind = each(:numbers(:fraction), :numbers(:numerator), :denominators)
+  table = Table { first: min(a, b), last: max(a, b), step: 1 + stride % 6, kind }
   expect text_of(table) == plain_text(table)
 }
 
 test "so is a table that has several groups" {
-  table = Table { first: each(0, 1), last: 300, step: each(1, 3), only: each(none, :numerator) }
+  form = each(Form.all)
+  table = Table { first: each(0, 1), last: 300, step: each(1, 3), kind: :numbers(form) }
   expect groups_of(table).count(members => members.size > 1) >= 2
   expect text_of(table) == plain_text(table)
 }
@@ -72,7 +74,13 @@ test "so is a table that has several groups" {
 test "so is any table of remainders" (a: Small, b: Small, stride: u8, place: u8) {
   candidates = [2] + primes.odd_primes_between(3, 200)
   prime = candidates[place % candidates.size]
-  table = Table { first: min(a, b), last: max(a, b), step: 1 + stride % 6, only: none, prime }
+  table = Table {
+    first: min(a, b),
+    last: max(a, b),
+    step: 1 + stride % 6,
+    kind: :remainders(prime),
+  }
+
   expect text_of(table) == plain_text(table)
 }
 
@@ -82,8 +90,7 @@ test "remainders that are found in several batches are those of single numbers" 
     first,
     last: first + 2 * step * short_lines_at_once + 50,
     step,
-    only: none,
-    prime: 37,
+    kind: :remainders(37),
   }
 
   expect text_of(table) == single_remainders(table, 37)
@@ -91,7 +98,7 @@ test "remainders that are found in several batches are those of single numbers" 
 
 test "so are those on both sides of where the recurrence has to stop" {
   (first, step, prime) = (each(0, 1, 100), each(1, 2, 3), each(5, 211, 223))
-  table = Table { first, last: 500, step, only: none, prime }
+  table = Table { first, last: 500, step, kind: :remainders(prime) }
   expect recurrence_end(Table { ..table, first: 2, step: 1 }, prime, 2) == prime - 3
   expect text_of(table) == single_remainders(table, prime)
 }
@@ -106,11 +113,11 @@ test "the recurrence is only used where it's quick, and quicker than the congrue
     (100_002, 200_000, 1, none),
   )
 
-  expect recurrence_end(Table { first, last, step, only: none, prime }, prime, first) == end
+  expect recurrence_end(Table { first, last, step, kind: :remainders(prime) }, prime, first) == end
 }
 
 test "a group that's joined in several pieces has the lines of single numbers" {
-  table = Table { first: 600, last: 1_201, only: none }
+  table = Table { first: 600, last: 1_201 }
   expect groups_of(table).any(members => members.size > numbers_at_once)
 
   var expected = List<u8>()
@@ -122,7 +129,7 @@ test "a group that's joined in several pieces has the lines of single numbers" {
 }
 
 test "a line is right even if it's asked for out of order" (asked: List<Small>) {
-  table = Table { first: 0, last: 120, only: none }
+  table = Table { first: 0, last: 120 }
   expected = plain_text(table)
   var lister = Lister(table)
   for index in asked {
@@ -133,17 +140,17 @@ test "a line is right even if it's asked for out of order" (asked: List<Small>) 
 }
 
 test "a long table has few groups, and each fits in memory" {
-  found = groups_of(Table { first: 0, last: each(10_000, 65_537, 100_000), only: none })
+  found = groups_of(Table { first: 0, last: each(10_000, 65_537, 100_000) })
   expect found.size < 32
   expect found.all(members => members.size * members[members.size - 1] <= max_area)
 }
 
 test "short, sparse and large tables are worked out a number at a time" {
   (first, last, step) = each((99_990, 100_000, 1), (0, 100_000, 20_000), (1_000_000, 1_010_000, 1))
-  expect groups_of(Table { first, last, step, only: none }).all(members => members.size == 1)
+  expect groups_of(Table { first, last, step }).all(members => members.size == 1)
 }
 
 test "a table's first lines don't wait for a group" {
-  found = groups_of(Table { first: 90_000, last: 100_000, only: none })
+  found = groups_of(Table { first: 90_000, last: 100_000 })
   expect found[..8].all(members => members.size == 1) and found[8].size > 1
 }

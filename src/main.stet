@@ -17,7 +17,7 @@ claim before power_sums.formula(exponent) { exponent <= 100_000 }
 fn run(command: Command) {
   // It answers the request that it was given, once, and only succeeds if that's been printed.
   claim before print_number(index, prime) { command == :number(index, NumberOptions { prime }) }
-  claim before print_table(table) { command == :table(table) }
+  claim before print_table(table) { command is :table(options) and options.ask_for(table) }
   claim before print_sum(exponent, last) {
     command is :sum(sum) and sum.exponent == exponent and sum.last == last
   }
@@ -33,7 +33,7 @@ fn run(command: Command) {
 
   match command {
     :number(index, options) => print_number(index, options.prime)
-    :table(table) => print_table(table)
+    :table(options) => print_table(options.table())
     :sum(sum) => print_sum(sum.exponent, sum.last)
   }
 }

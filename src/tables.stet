@@ -1,6 +1,5 @@
 // Which lines a table of Bernoulli numbers has, and how they're printed.
 import big { Nat }
-import cli
 import ./bernoulli
 import ./digits
 import ./fractions { Fraction }
@@ -9,22 +8,15 @@ import ./recurrence
 import ./remainders_for_mod { MaybeRemainder, UserPrime }
 
 pub type Step = Int where 1 <= it <= max_index
-pub type Part = numerator | denominator
 
-pub data Table {
-  first: Index,
-  last: Index,
-  step: Step = 1,  // list only FIRST, FIRST + STEP and so on
-  only: Part?,     // print just this part of each number
-  // print just the remainders modulo P, a prime up to 100000000, or "undefined" where there's none
-  prime: UserPrime? = none,
-}
-  where first <= last, "FIRST is above LAST",
-    only is none or prime is none, "--mod can't be used with --only"
+// What a table shows for each index.
+pub type Kind = numbers(Form) | denominators | remainders(UserPrime)
 
-pub Table is cli.Cli {
-  first as "FIRST", last as "LAST", step as "--step STEP", only as "--only PART", prime as "--mod P"
-}
+// How much of a number is printed. Either way, all of it is found, since its check needs that.
+pub type Form = fraction | numerator
+
+pub data Table { first: Index, last: Index, step: Step = 1, kind: Kind = :numbers(:fraction) }
+  where first <= last
 
 // Returns the number of lines.
 pub fn Table.size(self) -> Size {
@@ -42,23 +34,16 @@ pub fn Table.index(self, row: Size) -> Index {
 
 pub data Line { index: Index, value: Value }
 
-// What a line shows. A numerator keeps its denominator, which its check depends on.
-pub type Value =
-  | number(Fraction)
-  | numerator(Fraction)
-  | denominator(Nat)
-  | remainder(MaybeRemainder)
+pub type Value = number(Form, Fraction) | denominator(Nat) | remainder(MaybeRemainder)
 
 // Whether a line shows the part that was asked for, of a number that has passed its check, or
 // its remainder by either method. That those two agree is only tested.
-pub spec fn Table.is_right(self, line: Line) -> Bool {
+pub spec fn Kind.is_right(self, line: Line) -> Bool {
   match line.value {
-    :number(fraction) =>
-      @only is none and @prime is none and bernoulli.is_checked(line.index, fraction)
-    :numerator(fraction) => @only is some(:numerator) and bernoulli.is_checked(line.index, fraction)
+    :number(form, fraction) => self == :numbers(form) and bernoulli.is_checked(line.index, fraction)
     :denominator(number) =>
-      @only is some(:denominator) and number.value() == bernoulli.denominator_of(line.index)
-    :remainder(remainder) => @prime is some(prime)
+      self is :denominators and number.value() == bernoulli.denominator_of(line.index)
+    :remainder(remainder) => self is :remainders(prime)
       and (recurrence.follows_euler(line.index, prime, remainder)
         or remainders_for_mod.follows_voronoi(line.index, prime, remainder))
   }
@@ -67,40 +52,29 @@ pub spec fn Table.is_right(self, line: Line) -> Bool {
 // Whether these are the table's first lines, with none missing, repeated or out of order.
 pub spec fn Table.starts_with(self, lines: [Line]) -> Bool {
   every row, line in lines {
-    line.index == @first + row * @step and line.index <= @last and @is_right(line)
+    line.index == @first + row * @step and line.index <= @last and @kind.is_right(line)
   }
 }
 
 // Works out one line by itself.
-pub fn Table.line(self, index: Index) -> Line {
+pub fn Kind.line(self, index: Index) -> Line {
   claim if succeeds { result.index == index and @is_right(result) }
 
-  if @prime is some(prime) {
-    return Line { index, value: :remainder(remainders_for_mod.of(index, prime)) }
+  value: Value = match self {
+    :numbers(form) => :number(form, bernoulli.number(index))
+    :denominators => :denominator(bernoulli.denominator_alone(index))
+    :remainders(prime) => :remainder(remainders_for_mod.of(index, prime))
   }
 
-  if @only is some(:denominator) { return denominator_line(index) }
-  @line_with(index, bernoulli.number(index))
-}
-
-pub fn denominator_line(index: Index) -> Line {
-  Line { index, value: :denominator(bernoulli.denominator_alone(index)) }
-}
-
-pub fn Table.line_with(self, index: Index, take number: Fraction) -> Line {
-  proved require bernoulli.is_checked(index, number) and @only is not some(:denominator)
-  proved require @prime is none
-  claim result.index == index and @is_right(result)
-
-  Line { index, value: if @only is none { :number(number) } else { :numerator(number) } }
+  Line { index, value }
 }
 
 pub spec fn written(lines: [Line]) -> [u8] { lines.flat_map(line => line.written()) }
 
 pub spec fn Line.written(self) -> [u8] {
   decimal(@index) + [' '] + match @value {
-    :number(fraction) => fraction.written()
-    :numerator(fraction) => signed_decimal(fraction.numerator.value()) + ['\n']
+    :number(:fraction, fraction) => fraction.written()
+    :number(:numerator, fraction) => signed_decimal(fraction.numerator.value()) + ['\n']
     :denominator(number) => decimal(number.value()) + ['\n']
     :remainder(remainder) => remainders_for_mod.written(remainder)
   }
@@ -112,8 +86,8 @@ pub fn Line.append_to(self, edit text: List<u8>) {
   text.extend_number(@index, 10)
   text.push(' ')
   match @value {
-    :number(fraction) => text.extend(fraction.line())
-    :numerator(fraction) => {
+    :number(:fraction, fraction) => text.extend(fraction.line())
+    :number(:numerator, fraction) => {
       digits.append_signed(edit text, fraction.numerator)
       text.push('\n')
     }
