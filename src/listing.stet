@@ -2,11 +2,12 @@
 // since each way gives the same line.
 import parallel
 import ./bernoulli { FailedCheck }
+import ./evens { Evens }
 import ./groups { Group, Member, max_member }
-import ./indexes { EvenIndex, Index, takes_work }
+import ./indexes { Index, takes_work }
 import ./recurrence
 import ./remainders_for_mod { Congruence, UserPrime }
-import ./tables { Line, Table }
+import ./tables { Kind, Line, Table }
 
 // This many lines come out before any has to wait for a group.
 const first_lines = 16
@@ -73,26 +74,25 @@ fn Lister.lines_from(edit self, index: Index) -> List<Line> {
 
   claim if fails FailedCheck(failure) { failure.index >= index }
 
-  count = min((@table.last - index) / gap(@table) + 1, short_lines_at_once)
+  evens = Evens(@table, index)
   if @table.kind is :denominators {
-    return parallel.filled_by(count, i => denominator_line(index + i * gap(@table)))
+    return denominator_lines(evens.first_items(short_lines_at_once))
   }
 
   if @table.kind is :remainders(prime) {
-    if recurrence_end(@table, prime, index) is some(last) {
-      return recurrence_lines(@table, prime, index, last)
-    }
+    if for_recurrence(evens, prime) is some(early) { return recurrence_lines(early, prime) }
 
     if @congruence is none { @congruence = Congruence(prime) }
     congruence = @congruence else panic("the congruence is set up")
-    return remainder_lines(@table, congruence, index, min(count, max_remainder_work / prime))
+    count = min(short_lines_at_once, max_remainder_work / prime)
+    return congruence_lines(evens.first_items(count), congruence)
   }
 
   :numbers(form) = @table.kind else panic("the other kinds have returned")
   if @group?.place_of(index) is none {
     // There's only room for one group, so the old one goes first.
     @group = none
-    @group = members_from(@table, index).map(members => Group(members))
+    @group = members_from(@table, evens).map(members => Group(members))
   }
 
   group = @group else return [@table.kind.line(index)]
@@ -108,92 +108,78 @@ fn Lister.lines_from(edit self, index: Index) -> List<Line> {
   lines
 }
 
-fn denominator_line(index: Index) -> Line {
-  Line { index, value: :denominator(bernoulli.denominator_alone(index)) }
+// Whether these are right lines of this kind, and the first is for the first of these indexes.
+spec fn are_next(lines: [Line], kind: Kind, evens: Evens) -> Bool {
+  lines.size > 0 and lines[0].index == evens.first and every line in lines { kind.is_right(line) }
 }
 
-fn remainder_lines(
-  table: Table,
-  congruence: Congruence,
-  first: EvenIndex,
-  count: Size,
-) -> List<Line> {
-  proved require table.kind == :remainders(congruence.prime)
-  claim result.size == count
+fn denominator_lines(evens: Evens) -> List<Line> {
+  claim are_next(result, :denominators, evens)
+
+  parallel.filled_by(evens.size(), i => {
+    index = evens.at(i)
+    Line { index, value: :denominator(bernoulli.denominator_alone(index)) }
+  })
+}
+
+fn congruence_lines(evens: Evens, congruence: Congruence) -> List<Line> {
+  claim result.size == evens.size()
   claim every i, line in result {
-    line.index == first + i * gap(table) and table.kind.is_right(line)
+    line.index == evens.at(i) and Kind.remainders(congruence.prime).is_right(line)
   }
 
-  parallel.filled_by(count, i => {
-    index = first + i * gap(table)
+  parallel.filled_by(evens.size(), i => {
+    index = evens.at(i)
     Line { index, value: :remainder(congruence.remainder(index)) }
   })
 }
 
-fn recurrence_lines(
-  table: Table,
-  prime: UserPrime,
-  first: EvenIndex,
-  last: EvenIndex,
-) -> List<Line> {
-  require first <= last, last + 1 < prime
-  proved require table.kind == :remainders(prime)
-  claim result.first()?.index == first and every line in result { table.kind.is_right(line) }
+fn recurrence_lines(evens: Evens, prime: UserPrime) -> List<Line> {
+  require evens.limit + 1 < prime
+  claim are_next(result, :remainders(prime), evens)
 
-  found = recurrence.up_to(last, prime)
-  List.filled_by((last - first) / gap(table) + 1, i => {
-    index = first + i * gap(table)
+  found = recurrence.up_to(evens.last(), prime)
+  List.filled_by(evens.size(), i => {
+    index = evens.at(i)
     Line { index, value: :remainder(found[index / 2 - 1]) }
   })
 }
 
-// Returns the last index that the recurrence should give, from this even one on, or none if
-// Voronoi's congruence is better.
-fn recurrence_end(table: Table, prime: UserPrime, index: EvenIndex) -> EvenIndex? {
-  claim if result is some(last) { index <= last and last + 1 < prime }
+// Returns the first of these indexes, as many as the recurrence should give, or none if Voronoi's
+// congruence is better.
+fn for_recurrence(evens: Evens, prime: UserPrime) -> Evens? {
+  claim if result is some(early) { early.first == evens.first and early.limit + 1 < prime }
 
-  end = min(table.last, min(prime - 2, max_recurrence_index))
-  if index > end { return none }
+  early = try evens.up_to(min(prime - 2, max_recurrence_index))
 
-  count = (end - index) / gap(table) + 1
-  last = index + (count - 1) * gap(table)
-
-  // By measurement, they're the same work where count * prime is last^2 / 14. But the recurrence
+  // By measurement, they're the same work where size * prime is last^2 / 14. But the recurrence
   // only uses one core, so it has to do better than that.
-  if count * prime >= last * last / 4 { last } else { none }
+  last = early.last()
+  if early.size() * prime >= last * last / 4 { early } else { none }
 }
 
-// The distance from one even index in the table to the next.
-fn gap(table: Table) -> Int {
-  if table.step % 2 == 0 { table.step } else { 2 * table.step }
-}
+// Returns the members of a group that starts at the first of these indexes, or none if one at a
+// time is better.
+fn members_from(table: Table, evens: Evens) -> List<Member>? {
+  claim if result is some(members) { members.first() == evens.first }
 
-// Returns the members of a group that starts at this even index, or none if one at a time is
-// better.
-fn members_from(table: Table, index: Index) -> List<Member>? {
-  require index <= table.last, takes_work(index)
-  claim if result is some(members) { members.first() == index }
-
-  if index > max_member or index < table.first + first_lines * table.step { return none }
-
-  count = (group_end(table, index) - index) / gap(table) + 1
-  members = List.filled_by(count, i => Member(index + i * gap(table)))
+  if evens.first < table.first + first_lines * table.step { return none }
+  shared = first_group(try evens.up_to(max_member))
+  members = List.filled_by(shared.size(), i => Member(shared.at(i)))
 
   // By measurement, a group takes less time than last/400 + 4 numbers of its last one's size.
-  last = members[count - 1]
+  last = shared.last()
   if members.sum() >= last * (last / 400 + 4) { members } else { none }
 }
 
 // Each group pays for a series up to its last index, so they're laid out from the end of the table,
 // where that costs most. Each number takes as many primes as the last, so none is under half of it.
-fn group_end(table: Table, index: Member) -> Int {
-  require index <= table.last
-  claim index <= result <= min(table.last, max_member)
+fn first_group(evens: Evens) -> Evens {
+  claim result.first == evens.first and result.limit <= evens.limit
 
-  var end = min(table.last, max_member)
+  var found = evens
   loop {
-    earlier = max(end / 2, end - max_area / end * gap(table))
-    if earlier < index { return end }
-    end = earlier
+    end = found.limit
+    found = evens.up_to(max(end / 2, end - max_area / end * evens.gap)) else return found
   }
 }

@@ -1,6 +1,6 @@
 import ./plain
 import ./primes
-import ./tables { Form, Kind }
+import ./tables { Form }
 
 type Small = Int where 0 <= it <= 120
 
@@ -50,7 +50,8 @@ fn groups_of(table: Table) -> List<List<Int>> {
   var found = List<List<Int>>(), done = 0
   for index in table.first..=table.last by table.step {
     if index <= done or index % 2 == 1 { continue }
-    members: List<Int> = members_from(table, index)?.map(member => Int(member)) else [index]
+    members: List<Int> =
+      members_from(table, Evens(table, index))?.map(member => Int(member)) else [index]
     done = members[members.size - 1]
     found.push(members)
   }
@@ -99,7 +100,7 @@ test "remainders that are found in several batches are those of single numbers" 
 test "so are those on both sides of where the recurrence has to stop" {
   (first, step, prime) = (each(0, 1, 100), each(1, 2, 3), each(5, 211, 223))
   table = Table { first, last: 500, step, kind: :remainders(prime) }
-  expect recurrence_end(Table { ..table, first: 2, step: 1 }, prime, 2) == prime - 3
+  expect for_recurrence(Evens(Table { ..table, first: 2, step: 1 }, 2), prime)?.last() == prime - 3
   expect text_of(table) == single_remainders(table, prime)
 }
 
@@ -113,7 +114,7 @@ test "the recurrence is only used where it's quick, and quicker than the congrue
     (100_002, 200_000, 1, none),
   )
 
-  expect recurrence_end(Table { first, last, step, kind: :remainders(prime) }, prime, first) == end
+  expect for_recurrence(Evens(Table { first, last, step }, first), prime)?.last() == end
 }
 
 test "a group that's joined in several pieces has the lines of single numbers" {
