@@ -7,7 +7,7 @@ import ./groups { Group, Member, max_member }
 import ./indexes { Index, takes_work }
 import ./recurrence
 import ./remainders_for_mod { Congruence, UserPrime }
-import ./tables { Kind, Line, Table }
+import ./tables { Form, Kind, Line, Table }
 
 // This many lines come out before any has to wait for a group.
 const first_lines = 16
@@ -26,21 +26,32 @@ const max_recurrence_index = 100_000
 // A group's remainders take about two bytes for each of its members, times its last index.
 const max_area = 400_000_000
 
-// `ready` has the next lines that take work, from the last back. `congruence` is only set up once a
-// line needs it, since that can take far longer than a whole table from the recurrence.
-pub type Lister {
-  pub readonly table: Table,
-  ready: List<Line>,
-  group: Group?,
-  congruence: Congruence?,
-}
+// `ready` has the next lines that take work, from the last back.
+pub type Lister { pub readonly table: Table, source: Source, ready: List<Line> }
+  claim @source.kind() == @table.kind
   claim every line in @ready { @table.kind.is_right(line) }
-  claim if @congruence is some(congruence) { @table.kind == :remainders(congruence.prime) }
+
+// Each kind of table has its own methods, and keeps just what they need from one line to the next.
+type Source = numbers(NumberSource) | denominators | remainders(RemainderSource)
+
+spec fn Source.kind(self) -> Kind {
+  match self {
+    :numbers(source) => :numbers(source.form)
+    :denominators => :denominators
+    :remainders(source) => :remainders(source.prime)
+  }
+}
 
 pub fn Lister.new(table: Table) -> Lister {
   claim result.table == table
 
-  Lister { table, ready: [], group: none, congruence: none }
+  source: Source = match table.kind {
+    :numbers(form) => :numbers(NumberSource { form, group: none })
+    :denominators => :denominators
+    :remainders(prime) => :remainders(RemainderSource { prime, congruence: none })
+  }
+
+  Lister { table, source, ready: [] }
 }
 
 // Whether the line for this index can be had with no wait.
@@ -68,94 +79,54 @@ pub fn Lister.line(edit self, index: Index) -> Line {
 fn Lister.lines_from(edit self, index: Index) -> List<Line> {
   require index <= @table.last, takes_work(index)
   claim @table == old @table
-  claim if succeeds {
-    result.first()?.index == index and every line in result { @table.kind.is_right(line) }
-  }
-
+  claim if succeeds { are_next(result, @table.kind, index) }
   claim if fails FailedCheck(failure) { failure.index >= index }
 
   evens = Evens(@table, index)
-  if @table.kind is :denominators {
-    return denominator_lines(evens.first_items(short_lines_at_once))
+  match edit @source {
+    :numbers(source) => source.lines(@table, evens)
+    :denominators => denominator_lines(evens.first_items(short_lines_at_once))
+    :remainders(source) => source.lines(evens)
   }
+}
 
-  if @table.kind is :remainders(prime) {
-    if for_recurrence(evens, prime) is some(early) { return recurrence_lines(early, prime) }
+// Whether these lines start at this index, and are all right for this kind of table.
+spec fn are_next(lines: [Line], kind: Kind, index: Int) -> Bool {
+  lines.size > 0 and lines[0].index == index and every line in lines { kind.is_right(line) }
+}
 
-    if @congruence is none { @congruence = Congruence(prime) }
-    congruence = @congruence else panic("the congruence is set up")
-    count = min(short_lines_at_once, max_remainder_work / prime)
-    return congruence_lines(evens.first_items(count), congruence)
-  }
+// Finds numbers in groups where that pays, and otherwise one at a time.
+type NumberSource { form: Form, group: Group? }
 
-  :numbers(form) = @table.kind else panic("the other kinds have returned")
-  if @group?.place_of(index) is none {
+fn NumberSource.lines(edit self, table: Table, evens: Evens) -> List<Line> {
+  claim @form == old @form
+  claim if succeeds { are_next(result, :numbers(@form), evens.first) }
+  claim if fails FailedCheck(failure) { failure.index >= evens.first }
+
+  if @group?.place_of(evens.first) is none {
     // There's only room for one group, so the old one goes first.
     @group = none
-    @group = members_from(@table, evens).map(members => Group(members))
+    @group = members_from(table, evens).map(members => Group(members))
   }
 
-  group = @group else return [@table.kind.line(index)]
+  group = @group else return [Kind.numbers(@form).line(evens.first)]
+  group_lines(group, @form, evens.first)
+}
+
+fn group_lines(group: Group, form: Form, index: Index) -> List<Line> {
+  claim if succeeds { are_next(result, :numbers(form), index) }
+  claim if fails FailedCheck(failure) { failure.index >= index }
+
   from = group.place_of(index) else panic("the group has this index")
   var lines = List<Line>()
   for i, number in take group.numbers(from, min(from + numbers_at_once, group.members.size)) {
-    invariant lines.size == i and every line in lines { @table.kind.is_right(line) }
+    invariant lines.size == i and every line in lines { Kind.numbers(form).is_right(line) }
     invariant if i > 0 { lines[0].index == index }
 
     lines.push(Line { index: group.members[from + i], value: :number(form, number) })
   }
 
   lines
-}
-
-// Whether these are right lines of this kind, and the first is for the first of these indexes.
-spec fn are_next(lines: [Line], kind: Kind, evens: Evens) -> Bool {
-  lines.size > 0 and lines[0].index == evens.first and every line in lines { kind.is_right(line) }
-}
-
-fn denominator_lines(evens: Evens) -> List<Line> {
-  claim are_next(result, :denominators, evens)
-
-  parallel.filled_by(evens.size(), i => {
-    index = evens.at(i)
-    Line { index, value: :denominator(bernoulli.denominator_alone(index)) }
-  })
-}
-
-fn congruence_lines(evens: Evens, congruence: Congruence) -> List<Line> {
-  claim result.size == evens.size()
-  claim every i, line in result {
-    line.index == evens.at(i) and Kind.remainders(congruence.prime).is_right(line)
-  }
-
-  parallel.filled_by(evens.size(), i => {
-    index = evens.at(i)
-    Line { index, value: :remainder(congruence.remainder(index)) }
-  })
-}
-
-fn recurrence_lines(evens: Evens, prime: UserPrime) -> List<Line> {
-  require evens.limit + 1 < prime
-  claim are_next(result, :remainders(prime), evens)
-
-  found = recurrence.up_to(evens.last(), prime)
-  List.filled_by(evens.size(), i => {
-    index = evens.at(i)
-    Line { index, value: :remainder(found[index / 2 - 1]) }
-  })
-}
-
-// Returns the first of these indexes, as many as the recurrence should give, or none if Voronoi's
-// congruence is better.
-fn for_recurrence(evens: Evens, prime: UserPrime) -> Evens? {
-  claim if result is some(early) { early.first == evens.first and early.limit + 1 < prime }
-
-  early = try evens.up_to(min(prime - 2, max_recurrence_index))
-
-  // By measurement, they're the same work where size * prime is last^2 / 14. But the recurrence
-  // only uses one core, so it has to do better than that.
-  last = early.last()
-  if early.size() * prime >= last * last / 4 { early } else { none }
 }
 
 // Returns the members of a group that starts at the first of these indexes, or none if one at a
@@ -182,4 +153,66 @@ fn first_group(evens: Evens) -> Evens {
     end = found.limit
     found = evens.up_to(max(end / 2, end - max_area / end * evens.gap)) else return found
   }
+}
+
+fn denominator_lines(evens: Evens) -> List<Line> {
+  claim are_next(result, :denominators, evens.first)
+
+  parallel.filled_by(evens.size(), i => {
+    index = evens.at(i)
+    Line { index, value: :denominator(bernoulli.denominator_alone(index)) }
+  })
+}
+
+// Finds remainders by Euler's recurrence where that's faster, and otherwise by Voronoi's
+// congruence. That's only set up once a line needs it, since it can take far longer than a whole
+// table from the recurrence.
+type RemainderSource { prime: UserPrime, congruence: Congruence? }
+  claim if @congruence is some(congruence) { congruence.prime == @prime }
+
+fn RemainderSource.lines(edit self, evens: Evens) -> List<Line> {
+  claim @prime == old @prime and are_next(result, :remainders(@prime), evens.first)
+
+  if for_recurrence(evens, @prime) is some(early) { return recurrence_lines(early, @prime) }
+
+  if @congruence is none { @congruence = Congruence(@prime) }
+  congruence = @congruence else panic("the congruence is set up")
+  count = min(short_lines_at_once, max_remainder_work / @prime)
+  congruence_lines(evens.first_items(count), congruence)
+}
+
+// Returns the first of these indexes, as many as the recurrence should give, or none if Voronoi's
+// congruence is better.
+fn for_recurrence(evens: Evens, prime: UserPrime) -> Evens? {
+  claim if result is some(early) { early.first == evens.first and early.limit + 1 < prime }
+
+  early = try evens.up_to(min(prime - 2, max_recurrence_index))
+
+  // By measurement, they're the same work where size * prime is last^2 / 14. But the recurrence
+  // only uses one core, so it has to do better than that.
+  last = early.last()
+  if early.size() * prime >= last * last / 4 { early } else { none }
+}
+
+fn recurrence_lines(evens: Evens, prime: UserPrime) -> List<Line> {
+  require evens.limit + 1 < prime
+  claim are_next(result, :remainders(prime), evens.first)
+
+  found = recurrence.up_to(evens.last(), prime)
+  List.filled_by(evens.size(), i => {
+    index = evens.at(i)
+    Line { index, value: :remainder(found[index / 2 - 1]) }
+  })
+}
+
+fn congruence_lines(evens: Evens, congruence: Congruence) -> List<Line> {
+  claim result.size == evens.size()
+  claim every i, line in result {
+    line.index == evens.first + i * evens.gap and Kind.remainders(congruence.prime).is_right(line)
+  }
+
+  parallel.filled_by(evens.size(), i => {
+    index = evens.at(i)
+    Line { index, value: :remainder(congruence.remainder(index)) }
+  })
 }

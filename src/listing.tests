@@ -1,6 +1,5 @@
 import ./plain
 import ./primes
-import ./tables { Form }
 
 type Small = Int where 0 <= it <= 120
 
