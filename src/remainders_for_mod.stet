@@ -101,7 +101,7 @@ pub spec fn written(found: MaybeRemainder) -> [u8] {
   decimal(remainder) + ['\n']
 }
 
-pub fn line(found: MaybeRemainder) -> List<u8> {
+pub inline fn line(found: MaybeRemainder) -> List<u8> {
   claim result == written(found)
 
   remainder = found else return copy "undefined\n".bytes

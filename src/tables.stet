@@ -57,7 +57,7 @@ pub spec fn Table.starts_with(self, lines: [Line]) -> Bool {
 }
 
 // Works out one line by itself.
-pub fn Kind.line(self, index: Index) -> Line {
+pub inline fn Kind.line(self, index: Index) -> Line {
   claim if succeeds { result.index == index and @is_right(result) }
 
   value: Value = match self {
