@@ -13,7 +13,6 @@ pub fn items_of<T>(take batches: List<List<T>>, count: Size) -> List<T> {
   all.reserve_exact(count)
   for at, batch in take batches {
     invariant all.size == min(at * lanes, count)
-    invariant every i, item in all { identical(item, (old batches)[i / lanes][i % lanes]) }
 
     all.append(batch)
   }

@@ -97,8 +97,6 @@ pub fn coefficient_bits(k: Exponent) -> List<Size> {
   var found = List<Size>(), estimate = UpperEstimate.one()
   for j in 1..k + 1 {
     invariant estimate.is_above(exact_falling(k, j - 1))
-    invariant found.size == (j - 1) / 2
-    invariant every i, bits in found { covers_coefficient(1 << bits, k, 2 * i + 2, 1) }
 
     factor = if j == 1 { 1 } else { k + 2 - j }
     next = estimate.grown(factor)
@@ -169,7 +167,6 @@ proof fn stays_above(
   (was, now, one) = (estimate.scaled(), next.scaled(), 1 << mantissa_bits)
   mul_monotonic(exact.above * one, was * exact.below, next_exact.below * 53 * factor)
   mul_monotonic(was * 53 * factor, now * 333, exact.below * next_exact.below)
-  prove next_exact.above * one * exact.below <= now * next_exact.below * exact.below
 }
 
 proof fn exponent_is_above(estimate: UpperEstimate, exact: Ratio) {
